@@ -1,0 +1,49 @@
+// The batches that a tower knows to be committed, in order and with no gaps. This survives a crash.
+import ./acceptor { Acceptor }
+import ./messages { Batch, Change, Proposal, Slot }
+
+// A tower that's catching up gets this many slots at a time, so that it doesn't hog a link.
+const slots_per_fetch = 8
+
+pub type Ledger { pub readonly batches: List<Batch>, pub readonly change_count: Size }
+
+pub fn Ledger.new() -> Ledger { Ledger { batches: [], change_count: 0 } }
+
+pub fn Ledger.next_slot(self) -> Slot { @batches.size }
+
+// Records a committed batch, unless it's known already or would leave a gap.
+pub fn Ledger.learn(edit self, slot: Slot, batch: Batch) {
+  if slot != @next_slot() { return }
+  @batches.push(batch)
+  @change_count += batch.size
+}
+
+pub fn Ledger.learn_entries(edit self, first_slot: Slot, batches: [Batch]) {
+  for offset, batch in batches { @learn(first_slot + offset, batch) }
+}
+
+// A leader proposes a slot only when a majority has voted for its previous one. So a proposal shows
+// that the earlier votes under the same ballot are committed, and no commit message is needed.
+pub fn Ledger.learn_from_votes(edit self, acceptor: Acceptor, latest: Proposal) {
+  for slot in @next_slot()..latest.slot {
+    vote = acceptor.votes.get(slot) else return
+    if vote.ballot != latest.ballot { return }
+    @learn(slot, vote.batch)
+  }
+}
+
+pub fn Ledger.entries_from(self, slot: Slot) -> List<Batch> {
+  if slot >= @next_slot() { return [] }
+  copy @batches[slot..].first_items(slots_per_fetch)
+}
+
+pub fn Ledger.changes(self) -> List<Change> {
+  var changes = List<Change>()
+  for batch in @batches { changes.extend(batch) }
+  changes
+}
+
+// Each subscriber's latest setting.
+pub fn Ledger.settings(self) -> Map<Text, Text> {
+  Map.of(@changes(), change => (change.subscriber, change.setting))
+}
