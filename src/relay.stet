@@ -1,0 +1,54 @@
+// Gathers members' votes into bundles for the leader. Rejections never come here, so they never
+// wait.
+import ./messages { Bundle, TowerId }
+
+// One round's votes that haven't been sent yet, and the members that haven't been heard from.
+pub data Gathering { unsent: Bundle, missing: List<TowerId>, deadline: Duration }
+
+pub type Relay { wait: Duration, pub readonly gatherings: List<Gathering> }
+
+pub fn Relay.new(wait: Duration) -> Relay { Relay { wait, gatherings: [] } }
+
+// Starts waiting for members, with the relay's own vote in hand. A tower may be asked to relay one
+// round twice, by a retry or for two groups, and then it waits for both lists.
+pub fn Relay.open(edit self, own_vote: Bundle, members: [TowerId], now: Duration) {
+  if edit @gatherings.first_where(each => each.unsent.round == own_vote.round) is some(gathering) {
+    merge(edit gathering.unsent, own_vote)
+    for member in members { gathering.missing.push_unique(member) }
+  } else {
+    @gatherings.push(Gathering { unsent: own_vote, missing: copy members, deadline: now + @wait })
+  }
+}
+
+// Returns a bundle to send if these are the round's last votes, or if the relay no longer waits.
+pub fn Relay.collect(edit self, votes: Bundle) -> Bundle? {
+  at = @gatherings.find_where(each => each.unsent.round == votes.round) else return votes
+  edit gathering = @gatherings[at]
+  merge(edit gathering.unsent, votes)
+  gathering.missing.retain(member => not votes.voters.has(member))
+  if gathering.missing.is_empty() { @gatherings.remove(at).unsent } else { none }
+}
+
+// Returns the partial bundles that have waited long enough. Stragglers get another wait, so that
+// they share a bundle too, and the relay gives up on a round after a wait that brought no votes.
+pub fn Relay.flush(edit self, now: Duration) -> List<Bundle> {
+  @gatherings.retain(each => now < each.deadline or not each.unsent.voters.is_empty())
+  var partial = List<Bundle>()
+  for edit gathering in @gatherings {
+    if now < gathering.deadline { continue }
+    partial.push(gathering.unsent)
+    gathering.unsent = Bundle { round: gathering.unsent.round, voters: [] }
+    gathering.deadline = now + @wait
+  }
+
+  partial
+}
+
+pub fn Relay.next_deadline(self) -> Duration? {
+  @gatherings.min_by(each => each.deadline)?.deadline
+}
+
+fn merge(edit bundle: Bundle, other: Bundle) {
+  for voter in other.voters { bundle.voters.push_unique(voter) }
+  for vote in other.earlier_votes { bundle.earlier_votes.push_unique(vote) }
+}

@@ -1,0 +1,83 @@
+import ./messages { Round }
+import ./samples { ballot, proposal, votes }
+
+// Tower 1, which has voted in slot 0 and waits 100 ms for towers 2, 3 and 4.
+fn waiting_relay() -> Relay {
+  var relay = Relay(100ms)
+  relay.open(votes(0, [1]), [2, 3, 4], 0s)
+  relay
+}
+
+test "the last vote sends one bundle at once" {
+  var relay = waiting_relay()
+  for voter in [2, 2, 4] { expect relay.collect(votes(0, [voter])) is none }
+  expect relay.collect(votes(0, [3])) == votes(0, [1, 2, 4, 3])
+  expect relay.next_deadline() is none
+}
+
+test "slow members get a partial bundle, and then share another" {
+  var relay = waiting_relay()
+  expect relay.collect(votes(0, [2])) is none
+  expect relay.flush(99ms).is_empty()
+  expect relay.flush(100ms) == [votes(0, [1, 2])]
+  expect relay.collect(votes(0, [3])) is none
+  expect relay.collect(votes(0, [4])) == votes(0, [3, 4])
+}
+
+test "a vote that comes after the relay gave up is passed on alone" {
+  var relay = waiting_relay()
+  expect relay.flush(100ms) == [votes(0, [1])]
+  expect relay.flush(200ms).is_empty() and relay.next_deadline() is none
+  expect relay.collect(votes(0, [4])) == votes(0, [4])
+}
+
+test "a relay for two groups waits for both" {
+  var relay = waiting_relay()
+  relay.open(votes(0, [1]), [4, 5], 1ms)
+  expect relay.collect(votes(0, [2, 3, 4])) is none
+  expect relay.collect(votes(0, [5])) == votes(0, [1, 2, 3, 4, 5])
+}
+
+test "a bundle of promises keeps one copy of each earlier vote" {
+  round = Round { phase: :prepare, ballot: ballot(3), slot: 0 }
+  (first, second) = (proposal(1, 0, "a"), proposal(2, 0, "b"))
+  var relay = Relay(100ms)
+  relay.open(Bundle { round, voters: [1], earlier_votes: [first] }, [2], 0s)
+  expect relay.collect(Bundle { round, voters: [2], earlier_votes: [second, first] })
+    == Bundle { round, voters: [1, 2], earlier_votes: [first, second] }
+}
+
+type Few = Int where 0 <= it <= 3
+type Step = open(slot: Few, members: List<Few>) | vote(slot: Few, voter: Few) | wait
+
+fn pairs(bundles: [Bundle]) -> Set<(Int, Int)> {
+  var found = Set<(Int, Int)>()
+  for bundle in bundles {
+    for voter in bundle.voters { found.add((bundle.round.slot, voter)) }
+  }
+
+  found
+}
+
+test "no vote is lost, made up or moved to another round" (steps: List<Step>) {
+  var relay = Relay(100ms), now = 0s, heard = List<Bundle>(), sent = List<Bundle>()
+  for step in steps {
+    match step {
+      :open(slot, members) => {
+        heard.push(votes(slot, [9]))
+        relay.open(votes(slot, [9]), members.map(member => TowerId(member)), now)
+      }
+      :vote(slot, voter) => {
+        heard.push(votes(slot, [voter]))
+        if relay.collect(votes(slot, [voter])) is some(bundle) { sent.push(bundle) }
+      }
+      :wait => {
+        now += 60ms
+        sent.append(relay.flush(now))
+      }
+    }
+  }
+
+  sent.append(relay.flush(now + 100ms))
+  expect pairs(sent) == pairs(heard)
+}
