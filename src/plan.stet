@@ -1,0 +1,20 @@
+// What every tower is told before it starts.
+import ./messages { TowerId }
+
+pub data Timing {
+  relay_wait: Duration = 100ms,  // How long a relay waits for its members.
+  retry: Duration = 500ms,       // How long a leader waits for a majority, at the least.
+  heartbeat: Duration = 500ms,   // How long a leader stays idle.
+  election: Duration = 3s,       // How long the first tower waits for a leader that's gone quiet.
+}
+
+// `capacities` has each tower's total link capacity, in bits a second. Every tower is in at least
+// one group. Groups only say how votes travel, and have no part in counting them.
+pub data Plan { capacities: List<Int>, groups: List<List<TowerId>>, timing: Timing = Timing {} }
+
+pub fn Plan.tower_count(self) -> Size { @capacities.size }
+
+// Direct voting is the same protocol with each tower in a group of its own.
+pub fn Plan.without_relays(self) -> Plan {
+  Plan { ..self, groups: List.filled_by(@tower_count(), tower => [TowerId(tower)]) }
+}

@@ -1,0 +1,58 @@
+fn one_group(capacities: [Int]) -> Plan {
+  Plan { capacities: copy capacities, groups: [List.filled_by(capacities.size, at => TowerId(at))] }
+}
+
+// The relays of rounds that are a second apart, in which only the towers in `up` answer.
+fn Rotation.relays(edit self, plan: Plan, rounds: Int, up: [TowerId]) -> List<TowerId> {
+  var relays = List<TowerId>()
+  for round in 0..rounds {
+    _ = @mark_overdue(round * 1s)
+    relay = @assign(plan, round * 1s + 500ms, _ => true)[0].relay
+    if up.has(relay) { @heard_from(up) }
+    relays.push(relay)
+  }
+
+  relays
+}
+
+test "equal towers take turns" {
+  var rotation = Rotation(3)
+  expect rotation.relays(one_group([5, 5, 5]), 6, up: [0, 1, 2]) == [0, 1, 2, 0, 1, 2]
+}
+
+test "turns are in proportion to capacity" {
+  var rotation = Rotation(3)
+  relays = rotation.relays(one_group([100, 600, 300]), 100, up: [0, 1, 2])
+  expect [0, 1, 2].map(tower => relays.count(relay => relay == tower)) == [10, 60, 30]
+}
+
+test "a failed relay is bypassed until it votes again" {
+  plan = one_group([1000, 1, 1])
+  var rotation = Rotation(3)
+  expect rotation.relays(plan, 5, up: [1, 2]) == [0, 1, 2, 1, 2]
+  expect rotation.assign(plan, 9s, _ => true)[0].members.has(0)
+  rotation.heard_from([0])
+  expect rotation.relays(plan, 1, up: [0, 1, 2]) == [0]
+}
+
+test "a group that's all silent is tried in turn, whatever its capacities" {
+  var rotation = Rotation(3)
+  expect rotation.relays(one_group([1000, 10, 1]), 6, up: []) == [0, 1, 2, 0, 1, 2]
+}
+
+test "a relay is reported overdue once, at its deadline" {
+  var rotation = Rotation(2)
+  _ = rotation.assign(one_group([1, 1]), 500ms, _ => true)
+  expect rotation.mark_overdue(499ms).is_empty()
+  expect rotation.mark_overdue(500ms) == [0]
+  expect rotation.mark_overdue(1s).is_empty()
+}
+
+test "only wanted towers are asked, and with no relays each is asked alone" {
+  plan = Plan { capacities: [1, 1, 2, 1, 1], groups: [[0, 1, 2], [3], [4]] }
+  var rotation = Rotation(5)
+  expect rotation.assign(plan, 1s, tower => tower is 1..=3)
+    == [Assignment { relay: 2, members: [1] }, Assignment { relay: 3 }]
+  expect rotation.assign(plan.without_relays(), 1s, tower => tower is 1..=2)
+    == [Assignment { relay: 1 }, Assignment { relay: 2 }]
+}
