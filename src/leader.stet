@@ -1,0 +1,80 @@
+// How a tower wins a ballot and then commits batches under it, one slot at a time. Changes that
+// arrive meanwhile wait for the next batch, so a leader never runs far ahead of its links.
+import ./messages { Ballot, Batch, Bundle, Proposal, Request, Slot, TowerId }
+import ./tally { Tally }
+
+pub data Pending { proposal: Proposal, votes: Tally }
+
+pub type Leader {
+  pub readonly ballot: Ballot,
+  pub readonly slot: Slot,  // The first slot that this leader doesn't know to be committed.
+  pub readonly promises: Tally,
+  pub readonly earlier_votes: List<Proposal>,
+  pub readonly pending: Pending?,
+}
+
+pub type Decision = elected | committed(Proposal)
+
+pub data Count { repeats: Int = 0, decision: Decision? = none }
+
+pub fn Leader.new(tower_count: Size, ballot: Ballot, slot: Slot) -> Leader {
+  Leader { ballot, slot, promises: Tally(tower_count), earlier_votes: [], pending: none }
+}
+
+pub fn Leader.is_elected(self) -> Bool { @promises.has_majority() }
+
+pub fn Leader.is_idle(self) -> Bool { @is_elected() and @pending is none }
+
+// The request that still needs a majority, if there is one.
+pub fn Leader.request(self) -> Request? {
+  if not @is_elected() { return :prepare(@ballot, @slot) }
+  pending = try @pending
+  :accept(pending.proposal)
+}
+
+pub fn Leader.has_vote_of(self, tower: TowerId) -> Bool {
+  if @pending is some(pending) {
+    pending.votes.has_voted[tower]
+  } else {
+    @promises.has_voted[tower]
+  }
+}
+
+// An earlier leader may have committed a batch in this slot. If so, it's the one with the highest
+// ballot that a majority reported.
+pub fn Leader.inherited(self) -> Proposal? {
+  @earlier_votes.filter(vote => vote.slot == @slot).max_by(vote => vote.ballot)
+}
+
+// Proposes `batch`, unless the slot has an inherited one.
+pub fn Leader.propose(edit self, batch: Batch) {
+  require @is_idle()
+
+  safe_batch = if @inherited() is some(vote) { vote.batch } else { batch }
+  proposal = Proposal { ballot: @ballot, slot: @slot, batch: safe_batch }
+  @pending = Pending { proposal, votes: Tally(@promises.has_voted.size) }
+}
+
+// Counts a bundle's votes if they're for the open request, and ignores any others.
+pub fn Leader.count(edit self, bundle: Bundle) -> Count {
+  request = @request() else return Count {}
+  if bundle.round != request.round() { return Count {} }
+  if @is_elected() { @count_votes(bundle) } else { @count_promises(bundle) }
+}
+
+fn Leader.count_promises(edit self, bundle: Bundle) -> Count {
+  repeats = @promises.add(bundle.voters)
+  @earlier_votes.extend(bundle.earlier_votes)
+  Count { repeats, decision: if @is_elected() { :elected } else { none } }
+}
+
+fn Leader.count_votes(edit self, bundle: Bundle) -> Count {
+  edit pending = @pending else panic("an elected leader's request is its pending proposal")
+  repeats = pending.votes.add(bundle.voters)
+  if not pending.votes.has_majority() { return Count { repeats } }
+
+  proposal = pending.proposal
+  @pending = none
+  @slot += 1
+  Count { repeats, decision: :committed(proposal) }
+}
