@@ -5,7 +5,7 @@ pub data Timing {
   relay_wait: Duration = 100ms,  // How long a relay waits for its members.
   retry: Duration = 500ms,       // How long a leader waits for a majority, at the least.
   heartbeat: Duration = 500ms,   // How long a leader stays idle.
-  election: Duration = 3s,       // How long the first tower waits for a leader that's gone quiet.
+  election: Duration = 4s,       // How long the first tower waits for a leader that's gone quiet.
 }
 
 // `capacities` has each tower's total link capacity, in bits a second. Every tower is in at least

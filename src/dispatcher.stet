@@ -1,0 +1,72 @@
+// When a leader sends its open request, and through whom.
+import ./leader { Leader }
+import ./messages { TowerId }
+import ./outbox { Note }
+import ./plan { Plan, Timing }
+import ./rotation { Assignment, Rotation }
+
+// After this many tries, the missing towers are asked directly, so relays can delay a commit but
+// never prevent one.
+const tries_through_relays = 2
+
+// `deadline` is the time of the next try, or of the next heartbeat if no request is open.
+pub type Dispatcher {
+  rotation: Rotation,
+  tries: Int = 0,
+  first_tried: Duration = 0s,
+  wait: Duration,
+  pub readonly deadline: Duration,
+}
+
+pub fn Dispatcher.new(plan: Plan, now: Duration) -> Dispatcher {
+  Dispatcher { rotation: Rotation(plan.tower_count()), wait: plan.timing.retry, deadline: now }
+}
+
+pub fn Dispatcher.heard_from(edit self, voters: [TowerId]) { @rotation.heard_from(voters) }
+
+// Says whom to ask for the votes that the leader's request still lacks.
+pub fn Dispatcher.next_try(
+  edit self,
+  plan: Plan,
+  leader: Leader,
+  now: Duration,
+  edit notes: List<Note>,
+) -> List<Assignment> {
+  if @tries == 0 {
+    @first_tried = now
+  } else {
+    notes.push(:retried)
+    @wait = retry_wait(plan.timing, @wait * 2)
+  }
+
+  @tries += 1
+  @deadline = now + @wait
+  for relay in @rotation.mark_overdue(now) { notes.push(:bypassed(relay)) }
+
+  me = leader.ballot.leader
+  var assignments = List<Assignment>()
+  if @tries <= tries_through_relays {
+    assignments =
+      @rotation.assign(plan, @deadline, tower => tower != me and not leader.has_vote_of(tower))
+    if not leader.has_vote_of(me) { assignments.push(Assignment { relay: me }) }
+  } else {
+    for tower in 0..plan.tower_count() {
+      if not leader.has_vote_of(tower) { assignments.push(Assignment { relay: tower }) }
+    }
+  }
+
+  assignments
+}
+
+// The next request gets twice as long as this one took, so that a busy uplink isn't mistaken for a
+// failure and loaded further with retries.
+pub fn Dispatcher.finish(edit self, timing: Timing, now: Duration) {
+  @tries = 0
+  @wait = retry_wait(timing, (now - @first_tried) * 2)
+  @deadline = now + timing.heartbeat
+}
+
+// The upper limit lets a retry go out before the followers give up on the leader.
+fn retry_wait(timing: Timing, wanted: Duration) -> Duration {
+  max(timing.retry, min(wanted, timing.election / 2))
+}

@@ -1,0 +1,42 @@
+import ./messages { Bundle, Round }
+import ./samples { ballot }
+
+fn two_groups() -> Plan {
+  Plan { capacities: [1, 9, 1, 1, 1, 1, 1], groups: [[0, 1, 2, 3], [4, 5, 6]] }
+}
+
+test "a retry goes through a new relay, and the next one goes direct" {
+  plan = two_groups()
+  var leader = Leader(7, ballot(1), 0), dispatcher = Dispatcher(plan, 0s), notes = List<Note>()
+  expect dispatcher.next_try(plan, leader, 0s, edit notes) == [
+    Assignment { relay: 1, members: [2, 3] },
+    Assignment { relay: 4, members: [5, 6] },
+    Assignment { relay: 0 },
+  ]
+
+  round = Round { phase: :prepare, ballot: ballot(1), slot: 0 }
+  _ = leader.count(Bundle { round, voters: [0, 4, 5] })
+  dispatcher.heard_from([0, 4, 5])
+  expect dispatcher.next_try(plan, leader, 500ms, edit notes)
+    == [Assignment { relay: 2, members: [1, 3] }, Assignment { relay: 6 }]
+  expect notes == [:retried, :bypassed(1)]
+
+  expect dispatcher.next_try(plan, leader, 1.5s, edit notes)
+    == [1, 2, 3, 6].map(relay => Assignment { relay })
+}
+
+test "waits double up to half the election timeout, and follow how long a round takes" {
+  (plan, leader) = (two_groups(), Leader(7, ballot(1), 0))
+  var dispatcher = Dispatcher(plan, 0s), notes = List<Note>()
+  for deadline in [500ms, 1.5s, 3.5s, 5.5s] {
+    _ = dispatcher.next_try(plan, leader, dispatcher.deadline, edit notes)
+    expect dispatcher.deadline == deadline
+  }
+
+  dispatcher.finish(plan.timing, 5s)
+  for (took, wait) in [(400ms, 800ms), (10ms, 500ms)] {
+    _ = dispatcher.next_try(plan, leader, 6s, edit notes)
+    dispatcher.finish(plan.timing, 6s + took)
+    expect dispatcher.wait == wait
+  }
+}
