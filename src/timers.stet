@@ -1,0 +1,56 @@
+// When a follower gives up on its leader, and when it asks for batches that it has missed.
+import ./messages { Slot, TowerId }
+import ./plan { Timing }
+
+const max_patience = 16
+
+// `patience` multiplies the timeout for as long as the ledger is stuck at `stuck_at`.
+pub type ElectionTimer {
+  tower: TowerId,
+  patience: Int = 1,
+  stuck_at: Slot = 0,
+  pub readonly deadline: Duration,
+}
+
+// The first tower campaigns as soon as it starts.
+pub fn ElectionTimer.new(tower: TowerId, timing: Timing) -> ElectionTimer {
+  var timer = ElectionTimer { tower, deadline: 0s }
+  if tower > 0 { timer.reset(timing, 0, 0s) }
+  timer
+}
+
+// Each tower waits a tenth longer than the one before it, so that they don't all campaign at once.
+pub fn ElectionTimer.reset(edit self, timing: Timing, next_slot: Slot, now: Duration) {
+  if next_slot != @stuck_at { (@patience, @stuck_at) = (1, next_slot) }
+  @deadline = now + (timing.election + timing.election / 10 * @tower) * @patience
+}
+
+// A tower that has campaigned waits longer next time, in case the network is merely slow.
+pub fn ElectionTimer.back_off(edit self) { @patience = min(@patience * 2, max_patience) }
+
+// `target` is the first slot that isn't known to be committed anywhere.
+pub type CatchUp { pub readonly target: Slot = 0, fetch_at: Duration? = none }
+
+pub fn CatchUp.new() -> CatchUp { CatchUp {} }
+
+// Notes that a request has come for `slot`. Proposals that take different relays can overtake each
+// other, so a gap is only worth a fetch once it has lasted a while.
+pub fn CatchUp.should_fetch(
+  edit self,
+  timing: Timing,
+  next_slot: Slot,
+  slot: Slot,
+  now: Duration,
+) -> Bool {
+  @target = max(@target, slot)
+  if slot <= next_slot {
+    @fetch_at = none
+    return false
+  }
+
+  is_due = @fetch_at is some(time) and time <= now
+  if is_due or @fetch_at is none { @postpone(timing, now) }
+  is_due
+}
+
+pub fn CatchUp.postpone(edit self, timing: Timing, now: Duration) { @fetch_at = now + timing.retry }
