@@ -1,0 +1,237 @@
+// The rules that one tower follows. Every tower can vote, relay and lead. It's told the time, and
+// returns what to send, even to itself, so it knows nothing of the network.
+import ./acceptor { Acceptor }
+import ./dispatcher { Dispatcher }
+import ./leader { Leader }
+import ./ledger { Ledger }
+import ./messages { Ballot, Batch, Bundle, Envelope, Rejection, Request, Slot, TowerId, no_ballot }
+import ./outbox { Outbox }
+import ./plan { Plan }
+import ./relay { Relay }
+import ./timers { CatchUp, ElectionTimer }
+
+// A campaign, and the time as leader that follows if it's won.
+pub data Term { leader: Leader, dispatcher: Dispatcher }
+
+pub type Tower {
+  pub readonly id: TowerId,
+  plan: Frozen<Plan>,
+
+  // These survive a crash.
+  pub readonly highest_ballot: Ballot,
+  pub readonly acceptor: Acceptor,
+  pub readonly ledger: Ledger,
+
+  // These don't.
+  pub readonly term: Term?,
+  pub readonly relay: Relay,
+  election: ElectionTimer,
+  catch_up: CatchUp,
+}
+
+pub fn Tower.new(id: TowerId, plan: Frozen<Plan>) -> Tower {
+  Tower {
+    id,
+    plan,
+    highest_ballot: no_ballot,
+    acceptor: Acceptor(),
+    ledger: Ledger(),
+    term: none,
+    relay: Relay(plan.timing.relay_wait),
+    election: ElectionTimer(id, plan.timing),
+    catch_up: CatchUp(),
+  }
+}
+
+// Starts again after a crash, as a follower.
+pub fn Tower.restart(edit self, now: Duration) {
+  @term = none
+  @relay = Relay(@plan.timing.relay_wait)
+  @election = ElectionTimer(@id, @plan.timing)
+  @catch_up = CatchUp()
+  @postpone_election(now)
+}
+
+pub fn Tower.is_idle_leader(self) -> Bool { @term is some(term) and term.leader.is_idle() }
+
+// When `tick` next has something to do, unless changes reach an idle leader before then.
+pub fn Tower.next_deadline(self) -> Duration {
+  deadline = if @term is some(term) { term.dispatcher.deadline } else { @election.deadline }
+  min(deadline, @relay.next_deadline() else deadline)
+}
+
+// Does whatever is due. `waiting` has the changes that follow those in this tower's ledger.
+pub fn Tower.tick(edit self, waiting: Batch, now: Duration) -> Outbox {
+  var outbox = Outbox { from: @id }
+  for bundle in @relay.flush(now) {
+    outbox.notes.push(:sent_partial_bundle)
+    outbox.send(bundle.round.ballot.leader, :votes(bundle))
+  }
+
+  if @should_campaign(now) { @campaign(now, edit outbox) }
+  @lead(waiting, now, edit outbox)
+  outbox
+}
+
+// A candidate whose ledger has grown starts over, since towers ignore a request that's behind.
+fn Tower.should_campaign(self, now: Duration) -> Bool {
+  term = @term else return @election.deadline <= now
+  not term.leader.is_elected() and term.leader.slot < @ledger.next_slot()
+}
+
+fn Tower.campaign(edit self, now: Duration, edit outbox: Outbox) {
+  @highest_ballot = Ballot { number: @highest_ballot.number + 1, leader: @id }
+  leader = Leader(@plan.tower_count(), @highest_ballot, @ledger.next_slot())
+  @term = Term { leader, dispatcher: Dispatcher(@plan, now) }
+  @election.back_off()
+  outbox.notes.push(:campaigned(@highest_ballot))
+}
+
+fn Tower.lead(edit self, waiting: Batch, now: Duration, edit outbox: Outbox) {
+  edit term = @term else return
+  has_work = term.leader.is_idle() and (waiting.size > 0 or term.leader.inherited() is not none)
+  if not has_work and now < term.dispatcher.deadline { return }
+
+  if term.leader.is_idle() { term.leader.propose(waiting) }
+  request = term.leader.request() else panic("a leader that isn't idle has a request")
+  for assignment in term.dispatcher.next_try(@plan, term.leader, now, edit outbox.notes) {
+    outbox.send(assignment.relay, :ask(request, assignment.members))
+  }
+}
+
+pub fn Tower.receive(edit self, envelope: Envelope, now: Duration) -> Outbox {
+  // A rejection for another tower goes on to it at once and unchanged, whatever state this one is
+  // in.
+  claim if envelope.message is :rejection(rejection) and rejection.refused.leader != @id {
+    result.envelopes
+      == [Envelope { from: @id, to: rejection.refused.leader, message: envelope.message }]
+  }
+
+  // A relay that has itself promised a higher ballot says so.
+  claim if envelope.message is :ask(request, _)
+      and request.round().ballot < old @acceptor.promised {
+    any sent in result.envelopes {
+      sent.to == envelope.from
+        and sent.message is :rejection(rejection)
+        and rejection.refused == request.round().ballot
+        and rejection.promised == old @acceptor.promised
+    }
+  }
+
+  // No tower goes on leading under a lower ballot than a rejection has told it of.
+  claim if envelope.message is :rejection(rejection) and @term is some(term) {
+    term.leader.ballot >= rejection.promised
+  }
+
+  var outbox = Outbox { from: @id }
+  match envelope.message {
+    :ask(request, members) => {
+      @learn_from(envelope.from, request, now, edit outbox)
+      @answer(envelope.from, request, members, now, edit outbox)
+    }
+    :votes(bundle) => if bundle.round.ballot.leader == @id {
+      @count_votes(bundle, now, edit outbox)
+    } else if @relay.collect(bundle) is some(full) {
+      outbox.send(full.round.ballot.leader, :votes(full))
+    }
+    :rejection(rejection) => @heed_rejection(rejection, now, edit outbox)
+    :fetch(slot) => if slot < @ledger.next_slot() {
+      outbox.send(envelope.from, :entries(slot, @ledger.entries_from(slot)))
+    }
+    :entries(slot, batches) => @take_entries(envelope.from, slot, batches, now, edit outbox)
+  }
+
+  outbox
+}
+
+fn Tower.answer(
+  edit self,
+  asker: TowerId,
+  request: Request,
+  members: [TowerId],
+  now: Duration,
+  edit outbox: Outbox,
+) {
+  round = request.round()
+  @see_ballot(round.ballot, now, edit outbox)
+  if @acceptor.rejection(round.ballot) is some(rejection) {
+    outbox.send(asker, :rejection(rejection))
+    return
+  }
+
+  // A candidate that's behind would have to send all that it missed over its uplink again.
+  if round.phase == :prepare and round.slot < @ledger.next_slot() { return }
+
+  @postpone_election(now)
+  vote = @acceptor.vote(@id, request)
+  if members.is_empty() {
+    outbox.send(asker, :votes(vote))
+  } else {
+    @relay.open(vote, members, now)
+    for member in members { outbox.send(member, :ask(request, [])) }
+  }
+}
+
+fn Tower.count_votes(edit self, bundle: Bundle, now: Duration, edit outbox: Outbox) {
+  edit term = @term else return
+  term.dispatcher.heard_from(bundle.voters)
+  count = term.leader.count(bundle)
+  if count.repeats > 0 { outbox.notes.push(:ignored_repeats(count.repeats)) }
+  decision = count.decision else return
+  term.dispatcher.finish(@plan.timing, now)
+  match decision {
+    :elected => outbox.notes.push(:elected(term.leader.ballot))
+    :committed(proposal) => @ledger.learn(proposal.slot, proposal.batch)
+  }
+}
+
+fn Tower.heed_rejection(edit self, rejection: Rejection, now: Duration, edit outbox: Outbox) {
+  @see_ballot(rejection.promised, now, edit outbox)
+  if rejection.refused.leader != @id {
+    outbox.notes.push(:relayed_rejection(rejection.promised))
+    outbox.send(rejection.refused.leader, :rejection(rejection))
+  }
+}
+
+fn Tower.see_ballot(edit self, ballot: Ballot, now: Duration, edit outbox: Outbox) {
+  @highest_ballot = max(@highest_ballot, ballot)
+  if @term is some(term) and term.leader.ballot < ballot {
+    @term = none
+    @postpone_election(now)
+    outbox.notes.push(:stepped_down(ballot))
+  }
+}
+
+fn Tower.postpone_election(edit self, now: Duration) {
+  @election.reset(@plan.timing, @ledger.next_slot(), now)
+}
+
+// Missed batches are fetched from whoever passed the request on, which spares the leader's uplink.
+fn Tower.learn_from(
+  edit self,
+  asker: TowerId,
+  request: Request,
+  now: Duration,
+  edit outbox: Outbox,
+) {
+  if request is :accept(proposal) { @ledger.learn_from_votes(@acceptor, proposal) }
+  if @catch_up.should_fetch(@plan.timing, @ledger.next_slot(), request.round().slot, now) {
+    outbox.send(asker, :fetch(@ledger.next_slot()))
+  }
+}
+
+fn Tower.take_entries(
+  edit self,
+  sender: TowerId,
+  slot: Slot,
+  batches: [Batch],
+  now: Duration,
+  edit outbox: Outbox,
+) {
+  previous = @ledger.next_slot()
+  @ledger.learn_entries(slot, batches)
+  if previous < @ledger.next_slot() < @catch_up.target {
+    @catch_up.postpone(@plan.timing, now)
+    outbox.send(sender, :fetch(@ledger.next_slot()))
+  }
+}

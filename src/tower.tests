@@ -1,0 +1,92 @@
+import ./messages { Message, Round }
+import ./samples { ballot, batch, proposal, votes }
+
+fn one_of_five(id: TowerId) -> Tower {
+  Tower(id, Frozen.of(Plan { capacities: [1, 1, 1, 1, 1], groups: [[0], [1, 2, 3, 4]] }))
+}
+
+// What the tower sends in reply, and to whom.
+fn Tower.hear(
+  edit self,
+  from: TowerId,
+  message: Message,
+  now: Duration = 0s,
+) -> List<(TowerId, Message)> {
+  @receive(Envelope { from, to: @id, message }, now).envelopes.map(sent => (sent.to, sent.message))
+}
+
+fn accept(slot: Slot) -> Request { :accept(proposal(1, slot, "{slot}")) }
+
+fn elected_leader() -> Tower {
+  var tower = one_of_five(0)
+  _ = tower.tick(batch("0"), 0s)
+  round = Round { phase: :prepare, ballot: ballot(1), slot: 0 }
+  _ = tower.hear(1, :votes(Bundle { round, voters: [1, 2, 3] }))
+  tower
+}
+
+test "a leader sends a group one copy, and commits on a majority" {
+  var tower = elected_leader()
+  expect tower.tick(batch("0"), 0s).envelopes.map(sent => (sent.to, sent.message))
+    == [(2, :ask(accept(0), [1, 3, 4])), (0, :ask(accept(0), []))]
+  _ = tower.hear(2, :votes(votes(0, [2, 3])))
+  expect tower.ledger.batches.is_empty()
+  _ = tower.hear(0, :votes(votes(0, [0])))
+  expect tower.ledger.batches == [batch("0")]
+}
+
+test "a relay forwards a proposal, and returns one bundle" {
+  var tower = one_of_five(1)
+  expect tower.hear(0, :ask(accept(0), [2, 3]))
+    == [(2, :ask(accept(0), [])), (3, :ask(accept(0), []))]
+  expect tower.hear(3, :votes(votes(0, [3]))).is_empty()
+  expect tower.hear(2, :votes(votes(0, [2]))) == [(0, :votes(votes(0, [1, 3, 2])))]
+}
+
+test "a rejection is passed on while a relay waits, after it has answered, and after a crash" {
+  var tower = one_of_five(1)
+  rejection = Message.rejection(Rejection { refused: ballot(1), promised: ballot(7, 4) })
+  _ = tower.hear(0, :ask(accept(0), [2, 3]))
+  expect tower.hear(2, rejection) == [(0, rejection)]
+  expect tower.tick(batch(""), 100ms).notes == [:sent_partial_bundle]
+  expect tower.hear(3, rejection) == [(0, rejection)]
+  tower.restart(1s)
+  expect tower.hear(3, rejection) == [(0, rejection)]
+}
+
+test "a rejected leader steps down, and later campaigns above the rejection" {
+  var tower = elected_leader()
+  expect tower.hear(1, :rejection(Rejection { refused: ballot(1), promised: ballot(7, 4) }))
+    .is_empty()
+  expect tower.term is none
+  expect tower.tick(batch(""), tower.next_deadline()).notes == [:campaigned(ballot(8))]
+}
+
+test "a crash loses no promise, and no ballot is used twice" {
+  var tower = elected_leader()
+  tower.restart(0s)
+  expect tower.tick(batch(""), 4s).notes == [:campaigned(ballot(2))]
+  _ = tower.hear(3, :ask(:prepare(ballot(5, 3), 0), []))
+  tower.restart(5s)
+  expect tower.hear(1, :ask(accept(0), []))
+    == [(1, :rejection(Rejection { refused: ballot(1), promised: ballot(5, 3) }))]
+}
+
+test "a member fetches what it missed from its relay" {
+  var tower = one_of_five(2)
+  _ = tower.hear(1, :ask(accept(2), []))
+  expect tower.hear(3, :ask(accept(3), []), 1s).has((3, :fetch(0)))
+  expect tower.hear(3, :entries(0, [batch("0"), batch("1")]), 1s) == [(3, :fetch(2))]
+  _ = tower.hear(4, :ask(accept(4), []), 1s)
+  expect tower.hear(1, :fetch(2)) == [(1, :entries(2, [batch("2"), batch("3")]))]
+}
+
+test "a candidate that's behind gets no promise, and starts over once it has caught up" {
+  var voter = one_of_five(2), candidate = one_of_five(0)
+  _ = voter.hear(1, :entries(0, [batch("0")]))
+  _ = candidate.tick(batch(""), 0s)
+  expect voter.hear(0, :ask(:prepare(ballot(1), 0), [])).is_empty()
+  _ = candidate.hear(1, :entries(0, [batch("0")]))
+  expect candidate.tick(batch(""), 500ms).envelopes[0].message is :ask(request, _)
+    and request == :prepare(ballot(2), 1)
+}
