@@ -1,0 +1,99 @@
+// Simulated radio links. A message follows the quickest route, and each link on the way sends one
+// message at a time in each direction, so a busy link builds a queue.
+import random
+import ./messages { TowerId }
+
+pub const max_bits_per_second = 1_000_000_000_000
+
+pub type Rate = Int where 1 <= it <= max_bits_per_second
+
+// `loss` is the chance that a message is lost on this link, from 0 to 1.
+pub data Link { first: TowerId, second: TowerId, rate: Rate, delay: Duration, loss: F64 = 0 }
+
+// One direction of a link. `bytes` counts what has crossed it, including what arrived garbled.
+pub data Lane { link: Size, from: TowerId, to: TowerId, busy_until: Duration = 0s, bytes: Int = 0 }
+
+// Routes are chosen by how long a packet of this size takes on idle links.
+const typical_bytes = 500
+
+pub type Network {
+  links: List<Link>,
+  is_cut: List<Bool>,
+  pub readonly lanes: List<Lane>,
+  lanes_into: List<List<Size>>,
+  routes: Map<TowerId, List<Size?>>,  // For a destination, the lane that each tower sends on.
+  rng: random.Rng,
+}
+
+pub fn Network.new(tower_count: Size, links: [Link], seed: Int) -> Network {
+  var lanes = List<Lane>(), lanes_into = List.filled(tower_count, List<Size>())
+  for index, link in links {
+    for (from, to) in [(link.first, link.second), (link.second, link.first)] {
+      lanes_into[to].push(lanes.size)
+      lanes.push(Lane { link: index, from, to })
+    }
+  }
+
+  is_cut = List.filled(links.size, false)
+  Network { links: copy links, is_cut, lanes, lanes_into, routes: Map(), rng: random.new(seed) }
+}
+
+pub fn sending_time(bytes: Int, rate: Rate) -> Duration {
+  // A link is never faster than its capacity.
+  claim if 0 <= bytes <= 1 << 32 { result.micros() * rate >= bytes * 8_000_000 }
+
+  (bytes * 8_000_000).ceil_div(rate) * 1us
+}
+
+pub fn Network.set_cut(edit self, link: Size, is_cut: Bool) {
+  @is_cut[link] = is_cut
+  @routes.clear()
+}
+
+// Returns none if there's no route.
+pub fn Network.next_lane(edit self, from: TowerId, to: TowerId) -> Size? {
+  if not @routes.has(to) { @routes[to] = @routes_to(to) }
+  @routes[to][from]
+}
+
+// Queues a message, and returns when it reaches the far end.
+pub fn Network.transmit(edit self, lane: Size, bytes: Int, now: Duration) -> Duration {
+  link = @links[@lanes[lane].link]
+  sent_at = max(now, @lanes[lane].busy_until) + sending_time(bytes, link.rate)
+  @lanes[lane].busy_until = sent_at
+  sent_at + link.delay
+}
+
+// Ends a message's trip over a lane. Returns the tower that it reached, or none if it was lost.
+pub fn Network.arrive(edit self, lane: Size, bytes: Int) -> TowerId? {
+  link = @lanes[lane].link
+  if @is_cut[link] { return none }
+  @lanes[lane].bytes += bytes
+  if @rng.chance(@links[link].loss) { none } else { @lanes[lane].to }
+}
+
+// This is Dijkstra's algorithm, run backward from the destination.
+fn Network.routes_to(self, destination: TowerId) -> List<Size?> {
+  var routes = List<Size?>(), is_reached = List.filled(@lanes_into.size, false)
+  routes.grow_to(@lanes_into.size, none)
+  var frontier = Heap<Way>()
+  frontier.push(Way { time: 0s, from: destination, lane: none }, is_quicker)
+  while frontier.pop(is_quicker) is some(way) {
+    if is_reached[way.from] { continue }
+    is_reached[way.from] = true
+    routes[way.from] = way.lane
+    for index in @lanes_into[way.from] {
+      lane = @lanes[index]
+      if @is_cut[lane.link] or is_reached[lane.from] { continue }
+      link = @links[lane.link]
+      time = way.time + link.delay + sending_time(typical_bytes, link.rate)
+      frontier.push(Way { time, from: lane.from, lane: index }, is_quicker)
+    }
+  }
+
+  routes
+}
+
+data Way { time: Duration, from: TowerId, lane: Size? }
+
+fn is_quicker(a: Way, b: Way) -> Bool { a.time < b.time }
