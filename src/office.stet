@@ -1,0 +1,36 @@
+// The provider's office, which makes the changes. It hands a leader the ones that follow that
+// leader's ledger, so a change of leader neither loses a change nor repeats one.
+import ./messages { Batch, Change }
+
+pub data Order { time: Duration, change: Change }
+
+// A stream of made-up changes.
+pub data Load { start: Duration, count: Size, interval: Duration }
+
+// A load's changes go round this many subscribers.
+const load_subscribers = 1000
+
+pub type Office { pub readonly orders: List<Order>, batch_size: Size }
+
+// Leaves out whatever would come after `end`. Changes at the same time keep their order.
+pub fn Office.new(orders: [Order], loads: [Load], batch_size: Size, end: Duration) -> Office {
+  var all = orders.filter(order => order.time <= end), made = 0
+  for load in loads {
+    for index in 0..load.count {
+      time = load.start + load.interval * index
+      if time > end { break }
+      change = Change { subscriber: "sub-{made % load_subscribers}", setting: "plan-{made}" }
+      all.push(Order { time, change })
+      made += 1
+    }
+  }
+
+  all.sort_by(order => order.time)
+  Office { orders: all, batch_size }
+}
+
+// The changes that have been made by `now`, after the first `committed`.
+pub fn Office.batch_after(self, committed: Size, now: Duration) -> Batch {
+  next = @orders[committed..].first_items(@batch_size)
+  Frozen.of(next[..next.partition_point(order => order.time <= now)].map(order => order.change))
+}

@@ -1,0 +1,73 @@
+const sample = """
+  # Every kind of line.
+  towers hq a
+  towers b c
+  link hq a 128kbit 5ms   # the uplink
+  link b a 2Mbit 1ms loss 50%
+  group a b
+
+  run 1m
+  batch 4
+  relay-wait 1ms
+  retry 2ms
+  heartbeat 3ms
+  election 4ms
+  at 1s change ann fast
+  at 2s load 100 every 10ms
+  at 3s crash a
+  at 4s restart a
+  at 5s slow b 1s
+  at 6s cut a b
+  at 7s mend a hq
+  """
+
+test "every kind of line is read" {
+  expect parse(sample) == Scenario {
+    names: Set.of(["hq", "a", "b", "c"].map(name => "{name}")),
+    links: [
+      Link { first: 0, second: 1, rate: 128_000, delay: 5ms },
+      Link { first: 2, second: 1, rate: 2_000_000, delay: 1ms, loss: 0.5 },
+    ],
+    groups: [[1, 2]],
+    orders: [Order { time: 1s, change: Change { subscriber: "ann", setting: "fast" } }],
+    loads: [Load { start: 2s, count: 100, interval: 10ms }],
+    faults: [(3s, :crash(1)), (4s, :restart(1)), (5s, :slow(2, 1s)), (6s, :cut(1)), (7s, :mend(0))],
+    length: 1m,
+    batch_size: 4,
+    timing: Timing { relay_wait: 1ms, retry: 2ms, heartbeat: 3ms, election: 4ms },
+  }
+}
+
+test "the plan adds up each tower's links, and leaves no tower out" {
+  plan = parse(sample).plan()
+  expect plan.capacities == [128_000, 2_128_000, 2_000_000, 0]
+  expect plan.groups == [[1, 2], [0], [3]]
+}
+
+fn problem_in(line: Str) -> Text {
+  _ = parse("towers a b c\nlink a b 1Mbit 1ms\n{line}") catch e {
+    expect e.line_number == 3
+    return e.problem
+  }
+
+  "none"
+}
+
+test problem_in {
+  "towers a"                    => "a is already a tower"
+  "group a z"                   => "z isn't on an earlier towers line"
+  "group a b a"                 => "a is in this group twice"
+  "link a a 1Mbit 1ms"          => "a can't be linked to itself"
+  "link b a 1Mbit 1ms"          => "b and a are already linked"
+  "link a c 0bit 1ms"           => "0bit isn't a rate from 1bit to 1000Gbit"
+  "link a c 1bit 1ms loss 200%" => "200% isn't a loss from 0% to 100%"
+  "link a c"                    => "link needs: link TOWER TOWER RATE DELAY [loss PERCENT]"
+  "at 1s cut a c"               => "no earlier line links a and c"
+  "at soon crash a"             => "soon isn't a time, such as 250ms or 1.5s"
+  "at 1s explode a"             => "explode isn't a known word"
+  "crash a"                     => "crash needs: at TIME crash|restart TOWER"
+  "retry 0s"                    => "this time has to be at least 1us"
+  "batch 0"                     => "0 isn't a count from 1 to 2^56"
+}
+
+expect parse("# nothing") fails Mistake { line_number: none, .. }
