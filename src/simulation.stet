@@ -1,0 +1,166 @@
+// Runs the towers on a scenario's network, one event at a time. The same seed gives the same run.
+import ./cluster { Cluster, Output, Parcel }
+import ./ledger { Ledger }
+import ./messages { Batch, TowerId }
+import ./network { Lane, Network }
+import ./office { Office, Order }
+import ./outbox { Note }
+import ./plan { Plan }
+import ./scenario { Fault, Scenario }
+
+pub table Voting {
+  relayed
+  direct
+}
+
+pub data Sighting { time: Duration, tower: TowerId, note: Note }
+
+pub data Outcome {
+  orders: List<Order>,
+  commit_times: List<Duration>,  // For the orders that committed, which are always the first ones.
+  ledgers: List<Ledger>,
+  lanes: List<Lane>,
+  sightings: List<Sighting>,
+}
+
+type Event = fault(Fault) | wake(TowerId) | arrive(lane: Size, Parcel) | hand_over(Parcel)
+
+// Events at the same time happen in the order in which they were scheduled.
+data Scheduled { time: Duration, order: Int, event: Event }
+
+fn is_earlier(a: Scheduled, b: Scheduled) -> Bool { (a.time, a.order) < (b.time, b.order) }
+
+// The computer that a tower's rules run on. The tower's radios go on routing while it's down.
+data Host { is_up: Bool = true, lag: Duration = 0s, wake_at: Duration? = none }
+
+type Simulation {
+  cluster: Cluster,
+  network: Network,
+  office: Office,
+  hosts: List<Host>,
+  agenda: Heap<Scheduled> = Heap(),
+  scheduled: Int = 0,
+  now: Duration = 0s,
+  commit_times: List<Duration> = [],
+  sightings: List<Sighting> = [],
+}
+
+pub fn run(scenario: Scenario, voting: Voting, seed: Int) -> Outcome {
+  plan = match voting {
+    :relayed => scenario.plan()
+    :direct => scenario.plan().without_relays()
+  }
+
+  var simulation = Simulation(scenario, plan, seed)
+  simulation.run_until(scenario.length)
+  Outcome {
+    orders: simulation.office.orders,
+    commit_times: simulation.commit_times,
+    ledgers: simulation.cluster.towers.map(tower => tower.ledger),
+    lanes: simulation.network.lanes,
+    sightings: simulation.sightings,
+  }
+}
+
+fn Simulation.new(scenario: Scenario, plan: Plan, seed: Int) -> Simulation {
+  var simulation = Simulation {
+    cluster: Cluster(plan),
+    network: Network(plan.tower_count(), scenario.links, seed),
+    office: Office(scenario.orders, scenario.loads, scenario.batch_size, scenario.length),
+    hosts: List.filled(plan.tower_count(), Host {}),
+  }
+
+  for (time, fault) in scenario.faults { simulation.schedule(time, :fault(fault)) }
+  for tower in 0..plan.tower_count() { simulation.set_alarm(tower) }
+  simulation
+}
+
+fn Simulation.run_until(edit self, end: Duration) {
+  while @agenda.pop(is_earlier) is some(next) and next.time <= end {
+    @now = next.time
+    match next.event {
+      :fault(fault) => @inflict(fault)
+      :wake(tower) => @wake(tower)
+      :arrive(lane, parcel) => match @network.arrive(lane, parcel.bytes) {
+        some(tower) => @forward(tower, parcel)
+        none => @cluster.discard(parcel.ticket)
+      }
+      :hand_over(parcel) => @hand_over(parcel)
+    }
+  }
+}
+
+fn Simulation.schedule(edit self, time: Duration, event: Event) {
+  @agenda.push(Scheduled { time, order: @scheduled, event }, is_earlier)
+  @scheduled += 1
+}
+
+fn Simulation.inflict(edit self, fault: Fault) {
+  match fault {
+    :crash(tower) => (@hosts[tower].is_up, @hosts[tower].wake_at) = (false, none)
+    :restart(tower) => {
+      @hosts[tower].is_up = true
+      @cluster.restart(tower, @now)
+      @set_alarm(tower)
+    }
+    :slow(tower, lag) => @hosts[tower].lag = lag
+    :cut(link) => @network.set_cut(link, true)
+    :mend(link) => @network.set_cut(link, false)
+  }
+}
+
+// Moves a message on from the tower that it has reached.
+fn Simulation.forward(edit self, at: TowerId, parcel: Parcel) {
+  if at == parcel.to {
+    @schedule(@now + @hosts[at].lag, :hand_over(parcel))
+  } else if @network.next_lane(at, parcel.to) is some(lane) {
+    arrival = @network.transmit(lane, parcel.bytes, @now)
+    @schedule(arrival, :arrive(lane, parcel))
+  } else {
+    @cluster.discard(parcel.ticket)
+  }
+}
+
+fn Simulation.hand_over(edit self, parcel: Parcel) {
+  if @hosts[parcel.to].is_up {
+    output = @cluster.deliver(parcel.ticket, @now)
+    @carry_out(parcel.to, output)
+  }
+
+  @cluster.discard(parcel.ticket)
+}
+
+fn Simulation.wake(edit self, id: TowerId) {
+  if @hosts[id].wake_at != @now { return }  // The alarm was moved, or the tower has crashed.
+  @hosts[id].wake_at = none
+  tower = @cluster.towers[id]
+  waiting: Batch = if tower.is_idle_leader() {
+    @office.batch_after(tower.ledger.change_count, @now)
+  } else {
+    Frozen.of([])
+  }
+
+  output = @cluster.tick(id, waiting, @now)
+  @carry_out(id, output)
+}
+
+fn Simulation.carry_out(edit self, tower: TowerId, output: Output) {
+  for parcel in output.parcels { @forward(tower, parcel) }
+  for note in output.notes { @sightings.push(Sighting { time: @now, tower, note }) }
+  @commit_times.grow_to(@cluster.towers[tower].ledger.change_count, @now)
+  @set_alarm(tower)
+}
+
+// An alarm only ever moves earlier. One that rings too early finds nothing due, and is set again.
+fn Simulation.set_alarm(edit self, id: TowerId) {
+  tower = @cluster.towers[id]
+  var time = tower.next_deadline()
+  if tower.is_idle_leader() and @office.orders.get(tower.ledger.change_count) is some(next) {
+    time = min(time, next.time)
+  }
+
+  time = max(time, @now)
+  if @hosts[id].wake_at is some(earlier) and earlier <= time { return }
+  @hosts[id].wake_at = time
+  @schedule(time, :wake(id))
+}
