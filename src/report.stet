@@ -1,0 +1,127 @@
+// Sets a run with relays beside a run with direct voting.
+import unicode { format_table }
+import ./messages { Ballot }
+import ./outbox { Note }
+import ./scenario { Scenario }
+import ./simulation { Outcome }
+import ./units
+
+pub data Comparison { scenario: Scenario, relayed: Outcome, direct: Outcome }
+
+pub fn Comparison.summary(self) -> Text {
+  towers = @scenario.names.size
+  heading = "{towers.with_noun("tower", "towers")}, majority {towers / 2 + 1}, "
+    + "{@relayed.orders.size.with_noun("change", "changes")} in {@scenario.length}"
+  rows = [
+    ["", "relayed", "direct"],
+    @row("changes committed", run => run.commit_times.size.with_commas()),
+    @row("towers that have them all", run => towers_up_to_date(run).with_commas()),
+    @row("median time to commit", run => time_to_commit(run, percentile: 50)),
+    @row("longest time to commit", run => time_to_commit(run, percentile: 100)),
+    @row("bytes on {@scenario.name(0)}'s links", run => leader_bytes(run).with_commas()),
+    @row("bytes on all links", run => run.lanes.sum(lane => lane.bytes).with_commas()),
+    @row("elections won", run => count_notes(run, note => note is :elected(_))),
+    @row("retries", run => count_notes(run, note => note is :retried)),
+    @row("partial bundles", run => count_notes(run, note => note is :sent_partial_bundle)),
+    @row("relays bypassed", run => count_notes(run, note => note is :bypassed(_))),
+    @row("repeated votes ignored", run => repeated_votes(run).with_commas()),
+    @row("rejections relayed", run => count_notes(run, note => note is :relayed_rejection(_))),
+  ]
+  "{heading}\n\n{format_table(rows, [:left, :right, :right])}"
+}
+
+fn Comparison.row(self, label: Str, measure: fn(Outcome) -> Text) -> List<Text> {
+  [label, measure(@relayed), measure(@direct)]
+}
+
+fn towers_up_to_date(run: Outcome) -> Int {
+  run.ledgers.count(ledger => ledger.change_count == run.commit_times.size)
+}
+
+fn time_to_commit(run: Outcome, percentile: Int) -> Text {
+  if run.commit_times.is_empty() { return "-" }
+  waits = List.filled_by(run.commit_times.size, at => run.commit_times[at] - run.orders[at].time)
+  seconds(waits.sorted()[(waits.size * percentile).ceil_div(100) - 1])
+}
+
+fn leader_bytes(run: Outcome) -> Int {
+  run.lanes.filter(lane => lane.from == 0 or lane.to == 0).sum(lane => lane.bytes)
+}
+
+fn count_notes(run: Outcome, is_counted: fn(Note) -> Bool) -> Text {
+  run.sightings.count(sighting => is_counted(sighting.note)).with_commas()
+}
+
+fn repeated_votes(run: Outcome) -> Int {
+  run.sightings.sum(sighting => if sighting.note is :ignored_repeats(count) { count } else { 0 })
+}
+
+// A row for each direction of each link.
+pub fn Comparison.links(self) -> Text {
+  var rows: List<List<Text>> = [
+    ["link", "capacity", "relayed bytes", "busy", "direct bytes", "busy"],
+  ]
+  for at, lane in @relayed.lanes {
+    rate = @scenario.links[lane.link].rate
+    capacity_bytes = F64(rate) / 8 * @scenario.length.float_seconds()
+    var row: List<Text> = [
+      "{@scenario.name(lane.from)} > {@scenario.name(lane.to)}",
+      units.format_rate(rate),
+    ]
+    for bytes in [lane.bytes, @direct.lanes[at].bytes] {
+      row.extend([bytes.with_commas(), "{(100 * F64(bytes) / capacity_bytes).to_fixed(1)}%"])
+    }
+
+    rows.push(row)
+  }
+
+  format_table(rows, [:left, :right, :right, :right, :right, :right])
+}
+
+// Each change, and when it committed in each run.
+pub fn Comparison.changes(self) -> Text {
+  var rows: List<List<Text>> = [["subscriber", "setting", "made", "relayed", "direct"]]
+  for at, order in @relayed.orders {
+    times = @row(seconds(order.time), run => run.commit_times.get(at).map(seconds) else "-")
+    rows.push([order.change.subscriber, order.change.setting] + times)
+  }
+
+  format_table(rows, [:left, :left, :right, :right, :right])
+}
+
+// Each subscriber's setting at the end of the run with relays.
+pub fn Comparison.settings(self) -> Text {
+  ledger = @relayed.ledgers.max_by(each => each.change_count) else panic("a scenario has a tower")
+  var rows: List<List<Text>> = [["subscriber", "setting"]]
+  for subscriber, setting in ledger.settings() { rows.push([subscriber, setting]) }
+  format_table(rows, [])
+}
+
+// What the towers did in the run with relays.
+pub fn Comparison.events(self) -> Text {
+  var rows: List<List<Text>> = [["time", "tower", "event"]]
+  for sighting in @relayed.sightings {
+    rows.push([seconds(sighting.time), @scenario.name(sighting.tower), @describe(sighting.note)])
+  }
+
+  format_table(rows, [:right])
+}
+
+fn Comparison.describe(self, note: Note) -> Text {
+  match note {
+    :campaigned(ballot) => "campaigns with {@ballot_name(ballot)}"
+    :elected(ballot) => "leads with {@ballot_name(ballot)}"
+    :stepped_down(higher) => "steps down for {@ballot_name(higher)}"
+    :retried => "asks again for the missing votes"
+    :bypassed(relay) => "bypasses the relay {@scenario.name(relay)}"
+    :sent_partial_bundle => "sends a partial bundle"
+    :ignored_repeats(count) => "ignores {count.with_noun("repeated vote", "repeated votes")}"
+    :relayed_rejection(higher) => "relays a rejection that carries {@ballot_name(higher)}"
+  }
+}
+
+fn Comparison.ballot_name(self, ballot: Ballot) -> Text {
+  "ballot {ballot.number}.{@scenario.name(ballot.leader)}"
+}
+
+fn seconds(time: Duration) -> Text { "{time.float_seconds().to_fixed(3)}s" }
