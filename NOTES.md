@@ -13,3 +13,23 @@
 5. Each change commits once, in the order in which it was made.
 6. While a majority of towers can reach each other, slow members and failed relays don't stop commits.
 7. No link is reported to carry more than its capacity allows.
+
+## Other rules that a user would notice
+- A crashed tower keeps its promises, votes and ledger. Its radios go on routing other towers'
+  messages, so cut its links to take the whole site down.
+- Messages take the quickest route. Queues have no limit, so an overloaded link delays and doesn't
+  drop. A message is lost if its link is cut when it would arrive, or if it has no route.
+- A link's bytes are the encoded messages that finished crossing it, lost ones included, plus 28 bytes
+  of headers for each packet.
+- A tower's share of relay turns follows the total capacity of its links, whether they're cut or not.
+- A relay that hasn't answered by the retry time is bypassed until a vote of its own arrives.
+- A leader's first retry goes through relays, and later ones go straight to the missing towers.
+- A relay passes a rejection on at once, in a message of its own, and never holds it for a bundle.
+- One batch is in flight at a time, and a heartbeat is an empty batch. Followers learn of a commit
+  from the next proposal, so a run that ends while it's busy shows most towers a batch behind.
+- A tower fetches batches that it missed from whoever last passed it a request.
+- Each tower waits a tenth of the election time longer than the one listed before it. A tower's wait
+  doubles with each campaign of its own, up to 16 times, until something commits.
+- A tower that campaigned while it was cut off deposes the leader when it returns. It can't win while
+  its ledger is behind, so commits can pause for an election timeout.
+- A load's changes go round the subscribers sub-0 to sub-999. Changes after the end of the run are left out.
