@@ -1,4 +1,5 @@
 // What a tower has promised and voted for. This survives a crash.
+import ./history { History }
 import ./messages { Ballot, Bundle, Proposal, Rejection, Request, Slot, TowerId, no_ballot }
 
 // `votes` has the latest vote in each slot.
@@ -13,6 +14,11 @@ pub fn Acceptor.rejection(self, ballot: Ballot) -> Rejection? {
 // Votes for a request that `rejection` has let through.
 pub fn Acceptor.vote(edit self, voter: TowerId, request: Request) -> Bundle {
   require request.round().ballot >= @promised
+  claim (old self).leads_to(self, request)
+  claim result.round == request.round()
+  claim every history: History {
+    if @is_true_to(history, voter) { history.backs_bundle(result) }
+  }
 
   round = request.round()
   @promised = round.ballot
@@ -24,6 +30,34 @@ pub fn Acceptor.vote(edit self, voter: TowerId, request: Request) -> Bundle {
     :accept(proposal) => {
       @votes[proposal.slot] = proposal
       Bundle { round, voters: [voter] }
+    }
+  }
+}
+
+// The history has this tower's promise and votes, and no later vote of its own.
+pub spec fn Acceptor.is_true_to(self, history: History, id: TowerId) -> Bool {
+  id < history.promised.size
+    and history.promised[id] == @promised
+    and (every slot, vote in @votes {
+      vote.slot == slot
+        and vote.ballot <= @promised
+        and history.proposals.has(vote)
+        and history.has_voted(id, vote.ballot, slot)
+    })
+    and every cast in history.casts {
+      if cast.tower == id {
+        @votes.get(cast.slot) is some(vote) and vote.ballot >= cast.ballot
+      }
+    }
+}
+
+// What a vote for the request does to an acceptor.
+pub spec fn Acceptor.leads_to(self, later: Acceptor, request: Request) -> Bool {
+  @promised <= later.promised and later.promised == request.round().ballot and every slot: Slot {
+    if request is :accept(proposal) and proposal.slot == slot {
+      later.votes.get(slot) == proposal
+    } else {
+      later.votes.get(slot) == @votes.get(slot)
     }
   }
 }

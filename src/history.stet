@@ -119,3 +119,7 @@ pub spec fn History.backs(self, message: Message) -> Bool {
 pub spec fn History.backs_all(self, envelopes: [Envelope]) -> Bool {
   every envelope in envelopes { @backs(envelope.message) }
 }
+
+pub spec fn History.with_proposal(self, proposal: Proposal) -> History {
+  History { ..self, proposals: @proposals + [proposal] }
+}

@@ -1,7 +1,10 @@
 // How a tower wins a ballot and then commits batches under it, one slot at a time. Changes that
 // arrive meanwhile wait for the next batch, so a leader never runs far ahead of its links.
+import ./history { History, outcomes_last, safety_lasts }
 import ./messages { Ballot, Batch, Bundle, Proposal, Request, Slot, TowerId }
 import ./tally { Tally }
+
+part proofs/leader
 
 pub data Pending { proposal: Proposal, votes: Tally }
 
@@ -43,20 +46,58 @@ pub fn Leader.has_vote_of(self, tower: TowerId) -> Bool {
 // An earlier leader may have committed a batch in this slot. If so, it's the one with the highest
 // ballot that a majority reported.
 pub fn Leader.inherited(self) -> Proposal? {
+  claim if result is some(vote) { @earlier_votes.has(vote) and vote.slot == @slot }
+  claim every vote in @earlier_votes {
+    if vote.slot == @slot { result is some(highest) and highest.ballot >= vote.ballot }
+  }
+
   @earlier_votes.filter(vote => vote.slot == @slot).max_by(vote => vote.ballot)
 }
 
 // Proposes `batch`, unless the slot has an inherited one.
 pub fn Leader.propose(edit self, batch: Batch) {
   require @is_idle()
+  claim @ballot == old @ballot
+  claim @pending is some(pending)
+    and pending.proposal.ballot == @ballot
+    and every history: History {
+      if history.is_sound() and (old self).is_true_to(history) {
+        history.with_proposal(pending.proposal).is_sound()
+          and @is_true_to(history.with_proposal(pending.proposal))
+      }
+    }
 
   safe_batch = if @inherited() is some(vote) { vote.batch } else { batch }
   proposal = Proposal { ballot: @ballot, slot: @slot, batch: safe_batch }
+  prove every history: History {
+    if history.is_sound() and @is_true_to(history) { history.with_proposal(proposal).is_sound() }
+  } by {
+    proposing_is_sound(self, history, proposal)
+  }
+
+  prove every history: History {
+    every slot: Slot {
+      if history.is_won(@ballot, slot) { history.with_proposal(proposal).is_won(@ballot, slot) }
+    }
+  } by {
+    outcomes_last(history, history.with_proposal(proposal), @ballot, slot)
+  }
+
   @pending = Pending { proposal, votes: Tally(@promises.has_voted.size) }
 }
 
 // Counts a bundle's votes if they're for the open request, and ignores any others.
 pub fn Leader.count(edit self, bundle: Bundle) -> Count {
+  claim @ballot == old @ballot
+  claim every history: History {
+    if (old self).is_true_to(history) and history.backs_bundle(bundle) {
+      @is_true_to(history)
+        and if result.decision is some(:committed(proposal)) {
+          history.is_committed(proposal.slot, proposal.batch)
+        }
+    }
+  }
+
   request = @request() else return Count {}
   if bundle.round != request.round() { return Count {} }
   if @is_elected() { @count_votes(bundle) } else { @count_promises(bundle) }
@@ -74,7 +115,40 @@ fn Leader.count_votes(edit self, bundle: Bundle) -> Count {
   if not pending.votes.has_majority() { return Count { repeats } }
 
   proposal = pending.proposal
+  prove every history: History {
+    if all_voted(pending.votes, history, @ballot, @slot) { history.is_won(@ballot, @slot) }
+  } by {
+    majority_wins(pending.votes, history, @ballot, @slot)
+  }
+
   @pending = none
   @slot += 1
   Count { repeats, decision: :committed(proposal) }
+}
+
+// Each promise and vote that the leader has counted is real, and it has won all its earlier slots.
+pub spec fn Leader.is_true_to(self, history: History) -> Bool {
+  @promises.has_voted.size == history.promised.size
+    and (every tower, has_promised in @promises.has_voted {
+      if has_promised { history.has_promised(tower, @ballot, @slot, @earlier_votes) }
+    })
+    and (every vote in @earlier_votes { history.proposals.has(vote) and vote.ballot <= @ballot })
+    and (every proposal in history.proposals {
+      if proposal.ballot == @ballot {
+        proposal.slot < @slot and history.is_won(@ballot, proposal.slot)
+          or @pending is some(pending) and pending.proposal == proposal
+      }
+    })
+    and if @pending is some(pending) {
+      history.proposals.has(pending.proposal)
+        and pending.proposal.ballot == @ballot
+        and pending.proposal.slot == @slot
+        and all_voted(pending.votes, history, @ballot, @slot)
+    }
+}
+
+pub spec fn all_voted(tally: Tally, history: History, ballot: Ballot, slot: Slot) -> Bool {
+  tally.has_voted.size == history.promised.size and every tower, has_voted in tally.has_voted {
+    if has_voted { history.has_voted(tower, ballot, slot) }
+  }
 }

@@ -1,5 +1,6 @@
 // The batches that a tower knows to be committed, in order and with no gaps. This survives a crash.
 import ./acceptor { Acceptor }
+import ./history { History }
 import ./messages { Batch, Change, Proposal, Slot }
 
 // A tower that's catching up gets this many slots at a time, so that it doesn't hog a link.
@@ -13,19 +14,51 @@ pub fn Ledger.next_slot(self) -> Slot { @batches.size }
 
 // Records a committed batch, unless it's known already or would leave a gap.
 pub fn Ledger.learn(edit self, slot: Slot, batch: Batch) {
+  claim @batches == if slot == old @batches.size { old @batches + [batch] } else { old @batches }
+
   if slot != @next_slot() { return }
   @batches.push(batch)
   @change_count += batch.size
 }
 
 pub fn Ledger.learn_entries(edit self, first_slot: Slot, batches: [Batch]) {
-  for offset, batch in batches { @learn(first_slot + offset, batch) }
+  claim (old @batches).is_prefix_of(@batches)
+  claim every history: History {
+    if history.backs_batches(0, old @batches) and history.backs_batches(first_slot, batches) {
+      history.backs_batches(0, @batches)
+    }
+  }
+
+  for offset, batch in batches {
+    invariant (old @batches).is_prefix_of(@batches)
+    invariant every slot in (old @batches.size)..@batches.size {
+      first_slot <= slot < first_slot + offset and @batches[slot] == batches[slot - first_slot]
+    }
+
+    @learn(first_slot + offset, batch)
+  }
 }
 
 // A leader proposes a slot only when a majority has voted for its previous one. So a proposal shows
 // that the earlier votes under the same ballot are committed, and no commit message is needed.
 pub fn Ledger.learn_from_votes(edit self, acceptor: Acceptor, latest: Proposal) {
+  claim (old @batches).is_prefix_of(@batches)
+  claim every slot in (old @batches.size)..@batches.size {
+    slot < latest.slot
+      and acceptor.votes.get(slot) is some(vote)
+      and vote.ballot == latest.ballot
+      and vote.batch == @batches[slot]
+  }
+
   for slot in @next_slot()..latest.slot {
+    invariant (old @batches).is_prefix_of(@batches)
+    invariant every learned in (old @batches.size)..@batches.size {
+      learned < latest.slot
+        and acceptor.votes.get(learned) is some(vote)
+        and vote.ballot == latest.ballot
+        and vote.batch == @batches[learned]
+    }
+
     vote = acceptor.votes.get(slot) else return
     if vote.ballot != latest.ballot { return }
     @learn(slot, vote.batch)
@@ -33,6 +66,8 @@ pub fn Ledger.learn_from_votes(edit self, acceptor: Acceptor, latest: Proposal) 
 }
 
 pub fn Ledger.entries_from(self, slot: Slot) -> List<Batch> {
+  claim every offset, batch in result { @batches.get(slot + offset) == batch }
+
   if slot >= @next_slot() { return [] }
   copy @batches[slot..].first_items(slots_per_fetch)
 }

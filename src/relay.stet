@@ -1,6 +1,7 @@
 // Gathers members' votes into bundles for the leader. Rejections never come here, so they never
 // wait.
-import ./messages { Bundle, TowerId }
+import ./history { History }
+import ./messages { Bundle, Proposal, TowerId }
 
 // One round's votes that haven't been sent yet, and the members that haven't been heard from.
 pub data Gathering { unsent: Bundle, missing: List<TowerId>, deadline: Duration }
@@ -12,6 +13,10 @@ pub fn Relay.new(wait: Duration) -> Relay { Relay { wait, gatherings: [] } }
 // Starts waiting for members, with the relay's own vote in hand. A tower may be asked to relay one
 // round twice, by a retry or for two groups, and then it waits for both lists.
 pub fn Relay.open(edit self, own_vote: Bundle, members: [TowerId], now: Duration) {
+  claim every history: History {
+    if (old self).is_true_to(history) and history.backs_bundle(own_vote) { @is_true_to(history) }
+  }
+
   if edit @gatherings.first_where(each => each.unsent.round == own_vote.round) is some(gathering) {
     merge(edit gathering.unsent, own_vote)
     for member in members { gathering.missing.push_unique(member) }
@@ -22,6 +27,12 @@ pub fn Relay.open(edit self, own_vote: Bundle, members: [TowerId], now: Duration
 
 // Returns a bundle to send if these are the round's last votes, or if the relay no longer waits.
 pub fn Relay.collect(edit self, votes: Bundle) -> Bundle? {
+  claim every history: History {
+    if (old self).is_true_to(history) and history.backs_bundle(votes) {
+      @is_true_to(history) and if result is some(bundle) { history.backs_bundle(bundle) }
+    }
+  }
+
   at = @gatherings.find_where(each => each.unsent.round == votes.round) else return votes
   edit gathering = @gatherings[at]
   merge(edit gathering.unsent, votes)
@@ -32,6 +43,12 @@ pub fn Relay.collect(edit self, votes: Bundle) -> Bundle? {
 // Returns the partial bundles that have waited long enough. Stragglers get another wait, so that
 // they share a bundle too, and the relay gives up on a round after a wait that brought no votes.
 pub fn Relay.flush(edit self, now: Duration) -> List<Bundle> {
+  claim every history: History {
+    if (old self).is_true_to(history) {
+      @is_true_to(history) and every bundle in result { history.backs_bundle(bundle) }
+    }
+  }
+
   @gatherings.retain(each => now < each.deadline or not each.unsent.voters.is_empty())
   var partial = List<Bundle>()
   for edit gathering in @gatherings {
@@ -49,6 +66,29 @@ pub fn Relay.next_deadline(self) -> Duration? {
 }
 
 fn merge(edit bundle: Bundle, other: Bundle) {
+  claim bundle.round == old bundle.round
+  claim every voter: TowerId {
+    bundle.voters.has(voter) == ((old bundle.voters).has(voter) or other.voters.has(voter))
+  }
+
+  claim every vote: Proposal {
+    bundle.earlier_votes.has(vote)
+      == ((old bundle.earlier_votes).has(vote) or other.earlier_votes.has(vote))
+  }
+
+  claim every history: History {
+    if history.backs_bundle(old bundle)
+        and history.backs_bundle(other)
+        and other.round == bundle.round {
+      history.backs_bundle(bundle)
+    }
+  }
+
   for voter in other.voters { bundle.voters.push_unique(voter) }
   for vote in other.earlier_votes { bundle.earlier_votes.push_unique(vote) }
+}
+
+// The relay holds only votes that were really cast.
+pub spec fn Relay.is_true_to(self, history: History) -> Bool {
+  every gathering in @gatherings { history.backs_bundle(gathering.unsent) }
 }
