@@ -1,6 +1,8 @@
 // What a tower has promised and voted for. This survives a crash.
 import ./history { History }
-import ./messages { Ballot, Bundle, Proposal, Rejection, Request, Slot, TowerId, no_ballot }
+import ./messages {
+  Ballot, Bundle, Message, Proposal, Rejection, Request, Slot, TowerId, no_ballot,
+}
 
 // `votes` has the latest vote in each slot.
 pub type Acceptor { pub readonly promised: Ballot, pub readonly votes: Map<Slot, Proposal> }
@@ -60,4 +62,13 @@ pub spec fn Acceptor.leads_to(self, later: Acceptor, request: Request) -> Bool {
       later.votes.get(slot) == @votes.get(slot)
     }
   }
+}
+
+// A message leaves an acceptor alone, or else gets its vote without breaking its promise.
+pub spec fn Acceptor.may_become(self, later: Acceptor, message: Message) -> Bool {
+  identical(self, later) or message is :ask(request, _) and @leads_to(later, request)
+}
+
+pub spec fn Acceptor.voted_for_proposals(self, history: History) -> Bool {
+  every slot, vote in @votes { vote.slot == slot and history.proposals.has(vote) }
 }

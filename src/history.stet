@@ -123,3 +123,13 @@ pub spec fn History.backs_all(self, envelopes: [Envelope]) -> Bool {
 pub spec fn History.with_proposal(self, proposal: Proposal) -> History {
   History { ..self, proposals: @proposals + [proposal] }
 }
+
+// Only this tower has promised, voted or proposed in between.
+pub spec fn History.steps_to(self, later: History, actor: TowerId) -> Bool {
+  @leads_to(later)
+    and (every tower, ballot in @promised { tower == actor or later.promised[tower] == ballot })
+    and (every cast in later.casts { @casts.has(cast) or cast.tower == actor })
+    and every proposal in later.proposals {
+      @proposals.has(proposal) or proposal.ballot.leader == actor
+    }
+}

@@ -2,6 +2,7 @@
 // returns what to send, even to itself, so it knows nothing of the network.
 import ./acceptor { Acceptor }
 import ./dispatcher { Dispatcher }
+import ./history { History, outcomes_last }
 import ./leader { Leader }
 import ./ledger { Ledger }
 import ./messages { Ballot, Batch, Bundle, Envelope, Rejection, Request, Slot, TowerId, no_ballot }
@@ -9,6 +10,8 @@ import ./outbox { Outbox }
 import ./plan { Plan }
 import ./relay { Relay }
 import ./timers { CatchUp, ElectionTimer }
+
+part proofs/tower
 
 // A campaign, and the time as leader that follows if it's won.
 pub data Term { leader: Leader, dispatcher: Dispatcher }
@@ -62,6 +65,11 @@ pub fn Tower.next_deadline(self) -> Duration {
 
 // Does whatever is due. `waiting` has the changes that follow those in this tower's ledger.
 pub fn Tower.tick(edit self, waiting: Batch, now: Duration) -> Outbox {
+  claim @id == old @id and identical(@acceptor, old @acceptor) and @ledger == old @ledger
+  claim every history: History {
+    if history.is_sound() and (old self).is_true_to(history) { @has_led_soundly(history, result) }
+  }
+
   var outbox = Outbox { from: @id }
   for bundle in @relay.flush(now) {
     outbox.notes.push(:sent_partial_bundle)
@@ -88,6 +96,15 @@ fn Tower.campaign(edit self, now: Duration, edit outbox: Outbox) {
 }
 
 fn Tower.lead(edit self, waiting: Batch, now: Duration, edit outbox: Outbox) {
+  claim identical(self, Tower { ..old self, term: @term })
+  claim every history: History {
+    if history.is_sound()
+        and (old self).is_true_to(history)
+        and history.backs_all(old outbox.envelopes) {
+      @has_led_soundly(history, outbox)
+    }
+  }
+
   edit term = @term else return
   has_work = term.leader.is_idle() and (waiting.size > 0 or term.leader.inherited() is not none)
   if not has_work and now < term.dispatcher.deadline { return }
@@ -121,6 +138,20 @@ pub fn Tower.receive(edit self, envelope: Envelope, now: Duration) -> Outbox {
   // No tower goes on leading under a lower ballot than a rejection has told it of.
   claim if envelope.message is :rejection(rejection) and @term is some(term) {
     term.leader.ballot >= rejection.promised
+  }
+
+  claim @id == old @id and (old @ledger.batches).is_prefix_of(@ledger.batches)
+  claim (old @acceptor).may_become(@acceptor, envelope.message)
+
+  // This holds for a history that already has any vote that the tower casts here.
+  claim every history: History {
+    if history.is_sound()
+        and history.backs(envelope.message)
+        and (old self).is_true_to(history)
+        and (old @acceptor).voted_for_proposals(history)
+        and @acceptor.is_true_to(history, @id) {
+      @is_true_to(history) and history.backs_all(result.envelopes)
+    }
   }
 
   var outbox = Outbox { from: @id }
@@ -234,4 +265,38 @@ fn Tower.take_entries(
     @catch_up.postpone(@plan.timing, now)
     outbox.send(sender, :fetch(@ledger.next_slot()))
   }
+}
+
+// All that the tower knows is so. This leaves out its acceptor, whose votes make the history.
+pub spec fn Tower.is_true_to(self, history: History) -> Bool {
+  @plan.capacities.size == history.promised.size
+    and history.backs_batches(0, @ledger.batches)
+    and @relay.is_true_to(history)
+    and (every proposal in history.proposals {
+      if proposal.ballot.leader == @id { proposal.ballot <= @highest_ballot }
+    })
+    and if @term is some(term) {
+      term.leader.ballot.leader == @id
+        and term.leader.ballot <= @highest_ballot
+        and term.leader.is_true_to(history)
+    }
+}
+
+// The history once it has the tower's pending proposal.
+pub spec fn Tower.extend(self, history: History) -> History {
+  if @term is some(term)
+      and term.leader.pending is some(pending)
+      and not history.proposals.has(pending.proposal) {
+    history.with_proposal(pending.proposal)
+  } else {
+    history
+  }
+}
+
+pub spec fn Tower.has_led_soundly(self, history: History, outbox: Outbox) -> Bool {
+  later = @extend(history)
+  later.is_sound()
+    and history.steps_to(later, @id)
+    and @is_true_to(later)
+    and later.backs_all(outbox.envelopes)
 }

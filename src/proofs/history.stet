@@ -55,7 +55,10 @@ pub proof fn safety_lasts(history: History, later: History, proposal: Proposal) 
 }
 
 pub proof fn commits_last(history: History, later: History, slot: Int, batches: [Batch]) {
+  about history.leads_to(later), history.backs_batches(slot, batches)
+
   require history.leads_to(later), history.backs_batches(slot, batches)
+
   claim later.backs_batches(slot, batches)
 
   prove every won in history.proposals {
@@ -66,12 +69,18 @@ pub proof fn commits_last(history: History, later: History, slot: Int, batches: 
 }
 
 pub proof fn bundles_stay_true(history: History, later: History, bundle: Bundle) {
+  about history.leads_to(later), history.backs_bundle(bundle)
+
   require history.leads_to(later), history.backs_bundle(bundle)
+
   claim later.backs_bundle(bundle)
 }
 
 pub proof fn messages_stay_true(history: History, later: History, message: Message) {
+  about history.leads_to(later), history.backs(message)
+
   require history.leads_to(later), history.backs(message)
+
   claim later.backs(message)
 
   if message is :votes(bundle) { bundles_stay_true(history, later, bundle) }
