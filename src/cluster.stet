@@ -1,9 +1,14 @@
 // All the towers, and the messages on their way between them. A network only handles tickets, so it
 // can delay, reorder, repeat or lose a message, but it can't change or forge one.
-import ./messages { Batch, Envelope, TowerId }
+import ./history {
+  Cast, History, commits_agree, later_proposals_agree, messages_stay_true, soundness_lasts,
+}
+import ./messages { Batch, Envelope, Message, Proposal, Slot, TowerId, no_ballot }
 import ./outbox { Note, Outbox }
 import ./plan { Plan }
-import ./tower { Tower }
+import ./tower { Tower, knowledge_lasts }
+
+part proofs/cluster
 
 pub type Ticket = Size
 
@@ -16,16 +21,59 @@ pub type Cluster {
   pub readonly towers: List<Tower>,
   in_flight: Map<Ticket, Envelope>,
   next_ticket: Ticket,
+  history: ProofOnly<History>,
+}
+  claim is_true_to(@history, @towers, @in_flight)
+
+  // No tower takes back or alters a batch that it has committed.
+  claim every method {
+    @towers.size == old @towers.size and every id, tower in old @towers {
+      tower.ledger.batches.is_prefix_of(@towers[id].ledger.batches)
+    }
+  }
+
+// No two towers disagree about a committed batch.
+pub proof fn ledgers_agree(cluster: Cluster, a: TowerId, b: TowerId, slot: Slot) {
+  require a < cluster.towers.size, slot < cluster.towers[a].ledger.batches.size
+  require b < cluster.towers.size, slot < cluster.towers[b].ledger.batches.size
+  claim cluster.towers[a].ledger.batches[slot] == cluster.towers[b].ledger.batches[slot]
+
+  commits_agree(
+    cluster.history,
+    slot,
+    cluster.towers[a].ledger.batches[slot],
+    cluster.towers[b].ledger.batches[slot],
+  )
+}
+
+// If any tower has committed a batch, more than half of all towers hold a vote for that very batch.
+pub proof fn commits_have_a_majority(cluster: Cluster, id: TowerId, slot: Slot) {
+  require id < cluster.towers.size, slot < cluster.towers[id].ledger.batches.size
+  claim 2 * cluster.towers.count(
+    voter => voter.acceptor.votes.get(slot) is some(vote)
+      and vote.batch == cluster.towers[id].ledger.batches[slot]
+  ) > cluster.towers.size
+
+  spec batch = cluster.towers[id].ledger.batches[slot]
+  prove cluster.history.is_committed(slot, batch)
+  if cluster.history.proposals.first_where(
+    each => each.slot == slot and each.batch == batch and cluster.history.is_won(each.ballot, slot)
+  ) is some(won) {
+    votes_are_kept(cluster, won)
+  }
 }
 
 pub fn Cluster.new(plan: Plan) -> Cluster {
   shared_plan = Frozen.of(plan)
   towers = List.filled_by(plan.tower_count(), id => Tower(id, shared_plan))
-  Cluster { towers, in_flight: Map(), next_ticket: 0 }
+  spec start = History { promised: towers.map(_ => no_ballot), casts: [], proposals: [] }
+  Cluster { towers, in_flight: Map(), next_ticket: 0, history: proof_only(start) }
 }
 
 pub fn Cluster.tick(edit self, id: TowerId, waiting: Batch, now: Duration) -> Output {
   outbox = @towers[id].tick(waiting, now)
+  @history = proof_only(@towers[id].extend(@history))
+  proof others_stay_true(old self, @history, id, @towers[id])
   @post(outbox)
 }
 
@@ -33,6 +81,9 @@ pub fn Cluster.tick(edit self, id: TowerId, waiting: Batch, now: Duration) -> Ou
 pub fn Cluster.deliver(edit self, ticket: Ticket, now: Duration) -> Output {
   envelope = @in_flight.get(ticket) else panic("a discarded message can't be delivered")
   outbox = @towers[envelope.to].receive(envelope, now)
+  @history = proof_only(with_answer(@history, @towers[envelope.to], envelope.message))
+  proof answering_is_sound(old self, @towers[envelope.to], envelope.message)
+  proof others_stay_true(old self, @history, envelope.to, @towers[envelope.to])
   @post(outbox)
 }
 
@@ -41,8 +92,12 @@ pub fn Cluster.discard(edit self, ticket: Ticket) { _ = @in_flight.swap_remove(t
 pub fn Cluster.restart(edit self, id: TowerId, now: Duration) { @towers[id].restart(now) }
 
 fn Cluster.post(edit self, take outbox: Outbox) -> Output {
+  proved require @history.backs_all(outbox.envelopes)
+
   var parcels = List<Parcel>()
   for envelope in outbox.envelopes {
+    invariant every _, sent in @in_flight { @history.backs(sent.message) }
+
     bytes = envelope.message.wire_bytes()
     parcels.push(Parcel { ticket: @next_ticket, from: envelope.from, to: envelope.to, bytes })
     @in_flight[@next_ticket] = envelope

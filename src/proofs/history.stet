@@ -86,3 +86,18 @@ pub proof fn messages_stay_true(history: History, later: History, message: Messa
   if message is :votes(bundle) { bundles_stay_true(history, later, bundle) }
   if message is :entries(slot, batches) { commits_last(history, later, slot, batches) }
 }
+
+pub proof fn soundness_lasts(history: History, later: History) {
+  require history.is_sound(), history.leads_to(later), later.proposals == history.proposals
+  claim later.is_sound()
+
+  prove every each in history.proposals { later.is_safe(each) } by {
+    safety_lasts(history, later, each)
+  }
+
+  prove every each in history.proposals {
+    if history.is_won(each.ballot, each.slot) { later.is_won(each.ballot, each.slot) }
+  } by {
+    outcomes_last(history, later, each.ballot, each.slot)
+  }
+}

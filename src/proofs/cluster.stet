@@ -1,0 +1,86 @@
+part of cluster
+
+spec fn is_true_to(history: History, towers: [Tower], in_flight: Map<Ticket, Envelope>) -> Bool {
+  history.is_sound()
+    and history.promised.size == towers.size
+    and (every id, tower in towers {
+      tower.id == id and tower.is_true_to(history) and tower.acceptor.is_true_to(history, id)
+    })
+    and every _, envelope in in_flight { history.backs(envelope.message) }
+}
+
+// The history once it has the promise and the vote that a tower holds after a message.
+spec fn with_answer(history: History, tower: Tower, message: Message) -> History {
+  promised = history.promised.with_item_at(tower.id, tower.acceptor.promised)
+  if message is :ask(:accept(proposal), _) and tower.acceptor.votes.get(proposal.slot) == proposal {
+    cast = Cast { tower: tower.id, ballot: proposal.ballot, slot: proposal.slot }
+    History { ..history, promised, casts: history.casts + [cast] }
+  } else {
+    History { ..history, promised }
+  }
+}
+
+proof fn answering_is_sound(cluster: Cluster, tower: Tower, message: Message) {
+  require tower.id < cluster.towers.size, cluster.history.backs(message)
+  require cluster.towers[tower.id].acceptor.may_become(tower.acceptor, message)
+
+  spec later = with_answer(cluster.history, tower, message)
+  claim cluster.history.steps_to(later, tower.id)
+  claim later.is_sound() and later.backs(message)
+  claim tower.acceptor.is_true_to(later, tower.id)
+  claim cluster.towers[tower.id].is_true_to(later)
+  claim cluster.towers[tower.id].acceptor.voted_for_proposals(later)
+
+  prove cluster.history.steps_to(later, tower.id)
+  soundness_lasts(cluster.history, later)
+  messages_stay_true(cluster.history, later, message)
+  knowledge_lasts(cluster.towers[tower.id], cluster.history, later)
+}
+
+// One tower's step leaves the other towers and the messages in flight true to the history.
+proof fn others_stay_true(cluster: Cluster, later: History, actor: TowerId, tower: Tower) {
+  require actor < cluster.towers.size, cluster.history.steps_to(later, actor), later.is_sound()
+  require tower.id == actor, tower.is_true_to(later), tower.acceptor.is_true_to(later, actor)
+  claim is_true_to(later, cluster.towers.with_item_at(actor, tower), cluster.in_flight)
+
+  prove every id, other in cluster.towers {
+    if id != actor { other.is_true_to(later) }
+  } by {
+    knowledge_lasts(other, cluster.history, later)
+  }
+
+  prove every id, other in cluster.towers {
+    if id != actor { other.acceptor.is_true_to(later, id) }
+  }
+
+  prove every _, envelope in cluster.in_flight { later.backs(envelope.message) } by {
+    messages_stay_true(cluster.history, later, envelope.message)
+  }
+}
+
+// A tower only replaces a winning vote with one under a higher ballot, which has the same batch.
+proof fn votes_are_kept(cluster: Cluster, won: Proposal) {
+  require cluster.history.proposals.has(won), cluster.history.is_won(won.ballot, won.slot)
+  claim 2 * cluster.towers.count(
+    voter => voter.acceptor.votes.get(won.slot) is some(vote) and vote.batch == won.batch
+  ) > cluster.towers.size
+
+  prove every later in cluster.history.proposals {
+    if later.slot == won.slot and later.ballot >= won.ballot { later.batch == won.batch }
+  } by {
+    later_proposals_agree(cluster.history, won, later)
+  }
+
+  prove every id, voter in cluster.towers {
+    if cluster.history.has_voted(id, won.ballot, won.slot) {
+      voter.acceptor.votes.get(won.slot) is some(vote) and vote.batch == won.batch
+    }
+  }
+
+  prove every size in 0..=cluster.towers.size {
+    range_list(0, size).count(id => cluster.history.has_voted(id, won.ballot, won.slot))
+      <= cluster.towers[..size].count(
+        voter => voter.acceptor.votes.get(won.slot) is some(vote) and vote.batch == won.batch
+      )
+  }
+}
