@@ -55,7 +55,6 @@ pub proof fn commits_have_a_majority(cluster: Cluster, id: TowerId, slot: Slot) 
   ) > cluster.towers.size
 
   spec batch = cluster.towers[id].ledger.batches[slot]
-  prove cluster.history.is_committed(slot, batch)
   if cluster.history.proposals.first_where(
     each => each.slot == slot and each.batch == batch and cluster.history.is_won(each.ballot, slot)
   ) is some(won) {
@@ -96,8 +95,6 @@ fn Cluster.post(edit self, take outbox: Outbox) -> Output {
 
   var parcels = List<Parcel>()
   for envelope in outbox.envelopes {
-    invariant every _, sent in @in_flight { @history.backs(sent.message) }
-
     bytes = envelope.message.wire_bytes()
     parcels.push(Parcel { ticket: @next_ticket, from: envelope.from, to: envelope.to, bytes })
     @in_flight[@next_ticket] = envelope

@@ -75,14 +75,6 @@ pub fn Leader.propose(edit self, batch: Batch) {
     proposing_is_sound(self, history, proposal)
   }
 
-  prove every history: History {
-    every slot: Slot {
-      if history.is_won(@ballot, slot) { history.with_proposal(proposal).is_won(@ballot, slot) }
-    }
-  } by {
-    outcomes_last(history, history.with_proposal(proposal), @ballot, slot)
-  }
-
   @pending = Pending { proposal, votes: Tally(@promises.has_voted.size) }
 }
 

@@ -29,14 +29,7 @@ pub fn Ledger.learn_entries(edit self, first_slot: Slot, batches: [Batch]) {
     }
   }
 
-  for offset, batch in batches {
-    invariant (old @batches).is_prefix_of(@batches)
-    invariant every slot in (old @batches.size)..@batches.size {
-      first_slot <= slot < first_slot + offset and @batches[slot] == batches[slot - first_slot]
-    }
-
-    @learn(first_slot + offset, batch)
-  }
+  for offset, batch in batches { @learn(first_slot + offset, batch) }
 }
 
 // A leader proposes a slot only when a majority has voted for its previous one. So a proposal shows
@@ -51,14 +44,6 @@ pub fn Ledger.learn_from_votes(edit self, acceptor: Acceptor, latest: Proposal) 
   }
 
   for slot in @next_slot()..latest.slot {
-    invariant (old @batches).is_prefix_of(@batches)
-    invariant every learned in (old @batches.size)..@batches.size {
-      learned < latest.slot
-        and acceptor.votes.get(learned) is some(vote)
-        and vote.ballot == latest.ballot
-        and vote.batch == @batches[learned]
-    }
-
     vote = acceptor.votes.get(slot) else return
     if vote.ballot != latest.ballot { return }
     @learn(slot, vote.batch)

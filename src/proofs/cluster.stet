@@ -48,14 +48,6 @@ proof fn others_stay_true(cluster: Cluster, later: History, actor: TowerId, towe
   } by {
     knowledge_lasts(other, cluster.history, later)
   }
-
-  prove every id, other in cluster.towers {
-    if id != actor { other.acceptor.is_true_to(later, id) }
-  }
-
-  prove every _, envelope in cluster.in_flight { later.backs(envelope.message) } by {
-    messages_stay_true(cluster.history, later, envelope.message)
-  }
 }
 
 // A tower only replaces a winning vote with one under a higher ballot, which has the same batch.

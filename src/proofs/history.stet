@@ -1,9 +1,9 @@
 part of history
 
-// Two majorities share a tower.
 pub proof fn won_is_not_lost(history: History, ballot: Ballot, slot: Int) {
   claim not (history.is_won(ballot, slot) and history.is_lost(ballot, slot))
 
+  // Two majorities share a tower, and it can't have both voted and not voted.
   counts_overlap(
     range_list(0, history.promised.size),
     tower => history.has_voted(tower, ballot, slot),
@@ -49,8 +49,6 @@ pub proof fn safety_lasts(history: History, later: History, proposal: Proposal) 
 
   prove every lower: Ballot {
     if history.is_lost(lower, proposal.slot) { later.is_lost(lower, proposal.slot) }
-  } by {
-    outcomes_last(history, later, lower, proposal.slot)
   }
 }
 
@@ -82,9 +80,6 @@ pub proof fn messages_stay_true(history: History, later: History, message: Messa
   require history.leads_to(later), history.backs(message)
 
   claim later.backs(message)
-
-  if message is :votes(bundle) { bundles_stay_true(history, later, bundle) }
-  if message is :entries(slot, batches) { commits_last(history, later, slot, batches) }
 }
 
 pub proof fn soundness_lasts(history: History, later: History) {

@@ -49,14 +49,7 @@ proof fn proposing_is_sound(leader: Leader, history: History, proposal: Proposal
   }
 
   prove if leader.inherited() is some(vote) { history.is_safe(vote) }
-  prove history.is_safe(proposal)
   prove every each in later.proposals { later.is_safe(each) } by {
     safety_lasts(history, later, each)
-  }
-
-  prove every each in history.proposals {
-    if history.is_won(each.ballot, each.slot) { later.is_won(each.ballot, each.slot) }
-  } by {
-    outcomes_last(history, later, each.ballot, each.slot)
   }
 }
