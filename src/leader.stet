@@ -102,8 +102,20 @@ fn Leader.count_promises(edit self, bundle: Bundle) -> Count {
 }
 
 fn Leader.count_votes(edit self, bundle: Bundle) -> Count {
+  // A proposal commits as soon as more than half of the towers have been named, however often.
+  claim if old @pending is some(was) {
+    (result.decision is not none)
+      == (2 * named_towers(was.votes, bundle) > was.votes.has_voted.size)
+  }
+
   edit pending = @pending else panic("an elected leader's request is its pending proposal")
+  spec before = pending.votes
   repeats = pending.votes.add(bundle.voters)
+  prove every size in 0..=pending.votes.has_voted.size {
+    pending.votes.has_voted[..size].count(voted => voted)
+      == range_list(0, size).count(tower => before.has_voted[tower] or bundle.voters.has(tower))
+  }
+
   if not pending.votes.has_majority() { return Count { repeats } }
 
   proposal = pending.proposal
@@ -143,4 +155,9 @@ pub spec fn all_voted(tally: Tally, history: History, ballot: Ballot, slot: Slot
   tally.has_voted.size == history.promised.size and every tower, has_voted in tally.has_voted {
     if has_voted { history.has_voted(tower, ballot, slot) }
   }
+}
+
+spec fn named_towers(tally: Tally, bundle: Bundle) -> Int {
+  range_list(0, tally.has_voted.size)
+    .count(tower => tally.has_voted[tower] or bundle.voters.has(tower))
 }
