@@ -53,8 +53,30 @@ These lines set the rest, and are shown with their defaults.
 | `heartbeat 500ms` | How long a leader stays idle. |
 | `election 4s` | How long towers wait for a quiet leader. Raise it if a round can take longer than this. |
 
+## What's proved, and what's tested
+
+These are proved of the code that runs, for any number of towers and any groups, however messages
+are delayed, reordered, repeated or lost, and however towers crash and restart. Towers are taken to
+be honest, and to keep their promises, votes and ledger through a crash.
+
+- **A vote counts once.** A tally's count is the number of different towers that have voted, and
+  hearing the same votes again changes nothing (src/tally.stet).
+- **Nothing commits without a majority.** If any tower has committed a batch, more than half of all
+  towers hold a vote for that very batch (src/cluster.stet).
+- **A relay never hides a rejection.** It sends a member's rejection to the leader at once and
+  unchanged, and answers with its own if it has promised a higher ballot. A leader that hears of a
+  higher ballot that way stops leading (src/tower.stet). The network may still lose the message.
+- **Towers agree.** No two towers commit different batches in the same slot, and none takes one back
+  (src/cluster.stet).
+
+These are only tested: that commits go on while a majority can reach each other, that each change
+commits once and in order, that relays lose no votes, how relays rotate and are bypassed, that links
+keep to their capacity, and the reading of scenarios and the figures in the report. The tests include
+a hostile network, random failures and a run of 1,001 towers.
+
 ## The code
 
 src/tower.stet has the rules that each node follows, and is the place to start. Its roles are in
 acceptor, relay, leader and ledger, and tally decides what a majority is. rotation and dispatcher
 choose relays. cluster holds the towers and their messages, and simulation drives it over network.
+history and src/proofs/ hold the argument for agreement, and are never run.
