@@ -13,7 +13,7 @@ part proofs/cluster
 pub type Ticket = Size
 
 // What a network may know about a message.
-pub data Parcel { ticket: Ticket, from: TowerId, to: TowerId, bytes: Int }
+pub data Parcel { ticket: Ticket, to: TowerId, bytes: Int }
 
 pub data Output { parcels: List<Parcel>, notes: List<Note> }
 
@@ -96,7 +96,7 @@ fn Cluster.post(edit self, take outbox: Outbox) -> Output {
   var parcels = List<Parcel>()
   for envelope in outbox.envelopes {
     bytes = envelope.message.wire_bytes()
-    parcels.push(Parcel { ticket: @next_ticket, from: envelope.from, to: envelope.to, bytes })
+    parcels.push(Parcel { ticket: @next_ticket, to: envelope.to, bytes })
     @in_flight[@next_ticket] = envelope
     @next_ticket += 1
   }

@@ -38,7 +38,7 @@ pub fn Tally.has_majority(self) -> Bool {
   @count > @has_voted.size / 2
 }
 
-// Hearing the same votes again, through any relay, changes nothing.
+// Hearing the same votes again, through any relay, changes nothing. This is here for its claim.
 pub fn repeats_change_nothing(take tally: Tally, voters: [TowerId]) -> Bool {
   claim result
 
