@@ -32,6 +32,13 @@ test "each direction has its own queue" {
   expect network.transmit(0, 100, 1s) == 1105ms
 }
 
+test "cutting or mending any link leaves the queues as they were" {
+  var network = triangle()
+  expect network.transmit(0, 100, 0s) == 105ms
+  network.set_cut(each(0..3), each(true, false))
+  expect network.transmit(0, 100, 10ms) == 205ms
+}
+
 test "a cut link carries nothing" {
   var network = triangle()
   expect network.arrive(0, 100) == 2

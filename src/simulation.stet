@@ -5,7 +5,6 @@ import ./messages { Batch, TowerId }
 import ./network { Lane, Network }
 import ./office { Office, Order }
 import ./outbox { Note }
-import ./plan { Plan }
 import ./scenario { Fault, Scenario }
 
 pub table Voting {
@@ -46,13 +45,8 @@ type Simulation {
 }
 
 pub fn run(scenario: Scenario, voting: Voting, seed: Int) -> Outcome {
-  plan = match voting {
-    :relayed => scenario.plan()
-    :direct => scenario.plan().without_relays()
-  }
-
-  var simulation = Simulation(scenario, plan, seed)
-  simulation.run_until(scenario.length)
+  var simulation = Simulation(scenario, voting, seed)
+  while simulation.step(scenario.length) {}
   Outcome {
     orders: simulation.office.orders,
     commit_times: simulation.commit_times,
@@ -62,7 +56,12 @@ pub fn run(scenario: Scenario, voting: Voting, seed: Int) -> Outcome {
   }
 }
 
-fn Simulation.new(scenario: Scenario, plan: Plan, seed: Int) -> Simulation {
+fn Simulation.new(scenario: Scenario, voting: Voting, seed: Int) -> Simulation {
+  plan = match voting {
+    :relayed => scenario.plan()
+    :direct => scenario.plan().without_relays()
+  }
+
   var simulation = Simulation {
     cluster: Cluster(plan),
     network: Network(plan.tower_count(), scenario.links, seed),
@@ -75,19 +74,23 @@ fn Simulation.new(scenario: Scenario, plan: Plan, seed: Int) -> Simulation {
   simulation
 }
 
-fn Simulation.run_until(edit self, end: Duration) {
-  while @agenda.pop(is_earlier) is some(next) and next.time <= end {
-    @now = next.time
-    match next.event {
-      :fault(fault) => @inflict(fault)
-      :wake(tower) => @wake(tower)
-      :arrive(lane, parcel) => match @network.arrive(lane, parcel.bytes) {
-        some(tower) => @forward(tower, parcel)
-        none => @cluster.discard(parcel.ticket)
-      }
-      :hand_over(parcel) => @hand_over(parcel)
+// Carries out the next event. Returns false if there's none left by `end`.
+fn Simulation.step(edit self, end: Duration) -> Bool {
+  next = @agenda.pop(is_earlier) else return false
+  if next.time > end { return false }
+
+  @now = next.time
+  match next.event {
+    :fault(fault) => @inflict(fault)
+    :wake(tower) => @wake(tower)
+    :arrive(lane, parcel) => match @network.arrive(lane, parcel.bytes) {
+      some(tower) => @forward(tower, parcel)
+      none => @cluster.discard(parcel.ticket)
     }
+    :hand_over(parcel) => @hand_over(parcel)
   }
+
+  true
 }
 
 fn Simulation.schedule(edit self, time: Duration, event: Event) {

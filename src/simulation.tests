@@ -1,3 +1,6 @@
+import random
+import ./layouts { Conditions, Layout, add_faults, conditions_at }
+import ./office { Load }
 import ./scenario as scenarios
 
 // Nine towers. The leader's uplink reaches two groups of four, each around its own hub.
@@ -133,4 +136,118 @@ test "an overloaded link fills up, and carries no more than its capacity" {
   outcome = in_valley(["at 0s load 9000 every 500us", "run 4s"], each(Voting.all))
   capacity = 256_000 / 8 * 4
   expect capacity * 7 / 10 < outcome.lanes[0].bytes <= capacity
+}
+
+// Three towers in a line, with a change at 2s. Tower c is down, so the change needs b's vote.
+fn commit_times_in_line(lines: [Str]) -> List<Duration> {
+  text = "towers a b c\nlink a b 1Gbit 0s\nlink b c 1Gbit 0s\nat 0s crash c\nat 2s change ann fast"
+  run(scenarios.parse("{text}\n{lines.join("\n")}"), each(Voting.all), seed: 1).commit_times
+}
+
+test "a slow tower votes late by just its delay, until that ends" {
+  expect commit_times_in_line(["heartbeat 3s", "at 1s slow b 300ms"]).map(time => time.ms())
+    == [2300]
+  expect commit_times_in_line(["heartbeat 3s", "at 1s slow b 300ms", "at 1.5s slow b 0s"])
+      .map(time => time.ms())
+    == [2000]
+}
+
+test "a tower that's slow as well as crashed doesn't vote" {
+  expect commit_times_in_line(["at 1s slow b 300ms", "at 1.5s crash b"]).is_empty()
+  expect commit_times_in_line(["at 1s crash b", "at 1.5s slow b 300ms"]).is_empty()
+}
+
+test "a crash loses what a slow tower hadn't yet received" {
+  expect commit_times_in_line(["heartbeat 3s", "at 1s slow b 300ms", "at 2.1s crash b"]).is_empty()
+}
+
+test "a leader that restarts has to win another election" {
+  outcome = in_valley(["at 2s crash hq", "at 2.1s restart hq"], each(Voting.all))
+  expect outcome.sightings.count(each => each.note is :elected(_)) == 2
+  expect outcome.commit_times.all(time => time < 2s or time > 6s)
+  expect outcome.towers_with_every_change() == 9
+}
+
+test "mending one link leaves another cut" {
+  expect commit_times_in_line(["at 1s cut a b", "at 1s cut b c", "at 1.5s mend b c"]).is_empty()
+}
+
+// The load is more than the slowest links can carry, so faults strike while there are queues.
+fn stormy(layout: Layout, seed: Int) -> Scenario {
+  var rng = random.new(seed)
+  var scenario = layout.scenario([16_000, 64_000, 1_000_000], edit rng)
+  for edit link in scenario.links {
+    link.loss = if rng.chance(0.2) { 0.05 } else { 0 }
+  }
+
+  scenario.length = 6s
+  scenario.timing.election = 1.5s
+  scenario.batch_size = rng.between(1, 16)
+  scenario.loads.push(Load { start: 0s, count: 200, interval: 25ms })
+  add_faults(edit scenario, rng.below(30), scenario.length, edit rng)
+  scenario
+}
+
+test "event by event, faults do what the scenario says and links keep to their capacity" (
+  layout: Layout,
+  voting: Voting,
+  seed: Int,
+) {
+  set_time_limit(120s)
+  scenario = stormy(layout, seed)
+  var simulation = Simulation(scenario, voting, seed)
+  var last_arrivals = simulation.network.lanes.map(lane => scenario.links[lane.link].delay)
+  while simulation.agenda.peek() is some(next) and next.time <= scenario.length {
+    (time, event) = (next.time, next.event)
+    expect time >= simulation.now
+    conditions = conditions_at(scenario, time)
+    (towers, lanes) = (copy simulation.cluster.towers, copy simulation.network.lanes)
+    expect simulation.step(scenario.length)
+    if event is :fault(_) { continue }
+
+    for id, host in simulation.hosts {
+      expect host.is_up == conditions.is_up[id] and host.lag == conditions.lags[id]
+      if not host.is_up { expect simulation.cluster.towers[id] == towers[id] }
+    }
+
+    for at, lane in simulation.network.lanes {
+      crossed = lane.bytes - lanes[at].bytes
+      expect crossed == match event {
+        :arrive(used, parcel) if used == at and conditions.is_open[lane.link] => parcel.bytes
+        else => 0
+      }
+
+      if crossed == 0 { continue }
+      gap = time - replace(edit last_arrivals[at], time)
+      expect crossed * 8_000_000 <= gap.micros() * scenario.links[lane.link].rate
+    }
+  }
+}
+
+// Counts a tower as up, and a link as open, if it was at any time from `start` to `end`.
+fn at_best(scenario: Scenario, start: Duration, end: Duration) -> Conditions {
+  var best = conditions_at(scenario, start)
+  for (time, fault) in scenario.faults {
+    if time < start or time > end { continue }
+    if fault is :restart(tower) { best.is_up[tower] = true }
+    if fault is :mend(link) { best.is_open[link] = true }
+  }
+
+  best
+}
+
+test "no change commits while the scenario has a majority down or cut apart" (
+  layout: Layout,
+  voting: Voting,
+  seed: Int,
+) {
+  set_time_limit(120s)
+  scenario = stormy(layout, seed)
+  outcome = run(scenario, voting, seed)
+  for at, committed in outcome.commit_times {
+    made = outcome.orders[at].time
+    expect made <= committed
+    expect 2 * at_best(scenario, made, committed).largest_party(scenario.links).size
+      > layout.tower_count
+  }
 }
