@@ -30,6 +30,8 @@
 - A tower fetches batches that it missed from whoever last passed it a request.
 - Each tower waits a tenth of the election time longer than the one listed before it. A tower's wait
   doubles with each campaign of its own, up to 16 times, until something commits.
+- Repeats of one request put a tower's election off only for as long again as it had already waited
+  for a commit. So a leader that's too slow to hear its votes is replaced, though it keeps asking.
 - A tower that campaigned while it was cut off deposes the leader when it returns. It can't win while
   its ledger is behind, so commits can pause for an election timeout.
 - A load's changes go round the subscribers sub-0 to sub-999. Changes after the end of the run are left out.

@@ -95,6 +95,17 @@ test "a majority that needs a tower slower than the election timeout still commi
   expect outcome.commit_times.size == 1
 }
 
+test "a leader or a candidate that's too slow to hear its votes is replaced" {
+  trouble = each("at 0s slow hq 1h", "at 2s slow hq 1h", "at 2s slow a 1h\nat 2s crash hq")
+  expect in_valley([trouble], each(Voting.all)).commit_times.size == 40
+}
+
+test "a leader is given longer when every tower is slow" {
+  text = "towers a b\nlink a b 1Mbit 1ms\nat 0s slow a 100s\nat 0s slow b 100s\nrun 1h"
+  outcome = run(scenarios.parse("{text}\nat 0s load 3 every 10m"), each(Voting.all), seed: 1)
+  expect outcome.commit_times.size == 3
+}
+
 test "a lone tower is its own majority" {
   outcome = run(scenarios.parse("towers a\nat 1s change ann fast"), :relayed, seed: 1)
   expect outcome.commit_times == [1s]
@@ -250,4 +261,66 @@ test "no change commits while the scenario has a majority down or cut apart" (
     expect 2 * at_best(scenario, made, committed).largest_party(scenario.links).size
       > layout.tower_count
   }
+}
+
+type Lasting = crashed | slow | deaf | cut_off
+type Lastings = List<(Lasting, Nine, Eight)> where it.size <= 8
+
+// Adds each trouble for good, unless it would leave no majority that's healthy and connected.
+fn add_lasting(edit scenario: Scenario, troubles: [(Lasting, Nine, Eight)]) {
+  for (trouble, which, start) in troubles {
+    (tower, time, before) = (which % scenario.names.size, start * 700ms, scenario.faults.size)
+    match trouble {
+      :crashed => scenario.faults.push((time, :crash(tower)))
+      :slow => scenario.faults.push((time, :slow(tower, 1s)))
+      :deaf => scenario.faults.push((time, :slow(tower, 1h)))
+      :cut_off => for at, link in scenario.links {
+        if link.first == tower or link.second == tower { scenario.faults.push((time, :cut(at))) }
+      }
+    }
+
+    if 2 * healthy_party(scenario).size <= scenario.names.size { scenario.faults.truncate(before) }
+  }
+}
+
+fn healthy_party(scenario: Scenario) -> List<TowerId> {
+  var last = conditions_at(scenario, scenario.length)
+  for tower, lag in last.lags {
+    if lag > 0s { last.is_up[tower] = false }
+  }
+
+  last.largest_party(scenario.links)
+}
+
+fn expect_progress(layout: Layout, troubles: [(Lasting, Nine, Eight)], voting: Voting, seed: Int) {
+  var rng = random.new(seed)
+  var scenario = layout.scenario([256_000, 1_000_000, 20_000_000], edit rng)
+  scenario.length = 70s
+  scenario.loads.push(Load { start: 0s, count: 40, interval: 1s })
+  add_lasting(edit scenario, troubles)
+
+  outcome = run(scenario, voting, seed)
+  for tower in healthy_party(scenario) {
+    expect outcome.ledgers[tower].changes() == outcome.orders.map(order => order.change)
+  }
+}
+
+test "on any network, a healthy majority gets every change though the rest never recover" (
+  layout: Layout,
+  troubles: Lastings,
+  voting: Voting,
+  seed: Int,
+) {
+  set_time_limit(120s)
+  expect_progress(layout, troubles, voting, seed)
+}
+
+test "a tower catches up while four deaf candidates keep asking for its vote" {
+  layout = Layout { tower_count: 9, shape: :line, grouping: :overlapping }
+  expect_progress(
+    layout,
+    [(:deaf, 4, 0), (:deaf, 1, 0), (:deaf, 5, 0), (:deaf, 2, 1)],
+    :direct,
+    seed: 18,
+  )
 }

@@ -1,5 +1,5 @@
 // When a follower gives up on its leader, and when it asks for batches that it has missed.
-import ./messages { Slot, TowerId }
+import ./messages { Round, Slot, TowerId }
 import ./plan { Timing }
 
 const max_patience = 16
@@ -9,6 +9,9 @@ pub type ElectionTimer {
   tower: TowerId,
   patience: Int = 1,
   stuck_at: Slot = 0,
+  stuck_since: Duration = 0s,
+  last_round: Round? = none,
+  repeats_count_until: Duration = 0s,
   pub readonly deadline: Duration,
 }
 
@@ -21,8 +24,19 @@ pub fn ElectionTimer.new(tower: TowerId, timing: Timing) -> ElectionTimer {
 
 // Each tower waits a tenth longer than the one before it, so that they don't all campaign at once.
 pub fn ElectionTimer.reset(edit self, timing: Timing, next_slot: Slot, now: Duration) {
-  if next_slot != @stuck_at { (@patience, @stuck_at) = (1, next_slot) }
+  if next_slot != @stuck_at { (@patience, @stuck_at, @stuck_since) = (1, next_slot, now) }
   @deadline = now + (timing.election + timing.election / 10 * @tower) * @patience
+}
+
+// A leader that's too slow to hear its votes keeps retrying, and mustn't hold up the rest for good.
+// So a request's repeats put the election off only for as long again as this tower had already
+// waited for a commit. That grows with each attempt, so a majority that's all slow still commits.
+pub fn ElectionTimer.hear(edit self, timing: Timing, round: Round, next_slot: Slot, now: Duration) {
+  if @last_round != round {
+    (@last_round, @repeats_count_until) = (round, now + (now - @stuck_since))
+  }
+
+  if now <= @repeats_count_until { @reset(timing, next_slot, now) }
 }
 
 // A tower that has campaigned waits longer next time, in case the network is merely slow.
@@ -44,7 +58,7 @@ pub fn CatchUp.should_fetch(
 ) -> Bool {
   @target = max(@target, slot)
   if slot <= next_slot {
-    @fetch_at = none
+    if @target <= next_slot { @fetch_at = none }  // An old request doesn't close the gap.
     return false
   }
 

@@ -1,3 +1,5 @@
+import ./samples { ballot }
+
 test "towers campaign in the order in which they're listed" {
   expect [0, 1, 2].map(tower => ElectionTimer(tower, Timing {}).deadline) == [0s, 4.4s, 4.8s]
 }
@@ -14,6 +16,21 @@ test "the timeout doubles with each campaign, until something commits" {
   expect timer.deadline == 4s
 }
 
+test "repeats of a request put the election off only for as long again as the wait so far" {
+  var timer = ElectionTimer(0, Timing {})
+  round = Round { phase: :accept, ballot: ballot(1, 2), slot: 1 }
+  for (now, deadline) in [(3s, 7s), (6s, 10s), (7s, 10s)] {
+    timer.hear(Timing {}, round, 1, now)
+    expect timer.deadline == deadline
+  }
+
+  // The ledger has been stuck since 3s.
+  for (now, deadline) in [(9s, 13s), (15s, 19s), (16s, 19s)] {
+    timer.hear(Timing {}, Round { ..round, ballot: ballot(2, 2) }, 1, now)
+    expect timer.deadline == deadline
+  }
+}
+
 test "only a gap that lasts is fetched, and not too often" {
   var catch_up = CatchUp()
   expect not catch_up.should_fetch(Timing {}, 3, 4, 0s)
@@ -22,4 +39,11 @@ test "only a gap that lasts is fetched, and not too often" {
   expect catch_up.should_fetch(Timing {}, 5, 8, 1.5s)
   expect not catch_up.should_fetch(Timing {}, 5, 9, 1.6s)
   expect catch_up.target == 9
+}
+
+test "old requests don't put a fetch off" {
+  var catch_up = CatchUp()
+  expect not catch_up.should_fetch(Timing {}, 3, 5, 0s)
+  expect not catch_up.should_fetch(Timing {}, 3, each(0, 3), 400ms)
+  expect catch_up.should_fetch(Timing {}, 3, 6, 500ms)
 }

@@ -193,7 +193,7 @@ fn Tower.answer(
   // A candidate that's behind would have to send all that it missed over its uplink again.
   if round.phase == :prepare and round.slot < @ledger.next_slot() { return }
 
-  @postpone_election(now)
+  @election.hear(@plan.timing, round, @ledger.next_slot(), now)
   vote = @acceptor.vote(@id, request)
   if members.is_empty() {
     outbox.send(asker, :votes(vote))
