@@ -23,7 +23,8 @@
   of headers for each packet.
 - A tower's share of relay turns follows the total capacity of its links, whether they're cut or not.
 - A relay that hasn't answered by the retry time is bypassed until a vote of its own arrives.
-- A leader's first retry goes through relays, and later ones go straight to the missing towers.
+- A leader's first retry goes through relays, and later ones go straight to the missing towers. Once a
+  request has been open for eight election times, they go to every tower, to show that it's still there.
 - A relay passes a rejection on at once, in a message of its own, and never holds it for a bundle.
 - One batch is in flight at a time, and a heartbeat is an empty batch. Followers learn of a commit
   from the next proposal, so a run that ends while it's busy shows most towers a batch behind.

@@ -9,6 +9,11 @@ import ./rotation { Assignment, Rotation }
 // never prevent one.
 const tries_through_relays = 2
 
+// A request that's been open for this many election timeouts also goes to the towers that have
+// voted. Their patience has a limit, so otherwise they'd depose every leader that needs a slower
+// vote.
+const elections_before_reminders = 8
+
 // `deadline` is the time of the next try, or of the next heartbeat if no request is open.
 pub type Dispatcher {
   rotation: Rotation,
@@ -50,8 +55,11 @@ pub fn Dispatcher.next_try(
       @rotation.assign(plan, @deadline, tower => tower != me and not leader.has_vote_of(tower))
     if not leader.has_vote_of(me) { assignments.push(Assignment { relay: me }) }
   } else {
+    reminds_voters = now - @first_tried >= plan.timing.election * elections_before_reminders
     for tower in 0..plan.tower_count() {
-      if not leader.has_vote_of(tower) { assignments.push(Assignment { relay: tower }) }
+      if reminds_voters or not leader.has_vote_of(tower) {
+        assignments.push(Assignment { relay: tower })
+      }
     }
   }
 

@@ -23,6 +23,11 @@ test "a retry goes through a new relay, and the next one goes direct" {
 
   expect dispatcher.next_try(plan, leader, 1.5s, edit notes)
     == [1, 2, 3, 6].map(relay => Assignment { relay })
+
+  // Much later, those who have voted are reminded that the leader is there.
+  expect dispatcher.next_try(plan, leader, 31s, edit notes).size == 4
+  expect dispatcher.next_try(plan, leader, 32s, edit notes)
+    == List.filled_by(7, relay => Assignment { relay })
 }
 
 test "waits double up to half the election timeout, and follow how long a round takes" {

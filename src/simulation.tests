@@ -95,6 +95,12 @@ test "a majority that needs a tower slower than the election timeout still commi
   expect outcome.commit_times.size == 1
 }
 
+test "a majority that needs a tower slower than the longest election timeout still commits" {
+  text = "towers a b c d e\nlink a b 1Mbit 1ms\nlink b c 1Mbit 1ms\ngroup b c\nat 0s slow c 100s"
+  outcome = run(scenarios.parse("{text}\nat 0s change ann fast\nrun 1h"), each(Voting.all), seed: 1)
+  expect outcome.commit_times.size == 1
+}
+
 test "a leader or a candidate that's too slow to hear its votes is replaced" {
   trouble = each("at 0s slow hq 1h", "at 2s slow hq 1h", "at 2s slow a 1h\nat 2s crash hq")
   expect in_valley([trouble], each(Voting.all)).commit_times.size == 40
@@ -313,6 +319,25 @@ test "on any network, a healthy majority gets every change though the rest never
 ) {
   set_time_limit(120s)
   expect_progress(layout, troubles, voting, seed)
+}
+
+type Lag = Int where 0 <= it <= 150
+
+test "on any network, a change commits in the end however many towers are slow" (
+  layout: Layout,
+  lags: [Lag; 9],
+  voting: Voting,
+  seed: Int,
+) {
+  set_time_limit(120s)
+  var rng = random.new(seed)
+  var scenario = layout.scenario([256_000, 20_000_000], edit rng)
+  scenario.length = 3h
+  scenario.loads.push(Load { start: 0s, count: 1, interval: 1s })
+  for tower in 0..layout.tower_count { scenario.faults.push((0s, :slow(tower, lags[tower] * 1s))) }
+
+  var simulation = Simulation(scenario, voting, seed)
+  while simulation.commit_times.is_empty() { expect simulation.step(scenario.length) }
 }
 
 test "a tower catches up while four deaf candidates keep asking for its vote" {
