@@ -24,6 +24,7 @@ pub type Cluster {
   history: ProofOnly<History>,
 }
   claim is_true_to(@history, @towers, @in_flight)
+  claim every ticket, _ in @in_flight { ticket < @next_ticket }
 
   // No tower takes back or alters a batch that it has committed.
   claim every method {
@@ -70,6 +71,9 @@ pub fn Cluster.new(plan: Plan) -> Cluster {
 }
 
 pub fn Cluster.tick(edit self, id: TowerId, waiting: Batch, now: Duration) -> Output {
+  claim @keeps_messages_of(old self) and @changed_only(id, old self)
+  claim @has_posted(result.parcels, ticked(old @towers[id], waiting, now).envelopes)
+
   outbox = @towers[id].tick(waiting, now)
   @history = proof_only(@towers[id].extend(@history))
   proof others_stay_true(old self, @history, id, @towers[id])
@@ -78,6 +82,35 @@ pub fn Cluster.tick(edit self, id: TowerId, waiting: Batch, now: Duration) -> Ou
 
 // The message stays in flight until it's discarded, so it can be delivered again.
 pub fn Cluster.deliver(edit self, ticket: Ticket, now: Duration) -> Output {
+  claim @keeps_messages_of(old self)
+
+  // The message goes to its own tower alone, and just what that tower returns is posted.
+  claim (old @in_flight).get(ticket) is some(envelope)
+    and @changed_only(envelope.to, old self)
+    and @has_posted(result.parcels, answered((old @towers)[envelope.to], envelope, now).envelopes)
+
+  // A rejection that reaches a relay leaves it for the leader, at once and unchanged.
+  claim if (old @in_flight).get(ticket) is some(envelope)
+      and envelope.message is :rejection(rejection)
+      and rejection.refused.leader != envelope.to {
+    @has_posted(result.parcels, [
+      Envelope { from: envelope.to, to: rejection.refused.leader, message: envelope.message },
+    ])
+  }
+
+  // A tower that has promised a higher ballot than a request's posts a rejection to whoever asked.
+  claim if (old @in_flight).get(ticket) is some(envelope)
+      and envelope.message is :ask(request, _)
+      and request.round().ballot < (old @towers)[envelope.to].acceptor.promised {
+    any parcel in result.parcels {
+      parcel.to == envelope.from
+        and @in_flight.get(parcel.ticket) is some(sent)
+        and sent.message is :rejection(rejection)
+        and rejection.refused == request.round().ballot
+        and rejection.promised == (old @towers)[envelope.to].acceptor.promised
+    }
+  }
+
   envelope = @in_flight.get(ticket) else panic("a discarded message can't be delivered")
   outbox = @towers[envelope.to].receive(envelope, now)
   @history = proof_only(with_answer(@history, @towers[envelope.to], envelope.message))
@@ -86,12 +119,27 @@ pub fn Cluster.deliver(edit self, ticket: Ticket, now: Duration) -> Output {
   @post(outbox)
 }
 
-pub fn Cluster.discard(edit self, ticket: Ticket) { _ = @in_flight.swap_remove(ticket) }
+pub fn Cluster.discard(edit self, ticket: Ticket) {
+  claim identical(@towers, old @towers)
+  claim every other, envelope in old @in_flight {
+    other == ticket or @in_flight.get(other) == envelope
+  }
 
-pub fn Cluster.restart(edit self, id: TowerId, now: Duration) { @towers[id].restart(now) }
+  _ = @in_flight.swap_remove(ticket)
+}
+
+pub fn Cluster.restart(edit self, id: TowerId, now: Duration) {
+  claim @keeps_messages_of(old self) and @changed_only(id, old self)
+
+  @towers[id].restart(now)
+}
 
 fn Cluster.post(edit self, take outbox: Outbox) -> Output {
   proved require @history.backs_all(outbox.envelopes)
+  claim @keeps_messages_of(old self) and @has_posted(result.parcels, outbox.envelopes)
+  claim every at, parcel in result.parcels {
+    parcel.bytes == outbox.envelopes[at].message.wire_bytes()
+  }
 
   var parcels = List<Parcel>()
   for envelope in outbox.envelopes {
@@ -102,4 +150,27 @@ fn Cluster.post(edit self, take outbox: Outbox) -> Output {
   }
 
   Output { parcels, notes: outbox.notes }
+}
+
+// There's a parcel for each envelope, with its address and a ticket that leads to it.
+pub spec fn Cluster.has_posted(self, parcels: [Parcel], envelopes: [Envelope]) -> Bool {
+  parcels.size == envelopes.size and every at, parcel in parcels {
+    @in_flight.get(parcel.ticket) == envelopes[at] and parcel.to == envelopes[at].to
+  }
+}
+
+pub spec fn Cluster.keeps_messages_of(self, earlier: Cluster) -> Bool {
+  every ticket, envelope in earlier.in_flight { @in_flight.get(ticket) == envelope }
+}
+
+pub spec fn Cluster.changed_only(self, id: TowerId, earlier: Cluster) -> Bool {
+  @towers.size == earlier.towers.size
+    and every other, tower in earlier.towers { other == id or identical(@towers[other], tower) }
+}
+
+// These two name what a tower's step returns, for the claims above.
+fn ticked(take tower: Tower, waiting: Batch, now: Duration) -> Outbox { tower.tick(waiting, now) }
+
+fn answered(take tower: Tower, envelope: Envelope, now: Duration) -> Outbox {
+  tower.receive(envelope, now)
 }
