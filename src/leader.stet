@@ -15,6 +15,7 @@ pub type Leader {
   pub readonly earlier_votes: List<Proposal>,
   pub readonly pending: Pending?,
 }
+  claim if @pending is some(pending) { pending.proposal.slot == @slot }
 
 pub type Decision = elected | committed(Proposal)
 
@@ -57,7 +58,8 @@ pub fn Leader.inherited(self) -> Proposal? {
 // Proposes `batch`, unless the slot has an inherited one.
 pub fn Leader.propose(edit self, batch: Batch) {
   require @is_idle()
-  claim @ballot == old @ballot
+  claim @ballot == old @ballot and @slot == old @slot
+  claim @pending is some(pending) and (old self).may_propose(pending.proposal, batch)
   claim @pending is some(pending)
     and pending.proposal.ballot == @ballot
     and every history: History {
@@ -81,6 +83,12 @@ pub fn Leader.propose(edit self, batch: Batch) {
 // Counts a bundle's votes if they're for the open request, and ignores any others.
 pub fn Leader.count(edit self, bundle: Bundle) -> Count {
   claim @ballot == old @ballot
+  claim if result.decision is some(:committed(proposal)) {
+    proposal.slot == old @slot and @slot == old @slot + 1
+  } else {
+    @slot == old @slot
+  }
+
   claim every history: History {
     if (old self).is_true_to(history) and history.backs_bundle(bundle) {
       @is_true_to(history)
@@ -128,6 +136,14 @@ fn Leader.count_votes(edit self, bundle: Bundle) -> Count {
   @pending = none
   @slot += 1
   Count { repeats, decision: :committed(proposal) }
+}
+
+// A leader makes no batch up. It proposes the one that it's offered, or one that was voted for
+// here.
+pub spec fn Leader.may_propose(self, proposal: Proposal, offered: Batch) -> Bool {
+  proposal.slot == @slot
+    and (proposal.batch == offered
+      or any vote in @earlier_votes { vote.slot == @slot and vote.batch == proposal.batch })
 }
 
 // Each promise and vote that the leader has counted is real, and it has won all its earlier slots.

@@ -7,6 +7,13 @@ import ./messages { Batch, Change, Proposal, Slot }
 const slots_per_fetch = 8
 
 pub type Ledger { pub readonly batches: List<Batch>, pub readonly change_count: Size }
+  claim @change_count == changes_in(@batches).size
+
+// The changes of all the batches, in order.
+pub spec fn changes_in(batches: [Batch]) -> [Change] {
+  last = batches.last() else return []
+  changes_in(batches[..batches.size - 1]) + last[..]
+}
 
 pub fn Ledger.new() -> Ledger { Ledger { batches: [], change_count: 0 } }
 
@@ -58,6 +65,8 @@ pub fn Ledger.entries_from(self, slot: Slot) -> List<Batch> {
 }
 
 pub fn Ledger.changes(self) -> List<Change> {
+  claim result == changes_in(@batches)
+
   var changes = List<Change>()
   for batch in @batches { changes.extend(batch) }
   changes

@@ -31,6 +31,7 @@ pub type Tower {
   election: ElectionTimer,
   catch_up: CatchUp,
 }
+  claim if @term is some(term) { term.leader.slot <= @ledger.batches.size }
 
 pub fn Tower.new(id: TowerId, plan: Frozen<Plan>) -> Tower {
   Tower {
@@ -66,6 +67,7 @@ pub fn Tower.next_deadline(self) -> Duration {
 // Does whatever is due. `waiting` has the changes that follow those in this tower's ledger.
 pub fn Tower.tick(edit self, waiting: Batch, now: Duration) -> Outbox {
   claim @id == old @id and identical(@acceptor, old @acceptor) and @ledger == old @ledger
+  claim @proposed_from(old self, waiting)
   claim every history: History {
     if history.is_sound() and (old self).is_true_to(history) { @has_led_soundly(history, result) }
   }
@@ -97,6 +99,7 @@ fn Tower.campaign(edit self, now: Duration, edit outbox: Outbox) {
 
 fn Tower.lead(edit self, waiting: Batch, now: Duration, edit outbox: Outbox) {
   claim identical(self, Tower { ..old self, term: @term })
+  claim @proposed_from(old self, waiting)
   claim every history: History {
     if history.is_sound()
         and (old self).is_true_to(history)
@@ -280,6 +283,14 @@ pub spec fn Tower.is_true_to(self, history: History) -> Bool {
         and term.leader.ballot <= @highest_ballot
         and term.leader.is_true_to(history)
     }
+}
+
+// A pending proposal was pending before, or else is one that the earlier leader could make.
+pub spec fn Tower.proposed_from(self, earlier: Tower, waiting: Batch) -> Bool {
+  if @term is some(term) and term.leader.pending is some(pending) {
+    earlier.term is some(was)
+      and (was.leader.pending == pending or was.leader.may_propose(pending.proposal, waiting))
+  }
 }
 
 // The history once it has the tower's pending proposal.
