@@ -3,6 +3,7 @@
 import ./history {
   Cast, History, commits_agree, later_proposals_agree, messages_stay_true, soundness_lasts,
 }
+import ./journal { Journal, commits_keep_order, follows_offers }
 import ./messages { Batch, Envelope, Message, Proposal, Slot, TowerId, no_ballot }
 import ./outbox { Note, Outbox }
 import ./plan { Plan }
@@ -22,8 +23,10 @@ pub type Cluster {
   in_flight: Map<Ticket, Envelope>,
   next_ticket: Ticket,
   history: ProofOnly<History>,
+  pub readonly journal: ProofOnly<Journal>,
 }
   claim is_true_to(@history, @towers, @in_flight)
+  claim is_in_order(@journal, @history, @towers)
   claim every ticket, _ in @in_flight { ticket < @next_ticket }
 
   // No tower takes back or alters a batch that it has committed.
@@ -63,26 +66,47 @@ pub proof fn commits_have_a_majority(cluster: Cluster, id: TowerId, slot: Slot) 
   }
 }
 
+// Every batch in a ledger was given to `tick`, for a tower that had just the changes before it.
+pub proof fn ledgers_follow_offers(cluster: Cluster, id: TowerId) {
+  require id < cluster.towers.size
+  claim follows_offers(cluster.towers[id].ledger.batches, cluster.journal.offers)
+
+  spec batches = cluster.towers[id].ledger.batches
+  prove every slot in 0..batches.size { batches[..slot] == cluster.journal.longest[..slot] }
+}
+
 pub fn Cluster.new(plan: Plan) -> Cluster {
+  claim result.towers.size == plan.tower_count() and result.journal.offers.is_empty()
+  claim every tower in result.towers { tower.ledger.change_count == 0 }
+
   shared_plan = Frozen.of(plan)
   towers = List.filled_by(plan.tower_count(), id => Tower(id, shared_plan))
   spec start = History { promised: towers.map(_ => no_ballot), casts: [], proposals: [] }
-  Cluster { towers, in_flight: Map(), next_ticket: 0, history: proof_only(start) }
+  Cluster {
+    towers,
+    in_flight: Map(),
+    next_ticket: 0,
+    history: proof_only(start),
+    journal: proof_only(Journal { offers: [], longest: [] }),
+  }
 }
 
 pub fn Cluster.tick(edit self, id: TowerId, waiting: Batch, now: Duration) -> Output {
   claim @keeps_messages_of(old self) and @changed_only(id, old self)
   claim @has_posted(result.parcels, ticked(old @towers[id], waiting, now).envelopes)
+  claim @journal == (old @journal).with_offer(old @towers[id].ledger.change_count, waiting)
 
   outbox = @towers[id].tick(waiting, now)
   @history = proof_only(@towers[id].extend(@history))
   proof others_stay_true(old self, @history, id, @towers[id])
+  proof proposing_keeps_order(old self, id, @towers[id], waiting)
+  @journal = proof_only(@journal.with_offer(@towers[id].ledger.change_count, waiting))
   @post(outbox)
 }
 
 // The message stays in flight until it's discarded, so it can be delivered again.
 pub fn Cluster.deliver(edit self, ticket: Ticket, now: Duration) -> Output {
-  claim @keeps_messages_of(old self)
+  claim @keeps_messages_of(old self) and @journal.offers == old @journal.offers
 
   // The message goes to its own tower alone, and just what that tower returns is posted.
   claim (old @in_flight).get(ticket) is some(envelope)
@@ -116,11 +140,13 @@ pub fn Cluster.deliver(edit self, ticket: Ticket, now: Duration) -> Output {
   @history = proof_only(with_answer(@history, @towers[envelope.to], envelope.message))
   proof answering_is_sound(old self, @towers[envelope.to], envelope.message)
   proof others_stay_true(old self, @history, envelope.to, @towers[envelope.to])
+  proof commits_keep_order(@journal, @history, @towers[envelope.to].ledger.batches)
+  @journal = proof_only(@journal.with_ledger(@towers[envelope.to].ledger.batches))
   @post(outbox)
 }
 
 pub fn Cluster.discard(edit self, ticket: Ticket) {
-  claim identical(@towers, old @towers)
+  claim identical(@towers, old @towers) and @journal == old @journal
   claim every other, envelope in old @in_flight {
     other == ticket or @in_flight.get(other) == envelope
   }
@@ -130,6 +156,7 @@ pub fn Cluster.discard(edit self, ticket: Ticket) {
 
 pub fn Cluster.restart(edit self, id: TowerId, now: Duration) {
   claim @keeps_messages_of(old self) and @changed_only(id, old self)
+  claim @towers[id].ledger == old @towers[id].ledger and @journal == old @journal
 
   @towers[id].restart(now)
 }

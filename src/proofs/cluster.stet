@@ -9,6 +9,11 @@ spec fn is_true_to(history: History, towers: [Tower], in_flight: Map<Ticket, Env
     and every _, envelope in in_flight { history.backs(envelope.message) }
 }
 
+spec fn is_in_order(journal: Journal, history: History, towers: [Tower]) -> Bool {
+  journal.is_true_to(history)
+    and every tower in towers { tower.ledger.batches.is_prefix_of(journal.longest) }
+}
+
 // The history once it has the promise and the vote that a tower holds after a message.
 spec fn with_answer(history: History, tower: Tower, message: Message) -> History {
   promised = history.promised.with_item_at(tower.id, tower.acceptor.promised)
@@ -47,6 +52,25 @@ proof fn others_stay_true(cluster: Cluster, later: History, actor: TowerId, towe
     if id != actor { other.is_true_to(later) }
   } by {
     knowledge_lasts(other, cluster.history, later)
+  }
+}
+
+// A leader at the first open slot has the longest ledger, so it's offered the batch for that slot.
+proof fn proposing_keeps_order(cluster: Cluster, id: TowerId, tower: Tower, waiting: Batch) {
+  require id < cluster.towers.size, tower.proposed_from(cluster.towers[id], waiting)
+  require cluster.history.leads_to(tower.extend(cluster.history))
+
+  spec before = cluster.towers[id]
+  spec journal = cluster.journal.with_offer(before.ledger.change_count, waiting)
+  claim journal.is_true_to(tower.extend(cluster.history))
+
+  prove journal.is_true_to(cluster.history)
+  prove if before.ledger.batches.size == journal.longest.size {
+    before.ledger.batches == journal.longest
+  }
+
+  prove if tower.term is some(term) and term.leader.pending is some(pending) {
+    journal.allows(pending.proposal)
   }
 }
 
