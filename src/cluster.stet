@@ -14,7 +14,7 @@ part proofs/cluster
 pub type Ticket = Size
 
 // What a network may know about a message.
-pub data Parcel { ticket: Ticket, to: TowerId, bytes: Int }
+pub data Parcel { ticket: Ticket, to: TowerId, bytes: Size }
 
 pub data Output { parcels: List<Parcel>, notes: List<Note> }
 

@@ -61,7 +61,7 @@ pub data Envelope { from: TowerId, to: TowerId, message: Message }
 const header_bytes = 28
 const payload_bytes = 1472
 
-pub fn Message.wire_bytes(self) -> Int {
+pub fn Message.wire_bytes(self) -> Size {
   encoded = bytes.encode(self).size
   encoded + header_bytes * encoded.ceil_div(payload_bytes)
 }

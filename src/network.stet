@@ -2,13 +2,14 @@
 // message at a time in each direction, so a busy link builds a queue.
 import random
 import ./messages { TowerId }
+import ./units { Span }
 
 pub const max_bits_per_second = 1_000_000_000_000
 
 pub type Rate = Int where 1 <= it <= max_bits_per_second
 
 // `loss` is the chance that a message is lost on this link, from 0 to 1.
-pub data Link { first: TowerId, second: TowerId, rate: Rate, delay: Duration, loss: F64 = 0 }
+pub data Link { first: TowerId, second: TowerId, rate: Rate, delay: Span, loss: F64 = 0 }
 
 // One direction of a link. `bytes` counts what has crossed it, including what arrived garbled.
 pub data Lane { link: Size, from: TowerId, to: TowerId, busy_until: Duration = 0s, bytes: Int = 0 }
@@ -17,15 +18,36 @@ pub data Lane { link: Size, from: TowerId, to: TowerId, busy_until: Duration = 0
 const typical_bytes = 500
 
 pub type Network {
-  links: List<Link>,
-  is_cut: List<Bool>,
+  pub readonly links: List<Link>,
+  pub readonly is_cut: List<Bool>,
   pub readonly lanes: List<Lane>,
   lanes_into: List<List<Size>>,
   routes: Map<TowerId, List<Size?>>,  // For a destination, the lane that each tower sends on.
   rng: random.Rng,
 }
+  claim every lane in @lanes { lane.link < @links.size and lane.busy_until >= 0s }
+
+  // Nothing shortens a queue, or changes a link's capacity.
+  claim every method {
+    identical(@links, old @links)
+      and @lanes.size == old @lanes.size
+      and every at, lane in old @lanes {
+        @lanes[at].link == lane.link and @lanes[at].busy_until >= lane.busy_until
+      }
+  }
+
+// Durations stop growing here, which is long after any run has ended.
+pub const longest_time = (1 << 60) * 1us
+
+pub spec fn Link.can_carry(self, bytes: Int, time: Duration) -> Bool {
+  bytes * 8_000_000 <= time.micros() * @rate
+}
 
 pub fn Network.new(tower_count: Size, links: [Link], seed: Int) -> Network {
+  claim identical(result.links[..], links)
+  claim every lane in result.lanes { lane.bytes == 0 and lane.busy_until == 0s }
+  claim every is_cut in result.is_cut { not is_cut }
+
   var lanes = List<Lane>(), lanes_into = List.filled(tower_count, List<Size>())
   for index, link in links {
     for (from, to) in [(link.first, link.second), (link.second, link.first)] {
@@ -41,11 +63,14 @@ pub fn Network.new(tower_count: Size, links: [Link], seed: Int) -> Network {
 pub fn sending_time(bytes: Int, rate: Rate) -> Duration {
   // A link is never faster than its capacity.
   claim if 0 <= bytes <= 1 << 32 { result.micros() * rate >= bytes * 8_000_000 }
+  claim result.micros() * rate >= bytes * 8_000_000 or result == longest_time
 
   (bytes * 8_000_000).ceil_div(rate) * 1us
 }
 
 pub fn Network.set_cut(edit self, link: Size, is_cut: Bool) {
+  claim @is_cut == (old @is_cut).with_item_at(link, is_cut) and @lanes == old @lanes
+
   @is_cut[link] = is_cut
   @routes.clear()
 }
@@ -57,7 +82,16 @@ pub fn Network.next_lane(edit self, from: TowerId, to: TowerId) -> Size? {
 }
 
 // Queues a message, and returns when it reaches the far end.
-pub fn Network.transmit(edit self, lane: Size, bytes: Int, now: Duration) -> Duration {
+pub fn Network.transmit(edit self, lane: Size, bytes: Size, now: Duration) -> Duration {
+  spec before = old @lanes[lane]
+  claim @lanes
+    == (old @lanes).with_item_at(lane, Lane { ..before, busy_until: @lanes[lane].busy_until })
+  claim result >= @lanes[lane].busy_until >= now
+
+  // The message has the lane to itself for as long as its bytes take, after those ahead of it.
+  claim result == longest_time
+    or @links[before.link].can_carry(bytes, @lanes[lane].busy_until - max(now, before.busy_until))
+
   link = @links[@lanes[lane].link]
   sent_at = max(now, @lanes[lane].busy_until) + sending_time(bytes, link.rate)
   @lanes[lane].busy_until = sent_at
@@ -65,7 +99,14 @@ pub fn Network.transmit(edit self, lane: Size, bytes: Int, now: Duration) -> Dur
 }
 
 // Ends a message's trip over a lane. Returns the tower that it reached, or none if it was lost.
-pub fn Network.arrive(edit self, lane: Size, bytes: Int) -> TowerId? {
+pub fn Network.arrive(edit self, lane: Size, bytes: Size) -> TowerId? {
+  spec before = old @lanes[lane]
+  claim if @is_cut[before.link] {
+    result is none and @lanes == old @lanes
+  } else {
+    @lanes == (old @lanes).with_item_at(lane, Lane { ..before, bytes: before.bytes + bytes })
+  }
+
   link = @lanes[lane].link
   if @is_cut[link] { return none }
   @lanes[lane].bytes += bytes

@@ -1,3 +1,5 @@
+import ./layouts { Layout }
+
 // A slow link from 0 to 2, and a fast way around through 1. Tower 3 has no link.
 fn triangle() -> Network {
   links = [
@@ -22,6 +24,53 @@ test "messages take the quickest route that isn't cut" {
   expect network.next_tower(0, 2) is none
   network.set_cut(2, false)
   expect network.next_tower(0, 2) == 1
+}
+
+fn Link.crossing_time(self) -> Duration { @delay + (4_000_000_000 / @rate) * 1us }
+
+// The quickest time between each two towers, by the Floyd-Warshall algorithm.
+fn quickest_times(tower_count: Size, links: [Link], is_cut: [Bool]) -> List<List<Duration>> {
+  var times = List.filled(tower_count, List.filled(tower_count, longest_time))
+  for tower in 0..tower_count { times[tower][tower] = 0s }
+  for at, link in links {
+    if is_cut[at] { continue }
+    times[link.first][link.second] = link.crossing_time()
+    times[link.second][link.first] = link.crossing_time()
+  }
+
+  for via in 0..tower_count {
+    for from in 0..tower_count {
+      for to in 0..tower_count {
+        times[from][to] = min(times[from][to], times[from][via] + times[via][to])
+      }
+    }
+  }
+
+  times
+}
+
+test "on any network, routes stay the quickest as links are cut and mended" (
+  layout: Layout,
+  seed: Int,
+) {
+  var rng = random.new(seed)
+  links = layout.scenario([16_000, 250_000, 1_000_000], edit rng).links
+  var network = Network(layout.tower_count, links, seed), is_cut = List.filled(links.size, false)
+  for _ in 0..min(links.size, 8) {
+    link = rng.below(links.size)
+    is_cut[link] = rng.chance(0.7)
+    network.set_cut(link, is_cut[link])
+    for from, times in quickest_times(layout.tower_count, links, is_cut) {
+      for to, time in times { expect network.route_time(from, to, is_cut) == time }
+    }
+  }
+}
+
+fn Network.route_time(edit self, from: TowerId, to: TowerId, is_cut: [Bool]) -> Duration {
+  if from == to { return 0s }
+  lane = @lanes[@next_lane(from, to) else return longest_time]
+  expect lane.from == from and not is_cut[lane.link]
+  @links[lane.link].crossing_time() + @route_time(lane.to, to, is_cut)
 }
 
 test "each direction has its own queue" {

@@ -3,12 +3,12 @@ import ./messages { Change, TowerId }
 import ./network { Link }
 import ./office { Load, Order }
 import ./plan { Plan, Timing }
-import ./units
+import ./units { Span }
 
 pub type Fault =
   | crash(TowerId)
   | restart(TowerId)
-  | slow(TowerId, by: Duration)
+  | slow(TowerId, by: Span)
   | cut(link: Size)
   | mend(link: Size)
 
@@ -18,8 +18,8 @@ pub data Scenario {
   groups: List<List<TowerId>> = [],
   orders: List<Order> = [],
   loads: List<Load> = [],
-  faults: List<(Duration, Fault)> = [],
-  length: Duration = 30s,
+  faults: List<(Span, Fault)> = [],
+  length: Span = 30s,
   batch_size: Size = 16,
   timing: Timing = Timing {},
 }
@@ -78,7 +78,7 @@ fn Scenario.read_line(edit self, words: [Str]) {
   }
 }
 
-fn Scenario.read_event(edit self, time: Duration, words: [Str]) {
+fn Scenario.read_event(edit self, time: Span, words: [Str]) {
   match words {
     ["change", subscriber, setting] =>
       @orders.push(Order { time, change: Change { subscriber, setting } })
@@ -155,11 +155,11 @@ fn Scenario.find_link(self, a: TowerId, b: TowerId) -> Size? {
   )
 }
 
-fn duration(word: Str) -> Duration {
+fn duration(word: Str) -> Span {
   units.parse_duration(word) else fail mistake("{word} isn't a time, such as 250ms or 1.5s")
 }
 
-fn positive_duration(word: Str) -> Duration {
+fn positive_duration(word: Str) -> Span {
   time = duration(word)
   if time == 0s { fail mistake("this time has to be at least 1us") }
   time

@@ -6,6 +6,9 @@ const number_bytes = ascii_set("0123456789.")
 // About 35 years, which leaves Durations room to add and multiply.
 const max_micros = 1 << 50
 
+// A time that a scenario can name.
+pub type Span = Duration where 0s <= it <= max_micros * 1us
+
 fn split_number(word: Str) -> (F64, Str)? {
   end = word.bytes.skip(0, number_bytes)
   (try word[..end].to_float(), word[end..])
@@ -28,7 +31,7 @@ table bits_in(unit: Str) -> F64? {
   else   => none
 }
 
-pub fn parse_duration(word: Str) -> Duration? {
+pub fn parse_duration(word: Str) -> Span? {
   (number, unit) = try split_number(word)
   micros = try (number * try micros_in(unit)).round().to_int(0, max_micros)
   micros * 1us
