@@ -1,4 +1,5 @@
 // Runs the towers on a scenario's network, one event at a time. The same seed gives the same run.
+import ./agenda { Agenda }
 import ./cluster { Cluster, Output, Parcel }
 import ./ledger { Ledger }
 import ./messages { Batch, TowerId }
@@ -6,6 +7,7 @@ import ./network { Lane, Network }
 import ./office { Office, Order }
 import ./outbox { Note }
 import ./scenario { Fault, Scenario }
+import ./units { Span }
 
 pub table Voting {
   relayed
@@ -22,31 +24,23 @@ pub data Outcome {
   sightings: List<Sighting>,
 }
 
-type Event = fault(Fault) | wake(TowerId) | arrive(lane: Size, Parcel) | hand_over(Parcel)
-
-// Events at the same time happen in the order in which they were scheduled.
-data Scheduled { time: Duration, order: Int, event: Event }
-
-fn is_earlier(a: Scheduled, b: Scheduled) -> Bool { (a.time, a.order) < (b.time, b.order) }
-
 // The computer that a tower's rules run on. The tower's radios go on routing while it's down.
-data Host { is_up: Bool = true, lag: Duration = 0s, wake_at: Duration? = none }
+data Host { is_up: Bool = true, lag: Span = 0s, wake_at: Duration? = none }
 
 type Simulation {
   cluster: Cluster,
   network: Network,
   office: Office,
   hosts: List<Host>,
-  agenda: Heap<Scheduled> = Heap(),
-  scheduled: Int = 0,
-  now: Duration = 0s,
+  agenda: Agenda,
+  end: Span,
   commit_times: List<Duration> = [],
   sightings: List<Sighting> = [],
 }
 
 pub fn run(scenario: Scenario, voting: Voting, seed: Int) -> Outcome {
   var simulation = Simulation(scenario, voting, seed)
-  while simulation.step(scenario.length) {}
+  while simulation.step() {}
   Outcome {
     orders: simulation.office.orders,
     commit_times: simulation.commit_times,
@@ -67,19 +61,18 @@ fn Simulation.new(scenario: Scenario, voting: Voting, seed: Int) -> Simulation {
     network: Network(plan.tower_count(), scenario.links, seed),
     office: Office(scenario.orders, scenario.loads, scenario.batch_size, scenario.length),
     hosts: List.filled(plan.tower_count(), Host {}),
+    agenda: Agenda(),
+    end: scenario.length,
   }
 
-  for (time, fault) in scenario.faults { simulation.schedule(time, :fault(fault)) }
+  for (time, fault) in scenario.faults { simulation.agenda.add(time, :fault(fault)) }
   for tower in 0..plan.tower_count() { simulation.set_alarm(tower) }
   simulation
 }
 
-// Carries out the next event. Returns false if there's none left by `end`.
-fn Simulation.step(edit self, end: Duration) -> Bool {
-  next = @agenda.pop(is_earlier) else return false
-  if next.time > end { return false }
-
-  @now = next.time
+// Carries out the next event. Returns false if the run is over.
+fn Simulation.step(edit self) -> Bool {
+  next = @agenda.advance(@end) else return false
   match next.event {
     :fault(fault) => @inflict(fault)
     :wake(tower) => @wake(tower)
@@ -93,17 +86,12 @@ fn Simulation.step(edit self, end: Duration) -> Bool {
   true
 }
 
-fn Simulation.schedule(edit self, time: Duration, event: Event) {
-  @agenda.push(Scheduled { time, order: @scheduled, event }, is_earlier)
-  @scheduled += 1
-}
-
 fn Simulation.inflict(edit self, fault: Fault) {
   match fault {
     :crash(tower) => (@hosts[tower].is_up, @hosts[tower].wake_at) = (false, none)
     :restart(tower) => {
       @hosts[tower].is_up = true
-      @cluster.restart(tower, @now)
+      @cluster.restart(tower, @agenda.now)
       @set_alarm(tower)
     }
     :slow(tower, lag) => @hosts[tower].lag = lag
@@ -115,10 +103,10 @@ fn Simulation.inflict(edit self, fault: Fault) {
 // Moves a message on from the tower that it has reached.
 fn Simulation.forward(edit self, at: TowerId, parcel: Parcel) {
   if at == parcel.to {
-    @schedule(@now + @hosts[at].lag, :hand_over(parcel))
+    @agenda.add(@agenda.now + @hosts[at].lag, :hand_over(parcel))
   } else if @network.next_lane(at, parcel.to) is some(lane) {
-    arrival = @network.transmit(lane, parcel.bytes, @now)
-    @schedule(arrival, :arrive(lane, parcel))
+    arrival = @network.transmit(lane, parcel.bytes, @agenda.now)
+    @agenda.add(arrival, :arrive(lane, parcel))
   } else {
     @cluster.discard(parcel.ticket)
   }
@@ -126,7 +114,7 @@ fn Simulation.forward(edit self, at: TowerId, parcel: Parcel) {
 
 fn Simulation.hand_over(edit self, parcel: Parcel) {
   if @hosts[parcel.to].is_up {
-    output = @cluster.deliver(parcel.ticket, @now)
+    output = @cluster.deliver(parcel.ticket, @agenda.now)
     @carry_out(parcel.to, output)
   }
 
@@ -134,23 +122,23 @@ fn Simulation.hand_over(edit self, parcel: Parcel) {
 }
 
 fn Simulation.wake(edit self, id: TowerId) {
-  if @hosts[id].wake_at != @now { return }  // The alarm was moved, or the tower has crashed.
+  if @hosts[id].wake_at != @agenda.now { return }  // The alarm was moved, or the tower has crashed.
   @hosts[id].wake_at = none
   tower = @cluster.towers[id]
   waiting: Batch = if tower.is_idle_leader() {
-    @office.batch_after(tower.ledger.change_count, @now)
+    @office.batch_after(tower.ledger.change_count, @agenda.now)
   } else {
     Frozen.of([])
   }
 
-  output = @cluster.tick(id, waiting, @now)
+  output = @cluster.tick(id, waiting, @agenda.now)
   @carry_out(id, output)
 }
 
 fn Simulation.carry_out(edit self, tower: TowerId, output: Output) {
   for parcel in output.parcels { @forward(tower, parcel) }
-  for note in output.notes { @sightings.push(Sighting { time: @now, tower, note }) }
-  @commit_times.grow_to(@cluster.towers[tower].ledger.change_count, @now)
+  for note in output.notes { @sightings.push(Sighting { time: @agenda.now, tower, note }) }
+  @commit_times.grow_to(@cluster.towers[tower].ledger.change_count, @agenda.now)
   @set_alarm(tower)
 }
 
@@ -162,8 +150,8 @@ fn Simulation.set_alarm(edit self, id: TowerId) {
     time = min(time, next.time)
   }
 
-  time = max(time, @now)
+  time = max(time, @agenda.now)
   if @hosts[id].wake_at is some(earlier) and earlier <= time { return }
   @hosts[id].wake_at = time
-  @schedule(time, :wake(id))
+  @agenda.add(time, :wake(id))
 }

@@ -214,12 +214,12 @@ test "event by event, faults do what the scenario says and links keep to their c
   scenario = stormy(layout, seed)
   var simulation = Simulation(scenario, voting, seed)
   var last_arrivals = simulation.network.lanes.map(lane => scenario.links[lane.link].delay)
-  while simulation.agenda.peek() is some(next) and next.time <= scenario.length {
+  while simulation.agenda.pending.peek() is some(next) and next.time <= scenario.length {
     (time, event) = (next.time, next.event)
-    expect time >= simulation.now
+    expect time >= simulation.agenda.now
     conditions = conditions_at(scenario, time)
     (towers, lanes) = (copy simulation.cluster.towers, copy simulation.network.lanes)
-    expect simulation.step(scenario.length)
+    expect simulation.step()
     if event is :fault(_) { continue }
 
     for id, host in simulation.hosts {
@@ -337,7 +337,7 @@ test "on any network, a change commits in the end however many towers are slow" 
   for tower in 0..layout.tower_count { scenario.faults.push((0s, :slow(tower, lags[tower] * 1s))) }
 
   var simulation = Simulation(scenario, voting, seed)
-  while simulation.commit_times.is_empty() { expect simulation.step(scenario.length) }
+  while simulation.commit_times.is_empty() { expect simulation.step() }
 }
 
 test "a tower catches up while four deaf candidates keep asking for its vote" {
