@@ -12,7 +12,7 @@ fn is_earlier(a: Scheduled, b: Scheduled) -> Bool { (a.time, a.order) < (b.time,
 
 pub type Agenda {
   pub readonly pending: Heap<Scheduled>,
-  scheduled: Int,
+  pub readonly scheduled: Int,
   pub readonly now: Duration,
 }
   claim is_heap(@pending.items(), is_earlier)

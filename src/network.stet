@@ -83,19 +83,31 @@ pub fn Network.next_lane(edit self, from: TowerId, to: TowerId) -> Size? {
 
 // Queues a message, and returns when it reaches the far end.
 pub fn Network.transmit(edit self, lane: Size, bytes: Size, now: Duration) -> Duration {
-  spec before = old @lanes[lane]
-  claim @lanes
-    == (old @lanes).with_item_at(lane, Lane { ..before, busy_until: @lanes[lane].busy_until })
-  claim result >= @lanes[lane].busy_until >= now
-
-  // The message has the lane to itself for as long as its bytes take, after those ahead of it.
-  claim result == longest_time
-    or @links[before.link].can_carry(bytes, @lanes[lane].busy_until - max(now, before.busy_until))
+  claim @has_queued(old self, lane, bytes, now, result)
 
   link = @links[@lanes[lane].link]
   sent_at = max(now, @lanes[lane].busy_until) + sending_time(bytes, link.rate)
   @lanes[lane].busy_until = sent_at
   sent_at + link.delay
+}
+
+// The message has the lane to itself for as long as its bytes take, after those that are ahead of
+// it.
+pub spec fn Network.has_queued(
+  self,
+  earlier: Network,
+  lane: Size,
+  bytes: Size,
+  now: Duration,
+  arrival: Duration,
+) -> Bool {
+  if lane >= @lanes.size or lane >= earlier.lanes.size { return false }
+  (before, sent_at) = (earlier.lanes[lane], @lanes[lane].busy_until)
+  start = max(now, before.busy_until)
+  identical(@links, earlier.links)
+    and @lanes == earlier.lanes.with_item_at(lane, Lane { ..before, busy_until: sent_at })
+    and start <= sent_at <= arrival
+    and (arrival == longest_time or @links[before.link].can_carry(bytes, sent_at - start))
 }
 
 // Ends a message's trip over a lane. Returns the tower that it reached, or none if it was lost.

@@ -1,13 +1,15 @@
 // Runs the towers on a scenario's network, one event at a time. The same seed gives the same run.
-import ./agenda { Agenda }
+import ./agenda { Agenda, Scheduled }
 import ./cluster { Cluster, Output, Parcel }
 import ./ledger { Ledger }
 import ./messages { Batch, TowerId }
-import ./network { Lane, Network }
+import ./network { Lane, Link, Network }
 import ./office { Office, Order }
 import ./outbox { Note }
 import ./scenario { Fault, Scenario }
 import ./units { Span }
+
+part proofs/simulation
 
 pub table Voting {
   relayed
@@ -37,8 +39,17 @@ type Simulation {
   commit_times: List<Duration> = [],
   sightings: List<Sighting> = [],
 }
+  claim keeps_to_capacity(@network, @agenda.pending.items(), @end)
+  claim every method {
+    @end == old @end and identical(@network.links, old @network.links)
+  }
 
 pub fn run(scenario: Scenario, voting: Voting, seed: Int) -> Outcome {
+  // No link is reported to carry more than its capacity allows, in either direction.
+  claim every lane in result.lanes {
+    scenario.links[lane.link].can_carry(lane.bytes, scenario.length)
+  }
+
   var simulation = Simulation(scenario, voting, seed)
   while simulation.step() {}
   Outcome {
@@ -51,6 +62,8 @@ pub fn run(scenario: Scenario, voting: Voting, seed: Int) -> Outcome {
 }
 
 fn Simulation.new(scenario: Scenario, voting: Voting, seed: Int) -> Simulation {
+  claim result.end == scenario.length and identical(result.network.links, scenario.links)
+
   plan = match voting {
     :relayed => scenario.plan()
     :direct => scenario.plan().without_relays()
@@ -106,7 +119,16 @@ fn Simulation.forward(edit self, at: TowerId, parcel: Parcel) {
     @agenda.add(@agenda.now + @hosts[at].lag, :hand_over(parcel))
   } else if @network.next_lane(at, parcel.to) is some(lane) {
     arrival = @network.transmit(lane, parcel.bytes, @agenda.now)
+    spec sent = Scheduled { time: arrival, order: @agenda.scheduled, event: :arrive(lane, parcel) }
     @agenda.add(arrival, :arrive(lane, parcel))
+    proof sending_keeps_capacity(
+      old self,
+      @network,
+      @agenda.pending.items(),
+      sent,
+      lane,
+      parcel.bytes,
+    )
   } else {
     @cluster.discard(parcel.ticket)
   }

@@ -1,0 +1,70 @@
+part of simulation
+
+spec fn bytes_due(each: Scheduled, lane: Int, end: Duration) -> Int {
+  if each.event is :arrive(used, parcel) and used == lane and each.time <= end {
+    parcel.bytes
+  } else {
+    0
+  }
+}
+
+// What has crossed a lane, and what will have by the end, fits in the time that it's been given.
+spec fn keeps_to_capacity(network: Network, pending: [Scheduled], end: Duration) -> Bool {
+  every at, lane in network.lanes {
+    network.links[lane.link].can_carry(
+      lane.bytes + total_due(pending, at, end),
+      min(lane.busy_until, end),
+    )
+  }
+}
+
+spec fn total_due(pending: [Scheduled], lane: Int, end: Duration) -> Int {
+  claim result >= 0
+
+  pending.sum(each => bytes_due(each, lane, end))
+}
+
+// A message that joins a queue either arrives after the end, or is paid for by its sending time.
+proof fn sending_keeps_capacity(
+  before: Simulation,
+  network: Network,
+  pending: [Scheduled],
+  sent: Scheduled,
+  lane: Size,
+  bytes: Size,
+) {
+  require sent.event is :arrive(used, parcel) and used == lane and parcel.bytes == bytes
+  require is_permutation(pending, before.agenda.pending.items() + [sent])
+  require network.has_queued(before.network, lane, bytes, before.agenda.now, sent.time)
+  claim keeps_to_capacity(network, pending, before.end)
+
+  spec (end, earlier) = (before.end, before.agenda.pending.items())
+  prove every at in 0..network.lanes.size {
+    total_due(pending, at, end) == total_due(earlier, at, end) + bytes_due(sent, at, end)
+  } by {
+    permutation_sum(pending, earlier + [sent], each => bytes_due(each, at, end))
+  }
+
+  spec (was, now) = (before.network.lanes[lane], network.lanes[lane])
+  spec link = network.links[was.link]
+  spec (due, start) =
+    (was.bytes + total_due(earlier, lane, end), max(before.agenda.now, was.busy_until))
+  if sent.time <= end {
+    loads_add_up(link, due, min(was.busy_until, end), bytes, now.busy_until - start, now.busy_until)
+  } else {
+    loads_add_up(link, due, min(was.busy_until, end), 0, 0s, min(now.busy_until, end))
+  }
+}
+
+proof fn loads_add_up(
+  link: Link,
+  bytes: Int,
+  time: Duration,
+  more_bytes: Int,
+  more_time: Duration,
+  total: Duration,
+) {
+  require link.can_carry(bytes, time), link.can_carry(more_bytes, more_time)
+  require time.micros() + more_time.micros() <= total.micros()
+  claim link.can_carry(bytes + more_bytes, total)
+}
