@@ -38,7 +38,9 @@ pub fn Agenda.add(edit self, time: Duration, event: Event) {
 // Moves the clock on to the next event. Returns none if there's none left by `end`.
 pub fn Agenda.advance(edit self, end: Duration) -> Scheduled? {
   claim if result is some(next) {
-    @now == next.time <= end and is_permutation(@pending.items() + [next], old @pending.items())
+    (old @pending.items()).first() == next
+      and @now == next.time <= end
+      and is_permutation(@pending.items() + [next], old @pending.items())
   } else {
     identical(self, old self) and every each in @pending.items() { each.time > end }
   }

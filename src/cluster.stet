@@ -20,7 +20,7 @@ pub data Output { parcels: List<Parcel>, notes: List<Note> }
 
 pub type Cluster {
   pub readonly towers: List<Tower>,
-  in_flight: Map<Ticket, Envelope>,
+  pub readonly in_flight: Map<Ticket, Envelope>,
   next_ticket: Ticket,
   history: ProofOnly<History>,
   pub readonly journal: ProofOnly<Journal>,
@@ -28,6 +28,13 @@ pub type Cluster {
   claim is_true_to(@history, @towers, @in_flight)
   claim is_in_order(@journal, @history, @towers)
   claim every ticket, _ in @in_flight { ticket < @next_ticket }
+
+  // A ticket never comes to stand for a message to another tower.
+  claim every method {
+    every parcel: Parcel {
+      if (old self).has_issued(parcel) { @has_issued(parcel) }
+    }
+  }
 
   // No tower takes back or alters a batch that it has committed.
   claim every method {
@@ -184,6 +191,11 @@ pub spec fn Cluster.has_posted(self, parcels: [Parcel], envelopes: [Envelope]) -
   parcels.size == envelopes.size and every at, parcel in parcels {
     @in_flight.get(parcel.ticket) == envelopes[at] and parcel.to == envelopes[at].to
   }
+}
+
+pub spec fn Cluster.has_issued(self, parcel: Parcel) -> Bool {
+  parcel.ticket < @next_ticket
+    and if @in_flight.get(parcel.ticket) is some(envelope) { envelope.to == parcel.to }
 }
 
 pub spec fn Cluster.keeps_messages_of(self, earlier: Cluster) -> Bool {

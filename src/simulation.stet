@@ -1,5 +1,5 @@
 // Runs the towers on a scenario's network, one event at a time. The same seed gives the same run.
-import ./agenda { Agenda, Scheduled }
+import ./agenda { Agenda, Event, Scheduled }
 import ./cluster { Cluster, Output, Parcel }
 import ./ledger { Ledger }
 import ./messages { Batch, TowerId }
@@ -40,6 +40,17 @@ type Simulation {
   sightings: List<Sighting> = [],
 }
   claim keeps_to_capacity(@network, @agenda.pending.items(), @end)
+  claim every each in @agenda.pending.items() { is_addressed_truly(each.event, @cluster) }
+  claim @hosts.size == @cluster.towers.size
+  claim every host in @hosts { host.is_up or host.wake_at is none }
+
+  // A tower that's down doesn't vote, relay, lead or learn, whatever else has happened to it.
+  claim every method {
+    @hosts.size == old @hosts.size and every id, host in @hosts {
+      host.is_up or identical(@cluster.towers[id], (old @cluster.towers)[id])
+    }
+  }
+
   claim every method {
     @end == old @end and identical(@network.links, old @network.links)
   }
@@ -85,6 +96,15 @@ fn Simulation.new(scenario: Scenario, voting: Voting, seed: Int) -> Simulation {
 
 // Carries out the next event. Returns false if the run is over.
 fn Simulation.step(edit self) -> Bool {
+  // A fault does just what it says, and nothing else crashes, restarts, slows, cuts or mends.
+  claim if result
+      and (old @agenda.pending.items()).first() is some(next)
+      and next.event is :fault(fault) {
+    @health() == (old self).health().after(fault)
+  } else {
+    @health() == (old self).health()
+  }
+
   next = @agenda.advance(@end) else return false
   match next.event {
     :fault(fault) => @inflict(fault)
@@ -100,6 +120,8 @@ fn Simulation.step(edit self) -> Bool {
 }
 
 fn Simulation.inflict(edit self, fault: Fault) {
+  claim @health() == (old self).health().after(fault)
+
   match fault {
     :crash(tower) => (@hosts[tower].is_up, @hosts[tower].wake_at) = (false, none)
     :restart(tower) => {
@@ -115,6 +137,8 @@ fn Simulation.inflict(edit self, fault: Fault) {
 
 // Moves a message on from the tower that it has reached.
 fn Simulation.forward(edit self, at: TowerId, parcel: Parcel) {
+  proved require @cluster.has_issued(parcel)
+
   if at == parcel.to {
     @agenda.add(@agenda.now + @hosts[at].lag, :hand_over(parcel))
   } else if @network.next_lane(at, parcel.to) is some(lane) {
@@ -135,6 +159,8 @@ fn Simulation.forward(edit self, at: TowerId, parcel: Parcel) {
 }
 
 fn Simulation.hand_over(edit self, parcel: Parcel) {
+  proved require @cluster.has_issued(parcel)
+
   if @hosts[parcel.to].is_up {
     output = @cluster.deliver(parcel.ticket, @agenda.now)
     @carry_out(parcel.to, output)
@@ -158,6 +184,9 @@ fn Simulation.wake(edit self, id: TowerId) {
 }
 
 fn Simulation.carry_out(edit self, tower: TowerId, output: Output) {
+  proved require every parcel in output.parcels { @cluster.has_issued(parcel) }
+  proved require if @hosts.get(tower) is some(host) { host.is_up }
+
   for parcel in output.parcels { @forward(tower, parcel) }
   for note in output.notes { @sightings.push(Sighting { time: @agenda.now, tower, note }) }
   @commit_times.grow_to(@cluster.towers[tower].ledger.change_count, @agenda.now)
@@ -166,6 +195,8 @@ fn Simulation.carry_out(edit self, tower: TowerId, output: Output) {
 
 // An alarm only ever moves earlier. One that rings too early finds nothing due, and is set again.
 fn Simulation.set_alarm(edit self, id: TowerId) {
+  proved require if @hosts.get(id) is some(host) { host.is_up }
+
   tower = @cluster.towers[id]
   var time = tower.next_deadline()
   if tower.is_idle_leader() and @office.orders.get(tower.ledger.change_count) is some(next) {
@@ -176,4 +207,25 @@ fn Simulation.set_alarm(edit self, id: TowerId) {
   if @hosts[id].wake_at is some(earlier) and earlier <= time { return }
   @hosts[id].wake_at = time
   @agenda.add(time, :wake(id))
+}
+
+// All that a scenario's faults control.
+spec data Health { is_up: List<Bool>, lags: List<Duration>, is_cut: List<Bool> }
+
+spec fn Simulation.health(self) -> Health {
+  Health {
+    is_up: @hosts.map(host => host.is_up),
+    lags: @hosts.map(host => host.lag),
+    is_cut: @network.is_cut,
+  }
+}
+
+spec fn Health.after(self, fault: Fault) -> Health {
+  match fault {
+    :crash(tower) => Health { ..self, is_up: @is_up.with_item_at(tower, false) }
+    :restart(tower) => Health { ..self, is_up: @is_up.with_item_at(tower, true) }
+    :slow(tower, lag) => Health { ..self, lags: @lags.with_item_at(tower, lag) }
+    :cut(link) => Health { ..self, is_cut: @is_cut.with_item_at(link, true) }
+    :mend(link) => Health { ..self, is_cut: @is_cut.with_item_at(link, false) }
+  }
 }

@@ -1,5 +1,12 @@
 part of simulation
 
+spec fn is_addressed_truly(event: Event, cluster: Cluster) -> Bool {
+  match event {
+    :arrive(_, parcel) | :hand_over(parcel) => cluster.has_issued(parcel)
+    :fault(_) | :wake(_) => true
+  }
+}
+
 spec fn bytes_due(each: Scheduled, lane: Int, end: Duration) -> Int {
   if each.event is :arrive(used, parcel) and used == lane and each.time <= end {
     parcel.bytes
