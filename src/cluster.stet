@@ -40,6 +40,7 @@ pub type Cluster {
   claim every method {
     @towers.size == old @towers.size and every id, tower in old @towers {
       tower.ledger.batches.is_prefix_of(@towers[id].ledger.batches)
+        and tower.ledger.change_count <= @towers[id].ledger.change_count
     }
   }
 

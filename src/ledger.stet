@@ -8,6 +8,7 @@ const slots_per_fetch = 8
 
 pub type Ledger { pub readonly batches: List<Batch>, pub readonly change_count: Size }
   claim @change_count == changes_in(@batches).size
+  claim every method { @change_count >= old @change_count }
 
 // The changes of all the batches, in order.
 pub spec fn changes_in(batches: [Batch]) -> [Change] {

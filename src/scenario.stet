@@ -1,7 +1,7 @@
 // Reads a scenario: the towers, their links and groups, and what happens to them.
 import ./messages { Change, TowerId }
 import ./network { Link }
-import ./office { Load, Order }
+import ./office { Load, Office, Order }
 import ./plan { Plan, Timing }
 import ./units { Span }
 
@@ -56,6 +56,8 @@ pub fn Scenario.plan(self) -> Plan {
 
   Plan { capacities, groups, timing: @timing }
 }
+
+pub fn Scenario.office(self) -> Office { Office(@orders, @loads, @batch_size, @length) }
 
 fn Scenario.read_line(edit self, words: [Str]) {
   match words {

@@ -1,10 +1,11 @@
 // Runs the towers on a scenario's network, one event at a time. The same seed gives the same run.
 import ./agenda { Agenda, Event, Scheduled }
-import ./cluster { Cluster, Output, Parcel }
-import ./ledger { Ledger }
+import ./cluster { Cluster, Output, Parcel, ledgers_follow_offers }
+import ./journal { Offer, follows_offers }
+import ./ledger { Ledger, changes_in }
 import ./messages { Batch, TowerId }
 import ./network { Lane, Link, Network }
-import ./office { Office, Order }
+import ./office { Office, Order, are_made }
 import ./outbox { Note }
 import ./scenario { Fault, Scenario }
 import ./units { Span }
@@ -41,6 +42,10 @@ type Simulation {
 }
   claim keeps_to_capacity(@network, @agenda.pending.items(), @end)
   claim every each in @agenda.pending.items() { is_addressed_truly(each.event, @cluster) }
+  claim were_made(@cluster.journal.offers, @office.orders, @agenda.now)
+  claim counts_commits(@commit_times, @cluster.towers.map(tower => tower.ledger))
+  claim follow_orders(@commit_times, @office.orders, @agenda.now)
+  claim @agenda.now <= @end
   claim @hosts.size == @cluster.towers.size
   claim every host in @hosts { host.is_up or host.wake_at is none }
 
@@ -52,7 +57,7 @@ type Simulation {
   }
 
   claim every method {
-    @end == old @end and identical(@network.links, old @network.links)
+    @end == old @end and @office == old @office and identical(@network.links, old @network.links)
   }
 
 pub fn run(scenario: Scenario, voting: Voting, seed: Int) -> Outcome {
@@ -61,8 +66,27 @@ pub fn run(scenario: Scenario, voting: Voting, seed: Int) -> Outcome {
     scenario.links[lane.link].can_carry(lane.bytes, scenario.length)
   }
 
+  claim result.ledgers.size == scenario.names.size
+  claim result.orders == scenario.office().orders
+
+  // Each ledger has the first changes that were made, each once, in order and with no others.
+  claim every ledger in result.ledgers {
+    ledger.change_count <= result.orders.size
+      and changes_in(ledger.batches)
+        == result.orders[..ledger.change_count].map(order => order.change)
+  }
+
+  claim counts_commits(result.commit_times, result.ledgers)
+  claim follow_orders(result.commit_times, result.orders, scenario.length)
+
   var simulation = Simulation(scenario, voting, seed)
   while simulation.step() {}
+  prove every id, tower in simulation.cluster.towers {
+    are_made(changes_in(tower.ledger.batches), simulation.office.orders, 0, simulation.agenda.now)
+  } by {
+    ledgers_follow_orders(simulation.cluster, id, simulation.office.orders, simulation.agenda.now)
+  }
+
   Outcome {
     orders: simulation.office.orders,
     commit_times: simulation.commit_times,
@@ -74,6 +98,7 @@ pub fn run(scenario: Scenario, voting: Voting, seed: Int) -> Outcome {
 
 fn Simulation.new(scenario: Scenario, voting: Voting, seed: Int) -> Simulation {
   claim result.end == scenario.length and identical(result.network.links, scenario.links)
+  claim result.hosts.size == scenario.names.size and result.office == scenario.office()
 
   plan = match voting {
     :relayed => scenario.plan()
@@ -83,7 +108,7 @@ fn Simulation.new(scenario: Scenario, voting: Voting, seed: Int) -> Simulation {
   var simulation = Simulation {
     cluster: Cluster(plan),
     network: Network(plan.tower_count(), scenario.links, seed),
-    office: Office(scenario.orders, scenario.loads, scenario.batch_size, scenario.length),
+    office: scenario.office(),
     hosts: List.filled(plan.tower_count(), Host {}),
     agenda: Agenda(),
     end: scenario.length,
@@ -163,6 +188,8 @@ fn Simulation.hand_over(edit self, parcel: Parcel) {
 
   if @hosts[parcel.to].is_up {
     output = @cluster.deliver(parcel.ticket, @agenda.now)
+    proof ledgers_follow_orders(@cluster, parcel.to, @office.orders, @agenda.now)
+    @commit_times.grow_to(@cluster.towers[parcel.to].ledger.change_count, @agenda.now)
     @carry_out(parcel.to, output)
   }
 
@@ -189,7 +216,6 @@ fn Simulation.carry_out(edit self, tower: TowerId, output: Output) {
 
   for parcel in output.parcels { @forward(tower, parcel) }
   for note in output.notes { @sightings.push(Sighting { time: @agenda.now, tower, note }) }
-  @commit_times.grow_to(@cluster.towers[tower].ledger.change_count, @agenda.now)
   @set_alarm(tower)
 }
 
@@ -207,6 +233,19 @@ fn Simulation.set_alarm(edit self, id: TowerId) {
   if @hosts[id].wake_at is some(earlier) and earlier <= time { return }
   @hosts[id].wake_at = time
   @agenda.add(time, :wake(id))
+}
+
+// There's a time for each change in the longest ledger, and for no other.
+pub spec fn counts_commits(times: [Duration], ledgers: [Ledger]) -> Bool {
+  (every ledger in ledgers { ledger.change_count <= times.size })
+    and (times.is_empty() or any ledger in ledgers { ledger.change_count == times.size })
+}
+
+// No change commits before it's made, before an earlier one, or after `end`.
+pub spec fn follow_orders(times: [Duration], orders: [Order], end: Duration) -> Bool {
+  times.size <= orders.size and every at, time in times {
+    orders[at].time <= time <= end and (at == 0 or times[at - 1] <= time)
+  }
 }
 
 // All that a scenario's faults control.

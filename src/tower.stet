@@ -144,6 +144,7 @@ pub fn Tower.receive(edit self, envelope: Envelope, now: Duration) -> Outbox {
   }
 
   claim @id == old @id and (old @ledger.batches).is_prefix_of(@ledger.batches)
+  claim @ledger.change_count >= old @ledger.change_count
   claim (old @acceptor).may_become(@acceptor, envelope.message)
 
   // This holds for a history that already has any vote that the tower casts here.

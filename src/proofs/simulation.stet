@@ -7,6 +7,31 @@ spec fn is_addressed_truly(event: Event, cluster: Cluster) -> Bool {
   }
 }
 
+spec fn were_made(offers: [Offer], orders: [Order], now: Duration) -> Bool {
+  every offer in offers { are_made(offer.batch, orders, offer.after, now) }
+}
+
+proof fn ledgers_follow_orders(cluster: Cluster, id: TowerId, orders: [Order], now: Duration) {
+  require id < cluster.towers.size, were_made(cluster.journal.offers, orders, now)
+  claim are_made(changes_in(cluster.towers[id].ledger.batches), orders, 0, now)
+
+  ledgers_follow_offers(cluster, id)
+  offers_join_up(cluster.towers[id].ledger.batches, cluster.journal.offers, orders, now)
+}
+
+// Each batch starts where those before it end, so together they have no gap and no repeat.
+proof fn offers_join_up(batches: [Batch], offers: [Offer], orders: [Order], now: Duration) {
+  require follows_offers(batches, offers), were_made(offers, orders, now)
+  claim are_made(changes_in(batches), orders, 0, now)
+
+  if batches.last() is some(last) {
+    spec earlier = batches[..batches.size - 1]
+    prove every slot in 0..earlier.size { earlier[..slot] == batches[..slot] }
+    offers_join_up(earlier, offers, orders, now)
+    prove are_made(last, orders, changes_in(earlier).size, now)
+  }
+}
+
 spec fn bytes_due(each: Scheduled, lane: Int, end: Duration) -> Int {
   if each.event is :arrive(used, parcel) and used == lane and each.time <= end {
     parcel.bytes
