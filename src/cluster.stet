@@ -21,7 +21,7 @@ pub data Output { parcels: List<Parcel>, notes: List<Note> }
 pub type Cluster {
   pub readonly towers: List<Tower>,
   pub readonly in_flight: Map<Ticket, Envelope>,
-  next_ticket: Ticket,
+  pub readonly next_ticket: Ticket,
   history: ProofOnly<History>,
   pub readonly journal: ProofOnly<Journal>,
 }

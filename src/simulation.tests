@@ -241,6 +241,36 @@ test "event by event, faults do what the scenario says and links keep to their c
   }
 }
 
+fn Event.parcel(self) -> Parcel? {
+  match self {
+    :arrive(_, parcel) | :hand_over(parcel) => parcel
+    :fault(_) | :wake(_) => none
+  }
+}
+
+// Rejections travel as any other message does, so none is dropped between a relay and its leader.
+test "with no link cut or lossy, each message that's posted reaches its tower just once" (
+  layout: Layout,
+  voting: Voting,
+  seed: Int,
+) {
+  set_time_limit(120s)
+  var scenario = stormy(layout, seed), handed_over = List<Int>()
+  scenario.faults.retain(each => each.1 is not :cut(_))
+  for edit link in scenario.links { link.loss = 0 }
+
+  var simulation = Simulation(scenario, voting, seed)
+  while simulation.agenda.pending.peek() is some(next) and next.time <= scenario.length {
+    if next.event is :hand_over(parcel) { handed_over.push(parcel.ticket) }
+    expect simulation.step()
+  }
+
+  on_the_way = simulation.agenda.pending.unordered().filter_map(each => each.event.parcel()?.ticket)
+  expect on_the_way.sorted() == simulation.cluster.in_flight.keys().sorted()
+  expect (handed_over + on_the_way.map(ticket => Int(ticket))).sorted()
+    == List.filled_by(simulation.cluster.next_ticket, ticket => ticket)
+}
+
 // Counts a tower as up, and a link as open, if it was at any time from `start` to `end`.
 fn at_best(scenario: Scenario, start: Duration, end: Duration) -> Conditions {
   var best = conditions_at(scenario, start)
