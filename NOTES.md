@@ -4,6 +4,9 @@
 - The spec names no consensus protocol. It speaks of ballots and rejections, so this is Multi-Paxos.
 - The spec doesn't say how a change reaches the leader. Here the provider's office hands it over at
   no cost, so the bytes that are reported are those of replication alone.
+- The spec speaks of slow members, and not of a slow leader. Any member may become the leader, so
+  rule 6 is taken to cover both. A leader whose rounds are slow but still finish before the others
+  give up on it keeps its place, and commits go at its pace.
 
 ## Rules that must always hold
 1. A tower's vote counts once, even when it arrives through several relays.

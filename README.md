@@ -65,18 +65,49 @@ be honest, and to keep their promises, votes and ledger through a crash.
   towers hold a vote for that very batch (src/cluster.stet).
 - **A relay never hides a rejection.** It sends a member's rejection to the leader at once and
   unchanged, and answers with its own if it has promised a higher ballot. A leader that hears of a
-  higher ballot that way stops leading (src/tower.stet). The network may still lose the message.
+  higher ballot that way stops leading (src/tower.stet). The cluster posts just what a tower sends,
+  rejections included (src/cluster.stet). That the simulation then carries it is only tested, and a
+  cut or lossy link may still lose it.
 - **Towers agree.** No two towers commit different batches in the same slot, and none takes one back
   (src/cluster.stet).
 
-These are only tested: that commits go on while a majority can reach each other, that each change
-commits once and in order, that relays lose no votes, how relays rotate and are bypassed, that links
-keep to their capacity, and the reading of scenarios and the figures in the report. The tests include
-a hostile network, random failures and a run of 1,001 towers.
+These are proved of every simulated run, for any scenario and seed (src/simulation.stet). They're
+about the numbers that the report is given. Turning those into tables is only tested.
+
+- **Each change commits once, in order.** Every ledger holds the first so many of the office's
+  changes, with none skipped, repeated or made up. The office's list is in order of time, and has
+  every `change` up to the end of the run (src/office.stet). The order of changes at the same time,
+  and what a `load` adds, are only tested.
+- **The count of committed changes is true.** It's the number of changes in the longest ledger. No
+  change's commit time is before it was made, or before an earlier change's. The exact times are only
+  tested.
+- **No link carries more than its capacity.** In each direction, the bytes fit in the link's rate
+  times the length of the run, whatever is cut or mended. Each message also waits for those ahead of
+  it, and nothing shortens a queue (src/network.stet). How many bytes a message takes is only tested.
+- **A crashed tower does nothing.** Its votes, its ledger and the rest of its state stay as they are
+  until it restarts, even if it's also slow.
+- **A fault strikes only what it names.** It sets whether that one tower is up or how slow it is, or
+  whether that one link is cut, and nothing else changes those. A cut link delivers nothing. That each
+  fault comes at the scenario's time, that a slow tower is late by just its delay, and that a restart
+  ends a tower's lead are only tested.
+
+No proof says that anything does commit, or that a run finishes without a panic. Indexes, arithmetic
+and each plain `require` are checked at run time, where the compiler hasn't proved them.
+
+These are only tested as well:
+
+- **Commits go on while a majority can reach each other.** The tests draw lines, rings, stars, trees
+  and meshes of up to nine towers, with separate or overlapping groups. In one, a minority is crashed,
+  slow or cut off for good, and in another any number of towers are slow, by up to 150s. Those links
+  have capacity to spare and lose nothing. Progress despite loss is tested on one network of nine
+  towers, and on a hostile one of up to six. A script runs 1,001 towers with failed relays.
+- That relays lose no votes, how they rotate and are bypassed, that messages take the quickest route,
+  and the reading of scenarios.
 
 ## The code
 
 src/tower.stet has the rules that each node follows, and is the place to start. Its roles are in
 acceptor, relay, leader and ledger, and tally decides what a majority is. rotation and dispatcher
-choose relays. cluster holds the towers and their messages, and simulation drives it over network.
-history and src/proofs/ hold the argument for agreement, and are never run.
+choose relays. cluster holds the towers and their messages, and simulation drives it over network,
+taking events from agenda. history holds the argument for agreement, and journal the one for order.
+Those two and src/proofs/ are never run. src/layouts.tests draws networks and faults for the tests.
