@@ -49,13 +49,6 @@ pub proof fn ledgers_agree(cluster: Cluster, a: TowerId, b: TowerId, slot: Slot)
   require a < cluster.towers.size, slot < cluster.towers[a].ledger.batches.size
   require b < cluster.towers.size, slot < cluster.towers[b].ledger.batches.size
   claim cluster.towers[a].ledger.batches[slot] == cluster.towers[b].ledger.batches[slot]
-
-  commits_agree(
-    cluster.history,
-    slot,
-    cluster.towers[a].ledger.batches[slot],
-    cluster.towers[b].ledger.batches[slot],
-  )
 }
 
 // If any tower has committed a batch, more than half of all towers hold a vote for that very batch.
@@ -78,9 +71,6 @@ pub proof fn commits_have_a_majority(cluster: Cluster, id: TowerId, slot: Slot) 
 pub proof fn ledgers_follow_offers(cluster: Cluster, id: TowerId) {
   require id < cluster.towers.size
   claim follows_offers(cluster.towers[id].ledger.batches, cluster.journal.offers)
-
-  spec batches = cluster.towers[id].ledger.batches
-  prove every slot in 0..batches.size { batches[..slot] == cluster.journal.longest[..slot] }
 }
 
 pub fn Cluster.new(plan: Plan) -> Cluster {

@@ -56,10 +56,6 @@ pub proof fn commits_keep_order(journal: Journal, history: History, batches: [Ba
     commits_agree(history, slot, batches[slot], journal.longest[slot])
   }
 
-  if batches.size > journal.longest.size {
-    prove history.is_committed(batches.size - 1, batches[batches.size - 1])
-    prove batches.size == journal.longest.size + 1
-    prove batches[..journal.longest.size] == journal.longest
-    prove every slot in 0..journal.longest.size { batches[..slot] == journal.longest[..slot] }
-  }
+  // Its last batch was proposed, and no proposal is beyond the first open slot.
+  prove batches.size <= journal.longest.size + 1
 }

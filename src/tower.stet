@@ -187,6 +187,14 @@ fn Tower.answer(
   now: Duration,
   edit outbox: Outbox,
 ) {
+  claim every history: History {
+    if history.backs_all(old outbox.envelopes)
+        and history.backs(:ask(request, []))
+        and @acceptor.is_true_to(history, @id) {
+      history.backs_all(outbox.envelopes)
+    }
+  }
+
   round = request.round()
   @see_ballot(round.ballot, now, edit outbox)
   if @acceptor.rejection(round.ballot) is some(rejection) {

@@ -63,15 +63,6 @@ proof fn proposing_keeps_order(cluster: Cluster, id: TowerId, tower: Tower, wait
   spec before = cluster.towers[id]
   spec journal = cluster.journal.with_offer(before.ledger.change_count, waiting)
   claim journal.is_true_to(tower.extend(cluster.history))
-
-  prove journal.is_true_to(cluster.history)
-  prove if before.ledger.batches.size == journal.longest.size {
-    before.ledger.batches == journal.longest
-  }
-
-  prove if tower.term is some(term) and term.leader.pending is some(pending) {
-    journal.allows(pending.proposal)
-  }
 }
 
 // A tower only replaces a winning vote with one under a higher ballot, which has the same batch.

@@ -15,7 +15,7 @@ proof fn ledgers_follow_orders(cluster: Cluster, id: TowerId, orders: [Order], n
   require id < cluster.towers.size, were_made(cluster.journal.offers, orders, now)
   claim are_made(changes_in(cluster.towers[id].ledger.batches), orders, 0, now)
 
-  ledgers_follow_offers(cluster, id)
+  ledgers_follow_offers(cluster, id)  // This is the cluster's half of the argument.
   offers_join_up(cluster.towers[id].ledger.batches, cluster.journal.offers, orders, now)
 }
 
@@ -26,9 +26,7 @@ proof fn offers_join_up(batches: [Batch], offers: [Offer], orders: [Order], now:
 
   if batches.last() is some(last) {
     spec earlier = batches[..batches.size - 1]
-    prove every slot in 0..earlier.size { earlier[..slot] == batches[..slot] }
     offers_join_up(earlier, offers, orders, now)
-    prove are_made(last, orders, changes_in(earlier).size, now)
   }
 }
 
@@ -71,12 +69,6 @@ proof fn sending_keeps_capacity(
   claim keeps_to_capacity(network, pending, before.end)
 
   spec (end, earlier) = (before.end, before.agenda.pending.items())
-  prove every at in 0..network.lanes.size {
-    total_due(pending, at, end) == total_due(earlier, at, end) + bytes_due(sent, at, end)
-  } by {
-    permutation_sum(pending, earlier + [sent], each => bytes_due(each, at, end))
-  }
-
   spec (was, now) = (before.network.lanes[lane], network.lanes[lane])
   spec link = network.links[was.link]
   spec (due, start) =
