@@ -87,9 +87,10 @@ about the numbers that the report is given. Turning those into tables is only te
 - **A crashed tower does nothing.** Its votes, its ledger and the rest of its state stay as they are
   until it restarts, even if it's also slow.
 - **A fault strikes only what it names.** It sets whether that one tower is up or how slow it is, or
-  whether that one link is cut, and nothing else changes those. A cut link delivers nothing. That each
-  fault comes at the scenario's time, that a slow tower is late by just its delay, and that a restart
-  ends a tower's lead are only tested.
+  whether that one link is cut, and nothing else changes those. A cut link counts no bytes and reports
+  each message as lost. That each fault comes at the scenario's time, that a lost message goes no
+  further, that a slow tower is late by just its delay, and that a restart ends a tower's lead are
+  only tested.
 
 No proof says that anything does commit, or that a run finishes without a panic. Indexes, arithmetic
 and each plain `require` are checked at run time, where the compiler hasn't proved them.
