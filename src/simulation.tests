@@ -64,6 +64,22 @@ test "failed relays are bypassed, and catch up when they return" {
   expect outcome.towers_with_every_change() == 8
 }
 
+test "a slow relay stays bypassed while its late votes arrive, and returns once it's quick" {
+  lag = each("700ms", "1s", "3s")
+  outcome = in_valley([
+    "at 2s slow a {lag}\nat 2s slow b {lag}\nat 5s load 150 every 100ms",
+    "at 12s slow a 0s\nat 17s crash a",
+  ])
+  for at, time in outcome.commit_times {
+    if 4s < time < 17s { expect time - outcome.orders[at].time < 300ms }
+  }
+
+  // Tower a had to be a relay again to be bypassed a second time.
+  bypasses = outcome.sightings.filter(each => each.note is :bypassed(_))
+  expect bypasses.map(each => (each.time.seconds(), each.note))
+    == [(2, :bypassed(1)), (2, :bypassed(5)), (17, :bypassed(1))]
+}
+
 test "four towers of nine commit nothing, and a fifth is enough" {
   down = ["at 0s crash a", "at 0s crash a1", "at 0s crash a2", "at 0s crash a3", "at 0s crash b"]
   voting = each(Voting.all)
