@@ -367,6 +367,53 @@ test "on any network, a healthy majority gets every change though the rest never
   expect_progress(layout, troubles, voting, seed)
 }
 
+type Seconds = Int where 1 <= it <= 3
+
+// A minority of the towers turn slow early on, each by its own lag. The leader isn't among them,
+// and it always has a change waiting.
+fn with_slow_followers(layout: Layout, lags: [Seconds], seed: Int) -> Scenario {
+  var rng = random.new(seed)
+  var scenario = layout.scenario([256_000, 1_000_000, 20_000_000], edit rng)
+  for edit link in scenario.links { link.delay = rng.between(5, 10) * 1ms }
+  scenario.batch_size = 1
+  scenario.loads.push(Load { start: 0s, count: 3000, interval: 10ms })
+
+  var followers = List.filled_by(layout.tower_count - 1, at => TowerId(at + 1))
+  rng.shuffle(edit followers)
+  for at, tower in followers[..followers.size / 2] {
+    scenario.faults.push((rng.below(30) * 100ms, :slow(tower, lags[at] * 1s)))
+  }
+
+  scenario
+}
+
+fn expect_pace(take scenario: Scenario, voting: Voting) {
+  slow = run(scenario, voting, seed: 1)
+  for edit each in scenario.faults {
+    if each.1 is :slow(tower, _) { each.1 = :crash(tower) }
+  }
+
+  // The pace varies a little with the order in which the other relays' turns fall.
+  crashed = run(scenario, voting, seed: 1)
+  expect slow.commit_times.count(time => time > 15s) * 10
+    >= crashed.commit_times.count(time => time > 15s) * 9
+}
+
+test "on any network, slow followers cost a healthy majority no more than crashed ones would" (
+  layout: Layout,
+  lags: [Seconds; 4],
+  voting: Voting,
+  seed: Int,
+) {
+  set_time_limit(120s)
+  expect_pace(with_slow_followers(layout, lags, seed), voting)
+}
+
+test "a slow relay doesn't keep its turns by stretching the leader's wait" {
+  layout = Layout { tower_count: 6, shape: :line, grouping: :overlapping }
+  expect_pace(with_slow_followers(layout, [1, 1], seed: 0), :relayed)
+}
+
 type Lag = Int where 0 <= it <= 150
 
 test "on any network, a change commits in the end however many towers are slow" (
