@@ -1,6 +1,6 @@
 // When a leader sends its open request, and through whom.
 import ./leader { Leader }
-import ./messages { TowerId }
+import ./messages { Bundle, Round }
 import ./outbox { Note }
 import ./plan { Plan, Timing }
 import ./rotation { Assignment, Rotation }
@@ -20,6 +20,7 @@ pub type Dispatcher {
   tries: Int = 0,
   first_tried: Duration = 0s,
   wait: Duration,
+  prompt_until: Map<Round, Duration> = Map(),  // A vote that comes after this is late.
   pub readonly deadline: Duration,
 }
 
@@ -27,7 +28,10 @@ pub fn Dispatcher.new(plan: Plan, now: Duration) -> Dispatcher {
   Dispatcher { rotation: Rotation(plan.tower_count()), wait: plan.timing.retry, deadline: now }
 }
 
-pub fn Dispatcher.heard_from(edit self, voters: [TowerId]) { @rotation.heard_from(voters) }
+pub fn Dispatcher.heard_from(edit self, bundle: Bundle, now: Duration) {
+  until = @prompt_until.get(bundle.round) else return  // The votes are from an earlier term.
+  @rotation.heard_from(bundle, is_prompt: now <= until)
+}
 
 // Says whom to ask for the votes that the leader's request still lacks.
 pub fn Dispatcher.next_try(
@@ -37,8 +41,11 @@ pub fn Dispatcher.next_try(
   now: Duration,
   edit notes: List<Note>,
 ) -> List<Assignment> {
+  request = leader.request() else panic("only an open request is sent")
+  round = request.round()
   if @tries == 0 {
     @first_tried = now
+    @prompt_until[round] = now + plan.timing.retry  // Not `wait`, which a slow relay stretches.
   } else {
     notes.push(:retried)
     @wait = retry_wait(plan.timing, @wait * 2)
@@ -51,8 +58,12 @@ pub fn Dispatcher.next_try(
   me = leader.ballot.leader
   var assignments = List<Assignment>()
   if @tries <= tries_through_relays {
-    assignments =
-      @rotation.assign(plan, @deadline, tower => tower != me and not leader.has_vote_of(tower))
+    assignments = @rotation.assign(
+      plan,
+      round,
+      @deadline,
+      tower => tower != me and not leader.has_vote_of(tower),
+    )
     if not leader.has_vote_of(me) { assignments.push(Assignment { relay: me }) }
   } else {
     reminds_voters = now - @first_tried >= plan.timing.election * elections_before_reminders

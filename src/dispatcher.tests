@@ -1,4 +1,3 @@
-import ./messages { Bundle, Round }
 import ./samples { ballot }
 
 fn two_groups() -> Plan {
@@ -15,8 +14,9 @@ test "a retry goes through a new relay, and the next one goes direct" {
   ]
 
   round = Round { phase: :prepare, ballot: ballot(1), slot: 0 }
-  _ = leader.count(Bundle { round, voters: [0, 4, 5] })
-  dispatcher.heard_from([0, 4, 5])
+  promises = Bundle { round, voters: [0, 4, 5] }
+  _ = leader.count(promises)
+  dispatcher.heard_from(promises, 100ms)
   expect dispatcher.next_try(plan, leader, 500ms, edit notes)
     == [Assignment { relay: 2, members: [1, 3] }, Assignment { relay: 6 }]
   expect notes == [:retried, :bypassed(1)]

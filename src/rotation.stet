@@ -1,29 +1,45 @@
 // How a leader picks relays. Towers take turns in proportion to their capacity, and one that
-// doesn't answer is bypassed until it's heard from again. No choice made here can affect safety.
-import ./messages { TowerId }
+// is silent or slow is bypassed until it recovers. No choice made here can affect safety.
+import ./messages { Bundle, Round, TowerId }
 import ./plan { Plan }
 
 // A tower to ask, and the members that it should ask in turn.
 pub data Assignment { relay: TowerId, members: List<TowerId> = [] }
 
-type Standing = trusted | owes_answer(due: Duration) | silent(last_tried: Duration)
+type Standing = trusted | owes_answer(Round, due: Duration) | silent(last_tried: Duration)
 
-pub type Rotation { credits: List<Int>, standings: List<Standing> }
+// A tower is slow from when it answers late as a relay until it next votes promptly.
+pub type Rotation { credits: List<Int>, standings: List<Standing>, is_slow: List<Bool> }
 
 pub fn Rotation.new(tower_count: Size) -> Rotation {
-  Rotation { credits: List.filled(tower_count, 0), standings: List.filled(tower_count, :trusted) }
+  Rotation {
+    credits: List.filled(tower_count, 0),
+    standings: List.filled(tower_count, :trusted),
+    is_slow: List.filled(tower_count, false),
+  }
 }
 
-// A vote shows that a tower is up, whichever relay carried it.
-pub fn Rotation.heard_from(edit self, voters: [TowerId]) {
-  for voter in voters { @standings[voter] = :trusted }
+// A vote shows that a tower is up, whichever relay carried it. A late one isn't held against a
+// trusted member, since its relay may be to blame.
+pub fn Rotation.heard_from(edit self, bundle: Bundle, is_prompt: Bool) {
+  for voter in bundle.voters {
+    is_awaited = match @standings[voter] {
+      :trusted => false
+      :owes_answer(round, _) => round == bundle.round
+      :silent(_) => true
+    }
+
+    if is_prompt or is_awaited {
+      (@standings[voter], @is_slow[voter]) = (:trusted, not is_prompt)
+    }
+  }
 }
 
 // Returns the relays that have just become overdue, which `assign` bypasses from now on.
 pub fn Rotation.mark_overdue(edit self, now: Duration) -> List<TowerId> {
   var overdue = List<TowerId>()
   for tower in 0..@standings.size {
-    if @standings[tower] is :owes_answer(due) and due <= now {
+    if @standings[tower] is :owes_answer(_, due) and due <= now {
       @standings[tower] = :silent(now)
       overdue.push(tower)
     }
@@ -36,6 +52,7 @@ pub fn Rotation.mark_overdue(edit self, now: Duration) -> List<TowerId> {
 pub fn Rotation.assign(
   edit self,
   plan: Plan,
+  round: Round,
   due: Duration,
   is_wanted: fn(TowerId) -> Bool,
 ) -> List<Assignment> {
@@ -44,7 +61,7 @@ pub fn Rotation.assign(
     wanted = group.filter(tower => is_wanted(tower))
     relay = @pick(plan, wanted) else continue
     members = wanted.filter(tower => tower != relay)
-    if not members.is_empty() { @expect_answer(relay, due) }
+    if not members.is_empty() { @expect_answer(relay, round, due) }
     assignments.push(Assignment { relay, members })
   }
 
@@ -54,8 +71,9 @@ pub fn Rotation.assign(
 // This is smooth weighted round robin, which spreads a tower's turns evenly. If every candidate is
 // silent, they're tried one after another, so a tower that has recovered is found.
 fn Rotation.pick(edit self, plan: Plan, candidates: [TowerId]) -> TowerId? {
-  answering = candidates.filter(tower => @standings[tower] is not :silent(_))
+  var answering = candidates.filter(tower => @standings[tower] is not :silent(_))
   if answering.is_empty() { return candidates.min_by(tower => @last_tried(tower)) }
+  if answering.any(tower => not @is_slow[tower]) { answering.retain(tower => not @is_slow[tower]) }
 
   for tower in answering { @credits[tower] += plan.capacities[tower] }
   relay = try answering.max_by(tower => @credits[tower])
@@ -68,10 +86,10 @@ fn Rotation.last_tried(self, tower: TowerId) -> Duration {
   time
 }
 
-fn Rotation.expect_answer(edit self, relay: TowerId, due: Duration) {
+fn Rotation.expect_answer(edit self, relay: TowerId, round: Round, due: Duration) {
   match @standings[relay] {
-    :trusted => @standings[relay] = :owes_answer(due)
-    :owes_answer(_) => {}  // The earlier deadline stands.
+    :trusted => @standings[relay] = :owes_answer(round, due)
+    :owes_answer(_, _) => {}  // The earlier deadline stands.
     :silent(_) => @standings[relay] = :silent(due)
   }
 }

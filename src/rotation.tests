@@ -1,3 +1,7 @@
+import ./samples { votes }
+
+const first_round = votes(0, []).round
+
 fn one_group(capacities: [Int]) -> Plan {
   Plan { capacities: copy capacities, groups: [List.filled_by(capacities.size, at => TowerId(at))] }
 }
@@ -6,9 +10,10 @@ fn one_group(capacities: [Int]) -> Plan {
 fn Rotation.relays(edit self, plan: Plan, rounds: Int, up: [TowerId]) -> List<TowerId> {
   var relays = List<TowerId>()
   for round in 0..rounds {
+    bundle = votes(round, up)
     _ = @mark_overdue(round * 1s)
-    relay = @assign(plan, round * 1s + 500ms, _ => true)[0].relay
-    if up.has(relay) { @heard_from(up) }
+    relay = @assign(plan, bundle.round, round * 1s + 500ms, _ => true)[0].relay
+    if up.has(relay) { @heard_from(bundle, is_prompt: true) }
     relays.push(relay)
   }
 
@@ -26,13 +31,28 @@ test "turns are in proportion to capacity" {
   expect [0, 1, 2].map(tower => relays.count(relay => relay == tower)) == [10, 60, 30]
 }
 
-test "a failed relay is bypassed until it votes again" {
+test "a failed relay is bypassed until it votes promptly" {
   plan = one_group([1000, 1, 1])
   var rotation = Rotation(3)
   expect rotation.relays(plan, 5, up: [1, 2]) == [0, 1, 2, 1, 2]
-  expect rotation.assign(plan, 9s, _ => true)[0].members.has(0)
-  rotation.heard_from([0])
+  expect rotation.assign(plan, first_round, 9s, _ => true)[0].members.has(0)
+  rotation.heard_from(votes(0, [0]), is_prompt: false)
+  expect rotation.relays(plan, 1, up: [1, 2]) == [2]
+  rotation.heard_from(votes(0, [0]), is_prompt: true)
   expect rotation.relays(plan, 1, up: [0, 1, 2]) == [0]
+}
+
+test "a relay that answers late loses its turns, unless its whole group is as slow" {
+  plan = one_group([600, 300, 100])
+  var rotation = Rotation(3), relays = List<TowerId>()
+  for slot in 0..103 {
+    bundle = votes(slot, [0, 1, 2])
+    relays.push(rotation.assign(plan, bundle.round, 1h, _ => true)[0].relay)
+    rotation.heard_from(bundle, is_prompt: false)
+  }
+
+  expect relays[..3] == [0, 1, 2]
+  expect [0, 1, 2].map(tower => relays[3..].count(relay => relay == tower)) == [60, 30, 10]
 }
 
 test "a group that's all silent is tried in turn, whatever its capacities" {
@@ -42,17 +62,25 @@ test "a group that's all silent is tried in turn, whatever its capacities" {
 
 test "a relay is reported overdue once, at its deadline" {
   var rotation = Rotation(2)
-  _ = rotation.assign(one_group([1, 1]), 500ms, _ => true)
+  _ = rotation.assign(one_group([1, 1]), first_round, 500ms, _ => true)
   expect rotation.mark_overdue(499ms).is_empty()
   expect rotation.mark_overdue(500ms) == [0]
   expect rotation.mark_overdue(1s).is_empty()
 }
 
+test "a late vote answers for its own round, and for no other" {
+  slot = each(0, 1)
+  var rotation = Rotation(2)
+  _ = rotation.assign(one_group([1, 1]), votes(1, []).round, 500ms, _ => true)
+  rotation.heard_from(votes(slot, [0]), is_prompt: false)
+  expect rotation.mark_overdue(500ms).is_empty() == (slot == 1)
+}
+
 test "only wanted towers are asked, and with no relays each is asked alone" {
   plan = Plan { capacities: [1, 1, 2, 1, 1], groups: [[0, 1, 2], [3], [4]] }
   var rotation = Rotation(5)
-  expect rotation.assign(plan, 1s, tower => tower is 1..=3)
+  expect rotation.assign(plan, first_round, 1s, tower => tower is 1..=3)
     == [Assignment { relay: 2, members: [1] }, Assignment { relay: 3 }]
-  expect rotation.assign(plan.without_relays(), 1s, tower => tower is 1..=2)
+  expect rotation.assign(plan.without_relays(), first_round, 1s, tower => tower is 1..=2)
     == [Assignment { relay: 1 }, Assignment { relay: 2 }]
 }

@@ -217,7 +217,7 @@ fn Tower.answer(
 
 fn Tower.count_votes(edit self, bundle: Bundle, now: Duration, edit outbox: Outbox) {
   edit term = @term else return
-  term.dispatcher.heard_from(bundle.voters)
+  term.dispatcher.heard_from(bundle, now)
   count = term.leader.count(bundle)
   if count.repeats > 0 { outbox.notes.push(:ignored_repeats(count.repeats)) }
   decision = count.decision else return
