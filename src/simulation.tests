@@ -80,6 +80,14 @@ test "a slow relay stays bypassed while its late votes arrive, and returns once 
     == [(2, :bypassed(1)), (2, :bypassed(5)), (17, :bypassed(1))]
 }
 
+test "a member that's slower than the election timeout doesn't unseat the leader" {
+  lag = each("5s", "8s", "15s")
+  outcome =
+    in_valley(["at 2s slow a1 {lag}", "at 5s load 100 every 500ms", "run 1m"], each(Voting.all))
+  expect outcome.commit_times.size == 140
+  for at, time in outcome.commit_times { expect time - outcome.orders[at].time < 1s }
+}
+
 test "four towers of nine commit nothing, and a fifth is enough" {
   down = ["at 0s crash a", "at 0s crash a1", "at 0s crash a2", "at 0s crash a3", "at 0s crash b"]
   voting = each(Voting.all)
@@ -412,6 +420,11 @@ test "on any network, slow followers cost a healthy majority no more than crashe
 test "a slow relay doesn't keep its turns by stretching the leader's wait" {
   layout = Layout { tower_count: 6, shape: :line, grouping: :overlapping }
   expect_pace(with_slow_followers(layout, [1, 1], seed: 0), :relayed)
+}
+
+test "a slow member that campaigns after a run of slow relays doesn't stop commits" {
+  layout = Layout { tower_count: 7, shape: :star, grouping: :one_group }
+  expect_pace(with_slow_followers(layout, [1, 2, 3], seed: 3968750), :relayed)
 }
 
 type Lag = Int where 0 <= it <= 150
