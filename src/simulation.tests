@@ -375,7 +375,7 @@ test "on any network, a healthy majority gets every change though the rest never
   expect_progress(layout, troubles, voting, seed)
 }
 
-type Seconds = Int where 1 <= it <= 3
+type Seconds = Int where 1 <= it <= 20
 
 // A minority of the towers turn slow early on, each by its own lag. The leader isn't among them,
 // and it always has a change waiting.
@@ -397,6 +397,8 @@ fn with_slow_followers(layout: Layout, lags: [Seconds], seed: Int) -> Scenario {
 
 fn expect_pace(take scenario: Scenario, voting: Voting) {
   slow = run(scenario, voting, seed: 1)
+  expect not slow.sightings.any(each => each.tower == 0 and each.note is :stepped_down(_))
+
   for edit each in scenario.faults {
     if each.1 is :slow(tower, _) { each.1 = :crash(tower) }
   }
