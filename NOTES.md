@@ -38,6 +38,9 @@
   doubles with each campaign of its own, up to 16 times, until something commits.
 - Repeats of one request put a tower's election off only for as long again as it had already waited
   for a commit. So a leader that's too slow to hear its votes is replaced, though it keeps asking.
-- A tower that campaigned while it was cut off deposes the leader when it returns. It can't win while
-  its ledger is behind, so commits can pause for an election timeout.
+- A tower ignores a candidate whose ledger is behind its own, or behind a commit that it has heard of in
+  the last two election times. A leader doesn't step down for such a request. A candidate withdraws
+  when it gets a batch that it had missed, and waits for an election timeout again.
+- A tower that campaigned while it was cut off has promised its own ballot, so its rejection deposes the
+  leader when it returns. Commits can then pause for an election timeout.
 - A load's changes go round the subscribers sub-0 to sub-999. Changes after the end of the run are left out.

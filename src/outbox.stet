@@ -3,6 +3,7 @@ import ./messages { Ballot, Envelope, Message, TowerId }
 
 pub type Note =
   | campaigned(Ballot)
+  | withdrew
   | elected(Ballot)
   | stepped_down(higher: Ballot)
   | retried

@@ -110,6 +110,7 @@ pub fn Comparison.events(self) -> Text {
 fn Comparison.describe(self, note: Note) -> Text {
   match note {
     :campaigned(ballot) => "campaigns with {@ballot_name(ballot)}"
+    :withdrew => "withdraws, since its ledger was behind"
     :elected(ballot) => "leads with {@ballot_name(ballot)}"
     :stepped_down(higher) => "steps down for {@ballot_name(higher)}"
     :retried => "asks again for the missing votes"

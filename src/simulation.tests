@@ -429,6 +429,12 @@ test "a slow member that campaigns after a run of slow relays doesn't stop commi
   expect_pace(with_slow_followers(layout, [1, 2, 3], seed: 3968750), :relayed)
 }
 
+test "slow towers that relay for each other don't promise each other and reject the leader" {
+  layout = Layout { tower_count: 9, shape: :mesh, grouping: :apart }
+  expect_pace(with_slow_followers(layout, [1, 7, 1, 6], seed: 6), :relayed)
+  expect_pace(with_slow_followers(layout, [11, 3, 10, 10], seed: 1), :relayed)
+}
+
 type Lag = Int where 0 <= it <= 150
 
 test "on any network, a change commits in the end however many towers are slow" (

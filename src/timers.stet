@@ -4,6 +4,9 @@ import ./plan { Timing }
 
 const max_patience = 16
 
+// News of a commit that this tower lacks is stale after this many election times.
+const elections_until_stale = 2
+
 // `patience` multiplies the timeout for as long as the ledger is stuck at `stuck_at`.
 pub type ElectionTimer {
   tower: TowerId,
@@ -43,7 +46,11 @@ pub fn ElectionTimer.hear(edit self, timing: Timing, round: Round, next_slot: Sl
 pub fn ElectionTimer.back_off(edit self) { @patience = min(@patience * 2, max_patience) }
 
 // `target` is the first slot that isn't known to be committed anywhere.
-pub type CatchUp { pub readonly target: Slot = 0, fetch_at: Duration? = none }
+pub type CatchUp {
+  pub readonly target: Slot = 0,
+  raised_at: Duration = 0s,
+  fetch_at: Duration? = none,
+}
 
 pub fn CatchUp.new() -> CatchUp { CatchUp {} }
 
@@ -56,7 +63,7 @@ pub fn CatchUp.should_fetch(
   slot: Slot,
   now: Duration,
 ) -> Bool {
-  @target = max(@target, slot)
+  if slot > @target { (@target, @raised_at) = (slot, now) }
   if slot <= next_slot {
     if @target <= next_slot { @fetch_at = none }  // An old request doesn't close the gap.
     return false
@@ -65,6 +72,12 @@ pub fn CatchUp.should_fetch(
   is_due = @fetch_at is some(time) and time <= now
   if is_due or @fetch_at is none { @postpone(timing, now) }
   is_due
+}
+
+// Whether a leader has lately got beyond `slot`, even if this tower lacks the batches. That has to
+// lapse, since the only ledger that has them may be gone.
+pub fn CatchUp.has_moved_past(self, timing: Timing, slot: Slot, now: Duration) -> Bool {
+  slot < @target and now < @raised_at + timing.election * elections_until_stale
 }
 
 pub fn CatchUp.postpone(edit self, timing: Timing, now: Duration) { @fetch_at = now + timing.retry }

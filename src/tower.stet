@@ -78,15 +78,20 @@ pub fn Tower.tick(edit self, waiting: Batch, now: Duration) -> Outbox {
     outbox.send(bundle.round.ballot.leader, :votes(bundle))
   }
 
-  if @should_campaign(now) { @campaign(now, edit outbox) }
+  if @is_outdated_candidate() {
+    @term = none
+    @postpone_election(now)
+    outbox.notes.push(:withdrew)
+  }
+
+  if @term is none and @election.deadline <= now { @campaign(now, edit outbox) }
   @lead(waiting, now, edit outbox)
   outbox
 }
 
-// A candidate whose ledger has grown starts over, since towers ignore a request that's behind.
-fn Tower.should_campaign(self, now: Duration) -> Bool {
-  term = @term else return @election.deadline <= now
-  not term.leader.is_elected() and term.leader.slot < @ledger.next_slot()
+// A candidate whose ledger has grown was wrong to think that nothing was committing.
+fn Tower.is_outdated_candidate(self) -> Bool {
+  @term is some(term) and not term.leader.is_elected() and term.leader.slot < @ledger.next_slot()
 }
 
 fn Tower.campaign(edit self, now: Duration, edit outbox: Outbox) {
@@ -196,15 +201,19 @@ fn Tower.answer(
   }
 
   round = request.round()
-  @see_ballot(round.ballot, now, edit outbox)
+  @highest_ballot = max(@highest_ballot, round.ballot)
   if @acceptor.rejection(round.ballot) is some(rejection) {
     outbox.send(asker, :rejection(rejection))
     return
   }
 
-  // A candidate that's behind would have to send all that it missed over its uplink again.
-  if round.phase == :prepare and round.slot < @ledger.next_slot() { return }
+  // A candidate that's behind would have to send all that it missed over its uplink again. It
+  // gets no promise, and so a leader has no reason to make way for it.
+  is_behind =
+    round.slot < @ledger.next_slot() or @catch_up.has_moved_past(@plan.timing, round.slot, now)
+  if round.phase == :prepare and is_behind { return }
 
+  @see_ballot(round.ballot, now, edit outbox)
   @election.hear(@plan.timing, round, @ledger.next_slot(), now)
   vote = @acceptor.vote(@id, request)
   if members.is_empty() {

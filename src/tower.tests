@@ -81,12 +81,37 @@ test "a member fetches what it missed from its relay" {
   expect tower.hear(1, :fetch(2)) == [(1, :entries(2, [batch("2"), batch("3")]))]
 }
 
-test "a candidate that's behind gets no promise, and starts over once it has caught up" {
+test "a candidate that's behind gets no promise, and waits its turn again once it has caught up" {
   var voter = one_of_five(2), candidate = one_of_five(0)
   _ = voter.hear(1, :entries(0, [batch("0")]))
   _ = candidate.tick(batch(""), 0s)
   expect voter.hear(0, :ask(:prepare(ballot(1), 0), [])).is_empty()
   _ = candidate.hear(1, :entries(0, [batch("0")]))
-  expect candidate.tick(batch(""), 500ms).envelopes[0].message is :ask(request, _)
+  expect candidate.tick(batch(""), 500ms) == Outbox { from: 0, notes: [:withdrew] }
+  expect candidate.next_deadline() == 4.5s
+  expect candidate.tick(batch(""), 4.5s).envelopes[0].message is :ask(request, _)
     and request == :prepare(ballot(2), 1)
+}
+
+test "a leader doesn't make way for a candidate that's behind, but outranks it next time" {
+  var tower = elected_leader()
+  _ = tower.tick(batch("0"), 0s)
+  _ = tower.hear(2, :votes(votes(0, [1, 2, 3])))
+  expect tower.hear(4, :ask(:prepare(ballot(7, 4), 0), [])).is_empty() and tower.is_idle_leader()
+  tower.restart(0s)
+  expect tower.tick(batch(""), 4s).notes == [:campaigned(ballot(8))]
+}
+
+test "a leader makes way for a candidate that it promises" {
+  var tower = elected_leader()
+  expect tower.hear(4, :ask(:prepare(ballot(7, 4), 0), []))[0].1 is :votes(_)
+  expect tower.term is none
+}
+
+test "a tower that has missed batches promises one that's as far behind only once the news is stale" {
+  var tower = one_of_five(2)
+  _ = tower.hear(1, :ask(accept(5), []), 1s)
+  campaign = Message.ask(:prepare(ballot(2, 3), 0), [])
+  expect tower.hear(3, campaign, 8.9s).is_empty()
+  expect tower.hear(3, campaign, 9s)[0].1 is :votes(_)
 }
