@@ -88,6 +88,12 @@ test "a member that's slower than the election timeout doesn't unseat the leader
   for at, time in outcome.commit_times { expect time - outcome.orders[at].time < 1s }
 }
 
+test "a group that's all slow has each relay bypassed once, and not at every turn" {
+  slow = ["b", "b1", "b2", "b3"].map(name => "at 0s slow {name} 1s").join("\n")
+  outcome = in_valley([slow, "at 5s load 150 every 100ms"])
+  expect outcome.sightings.count(each => each.note is :bypassed(_)) == 4
+}
+
 test "four towers of nine commit nothing, and a fifth is enough" {
   down = ["at 0s crash a", "at 0s crash a1", "at 0s crash a2", "at 0s crash a3", "at 0s crash b"]
   voting = each(Voting.all)
@@ -422,6 +428,11 @@ test "on any network, slow followers cost a healthy majority no more than crashe
 test "a slow relay doesn't keep its turns by stretching the leader's wait" {
   layout = Layout { tower_count: 6, shape: :line, grouping: :overlapping }
   expect_pace(with_slow_followers(layout, [1, 1], seed: 0), :relayed)
+}
+
+test "the relay that stands in for a slow one isn't taken to be slow itself" {
+  layout = Layout { tower_count: 5, shape: :star, grouping: :overlapping }
+  expect_pace(with_slow_followers(layout, [1, 1], seed: 3), :relayed)
 }
 
 test "a slow member that campaigns after a run of slow relays doesn't stop commits" {
