@@ -26,8 +26,8 @@
   of headers for each packet.
 - A tower's share of relay turns follows the total capacity of its links, whether they're cut or not.
 - A relay that hasn't answered by the retry time is bypassed until a vote of its own arrives.
-- A vote is prompt if it arrives within `retry` of the request's first try. A relay that answers later
-  than that gets no more turns until it votes promptly, unless the rest of its group is no better.
+- A relay that takes longer than `retry` to answer gets no more turns until it votes within that time,
+  unless the rest of its group is no better. Until then it isn't reported as bypassed again.
 - A leader's first retry goes through relays, and later ones go straight to the missing towers. Once a
   request has been open for eight election times, they go to every tower, to show that it's still there.
 - A relay passes a rejection on at once, in a message of its own, and never holds it for a bundle.

@@ -1,9 +1,9 @@
 // When a leader sends its open request, and through whom.
 import ./leader { Leader }
-import ./messages { Bundle, Round }
+import ./messages { Bundle }
 import ./outbox { Note }
 import ./plan { Plan, Timing }
-import ./rotation { Assignment, Rotation }
+import ./rotation { Assignment, Attempt, Rotation }
 
 // After this many tries, the missing towers are asked directly, so relays can delay a commit but
 // never prevent one.
@@ -20,7 +20,6 @@ pub type Dispatcher {
   tries: Int = 0,
   first_tried: Duration = 0s,
   wait: Duration,
-  prompt_until: Map<Round, Duration> = Map(),  // A vote that comes after this is late.
   pub readonly deadline: Duration,
 }
 
@@ -29,8 +28,7 @@ pub fn Dispatcher.new(plan: Plan, now: Duration) -> Dispatcher {
 }
 
 pub fn Dispatcher.heard_from(edit self, bundle: Bundle, now: Duration) {
-  until = @prompt_until.get(bundle.round) else return  // The votes are from an earlier term.
-  @rotation.heard_from(bundle, is_prompt: now <= until)
+  @rotation.heard_from(bundle, now)
 }
 
 // Says whom to ask for the votes that the leader's request still lacks.
@@ -42,28 +40,30 @@ pub fn Dispatcher.next_try(
   edit notes: List<Note>,
 ) -> List<Assignment> {
   request = leader.request() else panic("only an open request is sent")
-  round = request.round()
   if @tries == 0 {
     @first_tried = now
-    @prompt_until[round] = now + plan.timing.retry  // Not `wait`, which a slow relay stretches.
   } else {
     notes.push(:retried)
     @wait = retry_wait(plan.timing, @wait * 2)
   }
 
   @tries += 1
-  @deadline = now + @wait
   for relay in @rotation.mark_overdue(now) { notes.push(:bypassed(relay)) }
+  assignments = @assign(plan, leader, now)
 
+  // Promptness isn't measured by `wait`, since a slow relay stretches that.
+  prompt_until = now + plan.timing.retry
+  @deadline = now + @wait
+  attempt = Attempt { round: request.round(), prompt_until, due: @deadline }
+  @rotation.expect_answers(assignments, attempt)
+  assignments
+}
+
+fn Dispatcher.assign(edit self, plan: Plan, leader: Leader, now: Duration) -> List<Assignment> {
   me = leader.ballot.leader
   var assignments = List<Assignment>()
   if @tries <= tries_through_relays {
-    assignments = @rotation.assign(
-      plan,
-      round,
-      @deadline,
-      tower => tower != me and not leader.has_vote_of(tower),
-    )
+    assignments = @rotation.assign(plan, tower => tower != me and not leader.has_vote_of(tower))
     if not leader.has_vote_of(me) { assignments.push(Assignment { relay: me }) }
   } else {
     reminds_voters = now - @first_tried >= plan.timing.election * elections_before_reminders

@@ -1,3 +1,4 @@
+import ./messages { Round }
 import ./samples { ballot }
 
 fn two_groups() -> Plan {

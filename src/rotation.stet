@@ -6,10 +6,17 @@ import ./plan { Plan }
 // A tower to ask, and the members that it should ask in turn.
 pub data Assignment { relay: TowerId, members: List<TowerId> = [] }
 
-type Standing = trusted | owes_answer(Round, due: Duration) | silent(last_tried: Duration)
+// One sending of a request. An answer is late after `prompt_until`, and overdue from `due`.
+pub data Attempt { round: Round, prompt_until: Duration, due: Duration }
 
-// A tower is slow from when it answers late as a relay until it next votes promptly.
-pub type Rotation { credits: List<Int>, standings: List<Standing>, is_slow: List<Bool> }
+type Standing = trusted | owes_answer(Attempt) | silent(last_tried: Duration)
+
+pub type Rotation {
+  credits: List<Int>,
+  standings: List<Standing>,
+  is_slow: List<Bool>,  // The tower answered late as a relay, and hasn't voted promptly since.
+  prompt_until: Map<Round, Duration> = Map(),  // That of each round's first attempt.
+}
 
 pub fn Rotation.new(tower_count: Size) -> Rotation {
   Rotation {
@@ -20,52 +27,60 @@ pub fn Rotation.new(tower_count: Size) -> Rotation {
 }
 
 // A vote shows that a tower is up, whichever relay carried it. A late one isn't held against a
-// trusted member, since its relay may be to blame.
-pub fn Rotation.heard_from(edit self, bundle: Bundle, is_prompt: Bool) {
+// member, since its relay may be to blame, and doesn't settle an answer that's owed for another
+// round.
+pub fn Rotation.heard_from(edit self, bundle: Bundle, now: Duration) {
+  is_prompt = @prompt_until.get(bundle.round) is some(until) and now <= until
   for voter in bundle.voters {
-    is_awaited = match @standings[voter] {
-      :trusted => false
-      :owes_answer(round, _) => round == bundle.round
+    @is_slow[voter] = match @standings[voter] {
+      :owes_answer(attempt) if attempt.round == bundle.round => now > attempt.prompt_until
+      _ if is_prompt => false
       :silent(_) => true
+      else => continue
     }
 
-    if is_prompt or is_awaited {
-      (@standings[voter], @is_slow[voter]) = (:trusted, not is_prompt)
-    }
+    @standings[voter] = :trusted
   }
 }
 
-// Returns the relays that have just become overdue, which `assign` bypasses from now on.
+// `assign` bypasses overdue relays from now on. Returns those that weren't already known to be
+// slow.
 pub fn Rotation.mark_overdue(edit self, now: Duration) -> List<TowerId> {
   var overdue = List<TowerId>()
   for tower in 0..@standings.size {
-    if @standings[tower] is :owes_answer(_, due) and due <= now {
+    if @standings[tower] is :owes_answer(attempt) and attempt.due <= now {
       @standings[tower] = :silent(now)
-      overdue.push(tower)
+      if not @is_slow[tower] { overdue.push(tower) }
     }
   }
 
   overdue
 }
 
-// Picks one relay for the wanted towers of each group. Their answers are expected by `due`.
-pub fn Rotation.assign(
-  edit self,
-  plan: Plan,
-  round: Round,
-  due: Duration,
-  is_wanted: fn(TowerId) -> Bool,
-) -> List<Assignment> {
+// Picks one relay for the wanted towers of each group.
+pub fn Rotation.assign(edit self, plan: Plan, is_wanted: fn(TowerId) -> Bool) -> List<Assignment> {
   var assignments = List<Assignment>()
   for group in plan.groups {
     wanted = group.filter(tower => is_wanted(tower))
     relay = @pick(plan, wanted) else continue
-    members = wanted.filter(tower => tower != relay)
-    if not members.is_empty() { @expect_answer(relay, round, due) }
-    assignments.push(Assignment { relay, members })
+    assignments.push(Assignment { relay, members: wanted.filter(tower => tower != relay) })
   }
 
   assignments
+}
+
+// A tower that's asked for its own vote alone isn't a relay, and owes nothing.
+pub fn Rotation.expect_answers(edit self, assignments: [Assignment], attempt: Attempt) {
+  if not @prompt_until.has(attempt.round) { @prompt_until[attempt.round] = attempt.prompt_until }
+  for assignment in assignments {
+    if assignment.members.is_empty() { continue }
+    edit standing = @standings[assignment.relay]
+    match standing {
+      :trusted => standing = :owes_answer(attempt)
+      :owes_answer(_) => {}  // The earlier deadline stands.
+      :silent(_) => standing = :silent(attempt.due)
+    }
+  }
 }
 
 // This is smooth weighted round robin, which spreads a tower's turns evenly. If every candidate is
@@ -84,12 +99,4 @@ fn Rotation.pick(edit self, plan: Plan, candidates: [TowerId]) -> TowerId? {
 fn Rotation.last_tried(self, tower: TowerId) -> Duration {
   :silent(time) = @standings[tower] else panic("only a silent tower has a last try")
   time
-}
-
-fn Rotation.expect_answer(edit self, relay: TowerId, round: Round, due: Duration) {
-  match @standings[relay] {
-    :trusted => @standings[relay] = :owes_answer(round, due)
-    :owes_answer(_, _) => {}  // The earlier deadline stands.
-    :silent(_) => @standings[relay] = :silent(due)
-  }
 }

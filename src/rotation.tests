@@ -1,6 +1,12 @@
 import ./samples { votes }
 
-const first_round = votes(0, []).round
+// Sends a slot's request at as many seconds. Answers are prompt for 200 ms, and due after 500 ms.
+fn Rotation.ask(edit self, plan: Plan, slot: Size) -> Assignment {
+  (now, assignments) = (slot * 1s, @assign(plan, _ => true))
+  attempt = Attempt { round: votes(slot, []).round, prompt_until: now + 200ms, due: now + 500ms }
+  @expect_answers(assignments, attempt)
+  assignments[0]
+}
 
 fn one_group(capacities: [Int]) -> Plan {
   Plan { capacities: copy capacities, groups: [List.filled_by(capacities.size, at => TowerId(at))] }
@@ -10,10 +16,9 @@ fn one_group(capacities: [Int]) -> Plan {
 fn Rotation.relays(edit self, plan: Plan, rounds: Int, up: [TowerId]) -> List<TowerId> {
   var relays = List<TowerId>()
   for round in 0..rounds {
-    bundle = votes(round, up)
     _ = @mark_overdue(round * 1s)
-    relay = @assign(plan, bundle.round, round * 1s + 500ms, _ => true)[0].relay
-    if up.has(relay) { @heard_from(bundle, is_prompt: true) }
+    relay = @ask(plan, round).relay
+    if up.has(relay) { @heard_from(votes(round, up), round * 1s) }
     relays.push(relay)
   }
 
@@ -35,10 +40,10 @@ test "a failed relay is bypassed until it votes promptly" {
   plan = one_group([1000, 1, 1])
   var rotation = Rotation(3)
   expect rotation.relays(plan, 5, up: [1, 2]) == [0, 1, 2, 1, 2]
-  expect rotation.assign(plan, first_round, 9s, _ => true)[0].members.has(0)
-  rotation.heard_from(votes(0, [0]), is_prompt: false)
+  expect rotation.assign(plan, _ => true)[0].members.has(0)
+  rotation.heard_from(votes(4, [0]), 4201ms)
   expect rotation.relays(plan, 1, up: [1, 2]) == [2]
-  rotation.heard_from(votes(0, [0]), is_prompt: true)
+  rotation.heard_from(votes(4, [0]), 4200ms)
   expect rotation.relays(plan, 1, up: [0, 1, 2]) == [0]
 }
 
@@ -46,9 +51,8 @@ test "a relay that answers late loses its turns, unless its whole group is as sl
   plan = one_group([600, 300, 100])
   var rotation = Rotation(3), relays = List<TowerId>()
   for slot in 0..103 {
-    bundle = votes(slot, [0, 1, 2])
-    relays.push(rotation.assign(plan, bundle.round, 1h, _ => true)[0].relay)
-    rotation.heard_from(bundle, is_prompt: false)
+    relays.push(rotation.ask(plan, slot).relay)
+    rotation.heard_from(votes(slot, [0, 1, 2]), slot * 1s + 300ms)
   }
 
   expect relays[..3] == [0, 1, 2]
@@ -62,7 +66,7 @@ test "a group that's all silent is tried in turn, whatever its capacities" {
 
 test "a relay is reported overdue once, at its deadline" {
   var rotation = Rotation(2)
-  _ = rotation.assign(one_group([1, 1]), first_round, 500ms, _ => true)
+  _ = rotation.ask(one_group([1, 1]), 0)
   expect rotation.mark_overdue(499ms).is_empty()
   expect rotation.mark_overdue(500ms) == [0]
   expect rotation.mark_overdue(1s).is_empty()
@@ -71,16 +75,16 @@ test "a relay is reported overdue once, at its deadline" {
 test "a late vote answers for its own round, and for no other" {
   slot = each(0, 1)
   var rotation = Rotation(2)
-  _ = rotation.assign(one_group([1, 1]), votes(1, []).round, 500ms, _ => true)
-  rotation.heard_from(votes(slot, [0]), is_prompt: false)
-  expect rotation.mark_overdue(500ms).is_empty() == (slot == 1)
+  _ = rotation.ask(one_group([1, 1]), 1)
+  rotation.heard_from(votes(slot, [0]), 1.3s)
+  expect rotation.mark_overdue(1.5s).is_empty() == (slot == 1)
 }
 
 test "only wanted towers are asked, and with no relays each is asked alone" {
   plan = Plan { capacities: [1, 1, 2, 1, 1], groups: [[0, 1, 2], [3], [4]] }
   var rotation = Rotation(5)
-  expect rotation.assign(plan, first_round, 1s, tower => tower is 1..=3)
+  expect rotation.assign(plan, tower => tower is 1..=3)
     == [Assignment { relay: 2, members: [1] }, Assignment { relay: 3 }]
-  expect rotation.assign(plan.without_relays(), first_round, 1s, tower => tower is 1..=2)
+  expect rotation.assign(plan.without_relays(), tower => tower is 1..=2)
     == [Assignment { relay: 1 }, Assignment { relay: 2 }]
 }
