@@ -94,6 +94,15 @@ test "a group that's all slow has each relay bypassed once, and not at every tur
   expect outcome.sightings.count(each => each.note is :bypassed(_)) == 4
 }
 
+test "four failed relays in a row are bypassed within the election timeout" {
+  var text = "towers hq e f g h a b c d\ngroup a b c d e f g h\nat 1s load 100 every 100ms\n"
+  for name in "a b c d".words() { text.add("link hq {name} 100Mbit 1ms\nat 2s crash {name}\n") }
+  for name in "e f g h".words() { text.add("link hq {name} 1Mbit 1ms\n") }
+  outcome = run(scenarios.parse(text), :relayed, seed: 1)
+  expect not outcome.saw(note => note is :stepped_down(_)) and outcome.commit_times.size == 100
+  for at, time in outcome.commit_times { expect time - outcome.orders[at].time < 4s }
+}
+
 test "four towers of nine commit nothing, and a fifth is enough" {
   down = ["at 0s crash a", "at 0s crash a1", "at 0s crash a2", "at 0s crash a3", "at 0s crash b"]
   voting = each(Voting.all)
