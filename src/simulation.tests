@@ -1,5 +1,5 @@
 import random
-import ./layouts { Conditions, Layout, add_faults, conditions_at }
+import ./layouts { Conditions, Grouping, Layout, Shape, add_faults, conditions_at }
 import ./office { Load }
 import ./scenario as scenarios
 
@@ -388,6 +388,25 @@ test "on any network, a healthy majority gets every change though the rest never
 ) {
   set_time_limit(120s)
   expect_progress(layout, troubles, voting, seed)
+}
+
+test "on any network, the leader keeps its place when its strongest relays fail together" (
+  shape: Shape,
+  grouping: Grouping,
+  seed: Int,
+) {
+  set_time_limit(120s)
+  var rng = random.new(seed)
+  layout = Layout { tower_count: 9, shape, grouping }
+  var scenario = layout.scenario([256_000, 1_000_000, 20_000_000], edit rng)
+  scenario.length = 15s
+  scenario.loads.push(Load { start: 0s, count: 40, interval: 250ms })
+  capacities = scenario.plan().capacities
+  followers = List.filled_by(8, at => TowerId(at + 1)).sorted_by(tower => capacities[tower])
+  for tower in followers[4..] { scenario.faults.push((2s, :crash(tower))) }
+
+  outcome = run(scenario, :relayed, seed)
+  expect not outcome.saw(note => note is :stepped_down(_)) and outcome.commit_times.size == 40
 }
 
 type Seconds = Int where 1 <= it <= 20
