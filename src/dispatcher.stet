@@ -1,6 +1,6 @@
 // When a leader sends its open request, and through whom.
 import ./leader { Leader }
-import ./messages { Bundle }
+import ./messages { Bundle, TowerId }
 import ./outbox { Note }
 import ./plan { Plan, Timing }
 import ./rotation { Assignment, Attempt, Rotation }
@@ -19,6 +19,8 @@ pub type Dispatcher {
   rotation: Rotation,
   tries: Int = 0,
   first_tried: Duration = 0s,
+  last_tried: Duration = 0s,
+  bypassed: List<TowerId> = [],  // The relays that the open request's retries have bypassed.
   wait: Duration,
   pub readonly deadline: Duration,
 }
@@ -40,15 +42,19 @@ pub fn Dispatcher.next_try(
   edit notes: List<Note>,
 ) -> List<Assignment> {
   request = leader.request() else panic("only an open request is sent")
+  overdue = @rotation.mark_overdue(now)
   if @tries == 0 {
     @first_tried = now
+    @bypassed.clear()
   } else {
     notes.push(:retried)
     @wait = retry_wait(plan.timing, @wait * 2)
+    @bypassed.extend(overdue)
   }
 
   @tries += 1
-  for relay in @rotation.mark_overdue(now) { notes.push(:bypassed(relay)) }
+  @last_tried = now
+  for relay in overdue { notes.push(:bypassed(relay)) }
   assignments = @assign(plan, leader, now)
 
   // Promptness isn't measured by `wait`, since a slow relay stretches that.
@@ -78,10 +84,12 @@ fn Dispatcher.assign(edit self, plan: Plan, leader: Leader, now: Duration) -> Li
 }
 
 // The next request gets twice as long as this one took, so that a busy uplink isn't mistaken for a
-// failure and loaded further with retries.
+// failure and loaded further with retries. Time lost to relays that never answered doesn't count.
 pub fn Dispatcher.finish(edit self, timing: Timing, now: Duration) {
+  relays_failed = not @bypassed.is_empty() and @bypassed.all(relay => @rotation.is_silent(relay))
+  start = if relays_failed { @last_tried } else { @first_tried }
   @tries = 0
-  @wait = retry_wait(timing, (now - @first_tried) * 2)
+  @wait = retry_wait(timing, (now - start) * 2)
   @deadline = now + timing.heartbeat
 }
 

@@ -57,6 +57,8 @@ pub fn Rotation.mark_overdue(edit self, now: Duration) -> List<TowerId> {
   overdue
 }
 
+pub fn Rotation.is_silent(self, tower: TowerId) -> Bool { @standings[tower] is :silent(_) }
+
 // Picks one relay for the wanted towers of each group.
 pub fn Rotation.assign(edit self, plan: Plan, is_wanted: fn(TowerId) -> Bool) -> List<Assignment> {
   var assignments = List<Assignment>()
@@ -86,7 +88,7 @@ pub fn Rotation.expect_answers(edit self, assignments: [Assignment], attempt: At
 // This is smooth weighted round robin, which spreads a tower's turns evenly. If every candidate is
 // silent, they're tried one after another, so a tower that has recovered is found.
 fn Rotation.pick(edit self, plan: Plan, candidates: [TowerId]) -> TowerId? {
-  var answering = candidates.filter(tower => @standings[tower] is not :silent(_))
+  var answering = candidates.filter(tower => not @is_silent(tower))
   if answering.is_empty() { return candidates.min_by(tower => @last_tried(tower)) }
   if answering.any(tower => not @is_slow[tower]) { answering.retain(tower => not @is_slow[tower]) }
 
