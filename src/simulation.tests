@@ -194,6 +194,12 @@ test "an overloaded link fills up, and carries no more than its capacity" {
   expect capacity * 7 / 10 < outcome.lanes[0].bytes <= capacity
 }
 
+// The changes take about 30s to cross the link, and each batch well under the election timeout.
+test "a narrow uplink isn't choked by the leader's own retries" {
+  text = "towers a b\nlink a b 1kbit 5ms\nat 1s load 200 every 10ms\nrun 45s"
+  expect run(scenarios.parse(text), :direct, seed: 1).commit_times.size == 200
+}
+
 // Three towers in a line, with a change at 2s. Tower c is down, so the change needs b's vote.
 fn commit_times_in_line(lines: [Str]) -> List<Duration> {
   text = "towers a b c\nlink a b 1Gbit 0s\nlink b c 1Gbit 0s\nat 0s crash c\nat 2s change ann fast"
