@@ -200,6 +200,32 @@ test "a narrow uplink isn't choked by the leader's own retries" {
   expect run(scenarios.parse(text), :direct, seed: 1).commit_times.size == 200
 }
 
+type Share = Int where 1000 <= it <= 8000
+
+// A share of the uplink carries a full batch within the election timeout. Overlapping groups can
+// need one more copy than there are towers.
+test "behind any uplink that's full, the leader repeats nothing while nothing fails" (
+  layout: Layout,
+  share: Share,
+  voting: Voting,
+  seed: Int,
+) {
+  var rng = random.new(seed)
+  var scenario = layout.scenario([20_000_000], edit rng)
+  scenario.links = List.filled_by(layout.tower_count - 1, at => Link {
+    first: min(at, 1),
+    second: at + 1,
+    rate: if at == 0 { share * (layout.tower_count + 1) } else { 20_000_000 },
+    delay: 5ms,
+  })
+
+  scenario.loads.push(Load { start: 1s, count: 20_000, interval: 1ms })
+  scenario.length = 20s
+  outcome = run(scenario, voting, seed)
+  expect not outcome.saw(note => note is :retried | :stepped_down(_))
+  expect outcome.commit_times.size > 5 * scenario.batch_size
+}
+
 // Three towers in a line, with a change at 2s. Tower c is down, so the change needs b's vote.
 fn commit_times_in_line(lines: [Str]) -> List<Duration> {
   text = "towers a b c\nlink a b 1Gbit 0s\nlink b c 1Gbit 0s\nat 0s crash c\nat 2s change ann fast"
