@@ -30,6 +30,7 @@
   unless the rest of its group is no better. Until then it isn't reported as bypassed again.
 - A leader waits twice as long as its last request took, less any time lost to failed relays, before it
   asks again. The wait doubles with each retry, and stays between `retry` and half the election time.
+  But `retry` only starts once the leader's links, all together, have had time to carry the request.
 - A leader's first retry goes through relays, and later ones go straight to the missing towers. Once a
   request has been open for eight election times, they go to every tower, to show that it's still there.
 - A relay passes a rejection on at once, in a message of its own, and never holds it for a bundle.

@@ -25,7 +25,7 @@ fn Arena.new(tower_count: TowerCount, seed: Int) -> Arena {
     if choice != 1 { groups[1].push(tower) }
   }
 
-  capacities = List.filled_by(tower_count, _ => rng.between(1, 9))
+  capacities = List.filled_by(tower_count, _ => rng.between(1, 9) * 1_000_000)
   Arena {
     cluster: Cluster(Plan { capacities, groups }),
     rng,

@@ -1,6 +1,6 @@
 // When a leader sends its open request, and through whom.
 import ./leader { Leader }
-import ./messages { Bundle, TowerId }
+import ./messages { Bundle, Message, Request, TowerId }
 import ./outbox { Note }
 import ./plan { Plan, Timing }
 import ./rotation { Assignment, Attempt, Rotation }
@@ -57,9 +57,10 @@ pub fn Dispatcher.next_try(
   for relay in overdue { notes.push(:bypassed(relay)) }
   assignments = @assign(plan, leader, now)
 
-  // Promptness isn't measured by `wait`, since a slow relay stretches that.
-  prompt_until = now + plan.timing.retry
-  @deadline = now + @wait
+  // Nothing is late while it's still queued on the uplink, where a retry would only add to the
+  // queue. Promptness isn't measured by `wait`, since a slow relay stretches that.
+  prompt_until = now + time_to_send(plan, request, assignments) + plan.timing.retry
+  @deadline = max(prompt_until, now + @wait)
   attempt = Attempt { round: request.round(), prompt_until, due: @deadline }
   @rotation.expect_answers(assignments, attempt)
   assignments
@@ -81,6 +82,15 @@ fn Dispatcher.assign(edit self, plan: Plan, leader: Leader, now: Duration) -> Li
   }
 
   assignments
+}
+
+// The least time in which the leader's links can carry a request to these towers.
+fn time_to_send(plan: Plan, request: Request, assignments: [Assignment]) -> Duration {
+  me = request.round().ballot.leader
+  if plan.capacities[me] == 0 { return 0s }  // A tower with no links sends nothing.
+  sent = assignments.filter(each => each.relay != me)
+  bytes = sent.sum(each => Message.ask(request, each.members).wire_bytes())
+  (bytes * 8_000_000 / plan.capacities[me]) * 1us
 }
 
 // The next request gets twice as long as this one took, so that a busy uplink isn't mistaken for a

@@ -1,8 +1,12 @@
 import ./messages { Round }
 import ./samples { ballot }
 
-fn two_groups() -> Plan {
-  Plan { capacities: [1, 9, 1, 1, 1, 1, 1], groups: [[0, 1, 2, 3], [4, 5, 6]] }
+// At the default rate, sending takes less than a microsecond.
+fn two_groups(rate: Int = 10_000_000_000) -> Plan {
+  Plan {
+    capacities: [1, 9, 1, 1, 1, 1, 1].map(weight => weight * rate),
+    groups: [[0, 1, 2, 3], [4, 5, 6]],
+  }
 }
 
 test "a retry goes through a new relay, and the next one goes direct" {
@@ -45,4 +49,13 @@ test "waits double up to half the election timeout, and follow how long a round 
     dispatcher.finish(plan.timing, 6s + took)
     expect dispatcher.wait == wait
   }
+}
+
+// At 8kbit a byte takes 1 ms. The leader's request to itself crosses no link.
+test "the wait for a retry starts once the uplink has had time to carry the request" {
+  (plan, leader) = (two_groups(8000), Leader(7, ballot(1), 0))
+  var dispatcher = Dispatcher(plan, 0s), notes = List<Note>()
+  _ = dispatcher.next_try(plan, leader, 0s, edit notes)
+  bytes = 2 * Message.ask(:prepare(ballot(1), 0), [2, 3]).wire_bytes()
+  expect dispatcher.deadline == bytes * 1ms + 500ms
 }
