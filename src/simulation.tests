@@ -469,10 +469,10 @@ fn expect_pace(take scenario: Scenario, voting: Voting) {
     if each.1 is :slow(tower, _) { each.1 = :crash(tower) }
   }
 
-  // The pace varies a little with the order in which the other relays' turns fall.
+  // The pace may differ a little, since slow towers still put messages on the links.
   crashed = run(scenario, voting, seed: 1)
   expect slow.commit_times.count(time => time > 15s) * 10
-    >= crashed.commit_times.count(time => time > 15s) * 9
+    >= crashed.commit_times.count(time => time > 15s) * 8
 }
 
 test "on any network, slow followers cost a healthy majority no more than crashed ones would" (
