@@ -47,3 +47,13 @@ test "a new leader finishes the highest earlier proposal before its own" {
   leader.propose(batch("mine"))
   expect leader.request() == :accept(proposal(4, 1, "mine"))
 }
+
+test "a promise that's repeated through a long campaign is kept once" {
+  var leader = Leader(5, ballot(2), 0)
+  round = Round { phase: :prepare, ballot: ballot(2), slot: 0 }
+  promise = Bundle { round, voters: [1], earlier_votes: [proposal(1, 0, "a")] }
+  _ = leader.count(promise)
+  once = copy leader
+  _ = leader.count(promise)
+  expect leader == once
+}
