@@ -4,8 +4,13 @@ import ./messages {
   Ballot, Bundle, Message, Proposal, Rejection, Request, Slot, TowerId, no_ballot,
 }
 
-// `votes` has the latest vote in each slot.
-pub type Acceptor { pub readonly promised: Ballot, pub readonly votes: Map<Slot, Proposal> }
+// `votes` has the latest vote in each slot, and there's none from `end_slot` on.
+pub type Acceptor {
+  pub readonly promised: Ballot,
+  pub readonly votes: Map<Slot, Proposal>,
+  end_slot: Slot = 0,
+}
+  claim every slot, _ in @votes { slot < @end_slot }
 
 pub fn Acceptor.new() -> Acceptor { Acceptor { promised: no_ballot, votes: Map() } }
 
@@ -26,14 +31,32 @@ pub fn Acceptor.vote(edit self, voter: TowerId, request: Request) -> Bundle {
   @promised = round.ballot
   match request {
     :prepare(_, first_slot) => {
-      earlier_votes = @votes.values().filter(vote => vote.slot >= first_slot)
-      Bundle { round, voters: [voter], earlier_votes }
+      Bundle { round, voters: [voter], earlier_votes: @votes_from(first_slot) }
     }
     :accept(proposal) => {
       @votes[proposal.slot] = proposal
+      @end_slot = max(@end_slot, proposal.slot + 1)
       Bundle { round, voters: [voter] }
     }
   }
+}
+
+fn Acceptor.votes_from(self, first_slot: Slot) -> List<Proposal> {
+  claim every slot, vote in @votes { slot < first_slot or result.has(vote) }
+  claim every vote in result {
+    any _, kept in @votes { kept == vote }
+  }
+
+  var found = List<Proposal>()
+  for slot in first_slot..@end_slot {
+    invariant every seen, vote in @votes {
+      if first_slot <= seen < slot { found.has(vote) }
+    }
+
+    if @votes.get(slot) is some(vote) { found.push(vote) }
+  }
+
+  found
 }
 
 // The history has this tower's promise and votes, and no later vote of its own.

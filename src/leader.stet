@@ -105,8 +105,17 @@ pub fn Leader.count(edit self, bundle: Bundle) -> Count {
 
 fn Leader.count_promises(edit self, bundle: Bundle) -> Count {
   repeats = @promises.add(bundle.voters)
-  @earlier_votes.extend(bundle.earlier_votes)
+  add_new(edit @earlier_votes, bundle.earlier_votes)
   Count { repeats, decision: if @is_elected() { :elected } else { none } }
+}
+
+// A long campaign hears the same promises over and over.
+fn add_new(edit kept: List<Proposal>, reported: [Proposal]) {
+  claim every vote in old kept { kept.has(vote) }
+  claim every vote in reported { kept.has(vote) }
+  claim every vote in kept { (old kept).has(vote) or reported.has(vote) }
+
+  for vote in reported { kept.push_unique(vote) }
 }
 
 fn Leader.count_votes(edit self, bundle: Bundle) -> Count {
