@@ -102,3 +102,8 @@ test "a change has a time only in the runs that committed it" {
 test "settings are the latest that committed with relays, at any tower" {
   expect comparison().settings() == "subscriber  setting\ns0          v2\ns1          v3\n"
 }
+
+test "half of an even number of towers isn't called a majority" {
+  even = Comparison { ..comparison(), scenario: scenarios.parse("towers a b c d") }
+  expect even.summary().starts_with("4 towers, majority 3,")
+}

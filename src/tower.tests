@@ -72,6 +72,13 @@ test "a crash loses no promise, and no ballot is used twice" {
     == [(1, :rejection(Rejection { refused: ballot(1), promised: ballot(5, 3) }))]
 }
 
+test "a crash loses the votes that a relay was holding" {
+  var tower = one_of_five(1)
+  _ = tower.hear(0, :ask(accept(0), [2, 3]))
+  tower.restart(50ms)
+  expect tower.tick(batch(""), 100ms).envelopes.is_empty()
+}
+
 test "a member fetches what it missed from its relay" {
   var tower = one_of_five(2)
   _ = tower.hear(1, :ask(accept(2), []))
