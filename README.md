@@ -3,8 +3,8 @@
 Simulates towers that replicate subscriber settings by Multi-Paxos. The leader sends each proposal
 to one relay in each group, and the relay forwards it and returns the group's votes in a bundle.
 Relays take turns in proportion to their link capacity, send partial bundles when members are slow,
-and are bypassed when they fail. Each scenario is run twice, with relays and with direct voting, and
-the report compares committed changes and bytes per link.
+and are bypassed when they fail or answer late. Each scenario is run twice, with relays and with direct
+voting, and the report compares committed changes and bytes per link.
 
     stet build
     tmp/main scenarios/valley.txt
@@ -49,7 +49,7 @@ These lines set the rest, and are shown with their defaults.
 | `run 30s` | How long to simulate. |
 | `batch 16` | The most changes in one proposal. |
 | `relay-wait 100ms` | How long a relay waits before it sends a partial bundle. |
-| `retry 500ms` | The least that a leader waits before it asks again. |
+| `retry 500ms` | The least that a leader waits before it asks again. Raise it if a run with no faults or loss has retries. |
 | `heartbeat 500ms` | How long a leader stays idle. |
 | `election 4s` | How long towers wait for a quiet leader. Raise it if a round can take longer than this. |
 
@@ -102,6 +102,11 @@ These are only tested as well:
   slow or cut off for good, and in another any number of towers are slow, by up to 150s. Those links
   have capacity to spare and lose nothing. Progress despite loss is tested on one network of nine
   towers, and on a hostile one of up to six. A script runs 1,001 towers with failed relays.
+- **Slow members and failed relays don't unseat a healthy leader.** On those drawn networks, a minority
+  of followers crash, or turn slow by 1s to 20s. With slow ones, commits keep at least 80% of the pace
+  that they have when the same towers crash.
+- **A leader doesn't fill its uplink with retries,** where that's its only link and a round fits in the
+  election timeout. NOTES.md says what can happen otherwise.
 - That relays lose no votes, how they rotate and are bypassed, that messages take the quickest route,
   and the reading of scenarios.
 
