@@ -1,19 +1,9 @@
 # Notes
 
 ## Open questions
-- The spec names no consensus protocol. It speaks of ballots and rejections, so this is Multi-Paxos.
-- The spec doesn't say how a change reaches the leader. Here the provider's office hands it over at
-  no cost, so the bytes that are reported are those of replication alone.
-- The spec speaks of slow members, and not of a slow leader. Any member may become the leader, so
-  rule 6 is taken to cover both. A leader whose rounds are slow but still finish before the others
-  give up on it keeps its place, and commits go at its pace. A slow tower can also win an election
-  after a crash or an outage. In valley.txt's network, with hq crashed and north slow by 8s, 1,162 of
-  5,000 changes commit in ten minutes. Should a slow leader hand over? Towers would have to compare speeds.
 - Should towers know their routes' capacities? A leader knows only the total of its own links. If the
   narrow link is further away, or beside a fast one, retries can still fill it and all but stop commits.
   Raising `retry` and `election` cures that.
-- Should both runs keep the same leader? If a direct round takes longer than `election`, a tower beyond
-  the uplink takes over, and direct voting looks quicker. The summary's sign of that is "elections won".
 - When has a relay failed? Here it's when its own vote takes longer than `retry`, so one that's a little
   quicker keeps its turns. With north and east slow by 300ms, valley.txt commits 1,397 of its 2,500
   changes through relays. The alternative is to choose relays by their measured speed.
@@ -27,9 +17,11 @@
 4. No two towers ever disagree about a committed change, and none takes one back.
 5. Each change commits once, in the order in which it was made.
 6. While a majority of towers can reach each other, slow members and failed relays don't stop commits.
+   Nor does a slow leader, though they may go at its pace.
 7. No link is reported to carry more than its capacity allows.
 
 ## Other rules that a user would notice
+- Changes reach the leader at no cost, so the bytes that are reported are those of replication alone.
 - A crashed tower keeps its promises, votes and ledger. Its radios go on routing other towers'
   messages, so cut its links to take the whole site down.
 - Messages take the quickest route. Queues have no limit, so an overloaded link delays and doesn't

@@ -21,6 +21,10 @@ The first of those reports begins:
     longest time to commit        0.089s     4.651s
     bytes on hq's links          367,221  1,100,661
 
+Further down, `last leader` names the tower that most recently won an election in each run, even if it
+has since crashed or stepped down, or `-` if none has. The two runs needn't keep the same leader, and a
+run looks quicker if a tower beyond the uplink has taken over.
+
 `--changes` lists when each change committed. `--settings` and `--events` list the final settings
 and what the towers did, in the run with relays. `--seed N` changes which messages are lost. With no
 file, the scenario is read from standard input. The exit code is 1 for a mistake in the scenario, 2
@@ -52,6 +56,11 @@ These lines set the rest, and are shown with their defaults.
 | `retry 500ms` | The least that a leader waits before it asks again. Raise it if a run with no faults or loss has retries. |
 | `heartbeat 500ms` | How long a leader stays idle. |
 | `election 4s` | How long towers wait for a quiet leader. Raise it if a round can take longer than this. |
+
+## Limits
+
+- **A slow leader doesn't hand over.** If its rounds finish before the others give up on it, it keeps its
+  place and commits go at its pace. A slow tower can also win an election after a crash or an outage.
 
 ## What's proved, and what's tested
 

@@ -21,6 +21,7 @@ pub fn Comparison.summary(self) -> Text {
     @row("bytes on {@scenario.name(0)}'s links", run => leader_bytes(run).with_commas()),
     @row("bytes on all links", run => run.lanes.sum(lane => lane.bytes).with_commas()),
     @row("elections won", run => count_notes(run, note => note is :elected(_))),
+    @row("last leader", run => @last_leader(run)),
     @row("retries", run => count_notes(run, note => note is :retried)),
     @row("partial bundles", run => count_notes(run, note => note is :sent_partial_bundle)),
     @row("relays bypassed", run => count_notes(run, note => note is :bypassed(_))),
@@ -32,6 +33,12 @@ pub fn Comparison.summary(self) -> Text {
 
 fn Comparison.row(self, label: Str, measure: fn(Outcome) -> Text) -> List<Text> {
   [label, measure(@relayed), measure(@direct)]
+}
+
+// The latest winner of an election, even if it has since crashed or stepped down.
+fn Comparison.last_leader(self, run: Outcome) -> Text {
+  win = run.sightings.last_where(sighting => sighting.note is :elected(_)) else return "-"
+  @scenario.name(win.tower)
 }
 
 fn towers_up_to_date(run: Outcome) -> Int {

@@ -65,6 +65,7 @@ test "the summary takes each figure from its own run" {
     bytes on hq's links         60,000  120,000
     bytes on all links          63,000  126,000
     elections won                    1        0
+    last leader                      a        -
     retries                          2        0
     partial bundles                  3        0
     relays bypassed                  4        0
@@ -72,6 +73,16 @@ test "the summary takes each figure from its own run" {
     rejections relayed               5        0
 
     """
+}
+
+test "the last leader is the latest winner, whatever came before or after" {
+  var given = comparison()
+  given.relayed.sightings.extend([
+    Sighting { time: 2s, tower: 2, note: :elected(ballot(2, 2)) },
+    Sighting { time: 3s, tower: 0, note: :campaigned(ballot(3)) },
+    Sighting { time: 3s, tower: 2, note: :stepped_down(ballot(3)) },
+  ])
+  expect given.last_leader(given.relayed) == "b"
 }
 
 test "each lane is measured against its own link's capacity" {
