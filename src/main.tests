@@ -243,3 +243,99 @@ test "a long name widens the summary's columns" with scenarios {
 
     """)
 }
+
+test "a narrow link one hop from the leader brings no retries" with scenarios {
+  input = """
+    towers hq mast a b c d e
+    link hq mast 100Mbit 1ms
+    link mast a 8kbit 8ms
+    link a b 10Mbit 1ms
+    link a c 10Mbit 1ms
+    link a d 10Mbit 1ms
+    link a e 10Mbit 1ms
+    group a b c d e
+    run 30s
+    at 1s load 400 every 1ms
+    """
+  expect_report("", input, """
+    7 towers, majority 4, 400 changes in 30s
+
+                               relayed   direct
+    changes committed              400      289
+    towers that have them all        7        2
+    median time to commit       5.175s  12.991s
+    longest time to commit      9.997s  27.607s
+    bytes on hq's links         26,464   44,567
+    bytes on all links         118,564  108,377
+    elections won                    1        1
+    last leader                     hq       hq
+    retries                          0        0
+    partial bundles                  0        0
+    relays bypassed                  0        0
+    repeated votes ignored           0        0
+    rejections relayed               0        0
+
+    link       capacity  relayed bytes   busy  direct bytes   busy
+    hq > mast   100Mbit         19,510   0.0%        37,074   0.0%
+    mast > hq   100Mbit          6,954   0.0%         7,493   0.0%
+    mast > a      8kbit          9,869  32.9%        29,255  97.5%
+    a > mast      8kbit          3,559  11.9%         6,195  20.6%
+    a > b        10Mbit         11,337   0.0%         5,851   0.0%
+    b > a        10Mbit          8,167   0.0%         1,239   0.0%
+    a > c        10Mbit         11,337   0.0%         5,851   0.0%
+    c > a        10Mbit          9,031   0.0%         1,239   0.0%
+    a > d        10Mbit         11,337   0.0%         5,851   0.0%
+    d > a        10Mbit          8,063   0.0%         1,239   0.0%
+    a > e        10Mbit         11,337   0.0%         5,851   0.0%
+    e > a        10Mbit          8,063   0.0%         1,239   0.0%
+
+    """)
+}
+
+test "a narrow link beside a fast one brings no retries" with scenarios {
+  input = """
+    towers hq annex a b c d e
+    link hq annex 100Mbit 1ms
+    link hq a 8kbit 8ms
+    link a b 10Mbit 1ms
+    link a c 10Mbit 1ms
+    link a d 10Mbit 1ms
+    link a e 10Mbit 1ms
+    group a b c d e
+    run 30s
+    at 1s load 400 every 1ms
+    """
+  expect_report("", input, """
+    7 towers, majority 4, 400 changes in 30s
+
+                               relayed   direct
+    changes committed              400      289
+    towers that have them all        7        2
+    median time to commit       5.146s  12.989s
+    longest time to commit      9.945s  27.605s
+    bytes on hq's links         26,528   42,927
+    bytes on all links         105,200   71,287
+    elections won                    1        1
+    last leader                     hq       hq
+    retries                          0        0
+    partial bundles                  0        0
+    relays bypassed                  0        0
+    repeated votes ignored           0        0
+    rejections relayed               0        0
+
+    link        capacity  relayed bytes   busy  direct bytes   busy
+    hq > annex   100Mbit          9,641   0.0%         6,179   0.0%
+    annex > hq   100Mbit          3,395   0.0%         1,298   0.0%
+    hq > a         8kbit          9,869  32.9%        29,255  97.5%
+    a > hq         8kbit          3,623  12.1%         6,195  20.6%
+    a > b         10Mbit         11,337   0.0%         5,851   0.0%
+    b > a         10Mbit          8,167   0.0%         1,239   0.0%
+    a > c         10Mbit         11,337   0.0%         5,851   0.0%
+    c > a         10Mbit          9,031   0.0%         1,239   0.0%
+    a > d         10Mbit         11,337   0.0%         5,851   0.0%
+    d > a         10Mbit          8,063   0.0%         1,239   0.0%
+    a > e         10Mbit         11,337   0.0%         5,851   0.0%
+    e > a         10Mbit          8,063   0.0%         1,239   0.0%
+
+    """)
+}
