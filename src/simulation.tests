@@ -226,6 +226,23 @@ test "behind any uplink that's full, the leader repeats nothing while nothing fa
   expect outcome.commit_times.size > 5 * scenario.batch_size
 }
 
+// Any link may be narrow, whether it's the leader's, a relay's or a member's. Each carries a copy
+// of a full batch in 40 to 330 ms.
+test "wherever the narrow links are, the leader repeats nothing while nothing fails" (
+  layout: Layout,
+  voting: Voting,
+  seed: Int,
+) {
+  set_time_limit(120s)
+  var rng = random.new(seed)
+  var scenario = layout.scenario([rng.between(8, 64) * 1000, 20_000_000], edit rng)
+  scenario.loads.push(Load { start: 1s, count: 1000, interval: 1ms })
+  scenario.timing.election = 1m  // A round has to fit in this.
+  outcome = run(scenario, voting, seed)
+  expect not outcome.saw(note => note is :retried | :stepped_down(_))
+  expect outcome.commit_times.size > 2 * scenario.batch_size
+}
+
 // Three towers in a line, with a change at 2s. Tower c is down, so the change needs b's vote.
 fn commit_times_in_line(lines: [Str]) -> List<Duration> {
   text = "towers a b c\nlink a b 1Gbit 0s\nlink b c 1Gbit 0s\nat 0s crash c\nat 2s change ann fast"
