@@ -1,9 +1,6 @@
 # Notes
 
 ## Open questions
-- Should towers know their routes' capacities? A leader knows only the total of its own links. If the
-  narrow link is further away, or beside a fast one, retries can still fill it and all but stop commits.
-  Raising `retry` and `election` cures that.
 - When has a relay failed? Here it's when its own vote takes longer than `retry`, so one that's a little
   quicker keeps its turns. With north and east slow by 300ms, valley.txt commits 1,397 of its 2,500
   changes through relays. The alternative is to choose relays by their measured speed.
@@ -34,7 +31,8 @@
   unless the rest of its group is no better. Until then it isn't reported as bypassed again.
 - A leader waits twice as long as its last request took, less any time lost to failed relays, before it
   asks again. The wait doubles with each retry, and stays between `retry` and half the election time.
-  But `retry` only starts once the leader's links, all together, have had time to carry the request.
+  But `retry` only starts once every link on the request's routes has had time to carry its share. That
+  includes the copies that relays pass on, and what's left of the leader's earlier requests.
 - A leader's first retry goes through relays, and later ones go straight to the missing towers. Once a
   request has been open for eight election times, they go to every tower, to show that it's still there.
 - A relay passes a rejection on at once, in a message of its own, and never holds it for a bundle.

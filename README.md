@@ -53,7 +53,7 @@ These lines set the rest, and are shown with their defaults.
 | `run 30s` | How long to simulate. |
 | `batch 16` | The most changes in one proposal. |
 | `relay-wait 100ms` | How long a relay waits before it sends a partial bundle. |
-| `retry 500ms` | The least that a leader waits before it asks again. Raise it if a run with no faults or loss has retries. |
+| `retry 500ms` | The least that a leader waits to ask again, once the links have had time to carry its request. Raise it if a run with no faults or loss has retries. |
 | `heartbeat 500ms` | How long a leader stays idle. |
 | `election 4s` | How long towers wait for a quiet leader. Raise it if a round can take longer than this. |
 
@@ -61,6 +61,10 @@ These lines set the rest, and are shown with their defaults.
 
 - **A slow leader doesn't hand over.** If its rounds finish before the others give up on it, it keeps its
   place and commits go at its pace. A slow tower can also win an election after a crash or an outage.
+- **A leader only estimates when its request has been carried.** It knows the scenario's links, the
+  routes with no link cut, and its own requests. So retries can still come early, and fill a link, if a
+  cut moves a route onto a narrower one. They can also come early if votes or missed batches hold things
+  up for longer than `retry`. Raise `retry` for those.
 
 ## What's proved, and what's tested
 
@@ -114,8 +118,8 @@ These are only tested as well:
 - **Slow members and failed relays don't unseat a healthy leader.** On those drawn networks, a minority
   of followers crash, or turn slow by 1s to 20s. With slow ones, commits keep at least 80% of the pace
   that they have when the same towers crash.
-- **A leader doesn't fill its uplink with retries,** where that's its only link and a round fits in the
-  election timeout. NOTES.md says what can happen otherwise.
+- **No retry comes before each link has had time to carry its share of the request.** The tests draw
+  those networks with narrow links anywhere, where a round fits in the election timeout.
 - That relays lose no votes, how they rotate and are bypassed, that messages take the quickest route,
   and the reading of scenarios.
 
@@ -123,6 +127,6 @@ These are only tested as well:
 
 src/tower.stet has the rules that each node follows, and is the place to start. Its roles are in
 acceptor, relay, leader and ledger, and tally decides what a majority is. rotation and dispatcher
-choose relays. cluster holds the towers and their messages, and simulation drives it over network,
+choose relays, and forecast says how long the links will take. cluster holds the towers and their messages, and simulation drives it over network,
 taking events from agenda. history holds the argument for agreement, and journal the one for order.
 Those two and src/proofs/ are never run. src/layouts.tests draws networks and faults for the tests.

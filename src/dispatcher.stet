@@ -1,6 +1,7 @@
 // When a leader sends its open request, and through whom.
+import ./forecast { Forecast }
 import ./leader { Leader }
-import ./messages { Bundle, Message, Request, TowerId }
+import ./messages { Bundle, Message, Request, Round, TowerId }
 import ./outbox { Note }
 import ./plan { Plan, Timing }
 import ./rotation { Assignment, Attempt, Rotation }
@@ -17,6 +18,8 @@ const elections_before_reminders = 8
 // `deadline` is the time of the next try, or of the next heartbeat if no request is open.
 pub type Dispatcher {
   rotation: Rotation,
+  forecast: Forecast,
+  last_sent: Round? = none,
   tries: Int = 0,
   first_tried: Duration = 0s,
   last_tried: Duration = 0s,
@@ -26,11 +29,19 @@ pub type Dispatcher {
 }
 
 pub fn Dispatcher.new(plan: Plan, now: Duration) -> Dispatcher {
-  Dispatcher { rotation: Rotation(plan.tower_count()), wait: plan.timing.retry, deadline: now }
+  Dispatcher {
+    rotation: Rotation(plan.tower_count()),
+    forecast: Forecast(plan.routes),
+    wait: plan.timing.retry,
+    deadline: now,
+  }
 }
 
-pub fn Dispatcher.heard_from(edit self, bundle: Bundle, now: Duration) {
+pub fn Dispatcher.heard_from(edit self, plan: Plan, relay: TowerId, bundle: Bundle, now: Duration) {
   @rotation.heard_from(bundle, now)
+  if @last_sent != bundle.round { return }
+  @forecast.confirm(plan.routes, bundle.round.ballot.leader, relay, now)
+  for voter in bundle.voters { @forecast.confirm(plan.routes, relay, voter, now) }
 }
 
 // Says whom to ask for the votes that the leader's request still lacks.
@@ -53,13 +64,13 @@ pub fn Dispatcher.next_try(
   }
 
   @tries += 1
-  @last_tried = now
+  (@last_sent, @last_tried) = (request.round(), now)
   for relay in overdue { notes.push(:bypassed(relay)) }
   assignments = @assign(plan, leader, now)
 
-  // Nothing is late while it's still queued on the uplink, where a retry would only add to the
+  // Nothing is late while it's still queued on a link, where a retry would only add to the
   // queue. Promptness isn't measured by `wait`, since a slow relay stretches that.
-  prompt_until = now + time_to_send(plan, request, assignments) + plan.timing.retry
+  prompt_until = now + @time_to_carry(plan, request, assignments, now) + plan.timing.retry
   @deadline = max(prompt_until, now + @wait)
   attempt = Attempt { round: request.round(), prompt_until, due: @deadline }
   @rotation.expect_answers(assignments, attempt)
@@ -84,13 +95,32 @@ fn Dispatcher.assign(edit self, plan: Plan, leader: Leader, now: Duration) -> Li
   assignments
 }
 
-// The least time in which the leader's links can carry a request to these towers.
-fn time_to_send(plan: Plan, request: Request, assignments: [Assignment]) -> Duration {
-  me = request.round().ballot.leader
-  if plan.capacities[me] == 0 { return 0s }  // A tower with no links sends nothing.
-  sent = assignments.filter(each => each.relay != me)
-  bytes = sent.sum(each => Message.ask(request, each.members).wire_bytes())
-  (bytes * 8_000_000 / plan.capacities[me]) * 1us
+// How long the links take to carry a request to these relays, and on to their members.
+fn Dispatcher.time_to_carry(
+  edit self,
+  plan: Plan,
+  request: Request,
+  assignments: [Assignment],
+  now: Duration,
+) -> Duration {
+  (me, member_bytes) = (request.round().ballot.leader, Message.ask(request, []).wire_bytes())
+  var longest = 0s
+  for each in assignments {
+    bytes = if each.members.is_empty() {
+      member_bytes
+    } else {
+      Message.ask(request, each.members).wire_bytes()
+    }
+
+    to_relay = @forecast.send(plan.routes, me, each.relay, bytes, now)
+    longest = max(longest, to_relay)
+    for member in each.members {
+      onward = @forecast.send(plan.routes, each.relay, member, member_bytes, now)
+      longest = max(longest, to_relay + onward)
+    }
+  }
+
+  longest
 }
 
 // The next request gets twice as long as this one took, so that a busy uplink isn't mistaken for a

@@ -1,12 +1,9 @@
-import ./messages { Round }
+import ./network { Link, Network }
 import ./samples { ballot }
 
-// At the default rate, sending takes less than a microsecond.
-fn two_groups(rate: Int = 10_000_000_000) -> Plan {
-  Plan {
-    capacities: [1, 9, 1, 1, 1, 1, 1].map(weight => weight * rate),
-    groups: [[0, 1, 2, 3], [4, 5, 6]],
-  }
+// The towers know of no links, so they take sending to be instant.
+fn two_groups() -> Plan {
+  Plan { capacities: [1, 9, 1, 1, 1, 1, 1], groups: [[0, 1, 2, 3], [4, 5, 6]] }
 }
 
 test "a retry goes through a new relay, and the next one goes direct" {
@@ -21,7 +18,7 @@ test "a retry goes through a new relay, and the next one goes direct" {
   round = Round { phase: :prepare, ballot: ballot(1), slot: 0 }
   promises = Bundle { round, voters: [0, 4, 5] }
   _ = leader.count(promises)
-  dispatcher.heard_from(promises, 100ms)
+  dispatcher.heard_from(plan, 4, promises, 100ms)
   expect dispatcher.next_try(plan, leader, 500ms, edit notes)
     == [Assignment { relay: 2, members: [1, 3] }, Assignment { relay: 6 }]
   expect notes == [:retried, :bypassed(1)]
@@ -51,11 +48,28 @@ test "waits double up to half the election timeout, and follow how long a round 
   }
 }
 
-// At 8kbit a byte takes 1 ms. The leader's request to itself crosses no link.
-test "the wait for a retry starts once the uplink has had time to carry the request" {
-  (plan, leader) = (two_groups(8000), Leader(7, ballot(1), 0))
+// When the first retry is due, if tower 1 relays for 2 and 3, and tower 4 for 5 and 6.
+fn first_deadline(links: [Link]) -> Duration {
+  var network = Network(7, links, seed: 1)
+  plan = Plan { ..two_groups(), routes: network.all_routes() }
   var dispatcher = Dispatcher(plan, 0s), notes = List<Note>()
-  _ = dispatcher.next_try(plan, leader, 0s, edit notes)
-  bytes = 2 * Message.ask(:prepare(ballot(1), 0), [2, 3]).wire_bytes()
-  expect dispatcher.deadline == bytes * 1ms + 500ms
+  _ = dispatcher.next_try(plan, Leader(7, ballot(1), 0), 0s, edit notes)
+  dispatcher.deadline
+}
+
+fn ask_bytes(members: [TowerId]) -> Int {
+  Message.ask(:prepare(ballot(1), 0), members).wire_bytes()
+}
+
+// At 8kbit a byte takes 1 ms. The leader's request to itself crosses no link.
+test "the wait for a retry starts once the narrow link has had time to carry its share" {
+  (narrow, share) = each((0, 2 * ask_bytes([2, 3])), (1, 2 * ask_bytes([])), (3, ask_bytes([5, 6])))
+  links = List.filled_by(6, at => Link {
+    first: [0, 1, 2, 1, 4, 4][at],
+    second: at + 1,
+    rate: if at == narrow { 8000 } else { 1_000_000_000 },
+    delay: 0s,
+  })
+
+  expect first_deadline(links).ms() == share + 500
 }

@@ -17,12 +17,39 @@ pub data Lane { link: Size, from: TowerId, to: TowerId, busy_until: Duration = 0
 // Routes are chosen by how long a packet of this size takes on idle links.
 const typical_bytes = 500
 
+// For a destination, the lane that each tower sends on. It's large, so its copies share their rows.
+type NextLanes = Map<TowerId, Frozen<List<Size?>>>
+
+// A network's routes at one time, which later cuts don't change.
+pub type Routes {
+  links: List<Link> = [],
+  pub readonly lanes: List<Lane> = [],
+  next_lanes: NextLanes = Map(),
+}
+
+// The routes of a network that has no links.
+pub fn Routes.new() -> Routes { Routes {} }
+
+// The lanes that a message crosses, in order. It crosses none if there's no route.
+pub fn Routes.between(self, from: TowerId, to: TowerId) -> List<Size> {
+  next_lanes = @next_lanes.get(to) else return []
+  var route = List<Size>(), at = from
+  while next_lanes[at] is some(lane) {
+    route.push(lane)
+    at = @lanes[lane].to
+  }
+
+  route
+}
+
+pub fn Routes.link_of(self, lane: Size) -> Link { @links[@lanes[lane].link] }
+
 pub type Network {
   pub readonly links: List<Link>,
   pub readonly is_cut: List<Bool>,
   pub readonly lanes: List<Lane>,
   lanes_into: List<List<Size>>,
-  routes: Map<TowerId, List<Size?>>,  // For a destination, the lane that each tower sends on.
+  routes: NextLanes,
   rng: random.Rng,
 }
   claim every lane in @lanes { lane.link < @links.size and lane.busy_until >= 0s }
@@ -77,8 +104,13 @@ pub fn Network.set_cut(edit self, link: Size, is_cut: Bool) {
 
 // Returns none if there's no route.
 pub fn Network.next_lane(edit self, from: TowerId, to: TowerId) -> Size? {
-  if not @routes.has(to) { @routes[to] = @routes_to(to) }
+  if not @routes.has(to) { @routes[to] = Frozen.of(@routes_to(to)) }
   @routes[to][from]
+}
+
+pub fn Network.all_routes(edit self) -> Routes {
+  for to in 0..@lanes_into.size { _ = @next_lane(to, to) }
+  Routes { links: @links, lanes: @lanes, next_lanes: @routes }
 }
 
 // Queues a message, and returns when it reaches the far end.

@@ -105,3 +105,11 @@ test "a lossy link loses its share, and the lost bytes still count" {
 
   expect 200 < lost < 300 and network.lanes[0].bytes == 10_000
 }
+
+test "the routes that towers are given don't follow a cut" {
+  var network = triangle()
+  routes = network.all_routes()
+  network.set_cut(1, true)
+  expect routes.between(0, 2) == [2, 5] and network.next_lane(0, 2) == 0
+  expect routes.between(0, 3).is_empty()
+}

@@ -1,5 +1,6 @@
 // What every tower is told before it starts.
 import ./messages { TowerId }
+import ./network { Routes }
 
 pub data Timing {
   relay_wait: Duration = 100ms,  // How long a relay waits for its members.
@@ -9,8 +10,14 @@ pub data Timing {
 }
 
 // `capacities` has each tower's total link capacity, in bits a second. Every tower is in at least
-// one group. Groups only say how votes travel, and have no part in counting them.
-pub data Plan { capacities: List<Int>, groups: List<List<TowerId>>, timing: Timing = Timing {} }
+// one group. Groups only say how votes travel, and have no part in counting them. `routes` are
+// those with no link cut, since towers aren't told of cuts.
+pub data Plan {
+  capacities: List<Int>,
+  groups: List<List<TowerId>>,
+  routes: Routes = Routes(),
+  timing: Timing = Timing {},
+}
 
 pub fn Plan.tower_count(self) -> Size { @capacities.size }
 

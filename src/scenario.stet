@@ -1,6 +1,6 @@
 // Reads a scenario: the towers, their links and groups, and what happens to them.
 import ./messages { Change, TowerId }
-import ./network { Link }
+import ./network { Link, Routes }
 import ./office { Load, Office, Order }
 import ./plan { Plan, Timing }
 import ./units { Span }
@@ -43,7 +43,7 @@ pub fn parse(text: Str) -> Scenario {
 pub fn Scenario.name(self, tower: TowerId) -> Str { @names.key_at(tower) }
 
 // A tower that's in no group is put in one of its own, so the leader asks it directly.
-pub fn Scenario.plan(self) -> Plan {
+pub fn Scenario.plan(self, take routes: Routes = Routes()) -> Plan {
   var capacities = List.filled(@names.size, 0), groups = copy @groups
   for link in @links {
     capacities[link.first] += link.rate
@@ -54,7 +54,7 @@ pub fn Scenario.plan(self) -> Plan {
     if not @groups.any(group => group.has(tower)) { groups.push([tower]) }
   }
 
-  Plan { capacities, groups, timing: @timing }
+  Plan { capacities, groups, routes, timing: @timing }
 }
 
 pub fn Scenario.office(self) -> Office { Office(@orders, @loads, @batch_size, @length) }

@@ -100,14 +100,16 @@ fn Simulation.new(scenario: Scenario, voting: Voting, seed: Int) -> Simulation {
   claim result.end == scenario.length and identical(result.network.links, scenario.links)
   claim result.hosts.size == scenario.names.size and result.office == scenario.office()
 
+  var network = Network(scenario.names.size, scenario.links, seed)
+  routes = network.all_routes()
   plan = match voting {
-    :relayed => scenario.plan()
-    :direct => scenario.plan().without_relays()
+    :relayed => scenario.plan(routes)
+    :direct => scenario.plan(routes).without_relays()
   }
 
   var simulation = Simulation {
     cluster: Cluster(plan),
-    network: Network(plan.tower_count(), scenario.links, seed),
+    network,
     office: scenario.office(),
     hosts: List.filled(plan.tower_count(), Host {}),
     agenda: Agenda(),

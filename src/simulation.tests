@@ -1,5 +1,6 @@
 import random
 import ./layouts { Conditions, Grouping, Layout, Shape, add_faults, conditions_at }
+import ./messages { Envelope }
 import ./office { Load }
 import ./scenario as scenarios
 
@@ -228,19 +229,85 @@ test "behind any uplink that's full, the leader repeats nothing while nothing fa
 
 // Any link may be narrow, whether it's the leader's, a relay's or a member's. Each carries a copy
 // of a full batch in 40 to 330 ms.
-test "wherever the narrow links are, the leader repeats nothing while nothing fails" (
+fn with_narrow_links(layout: Layout, seed: Int) -> Scenario {
+  var rng = random.new(seed)
+  var scenario = layout.scenario([rng.between(8, 64) * 1000, 20_000_000], edit rng)
+  scenario.loads.push(Load { start: 1s, count: 1000, interval: 1ms })
+  scenario.timing.election = 1m  // A round has to fit in this.
+  scenario
+}
+
+// The longest that any one link needs for these requests, and for the copies that relays pass on.
+fn Network.longest_share(edit self, asks: [Envelope]) -> Duration {
+  var bits = List.filled(@lanes.size, 0), copies = copy asks
+  for each in asks {
+    :ask(request, members) = each.message else panic("these are requests")
+    for to in members {
+      copies.push(Envelope { from: each.to, to, message: :ask(request, []) })
+    }
+  }
+
+  for each in copies {
+    var at = each.from
+    while @next_lane(at, each.to) is some(lane) {
+      bits[lane] += 8 * each.message.wire_bytes()
+      at = @lanes[lane].to
+    }
+  }
+
+  var longest = 0s
+  for at, lane in @lanes {
+    longest = max(longest, 1s * bits[at] / @links[lane.link].rate)
+  }
+
+  longest
+}
+
+// With relays, votes and missed batches can hold a request or its answers up, so there may be
+// retries.
+fn expect_no_early_retries(scenario: Scenario, voting: Voting) {
+  var simulation = Simulation(scenario, voting, seed: 1), earliest_retry = 0s
+  while simulation.agenda.pending.peek() is some(next) and next.time <= scenario.length {
+    (time, is_leader) = (next.time, next.event == :wake(0))
+    (seen, posted) = (simulation.sightings.size, simulation.cluster.next_ticket)
+    expect simulation.step()
+    asks = List
+      .filled_by(simulation.cluster.next_ticket - posted, at => posted + at)
+      .filter_map(ticket => simulation.cluster.in_flight.get(ticket))
+      .filter(each => each.message is :ask(_, _))
+    if not is_leader or asks.is_empty() { continue }
+
+    if simulation.sightings[seen..].any(each => each.note is :retried) {
+      expect voting == :relayed and time >= earliest_retry
+    }
+
+    earliest_retry = time + simulation.network.longest_share(asks) + scenario.timing.retry
+  }
+
+  expect not simulation.sightings.any(each => each.note is :stepped_down(_))
+  expect simulation.commit_times.size > 2 * scenario.batch_size
+}
+
+test "wherever the narrow links are, no retry comes before each has had time for its share" (
   layout: Layout,
   voting: Voting,
   seed: Int,
 ) {
   set_time_limit(120s)
-  var rng = random.new(seed)
-  var scenario = layout.scenario([rng.between(8, 64) * 1000, 20_000_000], edit rng)
-  scenario.loads.push(Load { start: 1s, count: 1000, interval: 1ms })
-  scenario.timing.election = 1m  // A round has to fit in this.
-  outcome = run(scenario, voting, seed)
-  expect not outcome.saw(note => note is :retried | :stepped_down(_))
-  expect outcome.commit_times.size > 2 * scenario.batch_size
+  expect_no_early_retries(with_narrow_links(layout, seed), voting)
+}
+
+test "a retry for votes or a request that other traffic holds up still waits for each link" {
+  (tower_count, grouping, seed) = each((8, Grouping.overlapping, 1), (9, Grouping.one_group, 21))
+  layout = Layout { tower_count, shape: :ring, grouping }
+  expect_no_early_retries(with_narrow_links(layout, seed), :relayed)
+}
+
+test "a link is given time for a relay's copies, and for earlier requests that it still holds" {
+  (tower_count, grouping, seed) = each((9, Grouping.overlapping, 11), (7, Grouping.apart, -1))
+  layout = Layout { tower_count, shape: :tree, grouping }
+  outcome = run(with_narrow_links(layout, seed), :relayed, seed: 1)
+  expect not outcome.saw(note => note is :retried)
 }
 
 // Three towers in a line, with a change at 2s. Tower c is down, so the change needs b's vote.

@@ -170,7 +170,7 @@ pub fn Tower.receive(edit self, envelope: Envelope, now: Duration) -> Outbox {
       @answer(envelope.from, request, members, now, edit outbox)
     }
     :votes(bundle) => if bundle.round.ballot.leader == @id {
-      @count_votes(bundle, now, edit outbox)
+      @count_votes(envelope.from, bundle, now, edit outbox)
     } else if @relay.collect(bundle) is some(full) {
       outbox.send(full.round.ballot.leader, :votes(full))
     }
@@ -224,9 +224,15 @@ fn Tower.answer(
   }
 }
 
-fn Tower.count_votes(edit self, bundle: Bundle, now: Duration, edit outbox: Outbox) {
+fn Tower.count_votes(
+  edit self,
+  sender: TowerId,
+  bundle: Bundle,
+  now: Duration,
+  edit outbox: Outbox,
+) {
   edit term = @term else return
-  term.dispatcher.heard_from(bundle, now)
+  term.dispatcher.heard_from(@plan, sender, bundle, now)
   count = term.leader.count(bundle)
   if count.repeats > 0 { outbox.notes.push(:ignored_repeats(count.repeats)) }
   decision = count.decision else return

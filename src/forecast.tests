@@ -1,0 +1,31 @@
+import ./network { Link, Network }
+
+// Towers 0, 1 and 2 are in a line, on which a byte takes 1 ms and then 2 ms. Tower 3 has no link.
+fn line() -> Routes {
+  links = [
+    Link { first: 0, second: 1, rate: 8000, delay: 5ms },
+    Link { first: 1, second: 2, rate: 4000, delay: 5ms },
+  ]
+  var network = Network(4, links, seed: 1)
+  network.all_routes()
+}
+
+test "a message crosses each link in turn, behind those that were sent before it" {
+  routes = line()
+  var forecast = Forecast(routes)
+  expect forecast.send(routes, 0, 2, 100, 0s) == 310ms
+  expect forecast.send(routes, 0, 2, 100, 0s) == 510ms
+  expect forecast.send(routes, 2, 0, 100, 0s) == 310ms
+  expect forecast.send(routes, 0, each(0, 3), 100, 0s) == 0s
+}
+
+test "earlier requests count until their links have carried them, or a later one has arrived" {
+  routes = line()
+  var forecast = Forecast(routes)
+  for (now, time) in [(0s, 105ms), (1s, 105ms), (1030ms, 175ms), (1040ms, 265ms)] {
+    expect forecast.send(routes, 0, 1, 100, now) == time
+  }
+
+  forecast.confirm(routes, 0, 1, 1050ms)
+  expect forecast.send(routes, 0, 1, 100, 1050ms) == 205ms
+}

@@ -1,0 +1,31 @@
+// What the towers of scenarios/valley.txt achieve when something is changed or goes wrong.
+import ./outbox { Note }
+import ./scenario as scenarios { Scenario }
+import ./simulation { Outcome, run }
+
+const valley_file: [u8] = embed "../scenarios/valley.txt"
+
+fn valley(lines: [Str]) -> Scenario {
+  text = valley_file.utf8() else panic("the sample is text")
+  scenarios.parse("{text}\n{lines.join("\n")}")
+}
+
+fn Outcome.count(self, is_wanted: fn(Note) -> Bool) -> Int {
+  @sightings.count(each => is_wanted(each.note))
+}
+
+test "a fast link to an annex doesn't make the leader fill its narrow uplink with retries" {
+  var scenario = valley(["run 2m", "towers annex", "link hq annex 100Mbit 1ms"])
+  scenario.links[0].rate = 24_000
+  outcome = run(scenario, :direct, seed: 1)
+  expect outcome.count(note => note is :retried) == 0 and outcome.commit_times.size >= 977
+}
+
+// Copies for the south never leave hq, so they mustn't pile up in hq's idea of its uplink.
+test "after a long cut, a leader is still quick to repeat a request that's lost" {
+  cut_south = "at 1s cut north south\nat 1s cut east south"
+  outcome =
+    run(valley([cut_south, "at 24s cut hq north\nat 24.3s mend hq north"]), :direct, seed: 1)
+  expect outcome.count(note => note is :elected(_)) == 1
+  expect outcome.commit_times.any(time => 24.4s < time < 25.5s)
+}
