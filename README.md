@@ -65,6 +65,9 @@ These lines set the rest, and are shown with their defaults.
   routes with no link cut, and its own requests. So retries can still come early, and fill a link, if a
   cut moves a route onto a narrower one. They can also come early if votes or missed batches hold things
   up for longer than `retry`. Raise `retry` for those.
+- **A leader doesn't wait for a link that a majority can do without,** once a request would take over half
+  of `election` to carry. Otherwise one hopeless link could keep it from bypassing a failed relay. Its
+  retries then leave out the towers beyond that link, until the link has had time for one request.
 
 ## What's proved, and what's tested
 

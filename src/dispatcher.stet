@@ -1,5 +1,5 @@
 // When a leader sends its open request, and through whom.
-import ./forecast { Forecast }
+import ./forecast { Forecast, direct_times }
 import ./leader { Leader }
 import ./messages { Bundle, Message, Request, Round, TowerId }
 import ./outbox { Note }
@@ -24,6 +24,8 @@ pub type Dispatcher {
   first_tried: Duration = 0s,
   last_tried: Duration = 0s,
   bypassed: List<TowerId> = [],  // The relays that the open request's retries have bypassed.
+  // The open request isn't repeated to them before this.
+  held_until: Map<TowerId, Duration> = Map(),
   wait: Duration,
   pub readonly deadline: Duration,
 }
@@ -57,6 +59,7 @@ pub fn Dispatcher.next_try(
   if @tries == 0 {
     @first_tried = now
     @bypassed.clear()
+    @held_until.clear()
   } else {
     notes.push(:retried)
     @wait = retry_wait(plan.timing, @wait * 2)
@@ -70,7 +73,12 @@ pub fn Dispatcher.next_try(
 
   // Nothing is late while it's still queued on a link, where a retry would only add to the
   // queue. Promptness isn't measured by `wait`, since a slow relay stretches that.
-  prompt_until = now + @time_to_carry(plan, request, assignments, now) + plan.timing.retry
+  var carrying = @time_to_carry(plan, request, assignments, now)
+  if carrying > plan.timing.election / 2 {
+    carrying = @hold_stragglers(plan, request, assignments, carrying, now)
+  }
+
+  prompt_until = now + carrying + plan.timing.retry
   @deadline = max(prompt_until, now + @wait)
   attempt = Attempt { round: request.round(), prompt_until, due: @deadline }
   @rotation.expect_answers(assignments, attempt)
@@ -81,11 +89,17 @@ fn Dispatcher.assign(edit self, plan: Plan, leader: Leader, now: Duration) -> Li
   me = leader.ballot.leader
   var assignments = List<Assignment>()
   if @tries <= tries_through_relays {
-    assignments = @rotation.assign(plan, tower => tower != me and not leader.has_vote_of(tower))
+    assignments = @rotation.assign(
+      plan,
+      tower => tower != me
+        and not leader.has_vote_of(tower)
+        and not is_held(@held_until, tower, now),
+    )
     if not leader.has_vote_of(me) { assignments.push(Assignment { relay: me }) }
   } else {
     reminds_voters = now - @first_tried >= plan.timing.election * elections_before_reminders
     for tower in 0..plan.tower_count() {
+      if is_held(@held_until, tower, now) { continue }
       if reminds_voters or not leader.has_vote_of(tower) {
         assignments.push(Assignment { relay: tower })
       }
@@ -93,6 +107,10 @@ fn Dispatcher.assign(edit self, plan: Plan, leader: Leader, now: Duration) -> Li
   }
 
   assignments
+}
+
+fn is_held(held_until: Map<TowerId, Duration>, tower: TowerId, now: Duration) -> Bool {
+  held_until.get(tower) is some(time) and now < time
 }
 
 // How long the links take to carry a request to these relays, and on to their members.
@@ -121,6 +139,27 @@ fn Dispatcher.time_to_carry(
   }
 
   longest
+}
+
+// To wait for every link would let one that's hopelessly narrow stop commits. So each tower is held
+// out of retries for as long as its own links need, and this returns how long a majority's do.
+fn Dispatcher.hold_stragglers(
+  edit self,
+  plan: Plan,
+  request: Request,
+  assignments: [Assignment],
+  longest: Duration,
+  now: Duration,
+) -> Duration {
+  asked = assignments.flat_map(each => [each.relay] + each.members)
+  bytes = Message.ask(request, []).wire_bytes()
+  var times = List.filled(plan.tower_count(), 0s)
+  for at, time in direct_times(plan.routes, request.round().ballot.leader, asked, bytes) {
+    times[asked[at]] = min(time, longest)
+  }
+
+  for tower in asked { @held_until[tower] = now + times[tower] + plan.timing.retry }
+  times.sorted()[times.size / 2]
 }
 
 // The next request gets twice as long as this one took, so that a busy uplink isn't mistaken for a

@@ -39,6 +39,19 @@ pub fn Forecast.send(
   queuing + crossing
 }
 
+// How long each of these towers would wait for a message, if the links were idle and all were sent
+// one directly. A tower's time includes all that shares its links, even if that's sent after.
+pub fn direct_times(
+  routes: Routes,
+  from: TowerId,
+  towers: [TowerId],
+  bytes: Size,
+) -> List<Duration> {
+  var idle = Forecast(routes)
+  own_times = towers.map(tower => idle.send(routes, from, tower, bytes, 0s))
+  List.filled_by(towers.size, at => max(own_times[at], idle.send(routes, from, towers[at], 0, 0s)))
+}
+
 // What was last sent has reached `to`, so nothing older is left on that route. Without this, the
 // queues would keep growing by messages that a cut or a loss had kept off them.
 pub fn Forecast.confirm(edit self, routes: Routes, from: TowerId, to: TowerId, now: Duration) {

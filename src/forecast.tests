@@ -29,3 +29,7 @@ test "earlier requests count until their links have carried them, or a later one
   forecast.confirm(routes, 0, 1, 1050ms)
   expect forecast.send(routes, 0, 1, 100, 1050ms) == 205ms
 }
+
+test "a direct copy's time covers the others on its links" {
+  expect direct_times(line(), 0, [0, 1, 2], 100) == [0s, 205ms, 410ms]
+}

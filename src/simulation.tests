@@ -310,6 +310,22 @@ test "a link is given time for a relay's copies, and for earlier requests that i
   expect not outcome.saw(note => note is :retried)
 }
 
+// A batch takes 2.4s to reach b, and the leader can't know that a won't answer first.
+test "a very narrow link gets no second copy while the leader repeats itself to another tower" {
+  text = "towers hq a b\nlink hq a 1Mbit 1ms\nlink hq b 1kbit 5ms\nat 0s crash a"
+  outcome = run(scenarios.parse("{text}\nat 1s load 200 every 10ms\nrun 45s"), :direct, seed: 1)
+  expect outcome.commit_times.size == 200
+}
+
+// Tower r has the most capacity, so it's the first relay.
+test "a relay on a hopeless link is bypassed, though its members are needed" {
+  links = "link hq a 1Mbit 1ms\nlink hq b 1Mbit 1ms\nlink hq r 1bit 1ms\nlink r s 1Gbit 1ms"
+  text = "towers hq a b r s\n{links}\ngroup a b r\nat 1s load 20 every 1s"
+  outcome = run(scenarios.parse(text), :relayed, seed: 1)
+  expect outcome.commit_times.size == 20
+  expect outcome.sightings.count(each => each.note is :elected(_)) == 1
+}
+
 // Three towers in a line, with a change at 2s. Tower c is down, so the change needs b's vote.
 fn commit_times_in_line(lines: [Str]) -> List<Duration> {
   text = "towers a b c\nlink a b 1Gbit 0s\nlink b c 1Gbit 0s\nat 0s crash c\nat 2s change ann fast"

@@ -29,3 +29,11 @@ test "after a long cut, a leader is still quick to repeat a request that's lost"
   expect outcome.count(note => note is :elected(_)) == 1
   expect outcome.commit_times.any(time => 24.4s < time < 25.5s)
 }
+
+test "a tower on a hopeless link doesn't keep the leader from bypassing failed relays" {
+  var scenario =
+    valley(["at 0s crash north\nat 0s crash east", "towers hut", "link s5 hut 1bit 1ms"])
+  if each(true, false) { scenario.groups[2].push(19) }
+  outcome = run(scenario, :relayed, seed: 1)
+  expect outcome.count(note => note is :elected(_)) == 1 and outcome.commit_times.size == 2500
+}
