@@ -37,3 +37,8 @@ test "a tower on a hopeless link doesn't keep the leader from bypassing failed r
   outcome = run(scenario, :relayed, seed: 1)
   expect outcome.count(note => note is :elected(_)) == 1 and outcome.commit_times.size == 2500
 }
+
+test "two hubs that are slow by 300ms cost little more than two that have crashed" {
+  outcome = run(valley(["at 0s slow north 300ms", "at 0s slow east 300ms"]), :relayed, seed: 1)
+  expect outcome.commit_times.size >= 2400
+}
