@@ -1,4 +1,5 @@
 // What the towers of scenarios/valley.txt achieve when something is changed or goes wrong.
+import random
 import ./outbox { Note }
 import ./scenario as scenarios { Scenario }
 import ./simulation { Outcome, run }
@@ -41,4 +42,17 @@ test "a tower on a hopeless link doesn't keep the leader from bypassing failed r
 test "two hubs that are slow by 300ms cost little more than two that have crashed" {
   outcome = run(valley(["at 0s slow north 300ms", "at 0s slow east 300ms"]), :relayed, seed: 1)
   expect outcome.commit_times.size >= 2400
+}
+
+// The valley's groups each list their hub first.
+test "whichever two hubs turn slow, and by whatever delays, 2,400 changes commit" (seed: Int) {
+  set_time_limit(120s)
+  var rng = random.new(seed), scenario = valley([])
+  (quick, scale) = (rng.below(3), [150ms, 600ms, 10s][rng.below(3)])
+  for at, group in scenario.groups {
+    delay = scale * rng.between(25, 100) / 100
+    if at != quick { scenario.faults.push((0s, :slow(group[0], delay))) }
+  }
+
+  expect run(scenario, :relayed, seed: 1).commit_times.size >= 2400
 }
