@@ -1,9 +1,6 @@
 # Notes
 
 ## Open questions
-- When has a relay failed? Here it's when its own vote takes longer than `retry`, so one that's a little
-  quicker keeps its turns. With north and east slow by 300ms, valley.txt commits 1,397 of its 2,500
-  changes through relays. The alternative is to choose relays by their measured speed.
 - Should a tower that was cut off pause commits when it returns (see below)? Asking a majority before
   campaigning would prevent that, at the cost of another round in each election.
 
@@ -26,9 +23,10 @@
 - A link's bytes are the encoded messages that finished crossing it, lost ones included, plus 28 bytes
   of headers for each packet.
 - A tower's share of relay turns follows the total capacity of its links, whether they're cut or not.
-- A relay that hasn't answered by the retry time is bypassed until a vote of its own arrives.
-- A relay that takes longer than `retry` to answer gets no more turns until it votes within that time,
-  unless the rest of its group is no better. Until then it isn't reported as bypassed again.
+- A relay that hasn't answered by the retry time is bypassed until a vote of its own arrives. It's
+  always given twice `relay-wait`.
+- A slow relay (README.md has the rule) is only reported as bypassed if it also misses the retry time, and
+  not again until it has recovered.
 - A leader waits twice as long as its last request took, less any time lost to failed relays, before it
   asks again. The wait doubles with each retry, and stays between `retry` and half the election time.
   But `retry` only starts once every link on the request's routes has had time to carry its share. That

@@ -57,6 +57,13 @@ These lines set the rest, and are shown with their defaults.
 | `heartbeat 500ms` | How long a leader stays idle. |
 | `election 4s` | How long towers wait for a quiet leader. Raise it if a round can take longer than this. |
 
+## Slow relays
+
+**A relay is slow if its answer takes more than 1.25 times `relay-wait`, on top of the time that the links
+need.** One that waits on a dead member answers after `relay-wait`, so it isn't slow. A slow relay gets no
+turns, unless the rest of its group is at least half as late. It sits out for twice `retry`, and then gets
+its turns back when its vote as a member arrives in time.
+
 ## Limits
 
 - **A slow leader doesn't hand over.** If its rounds finish before the others give up on it, it keeps its
@@ -121,6 +128,8 @@ These are only tested as well:
 - **Slow members and failed relays don't unseat a healthy leader.** On those drawn networks, a minority
   of followers crash, or turn slow by 1s to 20s. With slow ones, commits keep at least 80% of the pace
   that they have when the same towers crash.
+- **Slow relays cost little more than dead ones.** In valley.txt, with any two hubs slow by up to 10s, at
+  least 2,400 changes commit.
 - **No retry comes before each link has had time to carry its share of the request.** The tests draw
   those networks with narrow links anywhere, where a round fits in the election timeout.
 - That relays lose no votes, how they rotate and are bypassed, that messages take the quickest route,

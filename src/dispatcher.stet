@@ -32,7 +32,7 @@ pub type Dispatcher {
 
 pub fn Dispatcher.new(plan: Plan, now: Duration) -> Dispatcher {
   Dispatcher {
-    rotation: Rotation(plan.tower_count()),
+    rotation: Rotation(plan.tower_count(), rest: plan.timing.retry * 2),
     forecast: Forecast(plan.routes),
     wait: plan.timing.retry,
     deadline: now,
@@ -71,19 +71,29 @@ pub fn Dispatcher.next_try(
   for relay in overdue { notes.push(:bypassed(relay)) }
   assignments = @assign(plan, leader, now)
 
-  // Nothing is late while it's still queued on a link, where a retry would only add to the
-  // queue. Promptness isn't measured by `wait`, since a slow relay stretches that.
-  var carrying = @time_to_carry(plan, request, assignments, now)
+  // Nothing is late while it's still queued on a link, where a retry would only add to the queue.
+  trips = assignments.map(each => @forecast_trip(plan, request, each, now))
+  var carrying = trips.map(trip => trip.to_last_member).max() else 0s
   if carrying > plan.timing.election / 2 {
     carrying = @hold_stragglers(plan, request, assignments, carrying, now)
   }
 
-  prompt_until = now + carrying + plan.timing.retry
-  @deadline = max(prompt_until, now + @wait)
-  attempt = Attempt { round: request.round(), prompt_until, due: @deadline }
-  @rotation.expect_answers(assignments, attempt)
+  @deadline = now + max(carrying + plan.timing.retry, @wait)
+  due = max(@deadline, now + carrying + plan.timing.relay_wait * 2)
+  for at, assignment in assignments {
+    round_trip = trips[at].to_relay_and_back else continue
+    prompt_until = min(due, now + round_trip + relay_allowance(plan.timing))
+    attempt = Attempt { round: request.round(), prompt_until, due }
+    @rotation.expect_answer(assignment.relay, attempt)
+    if @tries == 1 { @rotation.time_votes(assignment, attempt, now) }
+  }
+
   assignments
 }
+
+// A relay is slow if it takes longer than this to answer, on top of what the links need. It's a
+// little more than the relay may spend in waiting for a dead member.
+fn relay_allowance(timing: Timing) -> Duration { timing.relay_wait * 5 / 4 }
 
 fn Dispatcher.assign(edit self, plan: Plan, leader: Leader, now: Duration) -> List<Assignment> {
   me = leader.ballot.leader
@@ -113,32 +123,31 @@ fn is_held(held_until: Map<TowerId, Duration>, tower: TowerId, now: Duration) ->
   held_until.get(tower) is some(time) and now < time
 }
 
-// How long the links take to carry a request to these relays, and on to their members.
-fn Dispatcher.time_to_carry(
+// What the links need for one assignment. A tower that's asked for its own vote alone isn't a
+// relay, and its answer isn't timed.
+data Trip { to_last_member: Duration, to_relay_and_back: Duration? = none }
+
+fn Dispatcher.forecast_trip(
   edit self,
   plan: Plan,
   request: Request,
-  assignments: [Assignment],
+  assignment: Assignment,
   now: Duration,
-) -> Duration {
-  (me, member_bytes) = (request.round().ballot.leader, Message.ask(request, []).wire_bytes())
-  var longest = 0s
-  for each in assignments {
-    bytes = if each.members.is_empty() {
-      member_bytes
-    } else {
-      Message.ask(request, each.members).wire_bytes()
-    }
+) -> Trip {
+  (me, relay, members) = (request.round().ballot.leader, assignment.relay, assignment.members)
+  there = @forecast.send(plan.routes, me, relay, Message.ask(request, members).wire_bytes(), now)
+  if members.is_empty() { return Trip { to_last_member: there } }
 
-    to_relay = @forecast.send(plan.routes, me, each.relay, bytes, now)
-    longest = max(longest, to_relay)
-    for member in each.members {
-      onward = @forecast.send(plan.routes, each.relay, member, member_bytes, now)
-      longest = max(longest, to_relay + onward)
-    }
+  // The bundle goes first, so that a relay isn't excused for filling its own way back with copies.
+  bundle = Bundle { round: request.round(), voters: [relay] + members }
+  back = @forecast.send(plan.routes, relay, me, Message.votes(bundle).wire_bytes(), now)
+  bytes = Message.ask(request, []).wire_bytes()
+  var onward = 0s
+  for member in members {
+    onward = max(onward, @forecast.send(plan.routes, relay, member, bytes, now))
   }
 
-  longest
+  Trip { to_last_member: there + onward, to_relay_and_back: there + back }
 }
 
 // To wait for every link would let one that's hopelessly narrow stop commits. So each tower is held

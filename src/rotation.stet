@@ -6,23 +6,33 @@ import ./plan { Plan }
 // A tower to ask, and the members that it should ask in turn.
 pub data Assignment { relay: TowerId, members: List<TowerId> = [] }
 
-// One sending of a request. An answer is late after `prompt_until`, and overdue from `due`.
+// One sending of a request to a relay. An answer is late after `prompt_until`, and overdue from
+// `due`.
 pub data Attempt { round: Round, prompt_until: Duration, due: Duration }
 
-type Standing = trusted | owes_answer(Attempt) | silent(last_tried: Duration)
+fn Attempt.lateness(self, now: Duration) -> Duration { max(now - @prompt_until, 0s) }
 
+type Standing = trusted | owes_answer(Attempt) | silent(last_tried: Attempt)
+
+// A tower is slow while `late_by` is above zero. Its answers as a relay set that, and its votes as
+// a member can lower it from `rests_until` on. Those are timed on one attempt at a time.
+data Pace { late_by: Duration = 0s, rests_until: Duration = 0s, timed: Attempt? = none }
+
+// A tower can be quick enough as a member, and yet hold up its group as a relay. Without a `rest`,
+// it would be back for every other turn.
 pub type Rotation {
+  rest: Duration,
   credits: List<Int>,
   standings: List<Standing>,
-  is_slow: List<Bool>,  // The tower answered late as a relay, and hasn't voted promptly since.
-  prompt_until: Map<Round, Duration> = Map(),  // That of each round's first attempt.
+  paces: List<Pace>,
 }
 
-pub fn Rotation.new(tower_count: Size) -> Rotation {
+pub fn Rotation.new(tower_count: Size, rest: Duration) -> Rotation {
   Rotation {
+    rest,
     credits: List.filled(tower_count, 0),
     standings: List.filled(tower_count, :trusted),
-    is_slow: List.filled(tower_count, false),
+    paces: List.filled(tower_count, Pace {}),
   }
 }
 
@@ -30,16 +40,22 @@ pub fn Rotation.new(tower_count: Size) -> Rotation {
 // member, since its relay may be to blame, and doesn't settle an answer that's owed for another
 // round.
 pub fn Rotation.heard_from(edit self, bundle: Bundle, now: Duration) {
-  is_prompt = @prompt_until.get(bundle.round) is some(until) and now <= until
   for voter in bundle.voters {
-    @is_slow[voter] = match @standings[voter] {
-      :owes_answer(attempt) if attempt.round == bundle.round => now > attempt.prompt_until
-      _ if is_prompt => false
-      :silent(_) => true
-      else => continue
+    edit pace = @paces[voter]
+    match @standings[voter] {
+      :owes_answer(attempt) | :silent(attempt) if attempt.round == bundle.round => {
+        pace.late_by = attempt.lateness(now)
+        if pace.late_by > 0s { pace.rests_until = now + @rest }
+        @standings[voter] = :trusted
+      }
+      :silent(attempt) => (pace.late_by, @standings[voter]) = (attempt.lateness(now), :trusted)
+      :owes_answer(_) | :trusted => {}
     }
 
-    @standings[voter] = :trusted
+    if pace.timed is some(timed) and timed.round == bundle.round {
+      if now >= pace.rests_until { pace.late_by = min(pace.late_by, timed.lateness(now)) }
+      if now <= timed.prompt_until { @standings[voter] = :trusted }
+    }
   }
 }
 
@@ -49,8 +65,8 @@ pub fn Rotation.mark_overdue(edit self, now: Duration) -> List<TowerId> {
   var overdue = List<TowerId>()
   for tower in 0..@standings.size {
     if @standings[tower] is :owes_answer(attempt) and attempt.due <= now {
-      @standings[tower] = :silent(now)
-      if not @is_slow[tower] { overdue.push(tower) }
+      @standings[tower] = :silent(Attempt { ..attempt, due: now })
+      if @paces[tower].late_by == 0s { overdue.push(tower) }
     }
   }
 
@@ -71,17 +87,23 @@ pub fn Rotation.assign(edit self, plan: Plan, is_wanted: fn(TowerId) -> Bool) ->
   assignments
 }
 
-// A tower that's asked for its own vote alone isn't a relay, and owes nothing.
-pub fn Rotation.expect_answers(edit self, assignments: [Assignment], attempt: Attempt) {
-  if not @prompt_until.has(attempt.round) { @prompt_until[attempt.round] = attempt.prompt_until }
-  for assignment in assignments {
-    if assignment.members.is_empty() { continue }
-    edit standing = @standings[assignment.relay]
-    match standing {
-      :trusted => standing = :owes_answer(attempt)
-      :owes_answer(_) => {}  // The earlier deadline stands.
-      :silent(_) => standing = :silent(attempt.due)
-    }
+// This is for a round's first attempt alone, since a late vote could pass for a prompt answer to a
+// retry.
+pub fn Rotation.time_votes(edit self, assignment: Assignment, attempt: Attempt, now: Duration) {
+  for tower in [assignment.relay] + assignment.members {
+    edit pace = @paces[tower]
+    is_waiting = pace.timed is some(timed)
+      and now <= if pace.late_by > 0s { timed.due } else { timed.prompt_until }
+    if not is_waiting { pace.timed = attempt }
+  }
+}
+
+pub fn Rotation.expect_answer(edit self, relay: TowerId, attempt: Attempt) {
+  edit standing = @standings[relay]
+  match standing {
+    :trusted => standing = :owes_answer(attempt)
+    :owes_answer(_) => {}  // The earlier deadline stands.
+    :silent(_) => standing = :silent(attempt)
   }
 }
 
@@ -90,7 +112,10 @@ pub fn Rotation.expect_answers(edit self, assignments: [Assignment], attempt: At
 fn Rotation.pick(edit self, plan: Plan, candidates: [TowerId]) -> TowerId? {
   var answering = candidates.filter(tower => not @is_silent(tower))
   if answering.is_empty() { return candidates.min_by(tower => @last_tried(tower)) }
-  if answering.any(tower => not @is_slow[tower]) { answering.retain(tower => not @is_slow[tower]) }
+
+  // A slow tower only gets a turn if all the others are at least half as late.
+  least_late = try answering.map(tower => @paces[tower].late_by).min()
+  answering.retain(tower => @paces[tower].late_by <= least_late * 2)
 
   for tower in answering { @credits[tower] += plan.capacities[tower] }
   relay = try answering.max_by(tower => @credits[tower])
@@ -99,6 +124,6 @@ fn Rotation.pick(edit self, plan: Plan, candidates: [TowerId]) -> TowerId? {
 }
 
 fn Rotation.last_tried(self, tower: TowerId) -> Duration {
-  :silent(time) = @standings[tower] else panic("only a silent tower has a last try")
-  time
+  :silent(attempt) = @standings[tower] else panic("only a silent tower has a last try")
+  attempt.due
 }

@@ -4,7 +4,8 @@ import ./samples { votes }
 fn Rotation.ask(edit self, plan: Plan, slot: Size) -> Assignment {
   (now, assignments) = (slot * 1s, @assign(plan, _ => true))
   attempt = Attempt { round: votes(slot, []).round, prompt_until: now + 200ms, due: now + 500ms }
-  @expect_answers(assignments, attempt)
+  @expect_answer(assignments[0].relay, attempt)
+  @time_votes(assignments[0], attempt, now)
   assignments[0]
 }
 
@@ -26,19 +27,19 @@ fn Rotation.relays(edit self, plan: Plan, rounds: Int, up: [TowerId]) -> List<To
 }
 
 test "equal towers take turns" {
-  var rotation = Rotation(3)
+  var rotation = Rotation(3, rest: 0s)
   expect rotation.relays(one_group([5, 5, 5]), 6, up: [0, 1, 2]) == [0, 1, 2, 0, 1, 2]
 }
 
 test "turns are in proportion to capacity" {
-  var rotation = Rotation(3)
+  var rotation = Rotation(3, rest: 0s)
   relays = rotation.relays(one_group([100, 600, 300]), 100, up: [0, 1, 2])
   expect [0, 1, 2].map(tower => relays.count(relay => relay == tower)) == [10, 60, 30]
 }
 
 test "a failed relay is bypassed until it votes promptly" {
   plan = one_group([1000, 1, 1])
-  var rotation = Rotation(3)
+  var rotation = Rotation(3, rest: 0s)
   expect rotation.relays(plan, 5, up: [1, 2]) == [0, 1, 2, 1, 2]
   expect rotation.assign(plan, _ => true)[0].members.has(0)
   rotation.heard_from(votes(4, [0]), 4201ms)
@@ -49,7 +50,7 @@ test "a failed relay is bypassed until it votes promptly" {
 
 test "a relay that answers late loses its turns, unless its whole group is as slow" {
   plan = one_group([600, 300, 100])
-  var rotation = Rotation(3), relays = List<TowerId>()
+  var rotation = Rotation(3, rest: 0s), relays = List<TowerId>()
   for slot in 0..103 {
     relays.push(rotation.ask(plan, slot).relay)
     rotation.heard_from(votes(slot, [0, 1, 2]), slot * 1s + 300ms)
@@ -59,13 +60,24 @@ test "a relay that answers late loses its turns, unless its whole group is as sl
   expect [0, 1, 2].map(tower => relays[3..].count(relay => relay == tower)) == [60, 30, 10]
 }
 
+test "a late relay sits out its rest, though it votes promptly as a member" {
+  plan = one_group([1000, 1])
+  var rotation = Rotation(2, rest: 2.5s), relays = List<TowerId>()
+  for slot in 0..6 {
+    relays.push(rotation.ask(plan, slot).relay)
+    rotation.heard_from(votes(slot, [0, 1]), slot * 1s + if slot == 0 { 201ms } else { 200ms })
+  }
+
+  expect relays == [0, 1, 1, 1, 0, 0]
+}
+
 test "a group that's all silent is tried in turn, whatever its capacities" {
-  var rotation = Rotation(3)
+  var rotation = Rotation(3, rest: 0s)
   expect rotation.relays(one_group([1000, 10, 1]), 6, up: []) == [0, 1, 2, 0, 1, 2]
 }
 
 test "a relay is reported overdue once, at its deadline" {
-  var rotation = Rotation(2)
+  var rotation = Rotation(2, rest: 0s)
   _ = rotation.ask(one_group([1, 1]), 0)
   expect rotation.mark_overdue(499ms).is_empty()
   expect rotation.mark_overdue(500ms) == [0]
@@ -74,7 +86,7 @@ test "a relay is reported overdue once, at its deadline" {
 
 test "a late vote answers for its own round, and for no other" {
   slot = each(0, 1)
-  var rotation = Rotation(2)
+  var rotation = Rotation(2, rest: 0s)
   _ = rotation.ask(one_group([1, 1]), 1)
   rotation.heard_from(votes(slot, [0]), 1.3s)
   expect rotation.mark_overdue(1.5s).is_empty() == (slot == 1)
@@ -82,7 +94,7 @@ test "a late vote answers for its own round, and for no other" {
 
 test "only wanted towers are asked, and with no relays each is asked alone" {
   plan = Plan { capacities: [1, 1, 2, 1, 1], groups: [[0, 1, 2], [3], [4]] }
-  var rotation = Rotation(5)
+  var rotation = Rotation(5, rest: 0s)
   expect rotation.assign(plan, tower => tower is 1..=3)
     == [Assignment { relay: 2, members: [1] }, Assignment { relay: 3 }]
   expect rotation.assign(plan.without_relays(), tower => tower is 1..=2)

@@ -81,6 +81,18 @@ test "a slow relay stays bypassed while its late votes arrive, and returns once 
     == [(2, :bypassed(1)), (2, :bypassed(5)), (17, :bypassed(1))]
 }
 
+// Tower a is nearly always the relay, and a3 is its dead member. A stand-in would send partial
+// bundles too.
+test "a relay doesn't lose its turns for waiting on a dead member, whatever the uplink or the wait" {
+  var scenario = scenarios.parse("{valley}\nat 0s crash a3\nat 0s load 3000 every 5ms")
+  scenario.links[0].rate = each(16_000, 256_000)
+  scenario.links[1].rate = 1_000_000_000_000
+  scenario.timing.relay_wait = each(10ms, 100ms, 700ms)
+  outcome = run(scenario, :relayed, seed: 1)
+  expect not outcome.saw(note => note is :bypassed(_))
+  expect not outcome.sightings.any(each => each.note is :sent_partial_bundle and each.tower != 1)
+}
+
 test "a member that's slower than the election timeout doesn't unseat the leader" {
   lag = each("5s", "8s", "15s")
   outcome =

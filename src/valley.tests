@@ -56,3 +56,32 @@ test "whichever two hubs turn slow, and by whatever delays, 2,400 changes commit
 
   expect run(scenario, :relayed, seed: 1).commit_times.size >= 2400
 }
+
+test "a slow hub's vote isn't taken for a prompt answer to the retry that it caused" {
+  outcome = run(valley(["at 0s slow east 543ms", "at 0s slow south 543ms"]), :relayed, seed: 1)
+  expect outcome.commit_times.size >= 2400
+}
+
+// What e1 sends after the first 6s. That's about twice as much while it shares the hub's turns.
+fn later_bytes_from_e1(lines: [Str]) -> Int {
+  totals = ["run 6s", "run 30s"].map(length => {
+    scenario = valley([lines.join("\n"), length])
+    lanes = run(scenario, :relayed, seed: 1).lanes
+    lanes.filter(lane => scenario.name(lane.from) == "e1").sum(lane => lane.bytes)
+  })
+
+  totals[1] - totals[0]
+}
+
+test "a hub that recovers gets its turns back" {
+  (calm, slow) = (later_bytes_from_e1([]), "at 0s slow east {each("80ms", "300ms", "1s")}")
+  expect later_bytes_from_e1([slow]) > calm * 3 / 2
+
+  // Runs differ by a few rounds.
+  expect later_bytes_from_e1([slow, "at 2s slow east 0s"]) < calm * 105 / 100
+}
+
+test "a hub that's very slow loses its turns even if every answer is a little late" {
+  slow_hubs = ["at 0s slow hq 50ms", "at 0s slow north 1s", "at 0s slow east 1s"]
+  expect run(valley(slow_hubs), :relayed, seed: 1).commit_times.size == 2500
+}
