@@ -2,7 +2,7 @@
 import random
 import ./outbox { Note }
 import ./scenario as scenarios { Scenario }
-import ./simulation { Outcome, run }
+import ./simulation { Outcome, Voting, run }
 
 const valley_file: [u8] = embed "../scenarios/valley.txt"
 
@@ -84,4 +84,28 @@ test "a hub that recovers gets its turns back" {
 test "a hub that's very slow loses its turns even if every answer is a little late" {
   slow_hubs = ["at 0s slow hq 50ms", "at 0s slow north 1s", "at 0s slow east 1s"]
   expect run(valley(slow_hubs), :relayed, seed: 1).commit_times.size == 2500
+}
+
+fn Outcome.longest_wait(self) -> Duration {
+  waits = List.filled_by(@commit_times.size, at => @commit_times[at] - @orders[at].time)
+  waits.max() else panic("nothing committed")
+}
+
+// The leader keeps its place, those that were away catch up, and with relays nobody waits long.
+fn expect_smooth_return(scenario: Scenario, voting: Voting) {
+  outcome = run(scenario, voting, seed: 1)
+  expect outcome.count(note => note is :elected(_)) == 1
+  expect not outcome.sightings.any(each => each.tower == 0 and each.note is :stepped_down(_))
+  if voting == :direct { return }
+  expect outcome.ledgers.all(ledger => ledger.change_count == 2500)
+  expect outcome.longest_wait() <= 1s
+}
+
+test "a tower that returns from a cut doesn't depose hq" {
+  expect_smooth_return(valley(["at 5s cut north n1", "at 15s mend north n1"]), each(Voting.all))
+}
+
+test "nor does all of the south" {
+  cuts = ["north", "east"].map(hub => "at 5s cut {hub} south\nat 20s mend {hub} south")
+  expect_smooth_return(valley([cuts.join("\n")]), each(Voting.all))
 }
