@@ -120,3 +120,11 @@ pub fn Conditions.largest_party(self, links: [Link]) -> List<TowerId> {
   parties = islands.map(island => up.filter(tower => islands[tower] == island))
   parties.max_by(party => party.size) else panic("a scenario has a tower")
 }
+
+// Cuts the links between these towers and the rest, and later mends them.
+pub fn cut_off(edit scenario: Scenario, towers: [TowerId], from: Duration, until: Duration) {
+  for at, link in scenario.links {
+    if towers.has(link.first) == towers.has(link.second) { continue }
+    scenario.faults.extend([(from, :cut(at)), (until, :mend(at))])
+  }
+}

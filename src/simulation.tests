@@ -1,5 +1,5 @@
 import random
-import ./layouts { Conditions, Grouping, Layout, Shape, add_faults, conditions_at }
+import ./layouts { Conditions, Grouping, Layout, Shape, add_faults, conditions_at, cut_off }
 import ./messages { Envelope }
 import ./office { Load }
 import ./scenario as scenarios
@@ -551,6 +551,35 @@ test "on any network, the leader keeps its place when its strongest relays fail 
 
   outcome = run(scenario, :relayed, seed)
   expect not outcome.saw(note => note is :stepped_down(_)) and outcome.commit_times.size == 40
+}
+
+test "on any network, minorities that are cut off and return never unseat the leader" (
+  layout: Layout,
+  voting: Voting,
+  seed: Int,
+) {
+  set_time_limit(120s)
+  var rng = random.new(seed)
+  var scenario = layout.scenario([256_000, 1_000_000, 20_000_000], edit rng)
+  scenario.length = 90s
+  scenario.loads.push(Load { start: 0s, count: 60, interval: 1s })
+
+  // One minority leaves after another. Any towers that lose their route with it count as part of
+  // it.
+  var followers = List.filled_by(layout.tower_count - 1, at => TowerId(at + 1)), from = 1s
+  for _ in 0..3 {
+    rng.shuffle(edit followers)
+    (until, before) = (from + rng.between(100, 18_000) * 1ms, scenario.faults.size)
+    cut_off(edit scenario, followers[..rng.between(0, followers.size / 2)], from, until)
+    party = conditions_at(scenario, from).largest_party(scenario.links)
+    if not party.has(0) or 2 * party.size <= layout.tower_count { scenario.faults.truncate(before) }
+    from = until + rng.between(1, 2000) * 1ms
+  }
+
+  outcome = run(scenario, voting, seed)
+  expect outcome.sightings.count(each => each.note is :elected(_)) == 1
+  expect not outcome.sightings.any(each => each.tower == 0 and each.note is :stepped_down(_))
+  expect outcome.towers_with_every_change() == layout.tower_count
 }
 
 type Seconds = Int where 1 <= it <= 20

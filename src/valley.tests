@@ -1,5 +1,7 @@
 // What the towers of scenarios/valley.txt achieve when something is changed or goes wrong.
 import random
+import ./layouts { cut_off }
+import ./messages { TowerId }
 import ./outbox { Note }
 import ./scenario as scenarios { Scenario }
 import ./simulation { Outcome, Voting, run }
@@ -108,4 +110,19 @@ test "a tower that returns from a cut doesn't depose hq" {
 test "nor does all of the south" {
   cuts = ["north", "east"].map(hub => "at 5s cut {hub} south\nat 20s mend {hub} south")
   expect_smooth_return(valley([cuts.join("\n")]), each(Voting.all))
+}
+
+test "whichever minority is cut off and returns, hq stays, and no change takes over 1s" (
+  seed: Int,
+) {
+  set_time_limit(120s)
+  var rng = random.new(seed), scenario = valley([])
+  var away = if rng.chance(0.3) { copy scenario.groups[rng.between(1, 2)] } else { List<TowerId>() }
+  var members =
+    scenario.groups.flat_map(group => copy group[1..]).filter(tower => not away.has(tower))
+  rng.shuffle(edit members)
+  away.extend(members[..9 - away.size - rng.below(4)])
+  from = rng.between(2000, 8000) * 1ms
+  cut_off(edit scenario, away, from, until: from + rng.between(100, 15_000) * 1ms)
+  expect_smooth_return(scenario, :relayed)
 }
