@@ -1,18 +1,22 @@
 # Notes
 
 ## Open questions
-- Should a tower that was cut off pause commits when it returns (see below)? Asking a majority before
-  campaigning would prevent that, at the cost of another round in each election.
+- Rules 3 and 8 clash in one narrow case. A tower wins a poll while the leader really is lost, and is cut
+  off in mid-campaign. The old leader then gets its majority back before anyone else is elected. When the
+  tower returns, its rejection deposes that leader. Here rule 3 wins. Is that right?
 
 ## Rules that must always hold
 1. A tower's vote counts once, even when it arrives through several relays.
 2. Nothing commits without a majority of all towers, however they're grouped and however many are down.
-3. A relay never hides a rejection that carries a higher ballot number.
+3. A relay never hides a rejection that carries a higher ballot number, and a leader that hears one
+   stops leading.
 4. No two towers ever disagree about a committed change, and none takes one back.
 5. Each change commits once, in the order in which it was made.
 6. While a majority of towers can reach each other, slow members and failed relays don't stop commits.
    Nor does a slow leader, though they may go at its pace.
 7. No link is reported to carry more than its capacity allows.
+8. A minority of followers that's cut off, and later returns, never unseats a leader that a majority still
+   hears promptly.
 
 ## Other rules that a user would notice
 - Changes reach the leader at no cost, so the bytes that are reported are those of replication alone.
@@ -40,12 +44,15 @@
   from the next proposal, so a run that ends while it's busy shows most towers a batch behind.
 - A tower fetches batches that it missed from whoever last passed it a request.
 - Each tower waits a tenth of the election time longer than the one listed before it. A tower's wait
-  doubles with each campaign of its own, up to 16 times, until something commits.
+  doubles with each poll or campaign of its own, up to 16 times, until something commits.
+- A tower whose wait runs out polls the others, through relays, and campaigns only if a majority backs it.
+  The count starts again after each election time. The first tower's first campaign needs no poll.
+- A tower backs no poll within `heartbeat` plus `retry` of hearing a leader or a candidate, or within
+  `election` if that's less. One that backs a higher poll than its own gives its own up.
+- A poller's retries and bypasses count in the report, as a candidate's do, even while it's cut off.
 - Repeats of one request put a tower's election off only for as long again as it had already waited
   for a commit. So a leader that's too slow to hear its votes is replaced, though it keeps asking.
-- A tower ignores a candidate whose ledger is behind its own, or behind a commit that it has heard of in
+- A tower ignores a poller or a candidate whose ledger is behind its own, or behind a commit that it has heard of in
   the last two election times. A leader doesn't step down for such a request. A candidate withdraws
   when it gets a batch that it had missed, and waits for an election timeout again.
-- A tower that campaigned while it was cut off has promised its own ballot, so its rejection deposes the
-  leader when it returns. Commits can then pause for an election timeout.
 - A load's changes go round the subscribers sub-0 to sub-999. Changes after the end of the run are left out.

@@ -3,7 +3,8 @@
 Simulates towers that replicate subscriber settings by Multi-Paxos. The leader sends each proposal
 to one relay in each group, and the relay forwards it and returns the group's votes in a bundle.
 Relays take turns in proportion to their link capacity, send partial bundles when members are slow,
-and are bypassed when they fail or answer late. Each scenario is run twice, with relays and with direct
+and are bypassed when they fail or answer late. A tower that loses its leader polls the others before it
+campaigns, so one that was merely cut off deposes nobody. Each scenario is run twice, with relays and with direct
 voting, and the report compares committed changes and bytes per link.
 
     stet build
@@ -138,7 +139,7 @@ These are only tested as well:
 ## The code
 
 src/tower.stet has the rules that each node follows, and is the place to start. Its roles are in
-acceptor, relay, leader and ledger, and tally decides what a majority is. rotation and dispatcher
+acceptor, relay, poll, leader and ledger, and tally decides what a majority is. rotation and dispatcher
 choose relays, and forecast says how long the links will take. cluster holds the towers and their messages, and simulation drives it over network,
 taking events from agenda. history holds the argument for agreement, and journal the one for order.
 Those two and src/proofs/ are never run. src/layouts.tests draws networks and faults for the tests.

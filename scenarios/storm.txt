@@ -13,7 +13,7 @@ link dam chapel 1Mbit 4ms
 group ridge farm quarry school mill
 group dam chapel mill
 
-run 30s
+run 36s
 at 1s change ann 50Mbit
 
 # A member is slow, so its relay sends partial bundles.
@@ -26,11 +26,13 @@ at 5s crash ridge
 at 6s change cy suspended
 at 9s restart ridge
 
-# A tower that's cut off campaigns alone, and comes back with a higher ballot.
+# A tower that's cut off can't win a poll, so it comes back without deposing the leader.
 at 10s cut ridge quarry
 at 12s change ann 100Mbit
 at 17s mend ridge quarry
 
-# The leader fails, and another takes over.
+# The leader fails, and another takes over. The dam is so slow that it relays the old leader's last
+# request after that, and then has to pass on its members' rejections.
+at 22s slow dam 6s
 at 23s crash hq
 at 24s change cy 20Mbit

@@ -20,7 +20,7 @@ pub fn Acceptor.rejection(self, ballot: Ballot) -> Rejection? {
 
 // Votes for a request that `rejection` has let through.
 pub fn Acceptor.vote(edit self, voter: TowerId, request: Request) -> Bundle {
-  require request.round().ballot >= @promised
+  require request.round().ballot >= @promised, request is not :poll(_, _)
   claim (old self).leads_to(self, request)
   claim result.round == request.round()
   claim every history: History {
@@ -38,6 +38,7 @@ pub fn Acceptor.vote(edit self, voter: TowerId, request: Request) -> Bundle {
       @end_slot = max(@end_slot, proposal.slot + 1)
       Bundle { round, voters: [voter] }
     }
+    :poll(_, _) => panic("a poll isn't put to the acceptor")
   }
 }
 

@@ -1,10 +1,10 @@
 // When a leader sends its open request, and through whom.
 import ./forecast { Forecast, direct_times }
-import ./leader { Leader }
 import ./messages { Bundle, Message, Request, Round, TowerId }
 import ./outbox { Note }
 import ./plan { Plan, Timing }
 import ./rotation { Assignment, Attempt, Rotation }
+import ./tally { Tally }
 
 // After this many tries, the missing towers are asked directly, so relays can delay a commit but
 // never prevent one.
@@ -50,11 +50,11 @@ pub fn Dispatcher.heard_from(edit self, plan: Plan, relay: TowerId, bundle: Bund
 pub fn Dispatcher.next_try(
   edit self,
   plan: Plan,
-  leader: Leader,
+  request: Request,
+  votes: Tally,
   now: Duration,
   edit notes: List<Note>,
 ) -> List<Assignment> {
-  request = leader.request() else panic("only an open request is sent")
   overdue = @rotation.mark_overdue(now)
   if @tries == 0 {
     @first_tried = now
@@ -69,7 +69,7 @@ pub fn Dispatcher.next_try(
   @tries += 1
   (@last_sent, @last_tried) = (request.round(), now)
   for relay in overdue { notes.push(:bypassed(relay)) }
-  assignments = @assign(plan, leader, now)
+  assignments = @assign(plan, request.round().ballot.leader, votes, now)
 
   // Nothing is late while it's still queued on a link, where a retry would only add to the queue.
   trips = assignments.map(each => @forecast_trip(plan, request, each, now))
@@ -95,22 +95,25 @@ pub fn Dispatcher.next_try(
 // little more than the relay may spend in waiting for a dead member.
 fn relay_allowance(timing: Timing) -> Duration { timing.relay_wait * 5 / 4 }
 
-fn Dispatcher.assign(edit self, plan: Plan, leader: Leader, now: Duration) -> List<Assignment> {
-  me = leader.ballot.leader
+fn Dispatcher.assign(
+  edit self,
+  plan: Plan,
+  me: TowerId,
+  votes: Tally,
+  now: Duration,
+) -> List<Assignment> {
   var assignments = List<Assignment>()
   if @tries <= tries_through_relays {
     assignments = @rotation.assign(
       plan,
-      tower => tower != me
-        and not leader.has_vote_of(tower)
-        and not is_held(@held_until, tower, now),
+      tower => tower != me and not votes.has_voted[tower] and not is_held(@held_until, tower, now),
     )
-    if not leader.has_vote_of(me) { assignments.push(Assignment { relay: me }) }
+    if not votes.has_voted[me] { assignments.push(Assignment { relay: me }) }
   } else {
     reminds_voters = now - @first_tried >= plan.timing.election * elections_before_reminders
     for tower in 0..plan.tower_count() {
       if is_held(@held_until, tower, now) { continue }
-      if reminds_voters or not leader.has_vote_of(tower) {
+      if reminds_voters or not votes.has_voted[tower] {
         assignments.push(Assignment { relay: tower })
       }
     }
@@ -180,6 +183,9 @@ pub fn Dispatcher.finish(edit self, timing: Timing, now: Duration) {
   @wait = retry_wait(timing, (now - start) * 2)
   @deadline = now + timing.heartbeat
 }
+
+// For a request that follows at once, and not after a heartbeat's pause.
+pub fn Dispatcher.hurry(edit self, now: Duration) { @deadline = now }
 
 // The upper limit lets a retry go out before the followers give up on the leader.
 fn retry_wait(timing: Timing, wanted: Duration) -> Duration {

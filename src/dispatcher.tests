@@ -1,6 +1,8 @@
 import ./network { Link, Network }
 import ./samples { ballot }
 
+const prepare = Request.prepare(ballot(1), 0)
+
 // The towers know of no links, so they take sending to be instant.
 fn two_groups() -> Plan {
   Plan { capacities: [1, 9, 1, 1, 1, 1, 1], groups: [[0, 1, 2, 3], [4, 5, 6]] }
@@ -8,41 +10,40 @@ fn two_groups() -> Plan {
 
 test "a retry goes through a new relay, and the next one goes direct" {
   plan = two_groups()
-  var leader = Leader(7, ballot(1), 0), dispatcher = Dispatcher(plan, 0s), notes = List<Note>()
-  expect dispatcher.next_try(plan, leader, 0s, edit notes) == [
+  var heard = Tally(7), dispatcher = Dispatcher(plan, 0s), notes = List<Note>()
+  expect dispatcher.next_try(plan, prepare, heard, 0s, edit notes) == [
     Assignment { relay: 1, members: [2, 3] },
     Assignment { relay: 4, members: [5, 6] },
     Assignment { relay: 0 },
   ]
 
-  round = Round { phase: :prepare, ballot: ballot(1), slot: 0 }
-  promises = Bundle { round, voters: [0, 4, 5] }
-  _ = leader.count(promises)
+  promises = Bundle { round: prepare.round(), voters: [0, 4, 5] }
+  _ = heard.add(promises.voters)
   dispatcher.heard_from(plan, 4, promises, 100ms)
-  expect dispatcher.next_try(plan, leader, 500ms, edit notes)
+  expect dispatcher.next_try(plan, prepare, heard, 500ms, edit notes)
     == [Assignment { relay: 2, members: [1, 3] }, Assignment { relay: 6 }]
   expect notes == [:retried, :bypassed(1)]
 
-  expect dispatcher.next_try(plan, leader, 1.5s, edit notes)
+  expect dispatcher.next_try(plan, prepare, heard, 1.5s, edit notes)
     == [1, 2, 3, 6].map(relay => Assignment { relay })
 
   // Much later, those who have voted are reminded that the leader is there.
-  expect dispatcher.next_try(plan, leader, 31s, edit notes).size == 4
-  expect dispatcher.next_try(plan, leader, 32s, edit notes)
+  expect dispatcher.next_try(plan, prepare, heard, 31s, edit notes).size == 4
+  expect dispatcher.next_try(plan, prepare, heard, 32s, edit notes)
     == List.filled_by(7, relay => Assignment { relay })
 }
 
 test "waits double up to half the election timeout, and follow how long a round takes" {
-  (plan, leader) = (two_groups(), Leader(7, ballot(1), 0))
+  (plan, heard) = (two_groups(), Tally(7))
   var dispatcher = Dispatcher(plan, 0s), notes = List<Note>()
   for deadline in [500ms, 1.5s, 3.5s, 5.5s] {
-    _ = dispatcher.next_try(plan, leader, dispatcher.deadline, edit notes)
+    _ = dispatcher.next_try(plan, prepare, heard, dispatcher.deadline, edit notes)
     expect dispatcher.deadline == deadline
   }
 
   dispatcher.finish(plan.timing, 5s)
   for (took, wait) in [(400ms, 800ms), (10ms, 500ms)] {
-    _ = dispatcher.next_try(plan, leader, 6s, edit notes)
+    _ = dispatcher.next_try(plan, prepare, heard, 6s, edit notes)
     dispatcher.finish(plan.timing, 6s + took)
     expect dispatcher.wait == wait
   }
@@ -53,13 +54,11 @@ fn first_deadline(links: [Link]) -> Duration {
   var network = Network(7, links, seed: 1)
   plan = Plan { ..two_groups(), routes: network.all_routes() }
   var dispatcher = Dispatcher(plan, 0s), notes = List<Note>()
-  _ = dispatcher.next_try(plan, Leader(7, ballot(1), 0), 0s, edit notes)
+  _ = dispatcher.next_try(plan, prepare, Tally(7), 0s, edit notes)
   dispatcher.deadline
 }
 
-fn ask_bytes(members: [TowerId]) -> Int {
-  Message.ask(:prepare(ballot(1), 0), members).wire_bytes()
-}
+fn ask_bytes(members: [TowerId]) -> Int { Message.ask(prepare, members).wire_bytes() }
 
 // At 8kbit a byte takes 1 ms. The leader's request to itself crosses no link.
 test "the wait for a retry starts once the narrow link has had time to carry its share" {

@@ -99,6 +99,7 @@ pub spec fn History.backs_bundle(self, bundle: Bundle) -> Bool {
       match round.phase {
         :prepare => @has_promised(voter, round.ballot, round.slot, bundle.earlier_votes)
         :accept => @has_voted(voter, round.ballot, round.slot)
+        :poll => true
       }
     }
 }

@@ -1,7 +1,7 @@
 // How a tower wins a ballot and then commits batches under it, one slot at a time. Changes that
 // arrive meanwhile wait for the next batch, so a leader never runs far ahead of its links.
 import ./history { History, outcomes_last, safety_lasts }
-import ./messages { Ballot, Batch, Bundle, Proposal, Request, Slot, TowerId }
+import ./messages { Ballot, Batch, Bundle, Proposal, Request, Slot }
 import ./tally { Tally }
 
 part proofs/leader
@@ -36,12 +36,9 @@ pub fn Leader.request(self) -> Request? {
   :accept(pending.proposal)
 }
 
-pub fn Leader.has_vote_of(self, tower: TowerId) -> Bool {
-  if @pending is some(pending) {
-    pending.votes.has_voted[tower]
-  } else {
-    @promises.has_voted[tower]
-  }
+// The votes so far on that request.
+pub fn Leader.votes(self) -> read Tally {
+  if @pending is some(pending) { pending.votes } else { @promises }
 }
 
 // An earlier leader may have committed a batch in this slot. If so, it's the one with the highest

@@ -1,4 +1,4 @@
-import ./messages { Round }
+import ./messages { Round, TowerId }
 import ./samples { ballot, batch, proposal, votes }
 
 fn promises(number: Size, voters: [TowerId], earlier_votes: [Proposal] = []) -> Bundle {
@@ -31,7 +31,7 @@ test "votes for another slot, ballot or phase don't count" {
     Round { ..all.round, phase: :prepare },
   )
   expect leader.count(Bundle { ..all, round }) == Count {}
-  expect not leader.has_vote_of(3)
+  expect not leader.votes().has_voted[3]
 }
 
 test "a new leader finishes the highest earlier proposal before its own" {

@@ -22,12 +22,13 @@ pub type Batch = Frozen<List<Change>>
 
 pub data Proposal { ballot: Ballot, slot: Slot, batch: Batch }
 
-// What a leader asks towers to vote on. Either kind implies that all earlier slots are committed.
+// What a leader asks towers to vote on. Each kind implies that all earlier slots are committed.
 pub type Request =
   | prepare(Ballot, Slot)  // Promise to reject lower ballots, and report votes from this slot on.
   | accept(Proposal)
+  | poll(Ballot, Slot)  // Have you lost the leader too? A vote for this promises nothing.
 
-pub type Phase = prepare | accept
+pub type Phase = prepare | accept | poll
 
 // Names a request, so that votes needn't repeat its changes.
 pub data Round { phase: Phase, ballot: Ballot, slot: Slot }
@@ -36,6 +37,7 @@ pub fn Request.round(self) -> Round {
   match self {
     :prepare(ballot, slot) => Round { phase: :prepare, ballot, slot }
     :accept(proposal) => Round { phase: :accept, ballot: proposal.ballot, slot: proposal.slot }
+    :poll(ballot, slot) => Round { phase: :poll, ballot, slot }
   }
 }
 

@@ -2,6 +2,7 @@
 import ./messages { Ballot, Envelope, Message, TowerId }
 
 pub type Note =
+  | polled
   | campaigned(Ballot)
   | withdrew
   | elected(Ballot)

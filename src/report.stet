@@ -116,6 +116,7 @@ pub fn Comparison.events(self) -> Text {
 
 fn Comparison.describe(self, note: Note) -> Text {
   match note {
+    :polled => "asks whether the others have lost the leader"
     :campaigned(ballot) => "campaigns with {@ballot_name(ballot)}"
     :withdrew => "withdraws, since its ledger was behind"
     :elected(ballot) => "leads with {@ballot_name(ballot)}"

@@ -130,9 +130,12 @@ test "a leader that was cut off is replaced, and steps down when it returns" {
   expect outcome.towers_with_every_change() == 9
 }
 
-// Tower a1 campaigns while it's cut off. The others make a majority without it when it returns.
-test "one member's higher ballot reaches the leader through a relay" {
-  outcome = in_valley(["at 2s cut a a1", "at 8s mend a a1"])
+// Tower a1 takes over between two of hq's heartbeats, while hq and both hubs are away.
+test "a member's higher ballot reaches the leader through a relay" {
+  outcome = in_valley([
+    "heartbeat 8s\nat 6s cut hq a\nat 6s crash a\nat 6s crash b",
+    "at 12s mend hq a\nat 12s restart a\nat 12s restart b\nrun 30s",
+  ])
   relayed = outcome.sightings.first_where(each => each.note is :relayed_rejection(_))
     else panic("no rejection was relayed")
   :relayed_rejection(higher) = relayed.note else panic("it was found by its note")

@@ -7,14 +7,18 @@ const max_patience = 16
 // News of a commit that this tower lacks is stale after this many election times.
 const elections_until_stale = 2
 
+// The latest request of some kind, and how long its repeats still put an election off.
+data Repeats { round: Round? = none, count_until: Duration = 0s }
+
 // `patience` multiplies the timeout for as long as the ledger is stuck at `stuck_at`.
 pub type ElectionTimer {
   tower: TowerId,
   patience: Int = 1,
   stuck_at: Slot = 0,
   stuck_since: Duration = 0s,
-  last_round: Round? = none,
-  repeats_count_until: Duration = 0s,
+  requests: Repeats = Repeats {},
+  polls: Repeats = Repeats {},  // These are kept apart, or the two would each seem new by turns.
+  leader_heard_at: Duration? = none,
   pub readonly deadline: Duration,
 }
 
@@ -35,11 +39,21 @@ pub fn ElectionTimer.reset(edit self, timing: Timing, next_slot: Slot, now: Dura
 // So a request's repeats put the election off only for as long again as this tower had already
 // waited for a commit. That grows with each attempt, so a majority that's all slow still commits.
 pub fn ElectionTimer.hear(edit self, timing: Timing, round: Round, next_slot: Slot, now: Duration) {
-  if @last_round != round {
-    (@last_round, @repeats_count_until) = (round, now + (now - @stuck_since))
+  edit repeats = if round.phase == :poll { @polls } else { @requests }
+  if repeats.round != round {
+    repeats = Repeats { round, count_until: now + (now - @stuck_since) }
   }
 
-  if now <= @repeats_count_until { @reset(timing, next_slot, now) }
+  if now > repeats.count_until { return }
+
+  @reset(timing, next_slot, now)
+  if round.phase != :poll { @leader_heard_at = now }
+}
+
+// Whether a leader or a candidate is still heard promptly, which is within a heartbeat and a retry.
+pub fn ElectionTimer.hears_leader(self, timing: Timing, now: Duration) -> Bool {
+  @leader_heard_at is some(time)
+    and now < time + min(timing.heartbeat + timing.retry, timing.election)
 }
 
 // A tower that has campaigned waits longer next time, in case the network is merely slow.

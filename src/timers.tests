@@ -47,3 +47,14 @@ test "old requests don't put a fetch off" {
   expect not catch_up.should_fetch(Timing {}, 3, each(0, 3), 400ms)
   expect catch_up.should_fetch(Timing {}, 3, 6, 500ms)
 }
+
+test "a poll and a request that are repeated by turns don't put the election off for good" {
+  var timer = ElectionTimer(0, Timing {})
+  request = Round { phase: :accept, ballot: ballot(1, 2), slot: 0 }
+  for second in 1..20 {
+    timer.hear(Timing {}, request, 0, second * 1s)
+    timer.hear(Timing {}, Round { ..request, phase: :poll, ballot: ballot(2, 3) }, 0, second * 1s)
+  }
+
+  expect timer.deadline == 6s and not timer.hears_leader(Timing {}, 3s)
+}

@@ -5,16 +5,19 @@ import ./dispatcher { Dispatcher }
 import ./history { History, outcomes_last }
 import ./leader { Leader }
 import ./ledger { Ledger }
-import ./messages { Ballot, Batch, Bundle, Envelope, Rejection, Request, Slot, TowerId, no_ballot }
+import ./messages {
+  Ballot, Batch, Bundle, Envelope, Rejection, Request, Round, Slot, TowerId, no_ballot,
+}
 import ./outbox { Outbox }
 import ./plan { Plan }
+import ./poll { Poll }
 import ./relay { Relay }
 import ./timers { CatchUp, ElectionTimer }
 
 part proofs/tower
 
-// A campaign, and the time as leader that follows if it's won.
-pub data Term { leader: Leader, dispatcher: Dispatcher }
+// A campaign, and the time as leader that follows if it's won. It starts once there's no `poll`.
+pub data Term { poll: Poll?, leader: Leader, dispatcher: Dispatcher }
 
 pub type Tower {
   pub readonly id: TowerId,
@@ -97,9 +100,13 @@ fn Tower.is_outdated_candidate(self) -> Bool {
 fn Tower.campaign(edit self, now: Duration, edit outbox: Outbox) {
   @highest_ballot = Ballot { number: @highest_ballot.number + 1, leader: @id }
   leader = Leader(@plan.tower_count(), @highest_ballot, @ledger.next_slot())
-  @term = Term { leader, dispatcher: Dispatcher(@plan, now) }
+
+  // The first tower's first ballot is the lowest of all, so it can depose nobody and needs no poll.
+  is_first = @highest_ballot == Ballot { number: 1, leader: 0 }
+  poll = if is_first { none } else { Poll(@plan.tower_count(), leader.ballot, leader.slot) }
+  @term = Term { poll, leader, dispatcher: Dispatcher(@plan, now) }
   @election.back_off()
-  outbox.notes.push(:campaigned(@highest_ballot))
+  outbox.notes.push(if is_first { :campaigned(@highest_ballot) } else { :polled })
 }
 
 fn Tower.lead(edit self, waiting: Batch, now: Duration, edit outbox: Outbox) {
@@ -118,8 +125,12 @@ fn Tower.lead(edit self, waiting: Batch, now: Duration, edit outbox: Outbox) {
   if not has_work and now < term.dispatcher.deadline { return }
 
   if term.leader.is_idle() { term.leader.propose(waiting) }
-  request = term.leader.request() else panic("a leader that isn't idle has a request")
-  for assignment in term.dispatcher.next_try(@plan, term.leader, now, edit outbox.notes) {
+  if edit term.poll is some(poll) { poll.forget_stale(@plan.timing, now) }
+  request = term.poll?.request
+    else term.leader.request()
+    else panic("a leader that isn't idle has a request")
+  votes = if term.poll is some(poll) { poll.backers } else { term.leader.votes() }
+  for assignment in term.dispatcher.next_try(@plan, request, votes, now, edit outbox.notes) {
     outbox.send(assignment.relay, :ask(request, assignment.members))
   }
 }
@@ -141,6 +152,12 @@ pub fn Tower.receive(edit self, envelope: Envelope, now: Duration) -> Outbox {
         and rejection.refused == request.round().ballot
         and rejection.promised == old @acceptor.promised
     }
+  }
+
+  // A poll gets no promise and no vote on a batch, and ends no campaign and no leader's term.
+  claim if envelope.message is :ask(:poll(_, _), _) {
+    identical(@acceptor, old @acceptor)
+      and if old @term is some(term) and term.poll is none { identical(@term, old @term) }
   }
 
   // No tower goes on leading under a lower ballot than a rejection has told it of.
@@ -211,17 +228,33 @@ fn Tower.answer(
   // gets no promise, and so a leader has no reason to make way for it.
   is_behind =
     round.slot < @ledger.next_slot() or @catch_up.has_moved_past(@plan.timing, round.slot, now)
-  if round.phase == :prepare and is_behind { return }
+  if round.phase != :accept and is_behind { return }
+  if round.phase == :poll and @election.hears_leader(@plan.timing, now) { return }
 
-  @see_ballot(round.ballot, now, edit outbox)
-  @election.hear(@plan.timing, round, @ledger.next_slot(), now)
-  vote = @acceptor.vote(@id, request)
+  vote = if request is :poll(_, _) {
+    @back_poll(round, now, edit outbox)
+  } else {
+    @see_ballot(round.ballot, now, edit outbox)
+    @election.hear(@plan.timing, round, @ledger.next_slot(), now)
+    @acceptor.vote(@id, request)
+  }
+
   if members.is_empty() {
     outbox.send(asker, :votes(vote))
   } else {
     @relay.open(vote, members, now)
     for member in members { outbox.send(member, :ask(request, [])) }
   }
+}
+
+// Towers wait for the highest poll that they know of, so that one campaign goes ahead at a time.
+fn Tower.back_poll(edit self, round: Round, now: Duration, edit outbox: Outbox) -> Bundle {
+  if @term is some(term) and term.poll is not none { @see_ballot(round.ballot, now, edit outbox) }
+  if round.ballot == @highest_ballot {
+    @election.hear(@plan.timing, round, @ledger.next_slot(), now)
+  }
+
+  Bundle { round, voters: [@id] }
 }
 
 fn Tower.count_votes(
@@ -233,6 +266,15 @@ fn Tower.count_votes(
 ) {
   edit term = @term else return
   term.dispatcher.heard_from(@plan, sender, bundle, now)
+  if edit term.poll is some(poll) {
+    if not poll.count(bundle) { return }
+    term.poll = none
+    term.dispatcher.finish(@plan.timing, now)
+    term.dispatcher.hurry(now)
+    outbox.notes.push(:campaigned(term.leader.ballot))
+    return
+  }
+
   count = term.leader.count(bundle)
   if count.repeats > 0 { outbox.notes.push(:ignored_repeats(count.repeats)) }
   decision = count.decision else return

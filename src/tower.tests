@@ -1,4 +1,4 @@
-import ./messages { Message, Round }
+import ./messages { Message }
 import ./samples { ballot, batch, proposal, votes }
 
 fn one_of_five(id: TowerId) -> Tower {
@@ -16,6 +16,20 @@ fn Tower.hear(
 }
 
 fn accept(slot: Slot) -> Request { :accept(proposal(1, slot, "{slot}")) }
+
+// The request that the tower sends first, at this time.
+fn Tower.next_request(edit self, now: Duration) -> Request {
+  :ask(request, _) = @tick(batch(""), now).envelopes[0].message else panic("it sent no request")
+  request
+}
+
+// Has a majority back the tower's poll, and returns the request that it then campaigns with.
+fn Tower.win_poll(edit self, now: Duration) -> Request {
+  round = @next_request(now).round()
+  expect round.phase == :poll
+  _ = @hear(1, :votes(Bundle { round, voters: [1, 2, 3] }), now)
+  @next_request(now)
+}
 
 fn elected_leader() -> Tower {
   var tower = one_of_five(0)
@@ -59,13 +73,13 @@ test "a rejected leader steps down, and later campaigns above the rejection" {
   expect tower.hear(1, :rejection(Rejection { refused: ballot(1), promised: ballot(7, 4) }))
     .is_empty()
   expect tower.term is none
-  expect tower.tick(batch(""), tower.next_deadline()).notes == [:campaigned(ballot(8))]
+  expect tower.win_poll(tower.next_deadline()) == :prepare(ballot(8), 0)
 }
 
 test "a crash loses no promise, and no ballot is used twice" {
   var tower = elected_leader()
   tower.restart(0s)
-  expect tower.tick(batch(""), 4s).notes == [:campaigned(ballot(2))]
+  expect tower.win_poll(4s) == :prepare(ballot(2), 0)
   _ = tower.hear(3, :ask(:prepare(ballot(5, 3), 0), []))
   tower.restart(5s)
   expect tower.hear(1, :ask(accept(0), []))
@@ -96,8 +110,7 @@ test "a candidate that's behind gets no promise, and waits its turn again once i
   _ = candidate.hear(1, :entries(0, [batch("0")]))
   expect candidate.tick(batch(""), 500ms) == Outbox { from: 0, notes: [:withdrew] }
   expect candidate.next_deadline() == 4.5s
-  expect candidate.tick(batch(""), 4.5s).envelopes[0].message is :ask(request, _)
-    and request == :prepare(ballot(2), 1)
+  expect candidate.win_poll(4.5s) == :prepare(ballot(2), 1)
 }
 
 test "a leader doesn't make way for a candidate that's behind, but outranks it next time" {
@@ -106,7 +119,7 @@ test "a leader doesn't make way for a candidate that's behind, but outranks it n
   _ = tower.hear(2, :votes(votes(0, [1, 2, 3])))
   expect tower.hear(4, :ask(:prepare(ballot(7, 4), 0), [])).is_empty() and tower.is_idle_leader()
   tower.restart(0s)
-  expect tower.tick(batch(""), 4s).notes == [:campaigned(ballot(8))]
+  expect tower.win_poll(4s) == :prepare(ballot(8), 1)
 }
 
 test "a leader makes way for a candidate that it promises" {
@@ -121,4 +134,37 @@ test "a tower that has missed batches promises one that's as far behind only onc
   campaign = Message.ask(:prepare(ballot(2, 3), 0), [])
   expect tower.hear(3, campaign, 8.9s).is_empty()
   expect tower.hear(3, campaign, 9s)[0].1 is :votes(_)
+}
+
+test "a tower campaigns only once a majority has lately backed its poll" {
+  var tower = one_of_five(1)
+  poll = Request.poll(ballot(1, 1), 0)
+  backing = Bundle { round: poll.round(), voters: [1, 2] }
+  expect tower.next_request(5s) == poll
+  _ = tower.hear(2, :votes(backing), 5s)
+  _ = tower.hear(3, :votes(votes(0, [3, 4])), 5s)
+  expect tower.next_request(9s) == poll
+  _ = tower.hear(3, :votes(Bundle { ..backing, voters: [3, 4] }), 9s)
+  expect tower.next_request(12s) == poll
+  _ = tower.hear(2, :votes(backing), 12s)
+  expect tower.next_deadline() == 12s and tower.next_request(12s) == :prepare(ballot(1, 1), 0)
+}
+
+test "a tower backs no poll while it hears its leader, and still votes for it after backing one" {
+  var tower = one_of_five(2)
+  _ = tower.hear(0, :ask(accept(0), []), 1s)
+  poll = Message.ask(:poll(ballot(2, 3), 0), [])
+  expect tower.hear(3, poll, 1999ms).is_empty()
+  expect tower.hear(3, poll, 2s)[0].1 is :votes(_)
+  expect tower.hear(0, :ask(accept(1), []), 2s) == [(0, :votes(votes(1, [2])))]
+  expect tower.hear(3, poll, 9s).is_empty()  // The poller is now behind.
+}
+
+test "a tower gives up its poll for a higher one, and backs a lower one without doing so" {
+  var tower = one_of_five(2)
+  _ = tower.next_request(5s)
+  expect tower.hear(1, :ask(:poll(ballot(1, 1), 0), []), 5s)[0].1 is :votes(_)
+  expect tower.term is not none
+  expect tower.hear(3, :ask(:poll(ballot(1, 3), 0), []), 5s)[0].1 is :votes(_)
+  expect tower.term is none
 }
