@@ -37,12 +37,15 @@
   includes the copies that relays pass on, and what's left of the leader's earlier requests.
 - If that would take over half the election time, rule 6 comes first. The leader waits only for the links
   that a majority needs, and leaves each other tower out of its retries until its own links have had time.
+- After a retry, turns go only to towers that have voted since. If none in a group has, the one with the most
+  capacity relays.
 - A leader's first retry goes through relays, and later ones go straight to the missing towers. Once a
   request has been open for eight election times, they go to every tower, to show that it's still there.
 - A relay passes a rejection on at once, in a message of its own, and never holds it for a bundle.
 - One batch is in flight at a time, and a heartbeat is an empty batch. Followers learn of a commit
   from the next proposal, so a run that ends while it's busy shows most towers a batch behind.
-- A tower fetches batches that it missed from whoever last passed it a request.
+- A tower fetches batches that it missed from whoever last passed it a request. A relay first tries the
+  tower next to the leader on its route, and turns to the leader if that brings nothing.
 - Each tower waits a tenth of the election time longer than the one listed before it. A tower's wait
   doubles with each poll or campaign of its own, up to 16 times, until something commits.
 - A tower whose wait runs out polls the others, through relays, and campaigns only if a majority backs it.

@@ -92,6 +92,9 @@ be honest, and to keep their promises, votes and ledger through a crash.
   higher ballot that way stops leading (src/tower.stet). The cluster posts just what a tower sends,
   rejections included (src/cluster.stet). That the simulation then carries it is only tested, and a
   cut or lossy link may still lose it.
+- **A poll binds nobody.** Receiving one changes no tower's promise or votes, and doesn't end a campaign or a
+  leader's term (src/tower.stet). When a tower backs a poll, and that it waits for a majority's backing
+  before it campaigns, are only tested.
 - **Towers agree.** No two towers commit different batches in the same slot, and none takes one back
   (src/cluster.stet).
 
@@ -129,6 +132,9 @@ These are only tested as well:
 - **Slow members and failed relays don't unseat a healthy leader.** On those drawn networks, a minority
   of followers crash, or turn slow by 1s to 20s. With slow ones, commits keep at least 80% of the pace
   that they have when the same towers crash.
+- **A minority that's cut off and returns doesn't unseat the leader,** and catches up. The tests draw such
+  cuts on those networks. In valley.txt, with relays, no change then takes over 1s. NOTES.md has one case
+  in which a tower that's cut off in mid-campaign still does unseat it.
 - **Slow relays cost little more than dead ones.** In valley.txt, with any two hubs slow by up to 10s, at
   least 2,400 changes commit.
 - **No retry comes before each link has had time to carry its share of the request.** The tests draw

@@ -64,6 +64,7 @@ pub fn Dispatcher.next_try(
     notes.push(:retried)
     @wait = retry_wait(plan.timing, @wait * 2)
     @bypassed.extend(overdue)
+    @rotation.doubt_all()
   }
 
   @tries += 1

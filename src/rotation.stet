@@ -25,6 +25,7 @@ pub type Rotation {
   credits: List<Int>,
   standings: List<Standing>,
   paces: List<Pace>,
+  is_doubted: List<Bool>,  // No vote of the tower's has come since the latest retry.
 }
 
 pub fn Rotation.new(tower_count: Size, rest: Duration) -> Rotation {
@@ -33,6 +34,7 @@ pub fn Rotation.new(tower_count: Size, rest: Duration) -> Rotation {
     credits: List.filled(tower_count, 0),
     standings: List.filled(tower_count, :trusted),
     paces: List.filled(tower_count, Pace {}),
+    is_doubted: List.filled(tower_count, false),
   }
 }
 
@@ -41,6 +43,7 @@ pub fn Rotation.new(tower_count: Size, rest: Duration) -> Rotation {
 // round.
 pub fn Rotation.heard_from(edit self, bundle: Bundle, now: Duration) {
   for voter in bundle.voters {
+    @is_doubted[voter] = false
     edit pace = @paces[voter]
     match @standings[voter] {
       :owes_answer(attempt) | :silent(attempt) if attempt.round == bundle.round => {
@@ -71,6 +74,12 @@ pub fn Rotation.mark_overdue(edit self, now: Duration) -> List<TowerId> {
   }
 
   overdue
+}
+
+// Whatever made a retry necessary may have struck any tower, even one that had just voted. Turns go
+// to those that are heard from again, so the rest aren't found out one retry at a time.
+pub fn Rotation.doubt_all(edit self) {
+  for edit is_doubted in @is_doubted { is_doubted = true }
 }
 
 pub fn Rotation.is_silent(self, tower: TowerId) -> Bool { @standings[tower] is :silent(_) }
@@ -113,9 +122,15 @@ fn Rotation.pick(edit self, plan: Plan, candidates: [TowerId]) -> TowerId? {
   var answering = candidates.filter(tower => not @is_silent(tower))
   if answering.is_empty() { return candidates.min_by(tower => @last_tried(tower)) }
 
+  is_any_heard = answering.any(tower => not @is_doubted[tower])
+  if is_any_heard { answering.retain(tower => not @is_doubted[tower]) }
+
   // A slow tower only gets a turn if all the others are at least half as late.
   least_late = try answering.map(tower => @paces[tower].late_by).min()
   answering.retain(tower => @paces[tower].late_by <= least_late * 2)
+
+  // The tower with the most capacity tends to have the most links, so it's the last to be cut off.
+  if not is_any_heard { return answering.max_by(tower => plan.capacities[tower]) }
 
   for tower in answering { @credits[tower] += plan.capacities[tower] }
   relay = try answering.max_by(tower => @credits[tower])

@@ -71,6 +71,13 @@ test "a late relay sits out its rest, though it votes promptly as a member" {
   expect relays == [0, 1, 1, 1, 0, 0]
 }
 
+test "after a retry the strongest tower relays, and then only those that have voted since" {
+  plan = one_group([3, 4, 3, 3])
+  var rotation = Rotation(4, rest: 0s)
+  rotation.doubt_all()
+  expect rotation.relays(plan, 5, up: [1, 3]) == [1, 1, 3, 1, 3]
+}
+
 test "a group that's all silent is tried in turn, whatever its capacities" {
   var rotation = Rotation(3, rest: 0s)
   expect rotation.relays(one_group([1000, 10, 1]), 6, up: []) == [0, 1, 2, 0, 1, 2]

@@ -64,6 +64,7 @@ pub type CatchUp {
   pub readonly target: Slot = 0,
   raised_at: Duration = 0s,
   fetch_at: Duration? = none,
+  spared_leader_at: Slot? = none,
 }
 
 pub fn CatchUp.new() -> CatchUp { CatchUp {} }
@@ -86,6 +87,11 @@ pub fn CatchUp.should_fetch(
   is_due = @fetch_at is some(time) and time <= now
   if is_due or @fetch_at is none { @postpone(timing, now) }
   is_due
+}
+
+// A relay first fetches from another tower, and from the leader only if that brought nothing.
+pub fn CatchUp.should_spare_leader(edit self, next_slot: Slot) -> Bool {
+  replace(edit @spared_leader_at, next_slot) != next_slot
 }
 
 // Whether a leader has lately got beyond `slot`, even if this tower lacks the batches. That has to

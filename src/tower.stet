@@ -183,7 +183,7 @@ pub fn Tower.receive(edit self, envelope: Envelope, now: Duration) -> Outbox {
   var outbox = Outbox { from: @id }
   match envelope.message {
     :ask(request, members) => {
-      @learn_from(envelope.from, request, now, edit outbox)
+      @learn_from(envelope.from, request, members, now, edit outbox)
       @answer(envelope.from, request, members, now, edit outbox)
     }
     :votes(bundle) => if bundle.round.ballot.leader == @id {
@@ -307,17 +307,28 @@ fn Tower.postpone_election(edit self, now: Duration) {
 }
 
 // Missed batches are fetched from whoever passed the request on, which spares the leader's uplink.
+// For a relay that's the leader itself, so it tries the first tower on the way from there.
 fn Tower.learn_from(
   edit self,
   asker: TowerId,
   request: Request,
+  members: [TowerId],
   now: Duration,
   edit outbox: Outbox,
 ) {
   if request is :accept(proposal) { @ledger.learn_from_votes(@acceptor, proposal) }
-  if @catch_up.should_fetch(@plan.timing, @ledger.next_slot(), request.round().slot, now) {
-    outbox.send(asker, :fetch(@ledger.next_slot()))
+  if not @catch_up.should_fetch(@plan.timing, @ledger.next_slot(), request.round().slot, now) {
+    return
   }
+
+  var source = asker
+  if not members.is_empty()
+      and @plan.routes.between(asker, @id) is [first, _, ..]
+      and @catch_up.should_spare_leader(@ledger.next_slot()) {
+    source = @plan.routes.lanes[first].to
+  }
+
+  outbox.send(source, :fetch(@ledger.next_slot()))
 }
 
 fn Tower.take_entries(

@@ -1,4 +1,5 @@
 import ./messages { Message }
+import ./network { Link, Network }
 import ./samples { ballot, batch, proposal, votes }
 
 fn one_of_five(id: TowerId) -> Tower {
@@ -100,6 +101,16 @@ test "a member fetches what it missed from its relay" {
   expect tower.hear(3, :entries(0, [batch("0"), batch("1")]), 1s) == [(3, :fetch(2))]
   _ = tower.hear(4, :ask(accept(4), []), 1s)
   expect tower.hear(1, :fetch(2)) == [(1, :entries(2, [batch("2"), batch("3")]))]
+}
+
+test "a relay fetches from the first tower beyond the leader, or else from the leader" {
+  links = List.filled_by(4, at => Link { first: at, second: at + 1, rate: 1_000_000, delay: 0s })
+  var network = Network(5, links, seed: 1)
+  plan = Plan { capacities: [1, 1, 1, 1, 1], groups: [], routes: network.all_routes() }
+  var tower = Tower(3, Frozen.of(plan))
+  _ = tower.hear(0, :ask(accept(2), [4]))
+  expect tower.hear(0, :ask(accept(3), [4]), 1s).has((1, :fetch(0)))
+  expect tower.hear(0, :ask(accept(4), [4]), 2s).has((0, :fetch(0)))
 }
 
 test "a candidate that's behind gets no promise, and waits its turn again once it has caught up" {

@@ -112,6 +112,15 @@ test "nor does all of the south" {
   expect_smooth_return(valley([cuts.join("\n")]), each(Voting.all))
 }
 
+test "nor does the largest minority, which leaves no vote to spare" {
+  var scenario = valley([])
+  names = each("south s1 s2 s3 s4 s5 n2 e2 e4", "n1 n2 n4 n5 e1 e2 e4 e5 s1")
+  away =
+    names.words().map(name => TowerId(scenario.names.position(name) else panic("no such tower")))
+  cut_off(edit scenario, away, each(5s, 7527ms), until: 20s)
+  expect_smooth_return(scenario, :relayed)
+}
+
 test "whichever minority is cut off and returns, hq stays, and no change takes over 1s" (
   seed: Int,
 ) {
