@@ -75,7 +75,7 @@ its turns back when its vote as a member arrives in time.
   up for longer than `retry`. Raise `retry` for those.
 - **A leader doesn't wait for a link that a majority can do without,** once a request would take over half
   of `election` to carry. Otherwise one hopeless link could keep it from bypassing a failed relay. Its
-  retries then leave out the towers beyond that link, until the link has had time for one request.
+  retries then leave out the towers beyond that link, until it has had time to carry its share.
 
 ## What's proved, and what's tested
 

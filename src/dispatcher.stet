@@ -1,5 +1,5 @@
 // When a leader sends its open request, and through whom.
-import ./forecast { Forecast, direct_times }
+import ./forecast { Forecast }
 import ./messages { Bundle, Message, Request, Round, TowerId }
 import ./outbox { Note }
 import ./plan { Plan, Timing }
@@ -164,15 +164,14 @@ fn Dispatcher.hold_stragglers(
   longest: Duration,
   now: Duration,
 ) -> Duration {
-  asked = assignments.flat_map(each => [each.relay] + each.members)
-  bytes = Message.ask(request, []).wire_bytes()
-  var times = List.filled(plan.tower_count(), 0s)
-  for at, time in direct_times(plan.routes, request.round().ballot.leader, asked, bytes) {
-    times[asked[at]] = min(time, longest)
+  (me, bytes) = (request.round().ballot.leader, Message.ask(request, []).wire_bytes())
+  for tower in assignments.flat_map(each => [each.relay] + each.members) {
+    direct = @forecast.time_on(plan.routes, plan.routes.between(me, tower), bytes, now)
+    @held_until[tower] = now + min(direct, longest) + plan.timing.retry
   }
 
-  for tower in asked { @held_until[tower] = now + times[tower] + plan.timing.retry }
-  times.sorted()[times.size / 2]
+  ready = List.filled_by(plan.tower_count(), tower => @held_until.get(tower) else now).sorted()
+  max(ready[ready.size / 2] - plan.timing.retry - now, 0s)
 }
 
 // The next request gets twice as long as this one took, so that a busy uplink isn't mistaken for a

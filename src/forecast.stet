@@ -12,6 +12,25 @@ pub fn Forecast.new(routes: Routes) -> Forecast {
   Forecast { queues: List.filled(routes.lanes.size, Queue {}) }
 }
 
+// How long a message would take if it were sent now. The queues on a route drain side by side, so
+// only the longest one counts.
+pub fn Forecast.time_on(
+  self,
+  routes: Routes,
+  route: [Size],
+  bytes: Size,
+  now: Duration,
+) -> Duration {
+  var queuing = 0s, crossing = 0s
+  for lane in route {
+    link = routes.link_of(lane)
+    queuing = max(queuing, @queues[lane].empty_at - now)
+    crossing += sending_time(bytes, link.rate) + link.delay
+  }
+
+  queuing + crossing
+}
+
 // Puts a message on its route, and returns how long it should take to arrive.
 pub fn Forecast.send(
   edit self,
@@ -21,14 +40,11 @@ pub fn Forecast.send(
   bytes: Size,
   now: Duration,
 ) -> Duration {
-  // The queues on a route drain side by side, so only the longest one counts.
-  var queuing = 0s, crossing = 0s
-  for lane in routes.between(from, to) {
-    link = routes.link_of(lane)
-    sending = sending_time(bytes, link.rate)
+  route = routes.between(from, to)
+  time = @time_on(routes, route, bytes, now)
+  for lane in route {
+    sending = sending_time(bytes, routes.link_of(lane).rate)
     edit queue = @queues[lane]
-    queuing = max(queuing, queue.empty_at - now)
-    crossing += sending + link.delay
     queue = Queue {
       empty_at: max(queue.empty_at, now) + sending,
       sent_at: now,
@@ -36,20 +52,7 @@ pub fn Forecast.send(
     }
   }
 
-  queuing + crossing
-}
-
-// How long each of these towers would wait for a message, if the links were idle and all were sent
-// one directly. A tower's time includes all that shares its links, even if that's sent after.
-pub fn direct_times(
-  routes: Routes,
-  from: TowerId,
-  towers: [TowerId],
-  bytes: Size,
-) -> List<Duration> {
-  var idle = Forecast(routes)
-  own_times = towers.map(tower => idle.send(routes, from, tower, bytes, 0s))
-  List.filled_by(towers.size, at => max(own_times[at], idle.send(routes, from, towers[at], 0, 0s)))
+  time
 }
 
 // What was last sent has reached `to`, so nothing older is left on that route. Without this, the

@@ -30,6 +30,11 @@ test "earlier requests count until their links have carried them, or a later one
   expect forecast.send(routes, 0, 1, 100, 1050ms) == 205ms
 }
 
-test "a direct copy's time covers the others on its links" {
-  expect direct_times(line(), 0, [0, 1, 2], 100) == [0s, 205ms, 410ms]
+test "asking how long a message would take doesn't send it" {
+  routes = line()
+  var forecast = Forecast(routes)
+  _ = forecast.send(routes, 0, 1, 100, 0s)
+  for _ in 0..2 {
+    expect forecast.time_on(routes, routes.between(0, 2), 100, 0s) == 410ms
+  }
 }

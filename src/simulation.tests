@@ -332,6 +332,21 @@ test "a very narrow link gets no second copy while the leader repeats itself to 
   expect outcome.commit_times.size == 200
 }
 
+// Until a crashes, nothing waits for b's link, and it falls about 3s behind.
+test "a link that has fallen behind gets no second copies once a majority needs it" {
+  text = "towers hq a b\nlink hq a 1Mbit 1ms\nlink hq b 4kbit 5ms\nat 1s load 600 every 50ms"
+  var simulation = Simulation(scenarios.parse("{text}\nat 2.5s crash a\nrun 45s"), :direct, seed: 1)
+  while simulation.step() {
+    slots = simulation.cluster.in_flight.filter_map((_, each) => {
+      if each.to == 2 and each.message is :ask(:accept(proposal), _) { proposal.slot } else { none }
+    })
+
+    expect Set.of(slots).size == slots.size
+  }
+
+  expect simulation.commit_times.size == 600
+}
+
 // Tower r has the most capacity, so it's the first relay.
 test "a relay on a hopeless link is bypassed, though its members are needed" {
   links = "link hq a 1Mbit 1ms\nlink hq b 1Mbit 1ms\nlink hq r 1bit 1ms\nlink r s 1Gbit 1ms"
