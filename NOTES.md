@@ -37,8 +37,8 @@
   includes the copies that relays pass on, and what's left of the leader's earlier requests.
 - If that would take over half the election time, rule 6 comes first. The leader waits only for the links
   that a majority needs, and leaves each other tower out of its retries until its own links have had time.
-- After a retry, turns go only to towers that have voted since. If none in a group has, the one with the most
-  capacity relays.
+- After a retry, turns go only to towers that have voted on a recent request since. If none in a group has,
+  the one with the most capacity relays, unless it's slow.
 - A leader's first retry goes through relays, and later ones go straight to the missing towers. Once a
   request has been open for eight election times, they go to every tower, to show that it's still there.
 - A relay passes a rejection on at once, in a message of its own, and never holds it for a bundle.

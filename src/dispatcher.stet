@@ -74,7 +74,7 @@ pub fn Dispatcher.next_try(
 
   // Nothing is late while it's still queued on a link, where a retry would only add to the queue.
   trips = assignments.map(each => @forecast_trip(plan, request, each, now))
-  var carrying = trips.map(trip => trip.to_last_member).max() else 0s
+  var carrying = trips.map(trip => trip.there + trip.onward).max() else 0s
   if carrying > plan.timing.election / 2 {
     carrying = @hold_stragglers(plan, request, assignments, carrying, now)
   }
@@ -82,11 +82,16 @@ pub fn Dispatcher.next_try(
   @deadline = now + max(carrying + plan.timing.retry, @wait)
   due = max(@deadline, now + carrying + plan.timing.relay_wait * 2)
   for at, assignment in assignments {
-    round_trip = trips[at].to_relay_and_back else continue
-    prompt_until = min(due, now + round_trip + relay_allowance(plan.timing))
-    attempt = Attempt { round: request.round(), prompt_until, due }
+    if assignment.members.is_empty() { continue }  // A tower that only votes isn't a relay.
+    trip = trips[at]
+    answer_by = now + trip.there + relay_allowance(plan.timing) + trip.back
+    attempt = Attempt { round: request.round(), prompt_until: min(answer_by, due), due }
     @rotation.expect_answer(assignment.relay, attempt)
-    if @tries == 1 { @rotation.time_votes(assignment, attempt, now) }
+    if @tries > 1 { continue }
+
+    // A member isn't late for being far from its relay.
+    votes_by = min(answer_by + trip.onward * 2, due)
+    @rotation.time_votes(assignment, Attempt { ..attempt, prompt_until: votes_by }, now)
   }
 
   assignments
@@ -127,9 +132,9 @@ fn is_held(held_until: Map<TowerId, Duration>, tower: TowerId, now: Duration) ->
   held_until.get(tower) is some(time) and now < time
 }
 
-// What the links need for one assignment. A tower that's asked for its own vote alone isn't a
-// relay, and its answer isn't timed.
-data Trip { to_last_member: Duration, to_relay_and_back: Duration? = none }
+// What the links need to take a request to a relay, from there to its last member, and its answer
+// back.
+data Trip { there: Duration, onward: Duration = 0s, back: Duration = 0s }
 
 fn Dispatcher.forecast_trip(
   edit self,
@@ -140,7 +145,7 @@ fn Dispatcher.forecast_trip(
 ) -> Trip {
   (me, relay, members) = (request.round().ballot.leader, assignment.relay, assignment.members)
   there = @forecast.send(plan.routes, me, relay, Message.ask(request, members).wire_bytes(), now)
-  if members.is_empty() { return Trip { to_last_member: there } }
+  if members.is_empty() { return Trip { there } }
 
   // The bundle goes first, so that a relay isn't excused for filling its own way back with copies.
   bundle = Bundle { round: request.round(), voters: [relay] + members }
@@ -151,7 +156,7 @@ fn Dispatcher.forecast_trip(
     onward = max(onward, @forecast.send(plan.routes, relay, member, bytes, now))
   }
 
-  Trip { to_last_member: there + onward, to_relay_and_back: there + back }
+  Trip { there, onward, back }
 }
 
 // To wait for every link would let one that's hopelessly narrow stop commits. So each tower is held

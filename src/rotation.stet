@@ -25,7 +25,7 @@ pub type Rotation {
   credits: List<Int>,
   standings: List<Standing>,
   paces: List<Pace>,
-  is_doubted: List<Bool>,  // No vote of the tower's has come since the latest retry.
+  is_doubted: List<Bool>,  // No timed vote of the tower's has come since the latest retry.
 }
 
 pub fn Rotation.new(tower_count: Size, rest: Duration) -> Rotation {
@@ -43,7 +43,6 @@ pub fn Rotation.new(tower_count: Size, rest: Duration) -> Rotation {
 // round.
 pub fn Rotation.heard_from(edit self, bundle: Bundle, now: Duration) {
   for voter in bundle.voters {
-    @is_doubted[voter] = false
     edit pace = @paces[voter]
     match @standings[voter] {
       :owes_answer(attempt) | :silent(attempt) if attempt.round == bundle.round => {
@@ -56,6 +55,7 @@ pub fn Rotation.heard_from(edit self, bundle: Bundle, now: Duration) {
     }
 
     if pace.timed is some(timed) and timed.round == bundle.round {
+      @is_doubted[voter] = false
       if now >= pace.rests_until { pace.late_by = min(pace.late_by, timed.lateness(now)) }
       if now <= timed.prompt_until { @standings[voter] = :trusted }
     }
@@ -122,16 +122,16 @@ fn Rotation.pick(edit self, plan: Plan, candidates: [TowerId]) -> TowerId? {
   var answering = candidates.filter(tower => not @is_silent(tower))
   if answering.is_empty() { return candidates.min_by(tower => @last_tried(tower)) }
 
-  is_any_heard = answering.any(tower => not @is_doubted[tower])
-  if is_any_heard { answering.retain(tower => not @is_doubted[tower]) }
-
   // A slow tower only gets a turn if all the others are at least half as late.
   least_late = try answering.map(tower => @paces[tower].late_by).min()
   answering.retain(tower => @paces[tower].late_by <= least_late * 2)
 
   // The tower with the most capacity tends to have the most links, so it's the last to be cut off.
-  if not is_any_heard { return answering.max_by(tower => plan.capacities[tower]) }
+  if answering.all(tower => @is_doubted[tower]) {
+    return answering.max_by(tower => plan.capacities[tower])
+  }
 
+  answering.retain(tower => not @is_doubted[tower])
   for tower in answering { @credits[tower] += plan.capacities[tower] }
   relay = try answering.max_by(tower => @credits[tower])
   @credits[relay] -= answering.sum(tower => plan.capacities[tower])

@@ -93,6 +93,15 @@ test "a relay doesn't lose its turns for waiting on a dead member, whatever the 
   expect not outcome.sightings.any(each => each.note is :sent_partial_bundle and each.tower != 1)
 }
 
+// Only as a relay does b send more than its own votes.
+test "a relay that's far from its stand-in gets its turns back when it recovers" {
+  text = "towers hq a b\nlink hq a 1Mbit 1ms\nlink a b 1Gbit 150ms\ngroup a b\nat 1s load 100 every 200ms"
+  (calm, recovered) = (text, "{text}\nat 2s slow b 1s\nat 5s slow b 0s")
+  bytes =
+    [calm, recovered].map(each => run(scenarios.parse(each), :relayed, seed: 1).lanes[3].bytes)
+  expect bytes[1] * 10 > bytes[0] * 9
+}
+
 test "a member that's slower than the election timeout doesn't unseat the leader" {
   lag = each("5s", "8s", "15s")
   outcome =
@@ -652,6 +661,11 @@ test "a slow relay doesn't keep its turns by stretching the leader's wait" {
 test "the relay that stands in for a slow one isn't taken to be slow itself" {
   layout = Layout { tower_count: 5, shape: :star, grouping: :overlapping }
   expect_pace(with_slow_followers(layout, [1, 1], seed: 3), :relayed)
+}
+
+test "after a retry, slow towers' old votes don't win them turns over a prompt one" {
+  layout = Layout { tower_count: 8, shape: :ring, grouping: :apart }
+  expect_pace(with_slow_followers(layout, [1, 9, 3], seed: 2), :relayed)
 }
 
 test "a slow member that campaigns after a run of slow relays doesn't stop commits" {
