@@ -3,6 +3,7 @@ import random
 import ./layouts { cut_off }
 import ./messages { TowerId }
 import ./outbox { Note }
+import ./report { Comparison }
 import ./scenario as scenarios { Scenario }
 import ./simulation { Outcome, Voting, run }
 
@@ -15,6 +16,38 @@ fn valley(lines: [Str]) -> Scenario {
 
 fn Outcome.count(self, is_wanted: fn(Note) -> Bool) -> Int {
   @sightings.count(each => is_wanted(each.note))
+}
+
+test "the valley's summary, with nothing changed" {
+  scenario = valley([])
+  (relayed, direct) = (run(scenario, :relayed, seed: 1), run(scenario, :direct, seed: 1))
+  expect Comparison { scenario, relayed, direct }.summary() == """
+    19 towers, majority 10, 2,500 changes in 30s
+
+                                 relayed     direct
+    changes committed              2,500      2,450
+    towers that have them all         19          1
+    median time to commit         0.062s     2.045s
+    longest time to commit        0.089s     4.651s
+    bytes on hq's links          367,221  1,100,661
+    bytes on all links         2,919,960  2,750,760
+    elections won                      1          1
+    last leader                       hq         hq
+    retries                            0          0
+    partial bundles                    0          0
+    relays bypassed                    0          0
+    repeated votes ignored             0          0
+    rejections relayed                 0          0
+
+    """
+}
+
+test "behind a 9.6kbit uplink, another tower takes over in the direct run alone" {
+  var scenario = valley(["run 2m"])
+  scenario.links[0].rate = 9600
+  (voting, winners) = each((Voting.relayed, "hq"), (Voting.direct, "hq north"))
+  wins = run(scenario, voting, seed: 1).sightings.filter(each => each.note is :elected(_))
+  expect wins.map(win => scenario.name(win.tower)).join(" ") == winners
 }
 
 test "a fast link to an annex doesn't make the leader fill its narrow uplink with retries" {
