@@ -168,3 +168,11 @@ test "whichever minority is cut off and returns, hq stays, and no change takes o
   cut_off(edit scenario, away, from, until: from + rng.between(100, 15_000) * 1ms)
   expect_smooth_return(scenario, :relayed)
 }
+
+test "towers that catch up behind a narrow uplink don't crowd hq's requests off it" {
+  var scenario = valley(["run 70s"])
+  scenario.links[0].rate = each(24_000, 64_000)
+  cut_off(edit scenario, copy scenario.groups[2], 5s, until: 20s)
+  outcome = run(scenario, each(Voting.all), seed: 1)
+  expect outcome.count(note => note is :elected(_)) == 1
+}
