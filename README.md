@@ -134,7 +134,8 @@ These are only tested as well:
   that they have when the same towers crash.
 - **A minority that's cut off and returns doesn't unseat the leader,** and catches up. The tests draw such
   cuts on those networks. In valley.txt, with relays, no change then takes over 1s. NOTES.md has one case
-  in which a tower that's cut off in mid-campaign still does unseat it.
+  in which a tower that's cut off in mid-campaign still does unseat it. Towers that catch up share the links
+  with the leader's requests, so `election` has to leave room for a round and eight batches.
 - **Slow relays cost little more than dead ones.** In valley.txt, with any two hubs slow by up to 10s, at
   least 2,400 changes commit.
 - **No retry comes before each link has had time to carry its share of the request.** The tests draw

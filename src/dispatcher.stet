@@ -26,6 +26,7 @@ pub type Dispatcher {
   bypassed: List<TowerId> = [],  // The relays that the open request's retries have bypassed.
   // The open request isn't repeated to them before this.
   held_until: Map<TowerId, Duration> = Map(),
+  batches_arrive_at: Duration = 0s,  // Those that were last sent to a tower that's catching up.
   wait: Duration,
   pub readonly deadline: Duration,
 }
@@ -73,6 +74,7 @@ pub fn Dispatcher.next_try(
   assignments = @assign(plan, request.round().ballot.leader, votes, now)
 
   // Nothing is late while it's still queued on a link, where a retry would only add to the queue.
+  @forecast.begin_try()
   trips = assignments.map(each => @forecast_trip(plan, request, each, now))
   var carrying = trips.map(trip => trip.there + trip.onward).max() else 0s
   if carrying > plan.timing.election / 2 {
@@ -177,6 +179,22 @@ fn Dispatcher.hold_stragglers(
 
   ready = List.filled_by(plan.tower_count(), tower => @held_until.get(tower) else now).sorted()
   max(ready[ready.size / 2] - plan.timing.retry - now, 0s)
+}
+
+// Whether to send a tower batches that it has missed. A busy route takes one lot at a time, or
+// the followers would stop hearing the leader. A tower that's turned down asks again.
+pub fn Dispatcher.admit(
+  edit self,
+  plan: Plan,
+  me: TowerId,
+  to: TowerId,
+  bytes: Size,
+  now: Duration,
+) -> Bool {
+  is_busy = @forecast.backlog(plan.routes.between(me, to), now) > plan.timing.election / 8
+  if is_busy and now < @batches_arrive_at { return false }
+  @batches_arrive_at = now + @forecast.send(plan.routes, me, to, bytes, now)
+  true
 }
 
 // The next request gets twice as long as this one took, so that a busy uplink isn't mistaken for a

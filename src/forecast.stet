@@ -3,17 +3,27 @@
 import ./messages { TowerId }
 import ./network { Routes, sending_time }
 
-// One lane's queue. `share` is how long it takes to carry what was last sent, at `sent_at`.
-data Queue { empty_at: Duration = 0s, sent_at: Duration = 0s, share: Duration = 0s }
+// One lane's queue. `share` is how long it takes to carry what's been sent since try number `since`
+// began.
+data Queue { empty_at: Duration = 0s, since: Int = 0, share: Duration = 0s }
 
-pub type Forecast { queues: List<Queue> }
+pub type Forecast { queues: List<Queue>, tries: Int = 0 }
 
 pub fn Forecast.new(routes: Routes) -> Forecast {
   Forecast { queues: List.filled(routes.lanes.size, Queue {}) }
 }
 
-// How long a message would take if it were sent now. The queues on a route drain side by side, so
-// only the longest one counts.
+// The leader is about to send a request, or to repeat one.
+pub fn Forecast.begin_try(edit self) { @tries += 1 }
+
+// The queues on a route drain side by side, so only the longest one counts.
+pub fn Forecast.backlog(self, route: [Size], now: Duration) -> Duration {
+  var longest = 0s
+  for lane in route { longest = max(longest, @queues[lane].empty_at - now) }
+  longest
+}
+
+// How long a message would take if it were sent now.
 pub fn Forecast.time_on(
   self,
   routes: Routes,
@@ -21,14 +31,13 @@ pub fn Forecast.time_on(
   bytes: Size,
   now: Duration,
 ) -> Duration {
-  var queuing = 0s, crossing = 0s
+  var time = @backlog(route, now)
   for lane in route {
     link = routes.link_of(lane)
-    queuing = max(queuing, @queues[lane].empty_at - now)
-    crossing += sending_time(bytes, link.rate) + link.delay
+    time += sending_time(bytes, link.rate) + link.delay
   }
 
-  queuing + crossing
+  time
 }
 
 // Puts a message on its route, and returns how long it should take to arrive.
@@ -47,15 +56,15 @@ pub fn Forecast.send(
     edit queue = @queues[lane]
     queue = Queue {
       empty_at: max(queue.empty_at, now) + sending,
-      sent_at: now,
-      share: if queue.sent_at == now { queue.share + sending } else { sending },
+      since: @tries,
+      share: if queue.since == @tries { queue.share + sending } else { sending },
     }
   }
 
   time
 }
 
-// What was last sent has reached `to`, so nothing older is left on that route. Without this, the
+// The latest try has reached `to`, so nothing older is left on that route. Without this, the
 // queues would keep growing by messages that a cut or a loss had kept off them.
 pub fn Forecast.confirm(edit self, routes: Routes, from: TowerId, to: TowerId, now: Duration) {
   for lane in routes.between(from, to) {

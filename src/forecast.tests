@@ -23,11 +23,13 @@ test "earlier requests count until their links have carried them, or a later one
   routes = line()
   var forecast = Forecast(routes)
   for (now, time) in [(0s, 105ms), (1s, 105ms), (1030ms, 175ms), (1040ms, 265ms)] {
+    forecast.begin_try()
     expect forecast.send(routes, 0, 1, 100, now) == time
   }
 
+  _ = forecast.send(routes, 0, 1, 10, 1045ms)
   forecast.confirm(routes, 0, 1, 1050ms)
-  expect forecast.send(routes, 0, 1, 100, 1050ms) == 205ms
+  expect forecast.send(routes, 0, 1, 100, 1050ms) == 215ms
 }
 
 test "asking how long a message would take doesn't send it" {

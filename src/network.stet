@@ -42,6 +42,12 @@ pub fn Routes.between(self, from: TowerId, to: TowerId) -> List<Size> {
   route
 }
 
+// The tower that a message reaches by the narrowest link on its route.
+pub fn Routes.beyond_narrowest(self, from: TowerId, to: TowerId) -> TowerId? {
+  route = @between(from, to)
+  @lanes[try route.min_by(lane => @link_of(lane).rate)].to
+}
+
 pub fn Routes.link_of(self, lane: Size) -> Link { @links[@lanes[lane].link] }
 
 pub type Network {

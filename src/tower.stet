@@ -6,7 +6,7 @@ import ./history { History, outcomes_last }
 import ./leader { Leader }
 import ./ledger { Ledger }
 import ./messages {
-  Ballot, Batch, Bundle, Envelope, Rejection, Request, Round, Slot, TowerId, no_ballot,
+  Ballot, Batch, Bundle, Envelope, Message, Rejection, Request, Round, Slot, TowerId, no_ballot,
 }
 import ./outbox { Outbox }
 import ./plan { Plan }
@@ -193,7 +193,10 @@ pub fn Tower.receive(edit self, envelope: Envelope, now: Duration) -> Outbox {
     }
     :rejection(rejection) => @heed_rejection(rejection, now, edit outbox)
     :fetch(slot) => if slot < @ledger.next_slot() {
-      outbox.send(envelope.from, :entries(slot, @ledger.entries_from(slot)))
+      entries = Message.entries(slot, @ledger.entries_from(slot))
+      if @has_room_for(envelope.from, entries.wire_bytes(), now) {
+        outbox.send(envelope.from, entries)
+      }
     }
     :entries(slot, batches) => @take_entries(envelope.from, slot, batches, now, edit outbox)
   }
@@ -307,7 +310,7 @@ fn Tower.postpone_election(edit self, now: Duration) {
 }
 
 // Missed batches are fetched from whoever passed the request on, which spares the leader's uplink.
-// For a relay that's the leader itself, so it tries the first tower on the way from there.
+// For a relay that's the leader itself, so it tries the tower just beyond the narrowest link.
 fn Tower.learn_from(
   edit self,
   asker: TowerId,
@@ -323,12 +326,18 @@ fn Tower.learn_from(
 
   var source = asker
   if not members.is_empty()
-      and @plan.routes.between(asker, @id) is [first, _, ..]
+      and @plan.routes.beyond_narrowest(asker, @id) is some(nearer)
+      and nearer != @id
       and @catch_up.should_spare_leader(@ledger.next_slot()) {
-    source = @plan.routes.lanes[first].to
+    source = nearer
   }
 
   outbox.send(source, :fetch(@ledger.next_slot()))
+}
+
+fn Tower.has_room_for(edit self, to: TowerId, bytes: Size, now: Duration) -> Bool {
+  edit term = @term else return true
+  term.dispatcher.admit(@plan, @id, to, bytes, now)
 }
 
 fn Tower.take_entries(

@@ -103,13 +103,19 @@ test "a member fetches what it missed from its relay" {
   expect tower.hear(1, :fetch(2)) == [(1, :entries(2, [batch("2"), batch("3")]))]
 }
 
-test "a relay fetches from the first tower beyond the leader, or else from the leader" {
-  links = List.filled_by(4, at => Link { first: at, second: at + 1, rate: 1_000_000, delay: 0s })
+test "a relay fetches from beyond the narrowest link, or else from the leader" {
+  links = List.filled_by(4, at => Link {
+    first: at,
+    second: at + 1,
+    rate: [9, 1, 9, 9][at] * 1_000_000,
+    delay: 0s,
+  })
+
   var network = Network(5, links, seed: 1)
   plan = Plan { capacities: [1, 1, 1, 1, 1], groups: [], routes: network.all_routes() }
   var tower = Tower(3, Frozen.of(plan))
   _ = tower.hear(0, :ask(accept(2), [4]))
-  expect tower.hear(0, :ask(accept(3), [4]), 1s).has((1, :fetch(0)))
+  expect tower.hear(0, :ask(accept(3), [4]), 1s).has((2, :fetch(0)))
   expect tower.hear(0, :ask(accept(4), [4]), 2s).has((0, :fetch(0)))
 }
 

@@ -170,9 +170,10 @@ test "whichever minority is cut off and returns, hq stays, and no change takes o
 }
 
 test "towers that catch up behind a narrow uplink don't crowd hq's requests off it" {
-  var scenario = valley(["run 70s"])
+  var scenario = valley(["run 8m"])
   scenario.links[0].rate = each(24_000, 64_000)
   cut_off(edit scenario, copy scenario.groups[2], 5s, until: 20s)
   outcome = run(scenario, each(Voting.all), seed: 1)
   expect outcome.count(note => note is :elected(_)) == 1
+  expect outcome.ledgers.all(ledger => ledger.change_count == 2500)
 }
