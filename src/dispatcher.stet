@@ -75,7 +75,8 @@ pub fn Dispatcher.next_try(
 
   // Nothing is late while it's still queued on a link, where a retry would only add to the queue.
   @forecast.begin_try()
-  trips = assignments.map(each => @forecast_trip(plan, request, each, now))
+  bytes = Message.ask(request, []).wire_bytes()
+  trips = assignments.map(each => @forecast_trip(plan, request, bytes, each, now))
   var carrying = trips.map(trip => trip.there + trip.onward).max() else 0s
   if carrying > plan.timing.election / 2 {
     carrying = @hold_stragglers(plan, request, assignments, carrying, now)
@@ -138,21 +139,25 @@ fn is_held(held_until: Map<TowerId, Duration>, tower: TowerId, now: Duration) ->
 // back.
 data Trip { there: Duration, onward: Duration = 0s, back: Duration = 0s }
 
+// `bytes` is the size of a copy that lists no members.
 fn Dispatcher.forecast_trip(
   edit self,
   plan: Plan,
   request: Request,
+  bytes: Size,
   assignment: Assignment,
   now: Duration,
 ) -> Trip {
   (me, relay, members) = (request.round().ballot.leader, assignment.relay, assignment.members)
+  if members.is_empty() {
+    return Trip { there: @forecast.send(plan.routes, me, relay, bytes, now) }
+  }
+
   there = @forecast.send(plan.routes, me, relay, Message.ask(request, members).wire_bytes(), now)
-  if members.is_empty() { return Trip { there } }
 
   // The bundle goes first, so that a relay isn't excused for filling its own way back with copies.
   bundle = Bundle { round: request.round(), voters: [relay] + members }
   back = @forecast.send(plan.routes, relay, me, Message.votes(bundle).wire_bytes(), now)
-  bytes = Message.ask(request, []).wire_bytes()
   var onward = 0s
   for member in members {
     onward = max(onward, @forecast.send(plan.routes, relay, member, bytes, now))
