@@ -57,7 +57,7 @@
 - A poller's retries and bypasses count in the report, as a candidate's do, even while it's cut off.
 - Repeats of one request put a tower's election off only for as long again as it had already waited
   for a commit. So a leader that's too slow to hear its votes is replaced, though it keeps asking.
-- A tower ignores a poller or a candidate whose ledger is behind its own, or behind a commit that it has heard of in
-  the last two election times. A leader doesn't step down for such a request. A candidate withdraws
+- A tower ignores a poller or a candidate whose ledger is behind its own, or behind a commit that it has
+  heard of in the last two election times. A leader doesn't step down for such a request. Either withdraws
   when it gets a batch that it had missed, and waits for an election timeout again.
 - A load's changes go round the subscribers sub-0 to sub-999. Changes after the end of the run are left out.

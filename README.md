@@ -3,9 +3,9 @@
 Simulates towers that replicate subscriber settings by Multi-Paxos. The leader sends each proposal
 to one relay in each group, and the relay forwards it and returns the group's votes in a bundle.
 Relays take turns in proportion to their link capacity, send partial bundles when members are slow,
-and are bypassed when they fail or answer late. A tower that loses its leader polls the others before it
-campaigns, so one that was merely cut off deposes nobody. Each scenario is run twice, with relays and with direct
-voting, and the report compares committed changes and bytes per link.
+and are bypassed when they fail or answer late. A tower that loses its leader polls the others before
+it campaigns, so one that was merely cut off deposes nobody. Each scenario is run twice, with relays
+and with direct voting, and the report compares committed changes and bytes per link.
 
     stet build
     tmp/main scenarios/valley.txt
@@ -76,6 +76,9 @@ its turns back when its vote as a member arrives in time.
 - **A leader doesn't wait for a link that a majority can do without,** once a request would take over half
   of `election` to carry. Otherwise one hopeless link could keep it from bypassing a failed relay. Its
   retries then leave out the towers beyond that link, until it has had time to carry its share.
+- **A returning tower can still unseat the leader in two ways.** It may have been cut off in mid-campaign,
+  after a majority really had lost the leader (see NOTES.md). Or the batches that it missed may delay the
+  leader's requests too long. `election` has to leave room for a round and one fetch of eight batches.
 
 ## What's proved, and what's tested
 
@@ -133,13 +136,12 @@ These are only tested as well:
   of followers crash, or turn slow by 1s to 20s. With slow ones, commits keep at least 80% of the pace
   that they have when the same towers crash.
 - **A minority that's cut off and returns doesn't unseat the leader,** and catches up. The tests draw such
-  cuts on those networks. In valley.txt, with relays, no change then takes over 1s. NOTES.md has one case
-  in which a tower that's cut off in mid-campaign still does unseat it. Towers that catch up share the links
-  with the leader's requests, so `election` has to leave room for a round and eight batches.
+  cuts on those networks. In valley.txt, with relays, no change then takes over 1s.
+  "Limits" has the exceptions.
 - **Slow relays cost little more than dead ones.** In valley.txt, with any two hubs slow by up to 10s, at
   least 2,400 changes commit.
 - **No retry comes before each link has had time to carry its share of the request.** The tests draw
-  those networks with narrow links anywhere, where a round fits in the election timeout.
+  those networks with narrow links anywhere, no faults, and rounds that fit in half the election timeout.
 - That relays lose no votes, how they rotate and are bypassed, that messages take the quickest route,
   and the reading of scenarios.
 
@@ -147,6 +149,7 @@ These are only tested as well:
 
 src/tower.stet has the rules that each node follows, and is the place to start. Its roles are in
 acceptor, relay, poll, leader and ledger, and tally decides what a majority is. rotation and dispatcher
-choose relays, and forecast says how long the links will take. cluster holds the towers and their messages, and simulation drives it over network,
-taking events from agenda. history holds the argument for agreement, and journal the one for order.
-Those two and src/proofs/ are never run. src/layouts.tests draws networks and faults for the tests.
+choose relays, and forecast says how long the links will take. cluster holds the towers and their
+messages, and simulation drives it over network, taking events from agenda. history holds the argument
+for agreement, and journal the one for order. Those two and src/proofs/ are never run.
+src/layouts.tests draws networks and faults for the tests, and src/valley.tests varies valley.txt.
