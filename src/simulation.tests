@@ -257,7 +257,7 @@ fn with_narrow_links(layout: Layout, seed: Int) -> Scenario {
   var rng = random.new(seed)
   var scenario = layout.scenario([rng.between(8, 64) * 1000, 20_000_000], edit rng)
   scenario.loads.push(Load { start: 1s, count: 1000, interval: 1ms })
-  scenario.timing.election = 1m  // A round has to fit in this.
+  scenario.timing.election = 1h  // No link falls half of this behind, so each is waited for.
   scenario
 }
 
@@ -325,6 +325,17 @@ test "a retry for votes or a request that other traffic holds up still waits for
   (tower_count, grouping, seed) = each((8, Grouping.overlapping, 1), (9, Grouping.one_group, 21))
   layout = Layout { tower_count, shape: :ring, grouping }
   expect_no_early_retries(with_narrow_links(layout, seed), :relayed)
+}
+
+// The link to towers 1 and 2 falls 30s behind, and then holds up a relay that's needed.
+test "a link that's far behind is waited for, unless that would take half the election time" {
+  layout = Layout { tower_count: 8, shape: :tree, grouping: :overlapping }
+  var scenario = with_narrow_links(layout, seed: 20_000_000)
+  expect_no_early_retries(scenario, :relayed)
+  scenario.timing.election = 1m
+  outcome = run(scenario, :relayed, seed: 1)
+  expect outcome.commit_times.any(time => 11.5s < time < 13s)
+  expect outcome.sightings.count(each => each.note is :elected(_)) == 1
 }
 
 test "a link is given time for a relay's copies, and for earlier requests that it still holds" {
