@@ -104,11 +104,7 @@ fn Arena.behave(edit self, up: [TowerId]) {
   }
 }
 
-test "whatever the network does, ledgers agree, and any bare majority recovers" (
-  tower_count: TowerCount,
-  seed: Int,
-) {
-  set_time_limit(120s)
+fn expect_recovery(tower_count: TowerCount, seed: Int) {
   var arena = Arena(tower_count, seed)
   for _ in 0..1000 { arena.misbehave() }
 
@@ -121,6 +117,16 @@ test "whatever the network does, ledgers agree, and any bare majority recovers" 
     arena.behave(up)
   }
 }
+
+test "whatever the network does, ledgers agree, and any bare majority recovers" (
+  tower_count: TowerCount,
+  seed: Int,
+) {
+  set_time_limit(120s)
+  expect_recovery(tower_count, seed)
+}
+
+test "two towers that are behind, and relay for each other, catch up" { expect_recovery(6, -15) }
 
 test "half of the towers commit nothing" (seed: Int) {
   var arena = Arena(4, seed)
