@@ -45,7 +45,8 @@
 - One batch is in flight at a time, and a heartbeat is an empty batch. Followers learn of a commit
   from the next proposal, so a run that ends while it's busy shows most towers a batch behind.
 - A tower fetches batches that it missed from whoever last passed it a request. A relay first tries the
-  tower just beyond the narrowest link from the leader, and turns to the leader if that brings nothing.
+  tower just beyond the narrowest link from the leader, and then the leader. So does any tower, after
+  each three fetches that bring nothing.
 - On a route that has over an eighth of the election time queued, a leader answers one fetch at a time, and
   ignores the rest.
 - Each tower waits a tenth of the election time longer than the one listed before it. A tower's wait

@@ -59,12 +59,20 @@ pub fn ElectionTimer.hears_leader(self, timing: Timing, now: Duration) -> Bool {
 // A tower that has campaigned waits longer next time, in case the network is merely slow.
 pub fn ElectionTimer.back_off(edit self) { @patience = min(@patience * 2, max_patience) }
 
+const tries_before_upstream = 3
+
+// Whom to ask for missed batches. `upstream` is a tower between this one and the leader.
+pub type Source = asker | upstream | leader
+
+// The fetches from one slot on, none of which has brought anything yet.
+data FetchTries { slot: Slot = 0, of_askers: Int = 0, has_tried_upstream: Bool = false }
+
 // `target` is the first slot that isn't known to be committed anywhere.
 pub type CatchUp {
   pub readonly target: Slot = 0,
   raised_at: Duration = 0s,
   fetch_at: Duration? = none,
-  spared_leader_at: Slot? = none,
+  tries: FetchTries = FetchTries {},
 }
 
 pub fn CatchUp.new() -> CatchUp { CatchUp {} }
@@ -89,9 +97,17 @@ pub fn CatchUp.should_fetch(
   is_due
 }
 
-// A relay first fetches from another tower, and from the leader only if that brought nothing.
-pub fn CatchUp.should_spare_leader(edit self, next_slot: Slot) -> Bool {
-  replace(edit @spared_leader_at, next_slot) != next_slot
+// A member fetches from its relay, which spares the leader's uplink. But its relays may all be as
+// far behind as it is, so after a few fruitless tries it looks upstream, as a relay does.
+pub fn CatchUp.choose_source(edit self, next_slot: Slot, is_relay: Bool) -> Source {
+  if next_slot != @tries.slot { @tries = FetchTries { slot: next_slot } }
+  if not is_relay and @tries.of_askers < tries_before_upstream {
+    @tries.of_askers += 1
+    return :asker
+  }
+
+  @tries.of_askers = 0
+  if replace(edit @tries.has_tried_upstream, true) { :leader } else { :upstream }
 }
 
 // Whether a leader has lately got beyond `slot`, even if this tower lacks the batches. That has to

@@ -309,8 +309,6 @@ fn Tower.postpone_election(edit self, now: Duration) {
   @election.reset(@plan.timing, @ledger.next_slot(), now)
 }
 
-// Missed batches are fetched from whoever passed the request on, which spares the leader's uplink.
-// For a relay that's the leader itself, so it tries the tower just beyond the narrowest link.
 fn Tower.learn_from(
   edit self,
   asker: TowerId,
@@ -320,16 +318,15 @@ fn Tower.learn_from(
   edit outbox: Outbox,
 ) {
   if request is :accept(proposal) { @ledger.learn_from_votes(@acceptor, proposal) }
-  if not @catch_up.should_fetch(@plan.timing, @ledger.next_slot(), request.round().slot, now) {
-    return
-  }
+  round = request.round()
+  if not @catch_up.should_fetch(@plan.timing, @ledger.next_slot(), round.slot, now) { return }
 
-  var source = asker
-  if not members.is_empty()
-      and @plan.routes.beyond_narrowest(asker, @id) is some(nearer)
-      and nearer != @id
-      and @catch_up.should_spare_leader(@ledger.next_slot()) {
-    source = nearer
+  leader = round.ballot.leader
+  source = match @catch_up.choose_source(@ledger.next_slot(), is_relay: not members.is_empty()) {
+    :asker => asker
+    :upstream if @plan.routes.beyond_narrowest(leader, @id) is some(nearer) and nearer != @id =>
+      nearer
+    :upstream | :leader => leader
   }
 
   outbox.send(source, :fetch(@ledger.next_slot()))
