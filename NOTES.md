@@ -1,13 +1,12 @@
 # Notes
 
 ## Open questions
-- Rules 3 and 8 clash in one narrow case. A tower wins a poll while the leader really is lost, and is cut
-  off in mid-campaign. The old leader then gets its majority back before anyone else is elected. When the
-  tower returns, its rejection deposes that leader. Here rule 3 wins. Is that right?
+None.
 
 ## Rules that must always hold
 1. A tower's vote counts once, even when it arrives through several relays.
-2. Nothing commits without a majority of all towers, however they're grouped and however many are down.
+2. Nothing commits without a majority of all towers, however they're grouped, and however many are down
+   or an outage takes.
 3. A relay never hides a rejection that carries a higher ballot number, and a leader that hears one
    stops leading.
 4. No two towers ever disagree about a committed change, and none takes one back.
@@ -16,7 +15,12 @@
    Nor does a slow leader, though they may go at its pace.
 7. No link is reported to carry more than its capacity allows.
 8. A minority of followers that's cut off, and later returns, never unseats a leader that a majority still
-   hears promptly.
+   hears promptly. But a rejection (rule 3) wins over this rule. A tower may win a poll while the leader
+   really is lost, and be cut off in mid-campaign. If the old leader then gets its majority back, that
+   tower's rejection deposes it when the tower returns.
+9. Every figure for a trial or an outage is what an ordinary run of that altered scenario gives, with the
+   same seed.
+10. No change is late at a reported capacity, and a change that never commits is never counted as on time.
 
 ## Other rules that a user would notice
 - Changes reach the leader at no cost, so the bytes that are reported are those of replication alone.
@@ -62,3 +66,12 @@
   heard of in the last two election times. A leader doesn't step down for such a request. Either withdraws
   when it gets a batch that it had missed, and waits for an election timeout again.
 - A load's changes go round the subscribers sub-0 to sub-999. Changes after the end of the run are left out.
+- A change that's left out has no deadline, so it's neither late nor a mistake. One that commits exactly at
+  its deadline is on time, and a run may end exactly at a deadline.
+- `--capacity` doubles the rate from 1 until a trial fails, and then halves the gap. If several rates pass
+  while the next fails, it reports the one that this finds.
+- A trial's interval is always shown in microseconds, and its link's share is of the whole run, as in the
+  link table.
+- `together` counts faults at the run's last moment, and none after it. Slow towers and lossy links count
+  as working.
+- Every outage gets a row, even if the scenario has already taken that tower or link.
