@@ -77,8 +77,9 @@ its turns back when its vote as a member arrives in time.
   of `election` to carry. Otherwise one hopeless link could keep it from bypassing a failed relay. Its
   retries then leave out the towers beyond that link, until it has had time to carry its share.
 - **A returning tower can still unseat the leader in two ways.** It may have been cut off in mid-campaign,
-  after a majority really had lost the leader (see NOTES.md). Or the batches that it missed may delay the
-  leader's requests too long. `election` has to leave room for a round and one fetch of eight batches.
+  after a majority really had lost the leader, and a leader always heeds its rejection. Or the batches
+  that it missed may delay the leader's requests too long. `election` has to leave room for a round and
+  one fetch of eight batches.
 
 ## What's proved, and what's tested
 

@@ -153,6 +153,37 @@ test "a member's higher ballot reaches the leader through a relay" {
   expect outcome.towers_with_every_change() == 9
 }
 
+// Tower a wins its poll while hq is away, and is cut off before any other tower hears its campaign.
+test "a tower that was cut off in mid-campaign deposes the leader that has since recovered" {
+  voting = each(Voting.all)
+  var scenario = scenarios.parse("""
+    towers hq a b c d
+    link hq b 1Mbit 10ms
+    link a b 1Mbit 10ms
+    link b c 1Mbit 10ms
+    link b d 1Mbit 10ms
+    group b a c d
+    at 0s load 20 every 1s
+    at 1500ms cut hq b
+    """)
+  campaign = run(scenario, voting, seed: 1).sightings
+      .first_where(each => each.tower == 1 and each.note is :campaigned(_))
+    else panic("a won no poll")
+  :campaigned(higher) = campaign.note else panic("it was found by its note")
+  scenario.faults.push((campaign.time + 1ms, :mend(0)))
+  cut_off(edit scenario, [1], campaign.time + 1ms, until: 15s)
+
+  // Until a returns, hq has a majority that hears it promptly.
+  outcome = run(scenario, voting, seed: 1)
+  expect outcome.sightings.count(each => each.time < 15s and each.note is :elected(_)) == 1
+  expect 14s < outcome.commit_times[14] < 14.5s
+
+  deposed = outcome.sightings.first_where(each => each.tower == 0 and each.note is :stepped_down(_))
+    else panic("hq kept its place")
+  expect deposed.note == :stepped_down(higher) and 15s < deposed.time < 15.5s
+  expect outcome.towers_with_every_change() == 5
+}
+
 test "a majority that needs a tower slower than the election timeout still commits" {
   text = "towers a b c d e\nlink a b 1Mbit 1ms\nlink b c 1Mbit 1ms\ngroup b c\nat 0s slow c 10s"
   outcome = run(scenarios.parse("{text}\nat 0s change ann fast\nrun 5m"), each(Voting.all), seed: 1)
