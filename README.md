@@ -58,6 +58,12 @@ These lines set the rest, and are shown with their defaults.
 | `heartbeat 500ms` | How long a leader stays idle. |
 | `election 4s` | How long towers wait for a quiet leader. Raise it if a round can take longer than this. |
 
+## Checking against a deadline
+
+The line `deadline 1s` gives each change that long to commit, from when it's made, and the summary then
+counts the `changes late`. One that never commits is late. The run has to last until the deadline of
+each change in it. Late changes don't alter the exit code.
+
 ## Slow relays
 
 **A relay is slow if its answer takes more than 1.25 times `relay-wait`, on top of the time that the links

@@ -339,3 +339,66 @@ test "a narrow link beside a fast one brings no retries" with scenarios {
 
     """)
 }
+
+test "a change is late by its exact time, or if it never commits" with scenarios {
+  input = """
+    towers hq a b c
+    link hq a 256kbit 8ms
+    link a b 10Mbit 2ms
+    link a c 10Mbit 2ms
+    group a b c
+    run 4s
+    at 1s change ann 50Mbit
+    at 2s change annabel 20Mbit
+    at 2500ms crash a
+    at 2500ms crash b
+    at 3s change bob 10Mbit
+    deadline 1s
+    deadline 26134us
+    """
+  expect_report("--changes", input, """
+    4 towers, majority 3, 3 changes in 4s
+
+                               relayed  direct
+    changes committed                2       2
+    towers that have them all        1       2
+    median time to commit       0.024s  0.026s
+    longest time to commit      0.032s  0.026s
+    changes late                     2       2
+    bytes on hq's links            704   2,048
+    bytes on all links           2,393   3,416
+    elections won                    1       1
+    last leader                     hq      hq
+    retries                          1       1
+    partial bundles                  0       0
+    relays bypassed                  1       0
+    repeated votes ignored           0       0
+    rejections relayed               0       0
+
+    link    capacity  relayed bytes  busy  direct bytes  busy
+    hq > a   256kbit            399  0.3%         1,104  0.9%
+    a > hq   256kbit            305  0.2%           944  0.7%
+    a > b     10Mbit            456  0.0%           385  0.0%
+    b > a     10Mbit            399  0.0%           295  0.0%
+    a > c     10Mbit            403  0.0%           334  0.0%
+    c > a     10Mbit            431  0.0%           354  0.0%
+
+    subscriber  setting    made  relayed  direct
+    ann         50Mbit   1.000s   1.032s  1.026s
+    annabel     20Mbit   2.000s   2.024s  2.026s
+    bob         10Mbit   3.000s        -       -
+
+    """)
+}
+
+fn expect_mistake(options: Str, input: Str, problem: Str) {
+  with_tool(() => {
+    expect run_command(options, input: input)
+      == CommandResult { exit_code: 1, stderr: "relay-towers: {problem}\n" }
+  })
+}
+
+test "a run has to reach each change's deadline" with scenarios {
+  input = "towers hq\nrun 3s\ndeadline 1s\nat 2001ms change ann 50Mbit\n"
+  expect_mistake("", input, "the run ends before the deadline of the change at 2.001s")
+}

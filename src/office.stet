@@ -7,6 +7,12 @@ pub data Order { time: Duration, change: Change }
 // A stream of made-up changes.
 pub data Load { start: Duration, count: Size, interval: Duration }
 
+// When the load makes its last change, of those up to `end`.
+pub fn Load.last_time_by(self, end: Duration) -> Duration? {
+  if @count == 0 or @start > end { return none }
+  @start + @interval * min(@count - 1, (end - @start) / @interval)
+}
+
 // A load's changes go round this many subscribers.
 const load_subscribers = 1000
 

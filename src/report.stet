@@ -1,5 +1,6 @@
 // Sets a run with relays beside a run with direct voting.
 import unicode { format_table }
+import ./lateness { count_late }
 import ./messages { Ballot }
 import ./outbox { Note }
 import ./scenario { Scenario }
@@ -12,12 +13,18 @@ pub fn Comparison.summary(self) -> Text {
   towers = @scenario.names.size
   heading = "{towers.with_noun("tower", "towers")}, majority {towers / 2 + 1}, "
     + "{@relayed.orders.size.with_noun("change", "changes")} in {@scenario.length}"
-  rows = [
+  var rows: List<List<Text>> = [
     ["", "relayed", "direct"],
     @row("changes committed", run => run.commit_times.size.with_commas()),
     @row("towers that have them all", run => towers_up_to_date(run).with_commas()),
     @row("median time to commit", run => time_to_commit(run, percentile: 50)),
     @row("longest time to commit", run => time_to_commit(run, percentile: 100)),
+  ]
+  if @scenario.deadline is some(deadline) {
+    rows.push(@row("changes late", run => count_late(run, deadline).with_commas()))
+  }
+
+  rows.extend([
     @row("bytes on {@scenario.name(0)}'s links", run => leader_bytes(run).with_commas()),
     @row("bytes on all links", run => run.lanes.sum(lane => lane.bytes).with_commas()),
     @row("elections won", run => count_notes(run, note => note is :elected(_))),
@@ -27,7 +34,7 @@ pub fn Comparison.summary(self) -> Text {
     @row("relays bypassed", run => count_notes(run, note => note is :bypassed(_))),
     @row("repeated votes ignored", run => repeated_votes(run).with_commas()),
     @row("rejections relayed", run => count_notes(run, note => note is :relayed_rejection(_))),
-  ]
+  ])
   "{heading}\n\n{format_table(rows, [:left, :right, :right])}"
 }
 

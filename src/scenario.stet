@@ -20,6 +20,7 @@ pub data Scenario {
   loads: List<Load> = [],
   faults: List<(Span, Fault)> = [],
   length: Span = 30s,
+  deadline: Span? = none,  // How long a change has to commit, from when it's made.
   batch_size: Size = 16,
   timing: Timing = Timing {},
 }
@@ -37,7 +38,19 @@ pub fn parse(text: Str) -> Scenario {
   }
 
   if scenario.names.is_empty() { fail mistake("there are no towers") }
+  if scenario.deadline is some(deadline)
+      and scenario.last_change_time() is some(time)
+      and time + deadline > scenario.length {
+    fail mistake("the run ends before the deadline of the change at {time}")
+  }
+
   scenario
+}
+
+// This doesn't ask the office, since a load that overruns may be too large to list.
+fn Scenario.last_change_time(self) -> Duration? {
+  listed = @orders.map(order => order.time).filter(time => time <= @length)
+  (listed + @loads.filter_map(load => load.last_time_by(@length))).max()
 }
 
 pub fn Scenario.name(self, tower: TowerId) -> Str { @names.key_at(tower) }
@@ -71,6 +84,7 @@ fn Scenario.read_line(edit self, words: [Str]) {
       @add_link(first, second, rate, delay, loss)
     ["at", time, _, ..] => @read_event(duration(time), words[2..])
     ["run", time] => @length = positive_duration(time)
+    ["deadline", time] => @deadline = positive_duration(time)
     ["batch", size] => @batch_size = count(size)
     ["relay-wait", time] => @timing.relay_wait = positive_duration(time)
     ["retry", time] => @timing.retry = positive_duration(time)
@@ -101,7 +115,7 @@ table form_of(keyword: Str) -> Str? {
   "group"              => "group TOWER..."
   "link"               => "link TOWER TOWER RATE DELAY [loss PERCENT]"
   "at"                 => "at TIME EVENT"
-  "run" or "relay-wait" or "retry" or "heartbeat" or "election" => "one time after it, on a line of its own"
+  "run" or "deadline" or "relay-wait" or "retry" or "heartbeat" or "election" => "one time after it, on a line of its own"
   "batch"              => "batch COUNT"
   "change"             => "at TIME change SUBSCRIBER SETTING"
   "load"               => "at TIME load COUNT every TIME"

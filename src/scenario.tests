@@ -7,6 +7,8 @@ const sample = """
   group a b
 
   run 1m
+  deadline 1h
+  deadline 5s
   batch 4
   relay-wait 1ms
   retry 2ms
@@ -33,6 +35,7 @@ test "every kind of line is read" {
     loads: [Load { start: 2s, count: 100, interval: 10ms }],
     faults: [(3s, :crash(1)), (4s, :restart(1)), (5s, :slow(2, 1s)), (6s, :cut(1)), (7s, :mend(0))],
     length: 1m,
+    deadline: 5s,
     batch_size: 4,
     timing: Timing { relay_wait: 1ms, retry: 2ms, heartbeat: 3ms, election: 4ms },
   }
@@ -67,7 +70,47 @@ test problem_in {
   "at 1s explode a"             => "explode isn't a known word"
   "crash a"                     => "crash needs: at TIME crash|restart TOWER"
   "retry 0s"                    => "this time has to be at least 1us"
+  "deadline 0s"                 => "this time has to be at least 1us"
+  "deadline"                    => "deadline needs: one time after it, on a line of its own"
   "batch 0"                     => "0 isn't a count from 1 to 2^56"
 }
 
 expect parse("# nothing") fails Mistake { line_number: none, .. }
+
+fn has_time_for(event: Str) -> Bool {
+  _ = parse("towers hq\ndeadline 1s\n{event}\nrun 3s") catch _ { return false }
+  true
+}
+
+test has_time_for {
+  "at 2s change ann fast"                  => true
+  "at 2000001us change ann fast"           => false
+  "at 3s change ann fast"                  => false
+  "at 3000001us change ann fast"           => true
+  "at 0s load 3 every 1s"                  => true
+  "at 0s load 4 every 1s"                  => false
+  "at 0s load 9 every 2s"                  => true
+  "at 0s load 72057594037927936 every 1us" => false
+  "at 0s load 72057594037927936 every 9h"  => true
+}
+
+type Few = Int where 1 <= it <= 9
+
+test "the last change is the last that the office makes" (
+  listed: List<Few>,
+  streams: List<(Few, Few, Few)>,
+  end: Few,
+) {
+  change = Change { subscriber: "ann", setting: "fast" }
+  scenario = Scenario {
+    orders: listed.map(second => Order { time: second * 1s, change }),
+    loads: streams.map(((start, count, gap)) => Load {
+      start: start * 1s,
+      count,
+      interval: gap * 1s,
+    }),
+    length: end * 1s,
+  }
+
+  expect scenario.last_change_time() == scenario.office().orders.last()?.time
+}

@@ -1,0 +1,28 @@
+// Judges a run's changes against a deadline.
+import ./simulation { Outcome }
+
+pub fn count_late(run: Outcome, deadline: Duration) -> Int {
+  claim result == range_list(0, run.orders.size).count(at => not is_on_time(run, at, deadline))
+
+  // A change that never commits is never counted as on time.
+  claim result >= run.orders.size - run.commit_times.size
+  claim (result == 0) == are_all_on_time(run, deadline)
+
+  var late = 0
+  for at, order in run.orders {
+    committed = run.commit_times.get(at)
+    if committed is not some(time) or time - order.time > deadline { late += 1 }
+  }
+
+  late
+}
+
+spec fn is_on_time(run: Outcome, at: Int, deadline: Duration) -> Bool {
+  run.orders.get(at) is some(order)
+    and run.commit_times.get(at) is some(committed)
+    and committed - order.time <= deadline
+}
+
+pub spec fn are_all_on_time(run: Outcome, deadline: Duration) -> Bool {
+  every at in 0..run.orders.size { is_on_time(run, at, deadline) }
+}
