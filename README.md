@@ -64,6 +64,17 @@ The line `deadline 1s` gives each change that long to commit, from when it's mad
 counts the `changes late`. One that never commits is late. The run has to last until the deadline of
 each change in it. Late changes don't alter the exit code.
 
+**`--capacity`** finds how many changes a second each kind of voting can carry with none late. The scenario
+needs a deadline, exactly one `load`, and a run that lasts a deadline past the load's span, which is its
+count times its interval. Each trial fills that span at a whole rate from 1 to 10,000, and keeps the faults,
+the other changes and the seed. The table has a rate that passes while the next fails, `0` if rate 1 fails,
+or `10,000+`. Beside it are that trial's load, which you can put in the scenario to rerun it, and its
+busiest link. For valley.txt with `deadline 1s`:
+
+    voting   changes per second  trial                    busiest link   busy
+    relayed                 292  load 7302 every 3424us   hq > north    49.5%
+    direct                   86  load 2151 every 11627us  hq > north    86.4%
+
 ## Slow relays
 
 **A relay is slow if its answer takes more than 1.25 times `relay-wait`, on top of the time that the links
@@ -86,6 +97,10 @@ its turns back when its vote as a member arrives in time.
   after a majority really had lost the leader, and a leader always heeds its rejection. Or the batches
   that it missed may delay the leader's requests too long. `election` has to leave room for a round and
   one fetch of eight batches.
+- **Rates below a reported capacity may still fail.** The search tries only some of them. Under loss or
+  faults, whether a change is late depends on just when it's made, and on the seed.
+- **A short span flatters the capacity.** A backlog may clear within the deadline after a short load, and
+  grow without end under a long one at the same rate. Make the span many times the deadline.
 
 ## What's proved, and what's tested
 

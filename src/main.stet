@@ -4,6 +4,7 @@
 import cli
 import io
 import system
+import ./capacity
 import ./report { Comparison }
 import ./scenario
 import ./simulation
@@ -12,6 +13,7 @@ import ./simulation
 data Options {
   file: cli.File?,
   seed: Int = 1,   // choose which messages the lossy links lose
+  capacity: Bool,  // find how many changes a second meet the deadline
   changes: Bool,   // list each change, and when it committed
   settings: Bool,  // list each subscriber's final setting
   events: Bool,    // list elections, partial bundles, bypasses and rejections
@@ -21,6 +23,7 @@ Options is cli.Cli { file as "SCENARIO" }
 
 fn compare(text: Str, options: Options) -> Text {
   given = scenario.parse(text)
+  search = if options.capacity { capacity.Search(given) } else { none }
   comparison = Comparison {
     scenario: given,
     relayed: simulation.run(given, :relayed, options.seed),
@@ -28,6 +31,10 @@ fn compare(text: Str, options: Options) -> Text {
   }
 
   var sections: List<Text> = [comparison.summary(), comparison.links()]
+  if search is some(trials) {
+    sections.push(report.capacities(given, voting => trials.run(voting, options.seed)))
+  }
+
   if options.changes { sections.push(comparison.changes()) }
   if options.settings { sections.push(comparison.settings()) }
   if options.events { sections.push(comparison.events()) }

@@ -1,5 +1,6 @@
 // These tests run the real main on a simulated machine.
 import server/scenarios { CommandResult, run_command }
+import ./simulation { Voting }
 
 const storm: [u8] = embed "../scenarios/storm.txt"
 
@@ -64,7 +65,7 @@ test "the whole report" with scenarios {
 
 test "the storm shows each thing that a relay does, and the seed decides the run" {
   text = storm.utf8() else panic("the sample is text")
-  options = Options { file: none, changes: true, settings: true, events: true }
+  options = Options { file: none, capacity: false, changes: true, settings: true, events: true }
   output = compare(text, options)
   for event in [
     "sends a partial",
@@ -401,4 +402,161 @@ fn expect_mistake(options: Str, input: Str, problem: Str) {
 test "a run has to reach each change's deadline" with scenarios {
   input = "towers hq\nrun 3s\ndeadline 1s\nat 2001ms change ann 50Mbit\n"
   expect_mistake("", input, "the run ends before the deadline of the change at 2.001s")
+}
+
+test "relays carry more changes a second over a narrow uplink" with scenarios {
+  input = """
+    towers hq a b c d e
+    link hq a 64kbit 8ms
+    link a b 10Mbit 1ms
+    link a c 10Mbit 1ms
+    link a d 10Mbit 1ms
+    link a e 10Mbit 1ms
+    group a b c d e
+    run 7s
+    deadline 1s
+    at 1s load 50 every 100ms
+    """
+  expect_report("--capacity", input, """
+    6 towers, majority 4, 50 changes in 7s
+
+                               relayed  direct
+    changes committed               50      50
+    towers that have them all        6       6
+    median time to commit       0.036s  0.053s
+    longest time to commit      0.040s  0.053s
+    changes late                     0       0
+    bytes on hq's links          7,338  34,290
+    bytes on all links          49,394  61,722
+    elections won                    1       1
+    last leader                     hq      hq
+    retries                          0       0
+    partial bundles                  0       0
+    relays bypassed                  0       0
+    repeated votes ignored           0       0
+    rejections relayed               0       0
+
+    link    capacity  relayed bytes  busy  direct bytes   busy
+    hq > a    64kbit          3,971  7.1%        18,515  33.1%
+    a > hq    64kbit          3,367  6.0%        15,775  28.2%
+    a > b     10Mbit          5,451  0.1%         3,703   0.0%
+    b > a     10Mbit          5,159  0.1%         3,155   0.0%
+    a > c     10Mbit          5,451  0.1%         3,703   0.0%
+    c > a     10Mbit          5,231  0.1%         3,155   0.0%
+    a > d     10Mbit          5,451  0.1%         3,703   0.0%
+    d > a     10Mbit          5,159  0.1%         3,155   0.0%
+    a > e     10Mbit          5,207  0.1%         3,703   0.0%
+    e > a     10Mbit          4,947  0.1%         3,155   0.0%
+
+    voting   changes per second  trial                   busiest link   busy
+    relayed                 266  load 1331 every 3759us  hq > a        49.8%
+    direct                   91  load 456 every 10989us  hq > a        84.7%
+
+    """)
+}
+
+test "the capacity is 0 if one change a second is late" with scenarios {
+  input = """
+    towers hq a b
+    link hq a 1Mbit 2ms
+    link hq b 1Mbit 2ms
+    group a b
+    run 3s
+    deadline 50ms
+    at 0s crash b
+    at 1s load 10 every 100ms
+    """
+  expect_report("--capacity", input, """
+    3 towers, majority 2, 10 changes in 3s
+
+                               relayed  direct
+    changes committed               10      10
+    towers that have them all        2       2
+    median time to commit       0.143s  0.005s
+    longest time to commit      0.323s  0.005s
+    changes late                    10       0
+    bytes on hq's links          2,881   2,598
+    bytes on all links           2,881   2,598
+    elections won                    1       1
+    last leader                     hq      hq
+    retries                          1       0
+    partial bundles                 11       0
+    relays bypassed                  1       0
+    repeated votes ignored           0       0
+    rejections relayed               0       0
+
+    link    capacity  relayed bytes  busy  direct bytes  busy
+    hq > a     1Mbit            734  0.2%           886  0.2%
+    a > hq     1Mbit          1,372  0.4%           826  0.2%
+    hq > b     1Mbit            775  0.2%           886  0.2%
+    b > hq     1Mbit              0  0.0%             0  0.0%
+
+    voting   changes per second  trial                  busiest link   busy
+    relayed                   0  -                      -                 -
+    direct                2,314  load 2315 every 432us  hq > a        13.0%
+
+    """)
+}
+
+test "a search for capacity needs a deadline, one load and time to finish it" with scenarios {
+  expect_mistake(
+    "--capacity",
+    "towers hq\nat 1s load 2 every 1s",
+    "--capacity needs a deadline line",
+  )
+  expect_mistake(
+    "--capacity",
+    "towers hq\nrun 9s\ndeadline 1s\nat 1s load 2 every 1s\nat 4s load 2 every 1s\n",
+    "--capacity needs exactly one load",
+  )
+  expect_mistake(
+    "--capacity",
+    "towers hq\nrun 3s\ndeadline 1s\nat 1s load 2 every 1s\n",
+    "--capacity needs the run to last a deadline past the end of the load's span",
+  )
+}
+
+const lossy = """
+  towers hq a b c
+  link hq a 32kbit 8ms loss 3%
+  link b a 1Mbit 2ms
+  link a c 24kbit 2ms loss 5%
+  link b c 16kbit 2ms
+  group a b c
+  run 9s
+  election 1500ms
+  deadline 1s
+  at 1500ms change ann fast
+  """
+
+fn plainly(seed: Int) -> Options {
+  Options { file: none, seed, capacity: false, changes: false, settings: false, events: false }
+}
+
+// The cells that follow `label` in a report's row.
+fn cells(output: Str, label: Str) -> List<Text> {
+  row = output.lines().first_where(line => line.starts_with("{label}  "))
+    else panic("there's no row for {label}")
+  row[label.size..].split_text("  ").map(cell => "{cell.trim()}").filter(cell => cell != "")
+}
+
+test "a capacity is what ordinary runs of its trial and of the next one give" (
+  voting: Voting,
+  seed: Int,
+) {
+  set_time_limit(120s)
+  others = "{lossy}\nat 2s slow b 50ms"
+  output =
+    compare("{others}\nat 1s load 6 every 500ms", Options { ..plainly(seed), capacity: true })
+  row = cells(output, voting.name)
+  rate = row[0].to_int() else panic("this network is far from the top rate")
+  for tried in max(rate, 1)..=rate + 1 {
+    micros = 1_000_000 / tried
+    load = "load {3_000_000.ceil_div(micros)} every {micros}us"
+    ordinary = compare("{others}\nat 1s {load}", plainly(seed))
+    expect (cells(ordinary, "changes late")[Int(voting)] == "0") == (tried == rate)
+    if tried == rate {
+      expect row[1] == load and row[3] == cells(ordinary, row[2])[2 + 2 * Int(voting)]
+    }
+  }
 }

@@ -1,10 +1,12 @@
 // Sets a run with relays beside a run with direct voting.
 import unicode { format_table }
+import ./capacity { Trial, top_rate }
 import ./lateness { count_late }
 import ./messages { Ballot }
+import ./network { Lane, Link }
 import ./outbox { Note }
 import ./scenario { Scenario }
-import ./simulation { Outcome }
+import ./simulation { Outcome, Voting }
 import ./units
 
 pub data Comparison { scenario: Scenario, relayed: Outcome, direct: Outcome }
@@ -76,20 +78,57 @@ pub fn Comparison.links(self) -> Text {
     ["link", "capacity", "relayed bytes", "busy", "direct bytes", "busy"],
   ]
   for at, lane in @relayed.lanes {
-    rate = @scenario.links[lane.link].rate
-    capacity_bytes = F64(rate) / 8 * @scenario.length.float_seconds()
-    var row: List<Text> = [
-      "{@scenario.name(lane.from)} > {@scenario.name(lane.to)}",
-      units.format_rate(rate),
-    ]
-    for bytes in [lane.bytes, @direct.lanes[at].bytes] {
-      row.extend([bytes.with_commas(), "{(100 * F64(bytes) / capacity_bytes).to_fixed(1)}%"])
+    rate = units.format_rate(@scenario.links[lane.link].rate)
+    var row: List<Text> = [lane_name(@scenario, lane), rate]
+    for each in [lane, @direct.lanes[at]] {
+      row.extend([each.bytes.with_commas(), busy_percent(@scenario, each)])
     }
 
     rows.push(row)
   }
 
   format_table(rows, [:left, :right, :right, :right, :right, :right])
+}
+
+fn lane_name(scenario: Scenario, lane: Lane) -> Text {
+  "{scenario.name(lane.from)} > {scenario.name(lane.to)}"
+}
+
+fn busy_percent(scenario: Scenario, lane: Lane) -> Text {
+  capacity_bytes = F64(scenario.links[lane.link].rate) / 8 * scenario.length.float_seconds()
+  "{(100 * F64(lane.bytes) / capacity_bytes).to_fixed(1)}%"
+}
+
+// A row for each kind of voting. `find` returns none if even the lowest rate fails.
+pub fn capacities(scenario: Scenario, find: fn(Voting) -> Trial?) -> Text {
+  var rows: List<List<Text>> = [["voting", "changes per second", "trial", "busiest link", "busy"]]
+  for voting in Voting.all {
+    var row: List<Text> = [voting.name, "0", "-", "-", "-"]
+    if find(voting) is some(trial) {
+      row[1] = trial.rate.with_commas() + if trial.rate == top_rate { "+" } else { "" }
+      row[2] = "load {trial.load.count} every {trial.load.interval.micros()}us"
+      if busiest(trial.lanes, scenario.links) is some(lane) {
+        (row[3], row[4]) = (lane_name(scenario, lane), busy_percent(scenario, lane))
+      }
+    }
+
+    rows.push(row)
+  }
+
+  format_table(rows, [:left, :right, :left, :left, :right])
+}
+
+// Shares are compared by cross-multiplying, since floats would blur near ties. The first wins a
+// tie.
+fn busiest(lanes: [Lane], links: [Link]) -> Lane? {
+  var best = try lanes.first()
+  for lane in lanes {
+    if i128(lane.bytes) * links[best.link].rate > i128(best.bytes) * links[lane.link].rate {
+      best = lane
+    }
+  }
+
+  best
 }
 
 // Each change, and when it committed in each run.

@@ -1,6 +1,5 @@
 import ./ledger { Ledger }
 import ./messages { Change }
-import ./network { Lane }
 import ./office { Order }
 import ./samples { ballot }
 import ./scenario as scenarios
@@ -117,4 +116,18 @@ test "settings are the latest that committed with relays, at any tower" {
 test "half of an even number of towers isn't called a majority" {
   even = Comparison { ..comparison(), scenario: scenarios.parse("towers a b c d") }
   expect even.summary().starts_with("4 towers, majority 3,")
+}
+
+// Each link has the given rate, and one lane with the given bytes.
+fn busiest_link(shares: [(Int, Int)]) -> Size? {
+  links = shares.map(((_, rate)) => Link { first: 0, second: 1, rate, delay: 0s })
+  lanes = List.filled_by(shares.size, at => Lane { link: at, from: 0, to: 1, bytes: shares[at].0 })
+  busiest(lanes, links)?.link
+}
+
+test busiest_link {
+  []                                     => none
+  [(900, 9000), (200, 1000), (100, 900)] => 1
+  [(1, 9), (100, 300), (1, 3), (3, 9)]   => 1
+  [(999_999_999_998, 999_999_999_999), (999_999_999_999, 1_000_000_000_000)] => 1
 }

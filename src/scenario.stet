@@ -27,7 +27,7 @@ pub data Scenario {
 
 pub data Mistake { line_number: Int? = none, problem: Text }
 
-fn mistake(problem: Str) -> Mistake { Mistake { problem } }
+pub fn mistake(problem: Str) -> Mistake { Mistake { problem } }
 
 pub fn parse(text: Str) -> Scenario {
   var scenario = Scenario {}

@@ -1,5 +1,6 @@
 // What the towers of scenarios/valley.txt achieve when something is changed or goes wrong.
 import random
+import ./capacity
 import ./layouts { cut_off }
 import ./messages { TowerId }
 import ./outbox { Note }
@@ -176,4 +177,9 @@ test "towers that catch up behind a narrow uplink don't crowd hq's requests off 
   outcome = run(scenario, each(Voting.all), seed: 1)
   expect outcome.count(note => note is :elected(_)) == 1
   expect outcome.ledgers.all(ledger => ledger.change_count == 2500)
+}
+
+test "within a 1s deadline, relays carry 292 changes a second and direct voting carries 86" {
+  (voting, rate) = each((Voting.relayed, 292), (Voting.direct, 86))
+  expect capacity.Search(valley(["deadline 1s"])).run(voting, seed: 1)?.rate == rate
 }
