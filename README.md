@@ -75,6 +75,20 @@ busiest link. For valley.txt with `deadline 1s`:
     relayed                 292  load 7302 every 3424us   hq > north    49.5%
     direct                   86  load 2151 every 11627us  hq > north    86.4%
 
+**`--outages TIME`** reruns the scenario once for each single outage: a `crash` of each tower, a `cut` of each
+link, and the loss of each `site`, which crashes the tower and cuts all its links. It needs a deadline, and
+a time before the end of the run. The outage begins then, after any fault at that moment, and lasts to the
+end, so the scenario's later restarts and mends of what it took are left out. The worst come first, by late
+changes with relays and then with direct voting. For the same valley at `10s`, the table begins:
+
+    outage           together  majority  relayed late  longest  direct late     longest
+    site north             12       yes           680   6.910s          935      7.986s
+    crash hq               18       yes           392   4.494s          673      5.684s
+
+`together` is the most running towers that can reach each other at the end, and `majority` says whether
+that's a majority of all towers. `longest` is the longest time to commit, `unfinished` if some change didn't
+commit, or `-` if there are no changes. The report's other sections describe the scenario as written.
+
 ## Slow relays
 
 **A relay is slow if its answer takes more than 1.25 times `relay-wait`, on top of the time that the links

@@ -17,6 +17,14 @@ pub fn count_late(run: Outcome, deadline: Duration) -> Int {
   late
 }
 
+pub type Longest = no_changes | unfinished | took(Duration)
+
+pub fn longest_wait(run: Outcome) -> Longest {
+  if run.commit_times.size < run.orders.size { return :unfinished }
+  waits = List.filled_by(run.orders.size, at => run.commit_times[at] - run.orders[at].time)
+  if waits.max() is some(wait) { :took(wait) } else { :no_changes }
+}
+
 spec fn is_on_time(run: Outcome, at: Int, deadline: Duration) -> Bool {
   run.orders.get(at) is some(order)
     and run.commit_times.get(at) is some(committed)

@@ -5,25 +5,42 @@ import cli
 import io
 import system
 import ./capacity
+import ./outages
 import ./report { Comparison }
 import ./scenario
 import ./simulation
+import ./units { Span }
+
+// A time that's written as in a scenario.
+data Time { span: Span }
+
+Time is Shown {
+  fn text(self) -> Text { "{@span.micros()}us" }
+}
+
+Time is FromText {
+  misfit = "has to be a time, such as 250ms or 1.5s"
+
+  fn read(text: Str) -> Time? { Time { span: try units.parse_duration(text) } }
+}
 
 // Simulates consensus through relay towers, and compares it with direct voting.
 data Options {
   file: cli.File?,
   seed: Int = 1,   // choose which messages the lossy links lose
   capacity: Bool,  // find how many changes a second meet the deadline
+  outages: Time?,  // rerun with each single outage, from TIME to the end
   changes: Bool,   // list each change, and when it committed
   settings: Bool,  // list each subscriber's final setting
   events: Bool,    // list elections, partial bundles, bypasses and rejections
 }
 
-Options is cli.Cli { file as "SCENARIO" }
+Options is cli.Cli { file as "SCENARIO", outages as "--outages TIME" }
 
 fn compare(text: Str, options: Options) -> Text {
   given = scenario.parse(text)
   search = if options.capacity { capacity.Search(given) } else { none }
+  survey = if options.outages is some(start) { outages.Survey(given, start.span) } else { none }
   comparison = Comparison {
     scenario: given,
     relayed: simulation.run(given, :relayed, options.seed),
@@ -33,6 +50,10 @@ fn compare(text: Str, options: Options) -> Text {
   var sections: List<Text> = [comparison.summary(), comparison.links()]
   if search is some(trials) {
     sections.push(report.capacities(given, voting => trials.run(voting, options.seed)))
+  }
+
+  if survey is some(reruns) {
+    sections.push(report.outage_table(given, reruns.run(options.seed)))
   }
 
   if options.changes { sections.push(comparison.changes()) }

@@ -65,7 +65,15 @@ test "the whole report" with scenarios {
 
 test "the storm shows each thing that a relay does, and the seed decides the run" {
   text = storm.utf8() else panic("the sample is text")
-  options = Options { file: none, capacity: false, changes: true, settings: true, events: true }
+  options = Options {
+    file: none,
+    capacity: false,
+    outages: none,
+    changes: true,
+    settings: true,
+    events: true,
+  }
+
   output = compare(text, options)
   for event in [
     "sends a partial",
@@ -530,7 +538,15 @@ const lossy = """
   """
 
 fn plainly(seed: Int) -> Options {
-  Options { file: none, seed, capacity: false, changes: false, settings: false, events: false }
+  Options {
+    file: none,
+    seed,
+    capacity: false,
+    outages: none,
+    changes: false,
+    settings: false,
+    events: false,
+  }
 }
 
 // The cells that follow `label` in a report's row.
@@ -559,4 +575,146 @@ test "a capacity is what ordinary runs of its trial and of the next one give" (
       expect row[1] == load and row[3] == cells(ordinary, row[2])[2 + 2 * Int(voting)]
     }
   }
+}
+
+test "the capacity and the outages follow the links, and come before the other lists"
+    with scenarios {
+  input = """
+    towers hq
+    run 3s
+    deadline 1s
+    at 1s load 2 every 500ms
+    """
+  expect_report("--settings --outages 1200ms --capacity", input, """
+    1 tower, majority 1, 2 changes in 3s
+
+                               relayed  direct
+    changes committed                2       2
+    towers that have them all        1       1
+    median time to commit       0.000s  0.000s
+    longest time to commit      0.000s  0.000s
+    changes late                     0       0
+    bytes on hq's links              0       0
+    bytes on all links               0       0
+    elections won                    1       1
+    last leader                     hq      hq
+    retries                          0       0
+    partial bundles                  0       0
+    relays bypassed                  0       0
+    repeated votes ignored           0       0
+    rejections relayed               0       0
+
+    link  capacity  relayed bytes  busy  direct bytes  busy
+
+    voting   changes per second  trial                   busiest link  busy
+    relayed             10,000+  load 10000 every 100us  -                -
+    direct              10,000+  load 10000 every 100us  -                -
+
+    outage    together  majority  relayed late     longest  direct late     longest
+    crash hq         0        no             1  unfinished            1  unfinished
+    site hq          0        no             1  unfinished            1  unfinished
+
+    subscriber  setting
+    sub-0       plan-0
+    sub-1       plan-1
+
+    """)
+}
+
+test "the outages that make the most changes late come first" with scenarios {
+  input = """
+    towers hq mast a b c
+    link hq mast 128kbit 8ms
+    link mast a 10Mbit 2ms
+    link b mast 10Mbit 2ms
+    link a b 5Mbit 2ms
+    link b c 5Mbit 2ms
+    group mast a b c
+    run 20s
+    deadline 1s
+    at 1s load 100 every 100ms
+    at 2s crash c
+    at 4s restart c
+    at 2s cut a b
+    at 6s mend b a
+    """
+  expect_report("--outages 3s", input, """
+    5 towers, majority 3, 100 changes in 20s
+
+                               relayed   direct
+    changes committed              100      100
+    towers that have them all        5        5
+    median time to commit       0.037s   0.033s
+    longest time to commit      0.710s   0.033s
+    changes late                     0        0
+    bytes on hq's links         14,979   60,644
+    bytes on all links          83,652  120,932
+    elections won                    1        1
+    last leader                     hq       hq
+    retries                          1        0
+    partial bundles                 12        0
+    relays bypassed                  1        0
+    repeated votes ignored           0        0
+    rejections relayed               0        0
+
+    link       capacity  relayed bytes  busy  direct bytes   busy
+    hq > mast   128kbit          8,086  2.5%        33,241  10.4%
+    mast > hq   128kbit          6,893  2.2%        27,403   8.6%
+    mast > a     10Mbit          7,993  0.0%         8,135   0.0%
+    a > mast     10Mbit          8,339  0.0%         7,115   0.0%
+    b > mast     10Mbit         11,864  0.0%        13,173   0.1%
+    mast > b     10Mbit         13,856  0.1%        16,971   0.1%
+    a > b         5Mbit          4,633  0.0%             0   0.0%
+    b > a         5Mbit          4,529  0.0%             0   0.0%
+    b > c         5Mbit          9,812  0.1%         8,836   0.1%
+    c > b         5Mbit          7,647  0.1%         6,058   0.0%
+
+    outage       together  majority  relayed late  longest  direct late  longest
+    site mast           3       yes            50   5.656s           38   4.754s
+    crash hq            4       yes            34   4.367s           34   4.329s
+    cut hq mast         4       yes            34   4.367s           34   4.329s
+    site hq             4       yes            34   4.367s           34   4.329s
+    crash mast          4       yes             8   1.636s            0   0.037s
+    crash a             4       yes             0   0.710s            0   0.037s
+    crash b             4       yes             0   0.710s            0   0.033s
+    crash c             4       yes             0   0.710s            0   0.033s
+    cut mast a          5       yes             0   0.710s            0   0.042s
+    cut b mast          5       yes             0   0.710s            0   0.043s
+    cut a b             5       yes             0   0.710s            0   0.033s
+    cut b c             4       yes             0   0.710s            0   0.033s
+    site a              4       yes             0   0.710s            0   0.033s
+    site b              3       yes             0   0.710s            0   0.033s
+    site c              4       yes             0   0.710s            0   0.033s
+
+    """)
+}
+
+test "outages need a deadline, and a time that's readable and before the end" with scenarios {
+  input = "towers hq\nrun 3s\nat 1s change ann 50Mbit\n"
+  expect_mistake("--outages 1s", input, "--outages needs a deadline line")
+  expect_mistake(
+    "--outages 3s",
+    "{input}deadline 1s",
+    "--outages needs a time before the end of the run",
+  )
+  with_tool(() => {
+    expect run_command("--outages 2999999us", input: "{input}deadline 1s").exit_code == 0
+    for time in ["soon", "1", "-1s", "1m30s", "1d", ""] {
+      expect run_command("--outages {time}", input: "{input}deadline 1s").exit_code == 2
+    }
+  })
+}
+
+test "half of the towers aren't a majority, and with no changes there's no longest time" {
+  options = Options { ..plainly(seed: 1), outages: Time { span: 0s } }
+  expect compare("towers a b\nlink a b 1Mbit 1ms\ndeadline 1h", options).ends_with("""
+
+    outage   together  majority  relayed late  longest  direct late  longest
+    crash a         1        no             0        -            0        -
+    crash b         1        no             0        -            0        -
+    cut a b         1        no             0        -            0        -
+    site a          1        no             0        -            0        -
+    site b          1        no             0        -            0        -
+
+    """)
 }

@@ -1,9 +1,10 @@
 // Sets a run with relays beside a run with direct voting.
 import unicode { format_table }
 import ./capacity { Trial, top_rate }
-import ./lateness { count_late }
+import ./lateness { Longest, count_late }
 import ./messages { Ballot }
 import ./network { Lane, Link }
+import ./outages { Finding, Outage }
 import ./outbox { Note }
 import ./scenario { Scenario }
 import ./simulation { Outcome, Voting }
@@ -13,7 +14,7 @@ pub data Comparison { scenario: Scenario, relayed: Outcome, direct: Outcome }
 
 pub fn Comparison.summary(self) -> Text {
   towers = @scenario.names.size
-  heading = "{towers.with_noun("tower", "towers")}, majority {towers / 2 + 1}, "
+  heading = "{towers.with_noun("tower", "towers")}, majority {majority(@scenario)}, "
     + "{@relayed.orders.size.with_noun("change", "changes")} in {@scenario.length}"
   var rows: List<List<Text>> = [
     ["", "relayed", "direct"],
@@ -39,6 +40,8 @@ pub fn Comparison.summary(self) -> Text {
   ])
   "{heading}\n\n{format_table(rows, [:left, :right, :right])}"
 }
+
+fn majority(scenario: Scenario) -> Int { scenario.names.size / 2 + 1 }
 
 fn Comparison.row(self, label: Str, measure: fn(Outcome) -> Text) -> List<Text> {
   [label, measure(@relayed), measure(@direct)]
@@ -129,6 +132,45 @@ fn busiest(lanes: [Lane], links: [Link]) -> Lane? {
   }
 
   best
+}
+
+pub fn outage_table(scenario: Scenario, findings: [Finding]) -> Text {
+  var rows: List<List<Text>> = [
+    ["outage", "together", "majority", "relayed late", "longest", "direct late", "longest"],
+  ]
+  for finding in findings {
+    var row: List<Text> = [
+      outage_name(scenario, finding.outage),
+      finding.together.with_commas(),
+      if finding.together >= majority(scenario) { "yes" } else { "no" },
+    ]
+    for impact in [finding.relayed, finding.direct] {
+      row.extend([impact.late.with_commas(), longest_text(impact.longest)])
+    }
+
+    rows.push(row)
+  }
+
+  format_table(rows, [:left, :right, :right, :right, :right, :right, :right])
+}
+
+fn outage_name(scenario: Scenario, outage: Outage) -> Text {
+  match outage {
+    :crash(tower) => "crash {scenario.name(tower)}"
+    :cut(at) => {
+      link = scenario.links[at]
+      "cut {scenario.name(link.first)} {scenario.name(link.second)}"
+    }
+    :site(tower) => "site {scenario.name(tower)}"
+  }
+}
+
+fn longest_text(longest: Longest) -> Text {
+  match longest {
+    :no_changes => "-"
+    :unfinished => "unfinished"
+    :took(time) => seconds(time)
+  }
 }
 
 // Each change, and when it committed in each run.

@@ -25,6 +25,10 @@ pub data Outcome {
   ledgers: List<Ledger>,
   lanes: List<Lane>,
   sightings: List<Sighting>,
+
+  // Each tower and each link, at the end.
+  is_up: List<Bool> = [],
+  is_cut: List<Bool> = [],
 }
 
 // The computer that a tower's rules run on. The tower's radios go on routing while it's down.
@@ -93,6 +97,8 @@ pub fn run(scenario: Scenario, voting: Voting, seed: Int) -> Outcome {
     ledgers: simulation.cluster.towers.map(tower => tower.ledger),
     lanes: simulation.network.lanes,
     sightings: simulation.sightings,
+    is_up: simulation.hosts.map(host => host.is_up),
+    is_cut: simulation.network.is_cut,
   }
 }
 
