@@ -718,3 +718,36 @@ test "half of the towers aren't a majority, and with no changes there's no longe
 
     """)
 }
+
+// Each outage's name, and the faults that make it, for the lossy network.
+const lossy_outages: List<(Text, Text)> = [
+  ("crash hq", "crash hq"),
+  ("crash c", "crash c"),
+  ("cut b a", "cut a b"),
+  ("cut a c", "cut a c"),
+  ("site a", "crash a,cut hq a,cut a b,cut a c"),
+  ("site c", "crash c,cut a c,cut b c"),
+]
+
+test "an outage's figures are what an ordinary run of the edited scenario gives" (seed: Int) {
+  set_time_limit(120s)
+  fixed = "{lossy}\nat 1s load 30 every 100ms\nat 1s crash c\nat 1s cut a c\nat 2s restart c"
+  repairs = [("crash c", "at 3s restart c"), ("cut a c", "at 3s mend c a")]
+  options = Options { ..plainly(seed), outages: Time { span: 2s } }
+  output = compare("{fixed}\n{repairs.map(each => each.1).join("\n")}", options)
+  for (name, faults) in lossy_outages {
+    var edited = copy fixed
+    for (undone, repair) in repairs {
+      if not faults.contains(undone) { edited.add("\n{repair}") }
+    }
+
+    for fault in faults.split(',') { edited.add("\nat 2s {fault}") }
+    (row, ordinary) = (cells(output, name), compare(edited, plainly(seed)))
+    for column in 0..2 {
+      is_finished = cells(ordinary, "changes committed")[column] == "31"
+      longest = cells(ordinary, "longest time to commit")[column]
+      expect row[2 + 2 * column] == cells(ordinary, "changes late")[column]
+      expect row[3 + 2 * column] == if is_finished { longest } else { "unfinished" }
+    }
+  }
+}

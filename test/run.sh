@@ -18,3 +18,9 @@ code=0
 printf 'towers \377\n' | "$PROGRAM" 2> err || code=$?
 test "$code" = 1
 grep -q "isn't UTF-8" err
+
+# Both checks against a deadline take about a second on the valley.
+(cat "$scenarios/valley.txt"; echo 'deadline 1s') | timeout 30 "$PROGRAM" --capacity --outages 10s > out
+grep -Eq '^relayed +292 ' out
+grep -Eq '^direct +86 ' out
+grep -A1 '^outage ' out | grep -q '^site north '
