@@ -3,7 +3,7 @@ import ./lateness { are_all_on_time, count_late }
 import ./network { Lane }
 import ./office { Load }
 import ./scenario { Scenario, mistake }
-import ./simulation { Voting }
+import ./simulation { Outcome, Voting }
 import ./units { Span }
 
 pub const top_rate = 10_000
@@ -18,7 +18,10 @@ pub type Search { scenario: Scenario, deadline: Span, start: Duration, span: Dur
 
 pub fn Search.new(scenario: Scenario) -> Search {
   claim if succeeds {
-    identical(result.scenario, scenario) and scenario.deadline == result.deadline
+    identical(result.scenario, scenario)
+      and scenario.deadline == result.deadline
+      and scenario.loads is [only]
+      and (result.start, result.span) == (only.start, only.interval * only.count)
   }
 
   deadline = scenario.deadline else fail mistake("--capacity needs a deadline line")
@@ -39,7 +42,10 @@ pub fn Search.run(self, voting: Voting, seed: Int) -> Trial? {
       and (found.rate == top_rate or not @passes(found.rate + 1, voting, seed))
   }
 
-  claim if result is some(found) { @is_true_of_its_run(found, voting, seed) }
+  claim if result is some(found) {
+    found.load == @load_at(found.rate)
+      and found.lanes == @outcome_at(found.rate, voting, seed).lanes
+  }
 
   var best = try @try_rate(1, voting, seed), failing = top_rate + 1
   while best.rate + 1 < failing {
@@ -53,14 +59,15 @@ pub fn Search.run(self, voting: Voting, seed: Int) -> Trial? {
 // Returns none if a change is late.
 fn Search.try_rate(self, rate: ChangeRate, voting: Voting, seed: Int) -> Trial? {
   load = @load_at(rate)
-  outcome = simulation.run(@with_load(load), voting, seed)
+  outcome = simulation.run(Scenario { ..@scenario, loads: [load] }, voting, seed)
   if count_late(outcome, @deadline) > 0 { return none }
   Trial { rate, load, lanes: outcome.lanes }
 }
 
 fn Search.load_at(self, rate: ChangeRate) -> Load {
   // A trial is never slower than its rate, and it fills the span without running past it.
-  claim result.start == @start and result.interval.micros() * rate <= 1_000_000
+  claim result.start == @start
+  claim result.interval.micros() * rate <= 1_000_000 < (result.interval.micros() + 1) * rate
   claim (result.count - 1) * result.interval.micros() < @span.micros()
   claim @span.micros() <= result.count * result.interval.micros()
 
@@ -68,13 +75,10 @@ fn Search.load_at(self, rate: ChangeRate) -> Load {
   Load { start: @start, count: @span.micros().ceil_div(interval.micros()), interval }
 }
 
-fn Search.with_load(self, load: Load) -> Scenario { Scenario { ..@scenario, loads: [load] } }
-
-spec fn Search.passes(self, rate: ChangeRate, voting: Voting, seed: Int) -> Bool {
-  are_all_on_time(simulation.run(@with_load(@load_at(rate)), voting, seed), @deadline)
+spec fn Search.outcome_at(self, rate: ChangeRate, voting: Voting, seed: Int) -> Outcome {
+  simulation.run(Scenario { ..@scenario, loads: [@load_at(rate)] }, voting, seed)
 }
 
-spec fn Search.is_true_of_its_run(self, trial: Trial, voting: Voting, seed: Int) -> Bool {
-  trial.load == @load_at(trial.rate)
-    and trial.lanes == simulation.run(@with_load(trial.load), voting, seed).lanes
+spec fn Search.passes(self, rate: ChangeRate, voting: Voting, seed: Int) -> Bool {
+  are_all_on_time(@outcome_at(rate, voting, seed), @deadline)
 }

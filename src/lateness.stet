@@ -20,6 +20,13 @@ pub fn count_late(run: Outcome, deadline: Duration) -> Int {
 pub type Longest = no_changes | unfinished | took(Duration)
 
 pub fn longest_wait(run: Outcome) -> Longest {
+  claim (result == :unfinished) == (run.commit_times.size < run.orders.size)
+  claim (result == :no_changes) == run.orders.is_empty()
+  claim if result is :took(longest) {
+    are_all_on_time(run, longest)
+      and any at, order in run.orders { run.commit_times[at] - order.time == longest }
+  }
+
   if run.commit_times.size < run.orders.size { return :unfinished }
   waits = List.filled_by(run.orders.size, at => run.commit_times[at] - run.orders[at].time)
   if waits.max() is some(wait) { :took(wait) } else { :no_changes }

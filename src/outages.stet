@@ -53,6 +53,28 @@ fn Survey.impact(self, run: Outcome) -> Impact {
 
 // Faults at one moment happen in the order of the list, so the outage's go last.
 fn with_outage(scenario: Scenario, outage: Outage, start: Span) -> Scenario {
+  claim identical(result, Scenario { ..scenario, faults: result.faults })
+
+  // The outage's own faults are added, and no others.
+  claim every fault: Fault {
+    if outage.includes(fault, scenario.links) { result.faults.has((start, fault)) }
+  }
+
+  claim every (time, fault) in result.faults {
+    scenario.faults.has((time, fault)) or (time == start and outage.includes(fault, scenario.links))
+  }
+
+  // Nothing brings back what the outage took, and no other fault is lost.
+  claim every (time, fault) in result.faults {
+    time <= start or not outage.is_undone_by(fault, scenario.links)
+  }
+
+  claim every (time, fault) in scenario.faults {
+    if time <= start or not outage.is_undone_by(fault, scenario.links) {
+      result.faults.has((time, fault))
+    }
+  }
+
   taken = outage.faults(scenario.links)
   var altered = scenario
   altered.faults.retain(((time, fault)) => time <= start or not undoes(fault, taken))
@@ -61,6 +83,8 @@ fn with_outage(scenario: Scenario, outage: Outage, start: Span) -> Scenario {
 }
 
 fn Outage.faults(self, links: [Link]) -> List<Fault> {
+  claim every fault: Fault { result.has(fault) == @includes(fault, links) }
+
   match self {
     :crash(tower) => [:crash(tower)]
     :cut(link) => [:cut(link)]
@@ -73,6 +97,20 @@ fn Outage.faults(self, links: [Link]) -> List<Fault> {
       faults
     }
   }
+}
+
+spec fn Outage.includes(self, fault: Fault, links: [Link]) -> Bool {
+  match fault {
+    :crash(tower) => self == :crash(tower) or self == :site(tower)
+    :cut(at) => self == :cut(at)
+      or (links.get(at) is some(link) and (self == :site(link.first) or self == :site(link.second)))
+    :restart(_) | :mend(_) | :slow(_, _) => false
+  }
+}
+
+spec fn Outage.is_undone_by(self, fault: Fault, links: [Link]) -> Bool {
+  (fault is :restart(tower) and @includes(:crash(tower), links))
+    or (fault is :mend(link) and @includes(:cut(link), links))
 }
 
 fn undoes(fault: Fault, taken: [Fault]) -> Bool {
