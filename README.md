@@ -5,7 +5,8 @@ to one relay in each group, and the relay forwards it and returns the group's vo
 Relays take turns in proportion to their link capacity, send partial bundles when members are slow,
 and are bypassed when they fail or answer late. A tower that loses its leader polls the others before
 it campaigns, so one that was merely cut off deposes nobody. Each scenario is run twice, with relays
-and with direct voting, and the report compares committed changes and bytes per link.
+and with direct voting, and the report compares committed changes and bytes per link. Given a deadline,
+it can also find how much load the network can take, and which single outages make changes late.
 
     stet build
     tmp/main scenarios/valley.txt
@@ -158,6 +159,20 @@ about the numbers that the report is given. Turning those into tables is only te
   further, that a slow tower is late by just its delay, and that a restart ends a tower's lead are
   only tested.
 
+These are proved of the checks against a deadline. Trials and outages are simulated runs too, so all of
+the above holds in them.
+
+- **The count of late changes is true** to a run's commit times, and includes every change that never
+  committed. An outage's longest time is that of its slowest change, and is `unfinished` just when one
+  didn't commit (src/lateness.stet).
+- **No change is late at a reported capacity** in a run of the scenario with that trial's load, and some
+  change is late at the next rate, unless the top passed. The capacity is 0 just when rate 1 fails. A
+  trial's interval and count are its rate's, over the load's span (src/capacity.stet). Picking the
+  busiest link is only tested.
+- **An outage adds only its own faults, and drops only the later restarts and mends of what it took**
+  (src/outages.stet). The order of faults at one moment, that each outage is run and gets its own
+  figures, `together` and the order of the rows are only tested.
+
 No proof says that anything does commit, or that a run finishes without a panic. Indexes, arithmetic
 and each plain `require` are checked at run time, where the compiler hasn't proved them.
 
@@ -178,6 +193,8 @@ These are only tested as well:
   least 2,400 changes commit.
 - **No retry comes before each link has had time to carry its share of the request.** The tests draw
   those networks with narrow links anywhere, no faults, and rounds that fit in half the election timeout.
+- **A trial's or an outage's row matches an ordinary report** of the edited scenario. The tests compare them
+  on one lossy network, with drawn seeds.
 - That relays lose no votes, how they rotate and are bypassed, that messages take the quickest route,
   and the reading of scenarios.
 
@@ -188,4 +205,5 @@ acceptor, relay, poll, leader and ledger, and tally decides what a majority is. 
 choose relays, and forecast says how long the links will take. cluster holds the towers and their
 messages, and simulation drives it over network, taking events from agenda. history holds the argument
 for agreement, and journal the one for order. Those two and src/proofs/ are never run.
+capacity and outages rerun altered scenarios, and lateness judges each run against the deadline.
 src/layouts.tests draws networks and faults for the tests, and src/valley.tests varies valley.txt.
