@@ -1,7 +1,10 @@
 # Notes
 
 ## Open questions
-None.
+- With `relay-replies one`, should a member's rejection stop at the relay? The ticket says that a relay sends
+  one message for a request, and that anything its members send later goes no further. But SPEC.md and rule 3
+  say that a relay never hides a rejection. Rule 3 wins for now: only votes are dropped, and a rejection is
+  still passed on, before or after the relay's one bundle.
 
 ## Rules that must always hold
 1. A tower's vote counts once, even when it arrives through several relays.
@@ -21,6 +24,8 @@ None.
 9. Every figure for a trial or an outage is what an ordinary run of that altered scenario gives, with the
    same seed.
 10. No change is late at a reported capacity, and a change that never commits is never counted as on time.
+11. With `relay-replies one`, a relay never sends a second bundle for a request, in any kind of round. A
+    rejection (rule 3) isn't a bundle, and is still passed on.
 
 ## Other rules that a user would notice
 - Changes reach the leader at no cost, so the bytes that are reported are those of replication alone.
@@ -46,6 +51,13 @@ None.
 - A leader's first retry goes through relays, and later ones go straight to the missing towers. Once a
   request has been open for eight election times, they go to every tower, to show that it's still there.
 - A relay passes a rejection on at once, in a message of its own, and never holds it for a bundle.
+  It goes on waiting for that member's vote, so its bundle is a partial one.
+- A relay that's asked to relay a round again while it's still waiting sends one reply for both requests,
+  by the end of the first one's wait. A request that lists no members gets the tower's own vote at once.
+- With `relay-replies one`, a request that comes after the relay has replied gets a new wait and its own
+  reply. That takes any of the round's votes that arrive in the wait, even from members that it didn't list.
+- With `relay-replies one`, a relay drops any vote for a round that it isn't waiting on. That includes
+  votes for a request that it got before a crash, since it can't know whether it has replied.
 - One batch is in flight at a time, and a heartbeat is an empty batch. Followers learn of a commit
   from the next proposal, so a run that ends while it's busy shows most towers a batch behind.
 - A tower fetches batches that it missed from whoever last passed it a request. A relay first tries the
