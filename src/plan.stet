@@ -9,6 +9,12 @@ pub data Timing {
   election: Duration = 4s,       // How long the first tower waits for a leader that's gone quiet.
 }
 
+// How many bundles a relay may send for one request.
+pub table Replies {
+  one
+  many
+}
+
 // `capacities` has each tower's total link capacity, in bits a second. Every tower is in at least
 // one group. Groups only say how votes travel, and have no part in counting them. `routes` are
 // those with no link cut, since towers aren't told of cuts.
@@ -17,6 +23,7 @@ pub data Plan {
   groups: List<List<TowerId>>,
   routes: Routes = Routes(),
   timing: Timing = Timing {},
+  relay_replies: Replies = :many,
 }
 
 pub fn Plan.tower_count(self) -> Size { @capacities.size }

@@ -2,13 +2,20 @@
 // wait.
 import ./history { History }
 import ./messages { Bundle, Proposal, TowerId }
+import ./plan { Replies }
 
 // One round's votes that haven't been sent yet, and the members that haven't been heard from.
 pub data Gathering { unsent: Bundle, missing: List<TowerId>, deadline: Duration }
 
-pub type Relay { wait: Duration, pub readonly gatherings: List<Gathering> }
+pub type Relay {
+  wait: Duration,
+  pub readonly replies: Replies,
+  pub readonly gatherings: List<Gathering>,
+}
 
-pub fn Relay.new(wait: Duration) -> Relay { Relay { wait, gatherings: [] } }
+pub fn Relay.new(wait: Duration, replies: Replies) -> Relay {
+  Relay { wait, replies, gatherings: [] }
+}
 
 // Starts waiting for members, with the relay's own vote in hand. A tower may be asked to relay one
 // round twice, by a retry or for two groups, and then it waits for both lists.
@@ -25,7 +32,8 @@ pub fn Relay.open(edit self, own_vote: Bundle, members: [TowerId], now: Duration
   }
 }
 
-// Returns a bundle to send if these are the round's last votes, or if the relay no longer waits.
+// Returns a bundle to send if these are the round's last votes. If the relay no longer waits,
+// it passes them on alone, or drops them if it only replies once.
 pub fn Relay.collect(edit self, votes: Bundle) -> Bundle? {
   claim every history: History {
     if (old self).is_true_to(history) and history.backs_bundle(votes) {
@@ -33,20 +41,30 @@ pub fn Relay.collect(edit self, votes: Bundle) -> Bundle? {
     }
   }
 
-  at = @gatherings.find_where(each => each.unsent.round == votes.round) else return votes
+  at = @gatherings.find_where(each => each.unsent.round == votes.round) else {
+    return if @replies == :many { votes } else { none }
+  }
+
   edit gathering = @gatherings[at]
   merge(edit gathering.unsent, votes)
   gathering.missing.retain(member => not votes.voters.has(member))
   if gathering.missing.is_empty() { @gatherings.remove(at).unsent } else { none }
 }
 
-// Returns the partial bundles that have waited long enough. Stragglers get another wait, so that
-// they share a bundle too, and the relay gives up on a round after a wait that brought no votes.
+// Returns the partial bundles that have waited long enough. A relay that only replies once is then
+// done with their rounds. Otherwise stragglers get another wait, so that they share a bundle too,
+// and the relay gives up on a round after a wait that brought no votes.
 pub fn Relay.flush(edit self, now: Duration) -> List<Bundle> {
   claim every history: History {
     if (old self).is_true_to(history) {
       @is_true_to(history) and every bundle in result { history.backs_bundle(bundle) }
     }
+  }
+
+  if @replies == :one {
+    due = @gatherings.filter(each => each.deadline <= now).map(each => each.unsent)
+    @gatherings.retain(each => now < each.deadline)
+    return due
   }
 
   @gatherings.retain(each => now < each.deadline or not each.unsent.voters.is_empty())

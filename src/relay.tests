@@ -2,21 +2,21 @@ import ./messages { Round }
 import ./samples { ballot, proposal, votes }
 
 // Tower 1, which has voted in slot 0 and waits 100 ms for towers 2, 3 and 4.
-fn waiting_relay() -> Relay {
-  var relay = Relay(100ms)
+fn waiting_relay(replies: Replies) -> Relay {
+  var relay = Relay(100ms, replies)
   relay.open(votes(0, [1]), [2, 3, 4], 0s)
   relay
 }
 
 test "the last vote sends one bundle at once" {
-  var relay = waiting_relay()
+  var relay = waiting_relay(each(Replies.all))
   for voter in [2, 2, 4] { expect relay.collect(votes(0, [voter])) is none }
   expect relay.collect(votes(0, [3])) == votes(0, [1, 2, 4, 3])
   expect relay.next_deadline() is none
 }
 
 test "slow members get a partial bundle, and then share another" {
-  var relay = waiting_relay()
+  var relay = waiting_relay(:many)
   expect relay.collect(votes(0, [2])) is none
   expect relay.flush(99ms).is_empty()
   expect relay.flush(100ms) == [votes(0, [1, 2])]
@@ -25,14 +25,39 @@ test "slow members get a partial bundle, and then share another" {
 }
 
 test "a vote that comes after the relay gave up is passed on alone" {
-  var relay = waiting_relay()
+  var relay = waiting_relay(:many)
   expect relay.flush(100ms) == [votes(0, [1])]
   expect relay.flush(200ms).is_empty() and relay.next_deadline() is none
   expect relay.collect(votes(0, [4])) == votes(0, [4])
 }
 
+test "a relay that replies once drops the votes that come after its bundle" {
+  var relay = waiting_relay(:one)
+  expect relay.collect(votes(0, [2])) is none
+  expect relay.flush(99ms).is_empty()
+  expect relay.flush(100ms) == [votes(0, [1, 2])] and relay.next_deadline() is none
+  for voter in [3, 4] { expect relay.collect(votes(0, [voter])) is none }
+  expect relay.flush(1h).is_empty()
+}
+
+test "a request that comes during the wait shares its one reply, and doesn't put it off" {
+  var relay = waiting_relay(:one)
+  relay.open(votes(0, [1]), [5], 99ms)
+  expect relay.collect(votes(0, [5])) is none
+  expect relay.flush(100ms) == [votes(0, [1, 5])] and relay.flush(1h).is_empty()
+}
+
+test "a request that comes after the reply gets its own, with the votes of the new wait" {
+  var relay = waiting_relay(:one)
+  expect relay.flush(100ms) == [votes(0, [1])]
+  expect relay.collect(votes(0, [2])) is none
+  relay.open(votes(0, [1]), [4], 150ms)
+  expect relay.collect(votes(0, [3])) is none and relay.flush(249ms).is_empty()
+  expect relay.collect(votes(0, [4])) == votes(0, [1, 3, 4])
+}
+
 test "a relay for two groups waits for both" {
-  var relay = waiting_relay()
+  var relay = waiting_relay(each(Replies.all))
   relay.open(votes(0, [1]), [4, 5], 1ms)
   expect relay.collect(votes(0, [2, 3, 4])) is none
   expect relay.collect(votes(0, [5])) == votes(0, [1, 2, 3, 4, 5])
@@ -41,7 +66,7 @@ test "a relay for two groups waits for both" {
 test "a bundle of promises keeps one copy of each earlier vote" {
   round = Round { phase: :prepare, ballot: ballot(3), slot: 0 }
   (first, second) = (proposal(1, 0, "a"), proposal(2, 0, "b"))
-  var relay = Relay(100ms)
+  var relay = Relay(100ms, each(Replies.all))
   relay.open(Bundle { round, voters: [1], earlier_votes: [first] }, [2], 0s)
   expect relay.collect(Bundle { round, voters: [2], earlier_votes: [second, first] })
     == Bundle { round, voters: [1, 2], earlier_votes: [first, second] }
@@ -60,7 +85,7 @@ fn pairs(bundles: [Bundle]) -> Set<(Int, Int)> {
 }
 
 test "no vote is lost, made up or moved to another round" (steps: List<Step>) {
-  var relay = Relay(100ms), now = 0s, heard = List<Bundle>(), sent = List<Bundle>()
+  var relay = Relay(100ms, :many), now = 0s, heard = List<Bundle>(), sent = List<Bundle>()
   for step in steps {
     match step {
       :open(slot, members) => {

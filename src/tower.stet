@@ -44,7 +44,7 @@ pub fn Tower.new(id: TowerId, plan: Frozen<Plan>) -> Tower {
     acceptor: Acceptor(),
     ledger: Ledger(),
     term: none,
-    relay: Relay(plan.timing.relay_wait),
+    relay: Relay(plan.timing.relay_wait, plan.relay_replies),
     election: ElectionTimer(id, plan.timing),
     catch_up: CatchUp(),
   }
@@ -53,7 +53,7 @@ pub fn Tower.new(id: TowerId, plan: Frozen<Plan>) -> Tower {
 // Starts again after a crash, as a follower.
 pub fn Tower.restart(edit self, now: Duration) {
   @term = none
-  @relay = Relay(@plan.timing.relay_wait)
+  @relay = Relay(@plan.timing.relay_wait, @plan.relay_replies)
   @election = ElectionTimer(@id, @plan.timing)
   @catch_up = CatchUp()
   @postpone_election(now)

@@ -1,9 +1,11 @@
 import ./messages { Message }
 import ./network { Link, Network }
+import ./plan { Replies }
 import ./samples { ballot, batch, proposal, votes }
 
-fn one_of_five(id: TowerId) -> Tower {
-  Tower(id, Frozen.of(Plan { capacities: [1, 1, 1, 1, 1], groups: [[0], [1, 2, 3, 4]] }))
+fn one_of_five(id: TowerId, relay_replies: Replies = :many) -> Tower {
+  plan = Plan { capacities: [1, 1, 1, 1, 1], groups: [[0], [1, 2, 3, 4]], relay_replies }
+  Tower(id, Frozen.of(plan))
 }
 
 // What the tower sends in reply, and to whom.
@@ -58,8 +60,20 @@ test "a relay forwards a proposal, and returns one bundle" {
   expect tower.hear(2, :votes(votes(0, [2]))) == [(0, :votes(votes(0, [1, 3, 2])))]
 }
 
+test "a relay that replies once does so in every kind of round, and after a crash" {
+  var tower = one_of_five(1, :one)
+  request = each(Request.poll(ballot(1), 0), Request.prepare(ballot(1), 0), accept(0))
+  late = Message.votes(Bundle { round: request.round(), voters: [3] })
+  _ = tower.hear(0, :ask(request, [2, 3]))
+  expect tower.tick(batch(""), 100ms).envelopes.map(sent => (sent.to, sent.message))
+    == [(0, :votes(Bundle { round: request.round(), voters: [1] }))]
+  expect tower.hear(3, late, 150ms).is_empty() and tower.tick(batch(""), 200ms).envelopes.is_empty()
+  tower.restart(250ms)
+  expect tower.hear(3, late, 300ms).is_empty()
+}
+
 test "a rejection is passed on while a relay waits, after it has answered, and after a crash" {
-  var tower = one_of_five(1)
+  var tower = one_of_five(1, each(Replies.all))
   rejection = Message.rejection(Rejection { refused: ballot(1), promised: ballot(7, 4) })
   _ = tower.hear(0, :ask(accept(0), [2, 3]))
   expect tower.hear(2, rejection) == [(0, rejection)]
