@@ -55,6 +55,7 @@ These lines set the rest, and are shown with their defaults.
 | `run 30s` | How long to simulate. |
 | `batch 16` | The most changes in one proposal. |
 | `relay-wait 100ms` | How long a relay waits before it sends a partial bundle. |
+| `relay-replies many` | Whether a relay goes on to forward its stragglers' votes. With `one`, it drops them. |
 | `retry 500ms` | The least that a leader waits to ask again, once the links have had time to carry its request. Raise it if a run with no faults or loss has retries. |
 | `heartbeat 500ms` | How long a leader stays idle. |
 | `election 4s` | How long towers wait for a quiet leader. Raise it if a round can take longer than this. |

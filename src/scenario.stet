@@ -2,7 +2,7 @@
 import ./messages { Change, TowerId }
 import ./network { Link, Routes }
 import ./office { Load, Office, Order }
-import ./plan { Plan, Timing }
+import ./plan { Plan, Replies, Timing }
 import ./units { Span }
 
 pub type Fault =
@@ -23,6 +23,7 @@ pub data Scenario {
   deadline: Span? = none,  // How long a change has to commit, from when it's made.
   batch_size: Size = 16,
   timing: Timing = Timing {},
+  relay_replies: Replies = :many,
 }
 
 pub data Mistake { line_number: Int? = none, problem: Text }
@@ -67,7 +68,7 @@ pub fn Scenario.plan(self, take routes: Routes = Routes()) -> Plan {
     if not @groups.any(group => group.has(tower)) { groups.push([tower]) }
   }
 
-  Plan { capacities, groups, routes, timing: @timing }
+  Plan { capacities, groups, routes, timing: @timing, relay_replies: @relay_replies }
 }
 
 pub fn Scenario.office(self) -> Office { Office(@orders, @loads, @batch_size, @length) }
@@ -87,6 +88,8 @@ fn Scenario.read_line(edit self, words: [Str]) {
     ["deadline", time] => @deadline = positive_duration(time)
     ["batch", size] => @batch_size = count(size)
     ["relay-wait", time] => @timing.relay_wait = positive_duration(time)
+    ["relay-replies", word] =>
+      @relay_replies = Replies.from_name(word) else fail unreadable(words[0])
     ["retry", time] => @timing.retry = positive_duration(time)
     ["heartbeat", time] => @timing.heartbeat = positive_duration(time)
     ["election", time] => @timing.election = positive_duration(time)
@@ -117,6 +120,7 @@ table form_of(keyword: Str) -> Str? {
   "at"                 => "at TIME EVENT"
   "run" or "deadline" or "relay-wait" or "retry" or "heartbeat" or "election" => "one time after it, on a line of its own"
   "batch"              => "batch COUNT"
+  "relay-replies"      => "relay-replies one|many"
   "change"             => "at TIME change SUBSCRIBER SETTING"
   "load"               => "at TIME load COUNT every TIME"
   "crash" or "restart" => "at TIME crash|restart TOWER"

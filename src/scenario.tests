@@ -11,6 +11,8 @@ const sample = """
   deadline 5s
   batch 4
   relay-wait 1ms
+  relay-replies many
+  relay-replies one
   retry 2ms
   heartbeat 3ms
   election 4ms
@@ -38,6 +40,7 @@ test "every kind of line is read" {
     deadline: 5s,
     batch_size: 4,
     timing: Timing { relay_wait: 1ms, retry: 2ms, heartbeat: 3ms, election: 4ms },
+    relay_replies: :one,
   }
 }
 
@@ -73,6 +76,10 @@ test problem_in {
   "deadline 0s"                 => "this time has to be at least 1us"
   "deadline"                    => "deadline needs: one time after it, on a line of its own"
   "batch 0"                     => "0 isn't a count from 1 to 2^56"
+  "relay-replies"               => "relay-replies needs: relay-replies one|many"
+  "relay-replies One"           => "relay-replies needs: relay-replies one|many"
+  "relay-replies one many"      => "relay-replies needs: relay-replies one|many"
+  "at 1s relay-replies one"     => "relay-replies needs: relay-replies one|many"
 }
 
 expect parse("# nothing") fails Mistake { line_number: none, .. }
