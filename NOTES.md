@@ -5,6 +5,9 @@
   one message for a request, and that anything its members send later goes no further. But SPEC.md and rule 3
   say that a relay never hides a rejection. Rule 3 wins for now: only votes are dropped, and a rejection is
   still passed on, before or after the relay's one bundle.
+- With `relay-replies one`, may a leader ever skip its relays? The ticket has it retry as before. But if `retry` is
+  many times `election`, the towers give up on every leader before it asks slow members directly, and nothing
+  commits. Rule 6 wins for now, in just that case. The rule is below.
 
 ## Rules that must always hold
 1. A tower's vote counts once, even when it arrives through several relays.
@@ -50,6 +53,8 @@
   the one with the most capacity relays, unless it's slow.
 - A leader's first retry goes through relays, and later ones go straight to the missing towers. Once a
   request has been open for eight election times, they go to every tower, to show that it's still there.
+- With `relay-replies one` and a `retry` of at least 7.5 times `election`, a tower that has polled or campaigned
+  four times with no commit skips relays from its next poll on, and for as long as it then leads.
 - A relay passes a rejection on at once, in a message of its own, and never holds it for a bundle.
   It goes on waiting for that member's vote, so its bundle is a partial one.
 - A relay that's asked to relay a round again while it's still waiting sends one reply for both requests,

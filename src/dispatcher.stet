@@ -20,6 +20,7 @@ pub type Dispatcher {
   rotation: Rotation,
   forecast: Forecast,
   last_sent: Round? = none,
+  skips_relays: Bool = false,
   tries: Int = 0,
   first_tried: Duration = 0s,
   last_tried: Duration = 0s,
@@ -39,6 +40,14 @@ pub fn Dispatcher.new(plan: Plan, now: Duration) -> Dispatcher {
     deadline: now,
   }
 }
+
+// The longest that a request's tries through relays take. Each may wait for the links as well.
+pub fn time_through_relays(timing: Timing) -> Duration {
+  (timing.retry + timing.election / 2) * tries_through_relays
+}
+
+// From now on, every try goes straight to the missing towers.
+pub fn Dispatcher.skip_relays(edit self) { @skips_relays = true }
 
 pub fn Dispatcher.heard_from(edit self, plan: Plan, relay: TowerId, bundle: Bundle, now: Duration) {
   @rotation.heard_from(bundle, now)
@@ -112,7 +121,7 @@ fn Dispatcher.assign(
   now: Duration,
 ) -> List<Assignment> {
   var assignments = List<Assignment>()
-  if @tries <= tries_through_relays {
+  if @tries <= tries_through_relays and not @skips_relays {
     assignments = @rotation.assign(
       plan,
       tower => tower != me and not votes.has_voted[tower] and not is_held(@held_until, tower, now),

@@ -196,6 +196,17 @@ test "a majority that needs a tower slower than the longest election timeout sti
   expect outcome.commit_times.size == 1
 }
 
+// Each round needs two retries, and no tower here ever waits over 103s for a leader.
+test "slow members don't stop commits through relays that reply once, however long the retry" {
+  var text = "towers hq a b c d e f\ngroup a b c d e f\nrelay-replies one\nat 0s crash hq\n"
+  for name in "a b c d e f".words() {
+    text.add("link hq {name} 1Mbit 1ms\nat 0s slow {name} 300ms\n")
+  }
+
+  text.add("retry {each("500ms", "4s", "29s", "30s", "2m", "5m")}\nat 1s load 5 every 1m\nrun 1h")
+  expect run(scenarios.parse(text), :relayed, seed: 1).commit_times.size == 5
+}
+
 test "a leader or a candidate that's too slow to hear its votes is replaced" {
   trouble = each("at 0s slow hq 1h", "at 2s slow hq 1h", "at 2s slow a 1h\nat 2s crash hq")
   expect in_valley([trouble], each(Voting.all)).commit_times.size == 40

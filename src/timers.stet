@@ -59,6 +59,11 @@ pub fn ElectionTimer.hears_leader(self, timing: Timing, now: Duration) -> Bool {
 // A tower that has campaigned waits longer next time, in case the network is merely slow.
 pub fn ElectionTimer.back_off(edit self) { @patience = min(@patience * 2, max_patience) }
 
+// Whether backing off has reached its limit, at which some towers still wait no longer than `time`.
+pub fn ElectionTimer.cannot_outwait(self, timing: Timing, time: Duration) -> Bool {
+  @patience == max_patience and timing.election * max_patience <= time
+}
+
 const tries_before_upstream = 3
 
 // Whom to ask for missed batches. `upstream` is a tower between this one and the leader.

@@ -1,7 +1,7 @@
 // The rules that one tower follows. Every tower can vote, relay and lead. It's told the time, and
 // returns what to send, even to itself, so it knows nothing of the network.
 import ./acceptor { Acceptor }
-import ./dispatcher { Dispatcher }
+import ./dispatcher { Dispatcher, time_through_relays }
 import ./history { History, outcomes_last }
 import ./leader { Leader }
 import ./ledger { Ledger }
@@ -104,7 +104,16 @@ fn Tower.campaign(edit self, now: Duration, edit outbox: Outbox) {
   // The first tower's first ballot is the lowest of all, so it can depose nobody and needs no poll.
   is_first = @highest_ballot == Ballot { number: 1, leader: 0 }
   poll = if is_first { none } else { Poll(@plan.tower_count(), leader.ballot, leader.slot) }
-  @term = Term { poll, leader, dispatcher: Dispatcher(@plan, now) }
+
+  // Relays that reply once leave slow members' votes to the direct tries. If towers will never wait
+  // that long for a leader, those have to come first, or nothing would commit.
+  var dispatcher = Dispatcher(@plan, now)
+  if @plan.relay_replies == :one
+      and @election.cannot_outwait(@plan.timing, time_through_relays(@plan.timing)) {
+    dispatcher.skip_relays()
+  }
+
+  @term = Term { poll, leader, dispatcher }
   @election.back_off()
   outbox.notes.push(if is_first { :campaigned(@highest_ballot) } else { :polled })
 }

@@ -1,6 +1,6 @@
 import ./messages { Message }
 import ./network { Link, Network }
-import ./plan { Replies }
+import ./plan { Replies, Timing }
 import ./samples { ballot, batch, proposal, votes }
 
 fn one_of_five(id: TowerId, relay_replies: Replies = :many) -> Tower {
@@ -179,6 +179,18 @@ test "a tower campaigns only once a majority has lately backed its poll" {
   expect tower.next_request(12s) == poll
   _ = tower.hear(2, :votes(backing), 12s)
   expect tower.next_deadline() == 12s and tower.next_request(12s) == :prepare(ballot(1, 1), 0)
+}
+
+test "a tower skips relays only if they reply once, retries are too rare, and four polls have failed" {
+  (relay_replies, retry) = (each(Replies.all), each(29_999ms, 30s))
+  plan = Plan { ..one_of_five(1, relay_replies).plan, timing: Timing { retry } }
+  var tower = Tower(1, Frozen.of(plan))
+  for failed in 0..6 {
+    now = tower.next_deadline()
+    asked = tower.tick(batch(""), now).envelopes.size
+    expect asked == if relay_replies == :one and retry == 30s and failed >= 4 { 5 } else { 3 }
+    _ = tower.hear(2, :ask(:poll(ballot(tower.highest_ballot.number + 1, 2), 0), []), now)
+  }
 }
 
 test "a tower backs no poll while it hears its leader, and still votes for it after backing one" {
