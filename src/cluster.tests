@@ -2,6 +2,7 @@
 // their timers fire early. The checks look only at each tower's own votes and ledger.
 import random
 import ./messages { Ballot, Change, Slot }
+import ./plan { Replies }
 
 type TowerCount = Int where 1 <= it <= 6
 
@@ -27,7 +28,7 @@ fn Arena.new(tower_count: TowerCount, seed: Int) -> Arena {
 
   capacities = List.filled_by(tower_count, _ => rng.between(1, 9) * 1_000_000)
   Arena {
-    cluster: Cluster(Plan { capacities, groups }),
+    cluster: Cluster(Plan { capacities, groups, relay_replies: each(Replies.all) }),
     rng,
     ledger_sizes: List.filled(tower_count, 0),
   }

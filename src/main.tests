@@ -731,7 +731,9 @@ const lossy_outages: List<(Text, Text)> = [
 
 test "an outage's figures are what an ordinary run of the edited scenario gives" (seed: Int) {
   set_time_limit(120s)
-  fixed = "{lossy}\nat 1s load 30 every 100ms\nat 1s crash c\nat 1s cut a c\nat 2s restart c"
+  replies = each("", "relay-replies one\nat 0s slow b 150ms")
+  fixed =
+    "{lossy}\n{replies}\nat 1s load 30 every 100ms\nat 1s crash c\nat 1s cut a c\nat 2s restart c"
   repairs = [("crash c", "at 3s restart c"), ("cut a c", "at 3s mend c a")]
   options = Options { ..plainly(seed), outages: Time { span: 2s } }
   output = compare("{fixed}\n{repairs.map(each => each.1).join("\n")}", options)

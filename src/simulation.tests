@@ -1,7 +1,8 @@
 import random
 import ./layouts { Conditions, Grouping, Layout, Shape, add_faults, conditions_at, cut_off }
-import ./messages { Envelope }
+import ./messages { Envelope, Round }
 import ./office { Load }
+import ./plan { Replies }
 import ./scenario as scenarios
 
 // Nine towers. The leader's uplink reaches two groups of four, each around its own hub.
@@ -236,6 +237,7 @@ test "once any trouble ends, every tower gets every change, once and in order" (
 ) {
   set_time_limit(120s)
   var scenario = scenarios.parse("{valley}\ngroup a1 b1 b2\nrun 90s\nheartbeat 1s")
+  scenario.relay_replies = each(Replies.all)
   if is_lossy {
     for edit link in scenario.links { link.loss = 0.01 }
   }
@@ -504,6 +506,39 @@ test "event by event, faults do what the scenario says and links keep to their c
   }
 }
 
+// This looks only at the messages that reach each tower and that leave it.
+test "whatever fails, relays that reply once send no more bundles for a round than they got requests" (
+  layout: Layout,
+  seed: Int,
+) {
+  set_time_limit(120s)
+  scenario = Scenario { ..stormy(layout, seed), relay_replies: :one }
+  var simulation = Simulation(scenario, :relayed, seed), unanswered = Map<(TowerId, Round), Int>()
+  while simulation.agenda.pending.peek() is some(next) and next.time <= scenario.length {
+    if next.event is :hand_over(parcel)
+        and simulation.cluster.in_flight.get(parcel.ticket)?.message is some(:ask(request, _)) {
+      unanswered.increment((parcel.to, request.round()))
+    }
+
+    posted = simulation.cluster.next_ticket
+    expect simulation.step()
+    for ticket in posted..simulation.cluster.next_ticket {
+      sent = simulation.cluster.in_flight.get(ticket) else continue  // It had no route.
+      :votes(bundle) = sent.message else continue
+      edit left = unanswered.get_or_insert((sent.from, bundle.round), 0)
+      left -= 1
+      expect left >= 0 and bundle.voters.has(sent.from)
+    }
+  }
+}
+
+test "direct voting takes no notice of relay-replies" (layout: Layout, seed: Int) {
+  set_time_limit(120s)
+  scenario = stormy(layout, seed)
+  expect run(Scenario { ..scenario, relay_replies: :one }, :direct, seed)
+    == run(scenario, :direct, seed)
+}
+
 fn Event.parcel(self) -> Parcel? {
   match self {
     :arrive(_, parcel) | :hand_over(parcel) => parcel
@@ -595,6 +630,7 @@ fn expect_progress(layout: Layout, troubles: [(Lasting, Nine, Eight)], voting: V
   var rng = random.new(seed)
   var scenario = layout.scenario([256_000, 1_000_000, 20_000_000], edit rng)
   scenario.length = 70s
+  scenario.relay_replies = each(Replies.all)
   scenario.loads.push(Load { start: 0s, count: 40, interval: 1s })
   add_lasting(edit scenario, troubles)
 
@@ -642,6 +678,7 @@ test "on any network, minorities that are cut off and return never unseat the le
   var rng = random.new(seed)
   var scenario = layout.scenario([256_000, 1_000_000, 20_000_000], edit rng)
   scenario.length = 90s
+  scenario.relay_replies = each(Replies.all)
   scenario.loads.push(Load { start: 0s, count: 60, interval: 1s })
 
   // One minority leaves after another. Any towers that lose their route with it count as part of
@@ -671,6 +708,7 @@ fn with_slow_followers(layout: Layout, lags: [Seconds], seed: Int) -> Scenario {
   var scenario = layout.scenario([256_000, 1_000_000, 20_000_000], edit rng)
   for edit link in scenario.links { link.delay = rng.between(5, 10) * 1ms }
   scenario.batch_size = 1
+  scenario.relay_replies = each(Replies.all)
   scenario.loads.push(Load { start: 0s, count: 3000, interval: 10ms })
 
   var followers = List.filled_by(layout.tower_count - 1, at => TowerId(at + 1))
@@ -744,6 +782,7 @@ test "on any network, a change commits in the end however many towers are slow" 
   var rng = random.new(seed)
   var scenario = layout.scenario([256_000, 20_000_000], edit rng)
   scenario.length = 3h
+  scenario.relay_replies = each(Replies.all)
   scenario.loads.push(Load { start: 0s, count: 1, interval: 1s })
   for tower in 0..layout.tower_count { scenario.faults.push((0s, :slow(tower, lags[tower] * 1s))) }
 

@@ -183,3 +183,20 @@ test "within a 1s deadline, relays carry 292 changes a second and direct voting 
   (voting, rate) = each((Voting.relayed, 292), (Voting.direct, 86))
   expect capacity.Search(valley(["deadline 1s"])).run(voting, seed: 1)?.rate == rate
 }
+
+fn with_slow_members(names: Str, replies: Str) -> Outcome {
+  slow = names.words().map(name => "at 0s slow {name} 300ms").join("\n")
+  run(valley([slow, "relay-replies {replies}"]), :relayed, seed: 1)
+}
+
+// The second lane is north > hq.
+test "with six slow members, relays that reply once save two thirds of the bytes to hq" {
+  (replies, bytes) = each(("many", 91_127), ("one", 31_287))
+  outcome = with_slow_members("n4 n5 e4 e5 s4 s5", replies)
+  expect outcome.lanes[1].bytes == bytes and outcome.commit_times.size == 2500
+}
+
+test "with ten, every commit needs a slow vote, and relays that reply once leave it to retries" {
+  (replies, committed) = each(("many", 1327), ("one", 161))
+  expect with_slow_members("n3 n4 n5 e3 e4 e5 s2 s3 s4 s5", replies).commit_times.size == committed
+}
