@@ -1,5 +1,5 @@
 // What a tower produces in one step: messages to send, and notes for whoever is watching.
-import ./messages { Ballot, Envelope, Message, TowerId }
+import ./messages { Ballot, Envelope, Message, Round, TowerId }
 
 pub type Note =
   | polled
@@ -17,4 +17,8 @@ pub data Outbox { from: TowerId, envelopes: List<Envelope> = [], notes: List<Not
 
 pub fn Outbox.send(edit self, to: TowerId, take message: Message) {
   @envelopes.push(Envelope { from: @from, to, message })
+}
+
+pub spec fn Outbox.bundles_for(self, round: Round) -> Int {
+  @envelopes.count(sent => sent.message is :votes(bundle) and bundle.round == round)
 }

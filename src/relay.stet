@@ -1,8 +1,10 @@
 // Gathers members' votes into bundles for the leader. Rejections never come here, so they never
 // wait.
 import ./history { History }
-import ./messages { Bundle, Proposal, TowerId }
+import ./messages { Bundle, Proposal, Round, TowerId }
 import ./plan { Replies }
+
+part proofs/relay
 
 // One round's votes that haven't been sent yet, and the members that haven't been heard from.
 pub data Gathering { unsent: Bundle, missing: List<TowerId>, deadline: Duration }
@@ -12,6 +14,8 @@ pub type Relay {
   pub readonly replies: Replies,
   pub readonly gatherings: List<Gathering>,
 }
+  // Requests for one round share a reply, for as long as it's owed.
+  claim every round: Round { @replies_owed(round) <= 1 }
 
 pub fn Relay.new(wait: Duration, replies: Replies) -> Relay {
   Relay { wait, replies, gatherings: [] }
@@ -20,6 +24,10 @@ pub fn Relay.new(wait: Duration, replies: Replies) -> Relay {
 // Starts waiting for members, with the relay's own vote in hand. A tower may be asked to relay one
 // round twice, by a retry or for two groups, and then it waits for both lists.
 pub fn Relay.open(edit self, own_vote: Bundle, members: [TowerId], now: Duration) {
+  claim every round: Round {
+    @replies_owed(round) == if round == own_vote.round { 1 } else { (old self).replies_owed(round) }
+  }
+
   claim every history: History {
     if (old self).is_true_to(history) and history.backs_bundle(own_vote) { @is_true_to(history) }
   }
@@ -35,6 +43,13 @@ pub fn Relay.open(edit self, own_vote: Bundle, members: [TowerId], now: Duration
 // Returns a bundle to send if these are the round's last votes. If the relay no longer waits,
 // it passes them on alone, or drops them if it only replies once.
 pub fn Relay.collect(edit self, votes: Bundle) -> Bundle? {
+  claim every round: Round {
+    if @replies == :one {
+      (old self).replies_owed(round) - @replies_owed(round)
+        == if result is some(bundle) and bundle.round == round { 1 } else { 0 }
+    }
+  }
+
   claim every history: History {
     if (old self).is_true_to(history) and history.backs_bundle(votes) {
       @is_true_to(history) and if result is some(bundle) { history.backs_bundle(bundle) }
@@ -55,6 +70,17 @@ pub fn Relay.collect(edit self, votes: Bundle) -> Bundle? {
 // done with their rounds. Otherwise stragglers get another wait, so that they share a bundle too,
 // and the relay gives up on a round after a wait that brought no votes.
 pub fn Relay.flush(edit self, now: Duration) -> List<Bundle> {
+  claim every round: Round {
+    if @replies == :one {
+      (old self).replies_owed(round) - @replies_owed(round)
+        == result.count(bundle => bundle.round == round)
+    }
+  }
+
+  claim if @replies == :one {
+    every gathering in @gatherings { now < gathering.deadline }
+  }
+
   claim every history: History {
     if (old self).is_true_to(history) {
       @is_true_to(history) and every bundle in result { history.backs_bundle(bundle) }
@@ -62,6 +88,7 @@ pub fn Relay.flush(edit self, now: Duration) -> List<Bundle> {
   }
 
   if @replies == :one {
+    proof each_is_due_or_waits(@gatherings, now)
     due = @gatherings.filter(each => each.deadline <= now).map(each => each.unsent)
     @gatherings.retain(each => now < each.deadline)
     return due
@@ -104,6 +131,10 @@ fn merge(edit bundle: Bundle, other: Bundle) {
 
   for voter in other.voters { bundle.voters.push_unique(voter) }
   for vote in other.earlier_votes { bundle.earlier_votes.push_unique(vote) }
+}
+
+pub spec fn Relay.replies_owed(self, round: Round) -> Int {
+  @gatherings.count(each => each.unsent.round == round)
 }
 
 // The relay holds only votes that were really cast.

@@ -12,6 +12,7 @@ import ./outbox { Outbox }
 import ./plan { Plan }
 import ./poll { Poll }
 import ./relay { Relay }
+import ./rotation { Assignment }
 import ./timers { CatchUp, ElectionTimer }
 
 part proofs/tower
@@ -35,8 +36,11 @@ pub type Tower {
   catch_up: CatchUp,
 }
   claim if @term is some(term) { term.leader.slot <= @ledger.batches.size }
+  claim @relay.replies == @plan.relay_replies
 
 pub fn Tower.new(id: TowerId, plan: Frozen<Plan>) -> Tower {
+  claim result.relay.replies == plan.relay_replies and result.relay.gatherings.is_empty()
+
   Tower {
     id,
     plan,
@@ -52,6 +56,8 @@ pub fn Tower.new(id: TowerId, plan: Frozen<Plan>) -> Tower {
 
 // Starts again after a crash, as a follower.
 pub fn Tower.restart(edit self, now: Duration) {
+  claim @relay.replies == old @relay.replies and @relay.gatherings.is_empty()
+
   @term = none
   @relay = Relay(@plan.timing.relay_wait, @plan.relay_replies)
   @election = ElectionTimer(@id, @plan.timing)
@@ -69,18 +75,21 @@ pub fn Tower.next_deadline(self) -> Duration {
 
 // Does whatever is due. `waiting` has the changes that follow those in this tower's ledger.
 pub fn Tower.tick(edit self, waiting: Batch, now: Duration) -> Outbox {
+  // A relay that replies once sends only the bundles that it owed, and then no longer owes them.
+  claim @relay.replies == old @relay.replies
+  claim every round: Round {
+    if @relay.replies == :one {
+      result.bundles_for(round) + @relay.replies_owed(round) == (old @relay).replies_owed(round)
+    }
+  }
+
   claim @id == old @id and identical(@acceptor, old @acceptor) and @ledger == old @ledger
   claim @proposed_from(old self, waiting)
   claim every history: History {
     if history.is_sound() and (old self).is_true_to(history) { @has_led_soundly(history, result) }
   }
 
-  var outbox = Outbox { from: @id }
-  for bundle in @relay.flush(now) {
-    outbox.notes.push(:sent_partial_bundle)
-    outbox.send(bundle.round.ballot.leader, :votes(bundle))
-  }
-
+  var outbox = send_partial_bundles(@id, @relay.flush(now))
   if @is_outdated_candidate() {
     @term = none
     @postpone_election(now)
@@ -89,6 +98,24 @@ pub fn Tower.tick(edit self, waiting: Batch, now: Duration) -> Outbox {
 
   if @term is none and @election.deadline <= now { @campaign(now, edit outbox) }
   @lead(waiting, now, edit outbox)
+  outbox
+}
+
+fn send_partial_bundles(from: TowerId, bundles: [Bundle]) -> Outbox {
+  claim every round: Round {
+    result.bundles_for(round) == bundles.count(bundle => bundle.round == round)
+  }
+
+  claim every history: History {
+    if bundles.all(bundle => history.backs_bundle(bundle)) { history.backs_all(result.envelopes) }
+  }
+
+  var outbox = Outbox { from }
+  for bundle in bundles {
+    outbox.notes.push(:sent_partial_bundle)
+    outbox.send(bundle.round.ballot.leader, :votes(bundle))
+  }
+
   outbox
 }
 
@@ -120,6 +147,7 @@ fn Tower.campaign(edit self, now: Duration, edit outbox: Outbox) {
 
 fn Tower.lead(edit self, waiting: Batch, now: Duration, edit outbox: Outbox) {
   claim identical(self, Tower { ..old self, term: @term })
+  claim every round: Round { outbox.bundles_for(round) == (old outbox).bundles_for(round) }
   claim @proposed_from(old self, waiting)
   claim every history: History {
     if history.is_sound()
@@ -139,7 +167,19 @@ fn Tower.lead(edit self, waiting: Batch, now: Duration, edit outbox: Outbox) {
     else term.leader.request()
     else panic("a leader that isn't idle has a request")
   votes = if term.poll is some(poll) { poll.backers } else { term.leader.votes() }
-  for assignment in term.dispatcher.next_try(@plan, request, votes, now, edit outbox.notes) {
+  assignments = term.dispatcher.next_try(@plan, request, votes, now, edit outbox.notes)
+  send_request(edit outbox, request, assignments)
+}
+
+fn send_request(edit outbox: Outbox, request: Request, assignments: [Assignment]) {
+  claim every round: Round { outbox.bundles_for(round) == (old outbox).bundles_for(round) }
+  claim every history: History {
+    if history.backs_all(old outbox.envelopes) and history.backs(:ask(request, [])) {
+      history.backs_all(outbox.envelopes)
+    }
+  }
+
+  for assignment in assignments {
     outbox.send(assignment.relay, :ask(request, assignment.members))
   }
 }
@@ -160,6 +200,15 @@ pub fn Tower.receive(edit self, envelope: Envelope, now: Duration) -> Outbox {
         and sent.message is :rejection(rejection)
         and rejection.refused == request.round().ballot
         and rejection.promised == old @acceptor.promised
+    }
+  }
+
+  // Only a request adds to the bundles that a relay that replies once has sent or owes, and by one.
+  claim @relay.replies == old @relay.replies
+  claim every round: Round {
+    if @relay.replies == :one {
+      result.bundles_for(round) + @relay.replies_owed(round) - (old @relay).replies_owed(round)
+        <= if envelope.message is :ask(request, _) and request.round() == round { 1 } else { 0 }
     }
   }
 
