@@ -106,3 +106,46 @@ test "no vote is lost, made up or moved to another round" (steps: List<Step>) {
   sent.append(relay.flush(now + 100ms))
   expect pairs(sent) == pairs(heard)
 }
+
+// A request that hasn't had its reply, with those that share it.
+data OpenRequest { slot: Int, until: Duration, asked: List<Int>, heard: List<Int> }
+
+test "a relay that replies once does so at its last vote or its deadline, with the votes till then" (
+  steps: List<Step>,
+) {
+  var relay = Relay(100ms, :one), now = 0s, model = List<OpenRequest>()
+  for step in steps {
+    var sent = List<Bundle>(), is_vote_for: Int? = none
+    match step {
+      :open(slot, members) => {
+        relay.open(votes(slot, [9]), members.map(member => TowerId(member)), now)
+        if not model.any(each => each.slot == slot) {
+          model.push(OpenRequest { slot, until: now + 100ms, asked: [], heard: [9] })
+        }
+
+        for edit each in model {
+          if each.slot == slot { each.asked.extend(members.map(member => Int(member))) }
+        }
+      }
+      :vote(slot, voter) => {
+        if relay.collect(votes(slot, [voter])) is some(bundle) { sent.push(bundle) }
+        is_vote_for = slot
+        for edit each in model {
+          if each.slot != slot { continue }
+          each.heard.push_unique(voter)
+          each.asked.retain(member => member != voter)
+        }
+      }
+      :wait => {
+        now += 50ms
+        sent = relay.flush(now)
+      }
+    }
+
+    ended = model.filter(
+      each => each.until <= now or (is_vote_for == each.slot and each.asked.is_empty())
+    )
+    expect sent == ended.map(each => votes(each.slot, each.heard.map(voter => TowerId(voter))))
+    model.retain(each => not ended.has(each))
+  }
+}
