@@ -136,6 +136,7 @@ fn Leader.count_votes(edit self, bundle: Bundle) -> Count {
   prove every history: History {
     if all_voted(pending.votes, history, @ballot, @slot) { history.is_won(@ballot, @slot) }
   } by {
+    // The tally has a majority, and each tower in it really voted.
     majority_wins(pending.votes, history, @ballot, @slot)
   }
 
