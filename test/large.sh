@@ -32,3 +32,8 @@ grep -Eq '^relays bypassed +27 ' out
 
 # No link is ever more than fully busy.
 awk '$2 == ">" && ($6 + 0 > 100 || $8 + 0 > 100) { print; bad = 1 } END { exit bad }' out
+
+# Relays that reply once still get every change through, with a slow member in every group as well.
+awk '{ print } $1 == "group" { print "at 0s slow " $3 " 300ms" } END { print "relay-replies one" }' large.txt > once.txt
+"$PROGRAM" once.txt > out
+grep -Eq '^changes committed +2,000 ' out
