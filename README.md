@@ -91,6 +91,27 @@ changes with relays and then with direct voting. For the same valley at `10s`, t
 that's a majority of all towers. `longest` is the longest time to commit, `unfinished` if some change didn't
 commit, or `-` if there are no changes. The report's other sections describe the scenario as written.
 
+## Replying once
+
+After a partial bundle, a relay normally goes on forwarding its slow members' votes. With `relay-replies one`,
+it sends one bundle for a request, when its last member has voted or `relay-wait` is up, and drops later votes.
+That goes for polls, campaigns, changes and heartbeats, and for the reruns of `--capacity` and `--outages`.
+**Rejections are still passed on,** at any time. If there are several such lines, the last counts.
+
+**The cost is that a commit that needs a slow member may have to wait for a retry,** and often for the second,
+which is the first to ask the missing towers directly. Each retry takes at least `retry`, and the wait grows to
+half of `election`. A member is slow here if its vote misses `relay-wait` for any reason, even a narrow or long
+link. Elections take longer in the same way, and such long rounds can cost a leader its place. So set
+`relay-wait` to cover the members that a majority needs. For valley.txt, with members slow by 300ms:
+
+| Slow members | Setting | Bytes on `north > hq` | Changes committed |
+|-|-|-:|-:|
+| n4 n5 e4 e5 s4 s5 | `many` | 91,127 | 2,500 |
+| | `one` | 31,287 | 2,500 |
+| Those and n3 e3 s2 s3, so every commit needs one | `many` | 67,518 | 1,327 |
+| | `one` | 4,490 | 161 |
+| | `one`, with `relay-wait 350ms` | 15,050 | 1,200 |
+
 ## Slow relays
 
 **A relay is slow if its answer takes more than 1.25 times `relay-wait`, on top of the time that the links
@@ -113,6 +134,9 @@ its turns back when its vote as a member arrives in time.
   after a majority really had lost the leader, and a leader always heeds its rejection. Or the batches
   that it missed may delay the leader's requests too long. `election` has to leave room for a round and
   one fetch of eight batches.
+- **A `retry` that's many times `election` can stop commits.** A tower's wait for a leader grows at most
+  16-fold, so towers may give up on each leader before its retry. With `relay-replies one`, a tower then ends
+  up asking directly, without relays (NOTES.md has the rule). With `many`, commits may stall for good.
 - **Rates below a reported capacity may still fail.** The search tries only some of them. Under loss or
   faults, whether a change is late depends on just when it's made, and on the seed.
 - **A short span flatters the capacity.** A backlog may clear within the deadline after a short load, and
@@ -133,6 +157,10 @@ be honest, and to keep their promises, votes and ledger through a crash.
   higher ballot that way stops leading (src/tower.stet). The cluster posts just what a tower sends,
   rejections included (src/cluster.stet). That the simulation then carries it is only tested, and a
   cut or lossy link may still lose it.
+- **With `relay-replies one`, a relay never sends a second bundle for a request.** For each round, only a request
+  adds to the bundles that a tower has sent or still owes, and by at most one. It never owes two at once
+  (src/tower.stet and src/relay.stet). That the scenario's setting reaches the towers, and that each reply
+  does go out, on time and with the right votes, are only tested.
 - **A poll binds nobody.** Receiving one changes no tower's promise or votes, and doesn't end a campaign or a
   leader's term (src/tower.stet). When a tower backs a poll, and that it waits for a majority's backing
   before it campaigns, are only tested.
@@ -177,7 +205,8 @@ the above holds in them.
 No proof says that anything does commit, or that a run finishes without a panic. Indexes, arithmetic
 and each plain `require` are checked at run time, where the compiler hasn't proved them.
 
-These are only tested as well:
+These are only tested as well. The first three are also tested with `relay-replies one`, except in the valley and
+where the leader has to outlast crashes. The rest are tested with `many`, unless they say otherwise.
 
 - **Commits go on while a majority can reach each other.** The tests draw lines, rings, stars, trees
   and meshes of up to nine towers, with separate or overlapping groups. In one, a minority is crashed,
@@ -195,8 +224,8 @@ These are only tested as well:
 - **No retry comes before each link has had time to carry its share of the request.** The tests draw
   those networks with narrow links anywhere, no faults, and rounds that fit in half the election timeout.
 - **A trial's or an outage's row matches an ordinary report** of the edited scenario. The tests compare them
-  on one lossy network, with drawn seeds.
-- That relays lose no votes, how they rotate and are bypassed, that messages take the quickest route,
+  on one lossy network, with drawn seeds, and outages with `relay-replies one` too.
+- That relays lose no votes with `relay-replies many`, how they rotate and are bypassed, that messages take the quickest route,
   and the reading of scenarios.
 
 ## The code
