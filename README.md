@@ -144,69 +144,69 @@ its turns back when its vote as a member arrives in time.
 
 ## What's proved, and what's tested
 
-These are proved of the code that runs, for any number of towers and any groups, however messages
-are delayed, reordered, repeated or lost, and however towers crash and restart. Towers are taken to
-be honest, and to keep their promises, votes and ledger through a crash.
+**No proof says that anything does commit,** or that a run finishes without a panic.
+Reading the scenario, and working out and printing the report's tables, are only tested.
 
-- **A vote counts once.** A tally's count is the number of different towers that have voted, and
+These are proved of the towers' rules, for any number of towers and any groups, however messages
+are delayed, reordered, repeated or lost, and however towers crash and restart. Towers are taken to
+be honest, and to keep their promises, votes and ledger (their committed changes) through a crash.
+
+- **A vote counts once.** The count is the number of different towers that have voted, and
   hearing the same votes again changes nothing (src/tally.stet).
 - **Nothing commits without a majority.** If any tower has committed a batch, more than half of all
   towers hold a vote for that very batch (src/cluster.stet).
+- **Towers agree.** No two towers commit different batches at the same place in their ledgers, and none
+  takes one back (src/cluster.stet).
 - **A relay never hides a rejection.** It sends a member's rejection to the leader at once and
   unchanged, and answers with its own if it has promised a higher ballot. A leader that hears of a
-  higher ballot that way stops leading (src/tower.stet). The cluster posts just what a tower sends,
-  rejections included (src/cluster.stet). That the simulation then carries it is only tested, and a
-  cut or lossy link may still lose it.
-- **With `relay-replies one`, a relay never sends a second bundle for a request.** For each round, only a request
-  adds to the bundles that a tower has sent or still owes, and by at most one. It never owes two at once
-  (src/tower.stet and src/relay.stet). That the scenario's setting reaches the towers, and that each reply
-  does go out, on time and with the right votes, are only tested.
+  higher ballot that way stops leading (src/tower.stet and src/cluster.stet). That the simulated network
+  then carries the rejection is only tested, and a cut or lossy link may still lose it.
+- **With `relay-replies one`, a relay never sends a second bundle for a request.** A retry that comes after
+  the bundle is a new request, and may get its own (src/tower.stet and src/relay.stet). That the scenario's
+  setting reaches the towers, and that each bundle does go out, on time and with the right votes, are only
+  tested.
 - **A poll binds nobody.** Receiving one changes no tower's promise or votes, and doesn't end a campaign or a
   leader's term (src/tower.stet). When a tower backs a poll, and that it waits for a majority's backing
   before it campaigns, are only tested.
-- **Towers agree.** No two towers commit different batches in the same slot, and none takes one back
-  (src/cluster.stet).
 
-These are proved of every simulated run, for any scenario and seed (src/simulation.stet). They're
-about the numbers that the report is given. Turning those into tables is only tested.
+These are proved of every simulated run, for any scenario and seed, including the reruns of `--capacity`
+and `--outages` (src/simulation.stet).
 
-- **Each change commits once, in order.** Every ledger holds the first so many of the office's
-  changes, with none skipped, repeated or made up. The office's list is in order of time, and has
-  every `change` up to the end of the run (src/office.stet). The order of changes at the same time,
-  and what a `load` adds, are only tested.
+- **Each change commits at most once, and in order.** A run lists its changes by the time when they're made,
+  with every `change` line up to its end (src/office.stet). Each ledger holds the start of that list, with
+  none skipped, repeated or made up. Which changes a `load` adds to the list, and the order of changes that
+  are made at the same time, are only tested.
 - **The count of committed changes is true.** It's the number of changes in the longest ledger. No
   change's commit time is before it was made, or before an earlier change's. The exact times are only
   tested.
 - **No link carries more than its capacity.** In each direction, the bytes fit in the link's rate
   times the length of the run, whatever is cut or mended. Each message also waits for those ahead of
-  it, and nothing shortens a queue (src/network.stet). How many bytes a message takes is only tested.
-- **A crashed tower does nothing.** Its votes, its ledger and the rest of its state stay as they are
-  until it restarts, even if it's also slow.
+  it, and nothing shortens a queue (src/network.stet). The exact byte counts are only tested.
+- **A crashed tower doesn't vote, act as a relay, lead or learn.** Its state stays as it is until it
+  restarts, even if it's also slow. Its radios still route other towers' messages, so cut its links too
+  if the whole site is down.
 - **A fault strikes only what it names.** It sets whether that one tower is up or how slow it is, or
-  whether that one link is cut, and nothing else changes those. A cut link counts no bytes and reports
-  each message as lost. That each fault comes at the scenario's time, that a lost message goes no
-  further, that a slow tower is late by just its delay, and that a restart ends a tower's lead are
-  only tested.
+  whether that one link is cut, and nothing else changes those. A message that reaches the end of a cut
+  link is marked as lost, and its bytes aren't counted. That each fault comes at the scenario's time, that
+  a lost message goes no further, that a slow tower is late by just its delay, and that a restart ends a
+  tower's lead are only tested.
 
-These are proved of the checks against a deadline. Trials and outages are simulated runs too, so all of
-the above holds in them.
+These are proved of the checks against a deadline. **They take a run's commit times, and the changes that its
+`load` makes, on trust,** since those are only tested.
 
-- **The count of late changes is true** to a run's commit times, and includes every change that never
-  committed. An outage's longest time is that of its slowest change, and is `unfinished` just when one
-  didn't commit (src/lateness.stet).
-- **No change is late at a reported capacity** in a run of the scenario with that trial's load, and some
-  change is late at the next rate, unless the top passed. The capacity is 0 just when rate 1 fails. A
-  trial's interval and count are its rate's, over the load's span (src/capacity.stet). Picking the
-  busiest link is only tested.
+- **The count of late changes is true,** and includes every change that never committed. An outage's longest
+  time is that of its slowest change, and is `unfinished` just when one didn't commit (src/lateness.stet).
+- **No change is late at a reported capacity,** in a run of the scenario with that trial's load. Some change
+  is late at the next rate, unless the capacity is `10,000+`, and it's 0 just when rate 1 fails. A trial's
+  load is at least as fast as its rate, and fills the span of the scenario's load (src/capacity.stet). Nothing
+  is proved of lower rates, which may fail.
 - **An outage adds only its own faults, and drops only the later restarts and mends of what it took**
-  (src/outages.stet). The order of faults at one moment, that each outage is run and gets its own
-  figures, `together` and the order of the rows are only tested.
+  (src/outages.stet). The order of faults at one moment is only tested. So is that each outage is run, from
+  the time that you gave, and gets its own row.
 
-No proof says that anything does commit, or that a run finishes without a panic. Indexes, arithmetic
-and each plain `require` are checked at run time, where the compiler hasn't proved them.
-
-These are only tested as well. The first three are also tested with `relay-replies one`, except in the valley and
-where the leader has to outlast crashes. The rest are tested with `many`, unless they say otherwise.
+The rest is only tested, with `relay-replies many` unless it says otherwise. The first three are tested with
+`one` too, but not in valley.txt, and not that the leader keeps its place when relays crash. REVIEWS.md has
+cases in which the first and the third don't hold.
 
 - **Commits go on while a majority can reach each other.** The tests draw lines, rings, stars, trees
   and meshes of up to nine towers, with separate or overlapping groups. In one, a minority is crashed,
