@@ -77,3 +77,66 @@ These look deliberate, and all but the first two are in README.md's "Limits".
 - **Should it warn that lower rates may fail?** With `loss 1%` on the uplink it reports 278, but 305 changes
   are late at 262.
 - **Should a slow leader hand over?** With `at 0s slow hq 1s`, the valley commits 420 of 2,500.
+
+## 2027-01-09, at a74d31b
+A second look at the same code, where the review above didn't look: towers that catch up, `--outages`, far and
+lossy relays, the command line, and time and memory. One new bug turned up. Those above are still open.
+
+- On 1,000 random networks, each outage's row matched an ordinary run, and a separate count of `together`.
+- On 1,000 more, reports without `relay-replies` matched those of the program before that ticket, byte for
+  byte. The 21 given cases pass too.
+- I drew 4,000 networks with minorities that are cut off and return, often repeatedly, and skipped those whose
+  leader changed even without cuts. Three lost their leader. All had 280ms links, and in each the majority
+  seems to have stopped hearing the leader promptly, so I don't count them against rule 8.
+- Nothing panicked on a file that's cut short, doubled or reached by a link, the report as input, a full disk,
+  control characters, a million `change` lines, a full mesh of 300 towers, or 1,001 towers with a flapping link.
+
+### Bug
+**A tower that restarts behind a busy narrow link takes 11 hours to catch up, where minutes would do.**
+
+    towers hq a b
+    link hq a 10Mbit 2ms
+    link a b 9.6kbit 2ms
+    group a b
+    at 0s crash b
+    at 1s load 20000 every 5ms
+    at 200s restart b
+    run 11h
+
+- Right: all three towers have every change within about 11 minutes. The changes are only about 420,000 bytes,
+  the last commits at 132s, and nothing fails after 200s. With `retry 5s`, b has them by 640s, and `a > b` has
+  carried 757,547 bytes. README.md says that a minority that returns catches up, and none of its limits warns
+  of this.
+- Seen: with relays, only 2 towers have them all after 11 hours, and b needs a few minutes more. `a > b` is
+  100.0% busy with 47,517,724 bytes, against 5,812,348 for direct voting, in which b has caught up by 26m.
+  So the report's comparison of bytes is wrong by far, and gives no sign of why.
+- It comes on suddenly. After its restart, b needs 3 minutes for a load of 10,000, 34 minutes for 11,000 and
+  5 hours for 15,000.
+- It holds up commits too. Add `at 1h crash hq` and `at 1h change ann 50Mbit`. That change takes 1,396s with
+  relays and 4.7s with direct voting, though a and b are a majority, and healthy and connected (rule 6).
+- It strikes the valley. Give n5's link 9.6kbit, make the load 30,000, crash n5 at 0s and restart it at 310s.
+  With relays, n5 is still behind after 19 hours and 82,078,756 bytes. With direct voting it takes under
+  10 minutes.
+- The link needn't be busy if batches are larger. In the first scenario, use `batch 64`, a change every 2ms, and
+  a restart at 20m. Then b needs 83 minutes, and under 6 with `batch 16`.
+
+### Gaps for the owner to decide
+- **Should a distant tower keep its turns as a relay?** In the valley, give the links to n1, n2, e1, e2, s1 and s2
+  a delay of 280ms, as by satellite. Relays commit 1,025 of 2,500, and direct voting 2,438. If those six crash,
+  or are slow by 560ms, relays commit all 2,500. README.md's rule for slow relays excuses a link's delay.
+- **Should a relay wait for a long-dead member in every round?** Join hq, a and b in a line of `10Mbit 2ms`
+  links, with `group a b`, b crashed at 0s, `at 1s load 5000 every 2ms` and `deadline 1s`. `--capacity` gives
+  163 with relays and 4,048 with direct voting, though hq and a are a majority.
+- **Should `--outages` refuse a time after the last change?** Every row then has 0 late, even one that loses
+  the majority. Link b and c to a, and use `at 1s change x y`, `deadline 1s` and `--outages 2s`: `site a` shows
+  `no`, `0` and `0.005s`.
+- **Should `--capacity` find its busiest link over the load's span?** It uses the whole run, so idle heartbeats
+  can decide it. With `deadline 1s` and `run 1h`, the valley's direct row names `north > hq` at 6.4%. With
+  `run 30s`, the same trial names `hq > north` at 86.4%, which is the real bottleneck.
+- **Should `--capacity` limit a long span?** README.md advises a long one, but on fast links a trial holds 10,000
+  changes for each second of it. On three towers with `100Mbit 0.2ms` links, `load 600 every 1s` takes 35s and
+  1.4 GB. I stopped `load 3600 every 1s` at 6 GB.
+- **Should a `heartbeat` longer than `election` be a mistake?** With `heartbeat 10s` and `run 10m`, the valley
+  has 81 elections, though nothing fails.
+- **Should `#` inside a word start a comment?** `at 1s change ann plan#2` commits the setting `plan`, and
+  `towers mast#1 mast#2 mast#3` makes one tower, both without warning.
