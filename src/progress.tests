@@ -1,4 +1,10 @@
 // That changes go on committing, and reach every tower, on narrow links and with odd timings.
+import random
+import ./layouts { Layout, cut_off }
+import ./messages { TowerId }
+import ./network { Link }
+import ./office { Load }
+import ./plan { Replies }
 import ./scenario as scenarios { Scenario }
 import ./simulation { Outcome, Voting, run }
 
@@ -25,4 +31,53 @@ test "a tower that has caught up leaves its link free for a later election" {
   text = "{late_starter}\nrun 2h\nat 1h crash hq\nat 1h change ann 50Mbit"
   outcome = run(scenarios.parse(text), each(Voting.all), seed: 1)
   expect outcome.commit_times[20_000] < 1h + 10s
+}
+
+// A load's change takes no more than this on a link.
+const change_bytes = 20
+
+fn time_to_carry(changes: Int, rate: Int) -> Duration { 1s * changes * change_bytes * 8 / rate }
+
+// Links a new tower to one of the others. It joins the first group, if there is one.
+fn add_outpost(edit scenario: Scenario, rate: Int, edit rng: random.Rng) -> TowerId {
+  outpost = scenario.names.size
+  scenario.names.add("outpost")
+  scenario.links.push(Link { first: rng.below(outpost), second: outpost, rate, delay: 5ms })
+  if not scenario.groups.is_empty() { scenario.groups[0].push(outpost) }
+  outpost
+}
+
+// With `rerouted`, the tower was crashed, and returns with only its narrow backup link.
+type Absence = crashed | cut_off | rerouted
+
+test "on any link with room to spare, a tower catches up in a few times what its changes need" (
+  layout: Layout,
+  absence: Absence,
+  voting: Voting,
+  seed: Int,
+) {
+  set_time_limit(120s)
+  var rng = random.new(seed)
+  var scenario =
+    Layout { ..layout, tower_count: max(layout.tower_count, 2) }.scenario([20_000_000], edit rng)
+  (rate, missed, back) = (rng.between(4800, 64_000), rng.between(1, 4000), 60s)
+  outpost = add_outpost(edit scenario, rate, edit rng)
+  if absence == :cut_off {
+    cut_off(edit scenario, [outpost], 0s, until: back)
+  } else {
+    scenario.faults.extend([(0s, :crash(outpost)), (back, :restart(outpost))])
+  }
+
+  if absence == :rerouted {
+    other = (scenario.links[scenario.links.size - 1].first + 1) % outpost
+    scenario.faults.push((back, :cut(scenario.links.size)))
+    scenario.links.push(Link { first: other, second: outpost, rate: 20_000_000, delay: 1ms })
+  }
+
+  scenario.batch_size = [16, 64][rng.below(2)]
+  scenario.relay_replies = Replies.all[rng.below(2)]
+  scenario.timing.retry = [50ms, 500ms, 3s][rng.below(3)]
+  scenario.loads.push(Load { start: 1s, count: missed, interval: 1ms })
+  scenario.length = back + time_to_carry(missed, rate) * 5 + 30s
+  expect run(scenario, voting, seed).ledgers[outpost].change_count == missed
 }
