@@ -29,6 +29,8 @@
 10. No change is late at a reported capacity, and a change that never commits is never counted as on time.
 11. With `relay-replies one`, a relay never sends a second bundle for a request, in any kind of round. A
     rejection (rule 3) isn't a bundle, and is still passed on.
+12. A tower that returns to a link with room to spare catches up in a time that's in proportion to what it
+    missed.
 
 ## Other rules that a user would notice
 - Changes reach the leader at no cost, so the bytes that are reported are those of replication alone.
@@ -68,6 +70,10 @@
 - A tower fetches batches that it missed from whoever last passed it a request. A relay first tries the
   tower just beyond the narrowest link from the leader, and then the leader. So does any tower, after
   each three fetches that bring nothing.
+- A route's *round time* is how long its narrowest link needs to carry a full batch for every tower. Any link
+  that's part of a loop counts as on the route, since a cut may move the route there.
+- A tower waits `retry`, or `election` if that's less, before it fetches or fetches again. It waits twice as
+  long as the last answer took if that's more, and the wait doubles while none comes, up to 16 round times.
 - On a route that has over an eighth of the election time queued, a leader answers one fetch at a time, and
   ignores the rest.
 - Each tower waits a tenth of the election time longer than the one listed before it. A tower's wait

@@ -219,6 +219,8 @@ cases in which the first and the third don't hold.
 - **A minority that's cut off and returns doesn't unseat the leader,** and catches up. The tests draw such
   cuts on those networks. In valley.txt, with relays, no change then takes over 1s.
   "Limits" has the exceptions.
+- **A tower catches up in proportion to what it missed.** The tests draw one that returns to a link of 4.8kbit
+  to 64kbit, and allow 30s more than five times what the link needs for its changes.
 - **Slow relays cost little more than dead ones.** In valley.txt, with any two hubs slow by up to 10s, at
   least 2,400 changes commit.
 - **No retry comes before each link has had time to carry its share of the request.** The tests draw

@@ -4,7 +4,7 @@ import ./history { History }
 import ./messages { Batch, Change, Proposal, Slot }
 
 // A tower that's catching up gets this many slots at a time, so that it doesn't hog a link.
-const slots_per_fetch = 8
+pub const slots_per_fetch = 8
 
 pub type Ledger { pub readonly batches: List<Batch>, pub readonly change_count: Size }
   claim @change_count == changes_in(@batches).size

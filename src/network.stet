@@ -25,6 +25,7 @@ pub type Routes {
   links: List<Link> = [],
   pub readonly lanes: List<Lane> = [],
   next_lanes: NextLanes = Map(),
+  detour_rate: Rate = max_bits_per_second,  // The narrowest link that a cut may move a route onto.
 }
 
 // The routes of a network that has no links.
@@ -49,6 +50,31 @@ pub fn Routes.beyond_narrowest(self, from: TowerId, to: TowerId) -> TowerId? {
 }
 
 pub fn Routes.link_of(self, lane: Size) -> Link { @links[@lanes[lane].link] }
+
+// A message between these towers crosses no link that's narrower than this, whichever are cut.
+pub fn Routes.least_rate(self, from: TowerId, to: TowerId) -> Rate {
+  var least = @detour_rate
+  for lane in @between(from, to) { least = min(least, @link_of(lane).rate) }
+  least
+}
+
+// A detour adds only links that are part of a loop. The routes to tower 0 form a tree, and each
+// other link closes a loop with the branches that lead to its two ends.
+fn Routes.narrowest_in_a_loop(self) -> Rate {
+  var least: Rate = max_bits_per_second
+  for closing, link in @links {
+    first = @between(link.first, 0).map(lane => @lanes[lane].link)
+    second = @between(link.second, 0).map(lane => @lanes[lane].link)
+    if first.has(closing) or second.has(closing) { continue }
+
+    least = min(least, link.rate)
+    for branch in first + second {
+      if first.has(branch) != second.has(branch) { least = min(least, @links[branch].rate) }
+    }
+  }
+
+  least
+}
 
 pub type Network {
   pub readonly links: List<Link>,
@@ -116,7 +142,9 @@ pub fn Network.next_lane(edit self, from: TowerId, to: TowerId) -> Size? {
 
 pub fn Network.all_routes(edit self) -> Routes {
   for to in 0..@lanes_into.size { _ = @next_lane(to, to) }
-  Routes { links: @links, lanes: @lanes, next_lanes: @routes }
+  var routes = Routes { links: @links, lanes: @lanes, next_lanes: @routes }
+  routes.detour_rate = routes.narrowest_in_a_loop()
+  routes
 }
 
 // Queues a message, and returns when it reaches the far end.

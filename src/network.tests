@@ -1,3 +1,4 @@
+import random
 import ./layouts { Layout }
 
 // A slow link from 0 to 2, and a fast way around through 1. Tower 3 has no link.
@@ -112,4 +113,29 @@ test "the routes that towers are given don't follow a cut" {
   network.set_cut(1, true)
   expect routes.between(0, 2) == [2, 5] and network.next_lane(0, 2) == 0
   expect routes.between(0, 3).is_empty()
+}
+
+test "whichever links are cut, no route is narrower than its least rate" (
+  layout: Layout,
+  seed: Int,
+) {
+  var rng = random.new(seed)
+  links = layout.scenario([1000, 8000, 64_000, 1_000_000], edit rng).links
+  var network = Network(layout.tower_count, links, seed)
+  uncut = network.all_routes()
+  for link in 0..links.size { network.set_cut(link, rng.chance(0.3)) }
+  routes = network.all_routes()
+  for from in 0..layout.tower_count {
+    for to in 0..layout.tower_count {
+      least = uncut.least_rate(from, to)
+      expect routes.between(from, to).all(lane => routes.link_of(lane).rate >= least)
+    }
+  }
+}
+
+test "a narrow link that's in no loop counts only for the routes that cross it" {
+  links = triangle().links + [Link { first: 2, second: 3, rate: 1, delay: 5ms }]
+  var network = Network(4, links, seed: 1)
+  routes = network.all_routes()
+  expect routes.least_rate(0, 1) == 8000 and routes.least_rate(0, 3) == 1
 }

@@ -65,3 +65,14 @@ pub fn Office.batch_after(self, committed: Size, now: Duration) -> Batch {
   next = @orders[committed..].first_items(@batch_size)
   Frozen.of(next[..next.partition_point(order => order.time <= now)].map(order => order.change))
 }
+
+// About the most that a batch takes on a link, at a byte for the length of each text.
+pub fn Office.most_batch_bytes(self) -> Size {
+  var longest = 0, total = 0
+  for order in @orders {
+    bytes = order.change.subscriber.size + order.change.setting.size + 2
+    (longest, total) = (max(longest, bytes), total + bytes)
+  }
+
+  min(longest * min(@batch_size, @orders.size), total)
+}

@@ -1,6 +1,6 @@
 // What every tower is told before it starts.
 import ./messages { TowerId }
-import ./network { Routes }
+import ./network { Rate, Routes, sending_time }
 
 pub data Timing {
   relay_wait: Duration = 100ms,  // How long a relay waits for its members.
@@ -24,9 +24,19 @@ pub data Plan {
   routes: Routes = Routes(),
   timing: Timing = Timing {},
   relay_replies: Replies = :many,
+  batch_bytes: Size = 0,  // About the most that one batch's changes take on a link.
 }
 
 pub fn Plan.tower_count(self) -> Size { @capacities.size }
+
+// About what a request takes on a link, apart from its changes.
+const request_bytes = 60
+
+// How long a link needs to carry a full batch for every tower. A wait that grows while nothing is
+// answered stops at a few times this, so fast links stay quick to recover from a long outage.
+pub fn Plan.round_time(self, rate: Rate) -> Duration {
+  sending_time(request_bytes + @batch_bytes, rate) * @tower_count()
+}
 
 // Direct voting is the same protocol with each tower in a group of its own.
 pub fn Plan.without_relays(self) -> Plan {

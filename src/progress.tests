@@ -81,3 +81,9 @@ test "on any link with room to spare, a tower catches up in a few times what its
   scenario.length = back + time_to_carry(missed, rate) * 5 + 30s
   expect run(scenario, voting, seed).ledgers[outpost].change_count == missed
 }
+
+test "a long retry doesn't hold up a tower that has missed one change" {
+  text = "towers hq a b\nlink hq a 1Mbit 1ms\nlink hq b 1Mbit 1ms\nretry 1h\nat 2s change ann fast"
+  scenario = scenarios.parse("{text}\nat 1s crash b\nat 3s restart b\nrun 10s")
+  expect run(scenario, each(Voting.all), seed: 1).towers_with_every_change() == 3
+}

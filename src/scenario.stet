@@ -57,7 +57,7 @@ fn Scenario.last_change_time(self) -> Duration? {
 pub fn Scenario.name(self, tower: TowerId) -> Str { @names.key_at(tower) }
 
 // A tower that's in no group is put in one of its own, so the leader asks it directly.
-pub fn Scenario.plan(self, take routes: Routes = Routes()) -> Plan {
+pub fn Scenario.plan(self, take routes: Routes = Routes(), batch_bytes: Size = 0) -> Plan {
   var capacities = List.filled(@names.size, 0), groups = copy @groups
   for link in @links {
     capacities[link.first] += link.rate
@@ -68,7 +68,7 @@ pub fn Scenario.plan(self, take routes: Routes = Routes()) -> Plan {
     if not @groups.any(group => group.has(tower)) { groups.push([tower]) }
   }
 
-  Plan { capacities, groups, routes, timing: @timing, relay_replies: @relay_replies }
+  Plan { capacities, groups, routes, timing: @timing, relay_replies: @relay_replies, batch_bytes }
 }
 
 pub fn Scenario.office(self) -> Office { Office(@orders, @loads, @batch_size, @length) }

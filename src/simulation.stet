@@ -107,16 +107,17 @@ fn Simulation.new(scenario: Scenario, voting: Voting, seed: Int) -> Simulation {
   claim result.hosts.size == scenario.names.size and result.office == scenario.office()
 
   var network = Network(scenario.names.size, scenario.links, seed)
-  routes = network.all_routes()
+  office = scenario.office()
+  (routes, batch_bytes) = (network.all_routes(), office.most_batch_bytes())
   plan = match voting {
-    :relayed => scenario.plan(routes)
-    :direct => scenario.plan(routes).without_relays()
+    :relayed => scenario.plan(routes, batch_bytes)
+    :direct => scenario.plan(routes, batch_bytes).without_relays()
   }
 
   var simulation = Simulation {
     cluster: Cluster(plan),
     network,
-    office: scenario.office(),
+    office,
     hosts: List.filled(plan.tower_count(), Host {}),
     agenda: Agenda(),
     end: scenario.length,

@@ -1,4 +1,5 @@
 // When a follower gives up on its leader, and when it asks for batches that it has missed.
+import ./ledger { slots_per_fetch }
 import ./messages { Round, Slot, TowerId }
 import ./plan { Timing }
 
@@ -70,7 +71,12 @@ const tries_before_upstream = 3
 pub type Source = asker | upstream | leader
 
 // The fetches from one slot on, none of which has brought anything yet.
-data FetchTries { slot: Slot = 0, of_askers: Int = 0, has_tried_upstream: Bool = false }
+data FetchTries {
+  slot: Slot? = none,
+  since: Duration = 0s,
+  of_askers: Int = 0,
+  has_tried_upstream: Bool = false,
+}
 
 // `target` is the first slot that isn't known to be committed anywhere.
 pub type CatchUp {
@@ -78,6 +84,7 @@ pub type CatchUp {
   raised_at: Duration = 0s,
   fetch_at: Duration? = none,
   tries: FetchTries = FetchTries {},
+  last_took: Duration = 0s,  // From the first fetch of the latest batches until they came.
 }
 
 pub fn CatchUp.new() -> CatchUp { CatchUp {} }
@@ -98,14 +105,14 @@ pub fn CatchUp.should_fetch(
   }
 
   is_due = @fetch_at is some(time) and time <= now
-  if is_due or @fetch_at is none { @postpone(timing, now) }
+  if is_due or @fetch_at is none { @fetch_at = now + least_fetch_wait(timing) }
   is_due
 }
 
 // A member fetches from its relay, which spares the leader's uplink. But its relays may all be as
 // far behind as it is, so after a few fruitless tries it looks upstream, as a relay does.
-pub fn CatchUp.choose_source(edit self, next_slot: Slot, is_relay: Bool) -> Source {
-  if next_slot != @tries.slot { @tries = FetchTries { slot: next_slot } }
+pub fn CatchUp.choose_source(edit self, next_slot: Slot, is_relay: Bool, now: Duration) -> Source {
+  @begin_tries(next_slot, now)
   if not is_relay and @tries.of_askers < tries_before_upstream {
     @tries.of_askers += 1
     return :asker
@@ -115,10 +122,32 @@ pub fn CatchUp.choose_source(edit self, next_slot: Slot, is_relay: Bool) -> Sour
   if replace(edit @tries.has_tried_upstream, true) { :leader } else { :upstream }
 }
 
+fn CatchUp.begin_tries(edit self, next_slot: Slot, now: Duration) {
+  if @tries.slot != next_slot { @tries = FetchTries { slot: next_slot, since: now } }
+}
+
+// Notes a fetch. To repeat it while its answer is still queued would only lengthen the queue. So
+// it gets twice as long as the last answer took, and the wait doubles while none comes, until the
+// route could have carried an answer for every tower twice over.
+pub fn CatchUp.await_answer(
+  edit self,
+  timing: Timing,
+  next_slot: Slot,
+  round_time: Duration,
+  now: Duration,
+) {
+  @begin_tries(next_slot, now)
+  wait = min(max(@last_took * 2, now - @tries.since), round_time * slots_per_fetch * 2)
+  @fetch_at = now + max(least_fetch_wait(timing), wait)
+}
+
+pub fn CatchUp.note_answer(edit self, now: Duration) { @last_took = now - @tries.since }
+
 // Whether a leader has lately got beyond `slot`, even if this tower lacks the batches. That has to
 // lapse, since the only ledger that has them may be gone.
 pub fn CatchUp.has_moved_past(self, timing: Timing, slot: Slot, now: Duration) -> Bool {
   slot < @target and now < @raised_at + timing.election * elections_until_stale
 }
 
-pub fn CatchUp.postpone(edit self, timing: Timing, now: Duration) { @fetch_at = now + timing.retry }
+// A long `retry` mustn't keep a tower waiting for the little that it has missed.
+fn least_fetch_wait(timing: Timing) -> Duration { min(timing.retry, timing.election) }

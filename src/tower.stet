@@ -379,14 +379,20 @@ fn Tower.learn_from(
   round = request.round()
   if not @catch_up.should_fetch(@plan.timing, @ledger.next_slot(), round.slot, now) { return }
 
-  leader = round.ballot.leader
-  source = match @catch_up.choose_source(@ledger.next_slot(), is_relay: not members.is_empty()) {
+  (leader, is_relay) = (round.ballot.leader, not members.is_empty())
+  source = match @catch_up.choose_source(@ledger.next_slot(), is_relay, now) {
     :asker => asker
     :upstream if @plan.routes.beyond_narrowest(leader, @id) is some(nearer) and nearer != @id =>
       nearer
     :upstream | :leader => leader
   }
 
+  @fetch(source, now, edit outbox)
+}
+
+fn Tower.fetch(edit self, source: TowerId, now: Duration, edit outbox: Outbox) {
+  round_time = @plan.round_time(@plan.routes.least_rate(source, @id))
+  @catch_up.await_answer(@plan.timing, @ledger.next_slot(), round_time, now)
   outbox.send(source, :fetch(@ledger.next_slot()))
 }
 
@@ -405,10 +411,10 @@ fn Tower.take_entries(
 ) {
   previous = @ledger.next_slot()
   @ledger.learn_entries(slot, batches)
-  if previous < @ledger.next_slot() < @catch_up.target {
-    @catch_up.postpone(@plan.timing, now)
-    outbox.send(sender, :fetch(@ledger.next_slot()))
-  }
+  if @ledger.next_slot() == previous { return }
+
+  @catch_up.note_answer(now)
+  if @ledger.next_slot() < @catch_up.target { @fetch(sender, now, edit outbox) }
 }
 
 // All that the tower knows is so. This leaves out its acceptor, whose votes make the history.
