@@ -87,3 +87,9 @@ test "a long retry doesn't hold up a tower that has missed one change" {
   scenario = scenarios.parse("{text}\nat 1s crash b\nat 3s restart b\nrun 10s")
   expect run(scenario, each(Voting.all), seed: 1).towers_with_every_change() == 3
 }
+
+test "every change commits in a line of 45 towers on 9.6kbit links, led from one end" {
+  var text = "towers t0\nat 1s load 200 every 10ms\nrun 10m\n"
+  for at in 1..45 { text.add("towers t{at}\nlink t{at - 1} t{at} 9.6kbit 5ms\n") }
+  expect run(scenarios.parse(text), each(Voting.all), seed: 1).commit_times.size == 200
+}

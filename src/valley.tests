@@ -200,3 +200,9 @@ test "with ten, every commit needs a slow vote, and relays that reply once leave
   (replies, committed) = each(("many", 1327), ("one", 161))
   expect with_slow_members("n3 n4 n5 e3 e4 e5 s2 s3 s4 s5", replies).commit_times.size == committed
 }
+
+test "every change commits though every link has only 4.8kbit" {
+  var scenario = valley(["run 20m"])
+  for edit link in scenario.links { link.rate = 4800 }
+  expect run(scenario, each(Voting.all), seed: 1).commit_times.size == 2500
+}
