@@ -93,3 +93,37 @@ test "every change commits in a line of 45 towers on 9.6kbit links, led from one
   for at in 1..45 { text.add("towers t{at}\nlink t{at - 1} t{at} 9.6kbit 5ms\n") }
   expect run(scenarios.parse(text), each(Voting.all), seed: 1).commit_times.size == 200
 }
+
+// Each tower may crash, the first leader included, so long as a majority is left.
+fn crash_a_minority(edit scenario: Scenario, by: Duration, edit rng: random.Rng) {
+  var towers = List.filled_by(scenario.names.size, at => TowerId(at))
+  rng.shuffle(edit towers)
+  for tower in towers[..rng.between(0, (towers.size - 1) / 2)] {
+    scenario.faults.push((by * rng.below(3) / 2, :crash(tower)))
+  }
+}
+
+test "however narrow the links, changes commit in a few times what a copy for each tower needs" (
+  layout: Layout,
+  voting: Voting,
+  seed: Int,
+) {
+  set_time_limit(120s)
+  var rng = random.new(seed)
+  rate = [300, 600, 1200, 2400][rng.below(4)]
+  var scenario = layout.scenario([rate, rate * [1, 4, 1000][rng.below(3)]], edit rng)
+  scenario.batch_size = [16, 64][rng.below(2)]
+  scenario.relay_replies = Replies.all[rng.below(2)]
+  changes = scenario.batch_size * 10
+  scenario.loads.push(Load { start: 1s, count: changes, interval: 10ms })
+
+  needed = time_to_carry(changes * layout.tower_count, rate)
+  crash_a_minority(edit scenario, by: needed / 2, rng: edit rng)
+  if not scenario.links.is_empty() {
+    link = rng.below(scenario.links.size)
+    scenario.faults.extend([(needed / 4, :cut(link)), (needed / 2, :mend(link))])
+  }
+
+  scenario.length = needed * 8
+  expect run(scenario, voting, seed).commit_times.size == changes
+}
