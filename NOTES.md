@@ -18,7 +18,7 @@
 4. No two towers ever disagree about a committed change, and none takes one back.
 5. Each change commits once, in the order in which it was made.
 6. While a majority of towers can reach each other, slow members and failed relays don't stop commits.
-   Nor does a slow leader, though they may go at its pace.
+   Nor do narrow links or a slow leader, though commits may go at their pace.
 7. No link is reported to carry more than its capacity allows.
 8. A minority of followers that's cut off, and later returns, never unseats a leader that a majority still
    hears promptly. But a rejection (rule 3) wins over this rule. A tower may win a poll while the leader
@@ -38,6 +38,8 @@
   messages, so cut its links to take the whole site down.
 - Messages take the quickest route. Queues have no limit, so an overloaded link delays and doesn't
   drop. A message is lost if its link is cut when it would arrive, or if it has no route.
+- A route's *round time* is how long its narrowest link needs to carry a full batch for every tower. Any link
+  that's part of a loop counts as on the route, since a cut may move the route there.
 - A link's bytes are the encoded messages that finished crossing it, lost ones included, plus 28 bytes
   of headers for each packet.
 - A tower's share of relay turns follows the total capacity of its links, whether they're cut or not.
@@ -51,6 +53,9 @@
   includes the copies that relays pass on, and what's left of the leader's earlier requests.
 - If that would take over half the election time, rule 6 comes first. The leader waits only for the links
   that a majority needs, and leaves each other tower out of its retries until its own links have had time.
+- Once a request has been open for longer than `election`, or the last one's final try took over half of it,
+  a leader or a poller backs off. It doesn't ask a tower again for as long as the request has been open, or
+  for twice what that try took, up to four round times of that tower's route.
 - After a retry, turns go only to towers that have voted on a recent request since. If none in a group has,
   the one with the most capacity relays, unless it's slow.
 - A leader's first retry goes through relays, and later ones go straight to the missing towers. Once a
@@ -70,16 +75,16 @@
 - A tower fetches batches that it missed from whoever last passed it a request. A relay first tries the
   tower just beyond the narrowest link from the leader, and then the leader. So does any tower, after
   each three fetches that bring nothing.
-- A route's *round time* is how long its narrowest link needs to carry a full batch for every tower. Any link
-  that's part of a loop counts as on the route, since a cut may move the route there.
 - A tower waits `retry`, or `election` if that's less, before it fetches or fetches again. It waits twice as
   long as the last answer took if that's more, and the wait doubles while none comes, up to 16 round times.
 - On a route that has over an eighth of the election time queued, a leader answers one fetch at a time, and
   ignores the rest.
 - Each tower waits a tenth of the election time longer than the one listed before it. A tower's wait
   doubles with each poll or campaign of its own, up to 16 times, until something commits.
+- Once a tower has waited longer than `election` for this commit or the last, its election time stretches to
+  twice that wait, up to eight round times of the network's narrowest link. It waits at least that long.
 - A tower whose wait runs out polls the others, through relays, and campaigns only if a majority backs it.
-  The count starts again after each election time. The first tower's first campaign needs no poll.
+  The count starts again after each election time, as stretched. The first tower's first campaign needs no poll.
 - A tower backs no poll within `heartbeat` plus `retry` of hearing a leader or a candidate, or within
   `election` if that's less. One that backs a higher poll than its own gives its own up.
 - A poller's retries and bypasses count in the report, as a candidate's do, even while it's cut off.

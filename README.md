@@ -58,7 +58,7 @@ These lines set the rest, and are shown with their defaults.
 | `relay-replies many` | Whether a relay goes on to forward its stragglers' votes. With `one`, it drops them. |
 | `retry 500ms` | The least that a leader waits to ask again, once the links have had time to carry its request. Raise it if a run with no faults or loss has retries. |
 | `heartbeat 500ms` | How long a leader stays idle. |
-| `election 4s` | How long towers wait for a quiet leader. Raise it if a round can take longer than this. |
+| `election 4s` | How long towers wait for a quiet leader. They wait longer once commits are slower than this, as far as narrow links call for. Raise it to save those first elections. |
 
 ## Checking against a deadline
 
@@ -124,9 +124,9 @@ its turns back when its vote as a member arrives in time.
 - **A slow leader doesn't hand over.** If its rounds finish before the others give up on it, it keeps its
   place and commits go at its pace. A slow tower can also win an election after a crash or an outage.
 - **A leader only estimates when its request has been carried.** It knows the scenario's links, the
-  routes with no link cut, and its own requests. So retries can still come early, and fill a link, if a
-  cut moves a route onto a narrower one. They can also come early if votes or missed batches hold things
-  up for longer than `retry`. Raise `retry` for those.
+  routes with no link cut, and its own requests. So retries can still come early if a cut moves a route onto
+  a narrower link, or if votes or missed batches hold things up for longer than `retry`. They back off once
+  a round outlasts `election`, so they slow commits but don't stop them. Raise `retry` to avoid them.
 - **A leader doesn't wait for a link that a majority can do without,** once a request would take over half
   of `election` to carry. Otherwise one hopeless link could keep it from bypassing a failed relay. Its
   retries then leave out the towers beyond that link, until it has had time to carry its share.
@@ -213,6 +213,8 @@ cases in which the first and the third don't hold.
   slow or cut off for good, and in another any number of towers are slow, by up to 150s. Those links
   have capacity to spare and lose nothing. Progress despite loss is tested on one network of nine
   towers, and on a hostile one of up to six. A script runs 1,001 towers with failed relays.
+- **Narrow links don't stop commits.** The tests draw those networks with links as narrow as 300bit, a crashed
+  minority and a cut. They allow eight times what the narrowest link needs to carry each change to every tower.
 - **Slow members and failed relays don't unseat a healthy leader.** On those drawn networks, a minority
   of followers crash, or turn slow by 1s to 20s. With slow ones, commits keep at least 80% of the pace
   that they have when the same towers crash.

@@ -15,6 +15,9 @@ const tries_through_relays = 2
 // vote.
 const elections_before_reminders = 8
 
+// Backing off stops at this many round times, which leaves most of a link to other towers.
+const rounds_of_backoff = 4
+
 // `deadline` is the time of the next try, or of the next heartbeat if no request is open.
 pub type Dispatcher {
   rotation: Rotation,
@@ -24,6 +27,7 @@ pub type Dispatcher {
   tries: Int = 0,
   first_tried: Duration = 0s,
   last_tried: Duration = 0s,
+  last_took: Duration = 0s,      // From the last request's final try until it had a majority.
   bypassed: List<TowerId> = [],  // The relays that the open request's retries have bypassed.
   // The open request isn't repeated to them before this.
   held_until: Map<TowerId, Duration> = Map(),
@@ -86,9 +90,11 @@ pub fn Dispatcher.next_try(
   @forecast.begin_try()
   bytes = Message.ask(request, []).wire_bytes()
   trips = assignments.map(each => @forecast_trip(plan, request, bytes, each, now))
-  var carrying = trips.map(trip => trip.there + trip.onward).max() else 0s
-  if carrying > plan.timing.election / 2 {
-    carrying = @hold_stragglers(plan, request, assignments, carrying, now)
+  longest = trips.map(trip => trip.there + trip.onward).max() else 0s
+  waits_for_all = longest <= plan.timing.election / 2
+  var carrying = if waits_for_all { longest } else { 0s }
+  if not waits_for_all or @backoff(plan.timing, now) > 0s {
+    carrying = max(carrying, @hold_stragglers(plan, request, assignments, longest, now))
   }
 
   @deadline = now + max(carrying + plan.timing.retry, @wait)
@@ -175,6 +181,13 @@ fn Dispatcher.forecast_trip(
   Trip { there, onward, back }
 }
 
+// The forecast knows nothing of detours or of other towers' messages. If answers take longer than
+// the election time, those may be filling the links, so each wait is as long as all before it.
+fn Dispatcher.backoff(self, timing: Timing, now: Duration) -> Duration {
+  wait = max(@last_took * 2, now - @first_tried)
+  if wait > timing.election { wait } else { 0s }
+}
+
 // To wait for every link would let one that's hopelessly narrow stop commits. So each tower is held
 // out of retries for as long as its own links need, and this returns how long a majority's do.
 fn Dispatcher.hold_stragglers(
@@ -188,7 +201,9 @@ fn Dispatcher.hold_stragglers(
   (me, bytes) = (request.round().ballot.leader, Message.ask(request, []).wire_bytes())
   for tower in assignments.flat_map(each => [each.relay] + each.members) {
     direct = @forecast.time_on(plan.routes, plan.routes.between(me, tower), bytes, now)
-    @held_until[tower] = now + min(direct, longest) + plan.timing.retry
+    round_time = plan.round_time(plan.routes.least_rate(me, tower))
+    backoff = min(@backoff(plan.timing, now), round_time * rounds_of_backoff)
+    @held_until[tower] = now + max(min(direct, longest) + plan.timing.retry, backoff)
   }
 
   ready = List.filled_by(plan.tower_count(), tower => @held_until.get(tower) else now).sorted()
@@ -216,7 +231,7 @@ pub fn Dispatcher.admit(
 pub fn Dispatcher.finish(edit self, timing: Timing, now: Duration) {
   relays_failed = not @bypassed.is_empty() and @bypassed.all(relay => @rotation.is_silent(relay))
   start = if relays_failed { @last_tried } else { @first_tried }
-  @tries = 0
+  (@tries, @last_took) = (0, now - @last_tried)
   @wait = retry_wait(timing, (now - start) * 2)
   @deadline = now + timing.heartbeat
 }

@@ -58,6 +58,10 @@ pub fn Routes.least_rate(self, from: TowerId, to: TowerId) -> Rate {
   least
 }
 
+pub fn Routes.narrowest_rate(self) -> Rate {
+  @links.min_by(link => link.rate)?.rate else max_bits_per_second
+}
+
 // A detour adds only links that are part of a loop. The routes to tower 0 form a tree, and each
 // other link closes a loop with the branches that lead to its two ends.
 fn Routes.narrowest_in_a_loop(self) -> Rate {

@@ -1,7 +1,6 @@
 // Before a tower campaigns, it asks whether a majority has lost the leader too. A minority that's
 // cut off never gets that far, so it promises nothing that would depose the leader on its return.
 import ./messages { Ballot, Bundle, Request, Slot }
-import ./plan { Timing }
 import ./tally { Tally }
 
 pub type Poll {
@@ -15,10 +14,10 @@ pub fn Poll.new(tower_count: Size, ballot: Ballot, slot: Slot) -> Poll {
   Poll { request: :poll(ballot, slot), backers: Tally(tower_count) }
 }
 
-// A backer may have found the leader since, so the count starts again after each election time.
-pub fn Poll.forget_stale(edit self, timing: Timing, now: Duration) {
+// A backer may have found the leader since, so the count starts again after each election timeout.
+pub fn Poll.forget_stale(edit self, timeout: Duration, now: Duration) {
   if now < @stale_at { return }
-  (@backers, @stale_at) = (Tally(@backers.has_voted.size), now + timing.election)
+  (@backers, @stale_at) = (Tally(@backers.has_voted.size), now + timeout)
 }
 
 // Returns whether the poll is won.

@@ -127,3 +127,19 @@ test "however narrow the links, changes commit in a few times what a copy for ea
   scenario.length = needed * 8
   expect run(scenario, voting, seed).commit_times.size == changes
 }
+
+// The towers only know the routes with no link cut, so they take the backup link to be fast.
+test "a cut that moves a majority's route onto a narrow link doesn't bring a flood of retries" {
+  links = "link hq a 10Mbit 1ms\nlink hq b 1200bit 1ms\nlink a b 10Mbit 1ms\nat 1s cut hq a"
+  scenario = scenarios.parse("towers hq a b\n{links}\ngroup a b\nat 2s load 320 every 1ms\nrun 5m")
+  expect run(scenario, each(Voting.all), seed: 1).commit_times.size == 320
+}
+
+test "after a long outage, a hopeless link to one tower doesn't slow the others' recovery" {
+  var text = "towers hq a b c hut\nlink c hut 1bit 1ms\nat 1h change ann fast\nrun 3603s\n"
+  for name in "a b c".words() {
+    text.add("link hq {name} 1Mbit 1ms\nat 5s cut hq {name}\nat 1h mend hq {name}\n")
+  }
+
+  expect run(scenarios.parse(text), each(Voting.all), seed: 1).commit_times.size == 1
+}

@@ -5,6 +5,9 @@ import ./plan { Timing }
 
 const max_patience = 16
 
+// The timeout stretches to this many round times, which is twice what a leader may wait to retry.
+const rounds_of_stretch = 8
+
 // News of a commit that this tower lacks is stale after this many election times.
 const elections_until_stale = 2
 
@@ -14,9 +17,11 @@ data Repeats { round: Round? = none, count_until: Duration = 0s }
 // `patience` multiplies the timeout for as long as the ledger is stuck at `stuck_at`.
 pub type ElectionTimer {
   tower: TowerId,
+  round_time: Duration,  // On the narrowest link of all, since a majority may need any of them.
   patience: Int = 1,
   stuck_at: Slot = 0,
   stuck_since: Duration = 0s,
+  last_stuck: Duration = 0s,  // How long the last commit took to come, less a heartbeat's pause.
   requests: Repeats = Repeats {},
   polls: Repeats = Repeats {},  // These are kept apart, or the two would each seem new by turns.
   leader_heard_at: Duration? = none,
@@ -24,16 +29,46 @@ pub type ElectionTimer {
 }
 
 // The first tower campaigns as soon as it starts.
-pub fn ElectionTimer.new(tower: TowerId, timing: Timing) -> ElectionTimer {
-  var timer = ElectionTimer { tower, deadline: 0s }
+pub fn ElectionTimer.new(
+  tower: TowerId,
+  timing: Timing,
+  round_time: Duration = 0s,
+) -> ElectionTimer {
+  var timer = ElectionTimer { tower, round_time, deadline: 0s }
   if tower > 0 { timer.reset(timing, 0, 0s) }
   timer
 }
 
+// The time that a tower spent crashed says nothing of how long commits take.
+pub fn ElectionTimer.restart(edit self, timing: Timing, next_slot: Slot, now: Duration) {
+  self = ElectionTimer {
+    tower: @tower,
+    round_time: @round_time,
+    stuck_at: next_slot,
+    stuck_since: now,
+    deadline: now,
+  }
+
+  @reset(timing, next_slot, now)
+}
+
+// The election time, stretched to twice as long as commits are taking once they take longer than
+// it. Otherwise each leader would be deposed in mid-round, and the polls would slow the next one.
+pub fn ElectionTimer.timeout(self, timing: Timing, now: Duration) -> Duration {
+  stuck = max(@last_stuck, now - @stuck_since)
+  if stuck <= timing.election { return timing.election }
+  max(timing.election, min(stuck * 2, @round_time * rounds_of_stretch))
+}
+
 // Each tower waits a tenth longer than the one before it, so that they don't all campaign at once.
 pub fn ElectionTimer.reset(edit self, timing: Timing, next_slot: Slot, now: Duration) {
-  if next_slot != @stuck_at { (@patience, @stuck_at, @stuck_since) = (1, next_slot, now) }
-  @deadline = now + (timing.election + timing.election / 10 * @tower) * @patience
+  if next_slot != @stuck_at {
+    @last_stuck = now - @stuck_since - timing.heartbeat
+    (@patience, @stuck_at, @stuck_since) = (1, next_slot, now)
+  }
+
+  wait = max(timing.election * @patience, @timeout(timing, now))
+  @deadline = now + wait + wait / 10 * @tower
 }
 
 // A leader that's too slow to hear its votes keeps retrying, and mustn't hold up the rest for good.

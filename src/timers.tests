@@ -16,6 +16,19 @@ test "the timeout doubles with each campaign, until something commits" {
   expect timer.deadline == 4s
 }
 
+test "the timeout stretches while commits are slow, but only as far as the links call for" {
+  var timer = ElectionTimer(0, Timing {}, round_time: 10s)
+  expect [4s, 5s, 30s, 1h].map(now => timer.timeout(Timing {}, now)) == [4s, 10s, 60s, 80s]
+  expect ElectionTimer(0, Timing {}, round_time: 1ms).timeout(Timing {}, 1h) == 4s
+  for (slot, now, wait) in [(1, 20.5s, 40s), (2, 22s, 4s)] {
+    timer.reset(Timing {}, slot, now)
+    expect timer.deadline == now + wait
+  }
+
+  timer.restart(Timing {}, each(0, 2), 1h)
+  expect timer.deadline == 1h + 4s
+}
+
 test "repeats of a request put the election off only for as long again as the wait so far" {
   var timer = ElectionTimer(0, Timing {})
   round = Round { phase: :accept, ballot: ballot(1, 2), slot: 1 }

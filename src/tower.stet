@@ -49,7 +49,7 @@ pub fn Tower.new(id: TowerId, plan: Frozen<Plan>) -> Tower {
     ledger: Ledger(),
     term: none,
     relay: Relay(plan.timing.relay_wait, plan.relay_replies),
-    election: ElectionTimer(id, plan.timing),
+    election: ElectionTimer(id, plan.timing, plan.round_time(plan.routes.narrowest_rate())),
     catch_up: CatchUp(),
   }
 }
@@ -60,9 +60,8 @@ pub fn Tower.restart(edit self, now: Duration) {
 
   @term = none
   @relay = Relay(@plan.timing.relay_wait, @plan.relay_replies)
-  @election = ElectionTimer(@id, @plan.timing)
+  @election.restart(@plan.timing, @ledger.next_slot(), now)
   @catch_up = CatchUp()
-  @postpone_election(now)
 }
 
 pub fn Tower.is_idle_leader(self) -> Bool { @term is some(term) and term.leader.is_idle() }
@@ -162,7 +161,7 @@ fn Tower.lead(edit self, waiting: Batch, now: Duration, edit outbox: Outbox) {
   if not has_work and now < term.dispatcher.deadline { return }
 
   if term.leader.is_idle() { term.leader.propose(waiting) }
-  if edit term.poll is some(poll) { poll.forget_stale(@plan.timing, now) }
+  if edit term.poll is some(poll) { poll.forget_stale(@election.timeout(@plan.timing, now), now) }
   request = term.poll?.request
     else term.leader.request()
     else panic("a leader that isn't idle has a request")
