@@ -143,3 +143,10 @@ test "after a long outage, a hopeless link to one tower doesn't slow the others'
 
   expect run(scenarios.parse(text), each(Voting.all), seed: 1).commit_times.size == 1
 }
+
+// Heartbeats alone are more than b's link can carry.
+test "a link that nobody needed for an hour doesn't hold up commits for long once it's needed" {
+  text = "towers hq a b\nlink hq a 1Mbit 1ms\nlink hq b 300bit 1ms\nat 1h crash a"
+  scenario = scenarios.parse("{text}\nat 1h change ann fast\nrun 65m")
+  expect run(scenario, each(Voting.all), seed: 1).commit_times.size == 1
+}
