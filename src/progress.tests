@@ -1,6 +1,6 @@
 // That changes go on committing, and reach every tower, on narrow links and with odd timings.
 import random
-import ./layouts { Layout, cut_off }
+import ./layouts { Grouping, Layout, Shape, cut_off }
 import ./messages { TowerId }
 import ./network { Link }
 import ./office { Load }
@@ -149,4 +149,28 @@ test "a link that nobody needed for an hour doesn't hold up commits for long onc
   text = "towers hq a b\nlink hq a 1Mbit 1ms\nlink hq b 300bit 1ms\nat 1h crash a"
   scenario = scenarios.parse("{text}\nat 1h change ann fast\nrun 65m")
   expect run(scenario, each(Voting.all), seed: 1).commit_times.size == 1
+}
+
+test "however long a narrow link has been overloaded, commits soon go on when it's needed" (
+  shape: Shape,
+  grouping: Grouping,
+  voting: Voting,
+  seed: Int,
+) {
+  set_time_limit(120s)
+  var rng = random.new(seed)
+  layout = Layout { tower_count: [2, 4][rng.below(2)], shape, grouping }
+  var scenario = layout.scenario([20_000_000], edit rng)
+  _ = add_outpost(edit scenario, rng.between(300, 2400), edit rng)
+  scenario.relay_replies = Replies.all[rng.below(2)]
+  crash = rng.between(1, 30) * 1m
+  scenario.loads.push(Load { start: 0s, count: crash / 200ms, interval: 200ms })
+  for _ in 0..layout.tower_count / 2 {
+    scenario.faults.push((crash, :crash(rng.below(layout.tower_count))))
+  }
+
+  scenario.loads.push(Load { start: crash + 1s, count: 1, interval: 1s })
+  scenario.length = crash + 5m
+  outcome = run(scenario, voting, seed)
+  expect outcome.commit_times.size == outcome.orders.size
 }
