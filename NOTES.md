@@ -56,6 +56,8 @@
 - Once a request has been open for longer than `election`, or the last one's final try took over half of it,
   a leader or a poller backs off. It doesn't ask a tower again for as long as the request has been open, or
   for twice what that try took, up to four round times of that tower's route.
+- If a new request leaves over 16 election times queued on a tower's route, the leader leaves that tower out
+  of later requests for twice as long as that queue, unless it votes first. It then fetches what it missed.
 - After a retry, turns go only to towers that have voted on a recent request since. If none in a group has,
   the one with the most capacity relays, unless it's slow.
 - A leader's first retry goes through relays, and later ones go straight to the missing towers. Once a

@@ -129,7 +129,9 @@ its turns back when its vote as a member arrives in time.
   a round outlasts `election`, so they slow commits but don't stop them. Raise `retry` to avoid them.
 - **A leader doesn't wait for a link that a majority can do without,** once a request would take over half
   of `election` to carry. Otherwise one hopeless link could keep it from bypassing a failed relay. Its
-  retries then leave out the towers beyond that link, until it has had time to carry its share.
+  retries then leave out the towers beyond that link, until it has had time to carry its share. If the link falls
+  16 election times behind, new requests leave them out for a while too. Should a majority then need it,
+  commits may pause for about twice that. The leader can't see such a queue on a detour around a cut.
 - **A returning tower can still unseat the leader in two ways.** It may have been cut off in mid-campaign,
   after a majority really had lost the leader, and a leader always heeds its rejection. Or the batches
   that it missed may delay the leader's requests too long. `election` has to leave room for a round and
@@ -215,6 +217,7 @@ cases in which the first and the third don't hold.
   towers, and on a hostile one of up to six. A script runs 1,001 towers with failed relays.
 - **Narrow links don't stop commits.** The tests draw those networks with links as narrow as 300bit, a crashed
   minority and a cut. They allow eight times what the narrowest link needs to carry each change to every tower.
+  A link that's needed after half an hour's overload holds commits up for under five minutes.
 - **Slow members and failed relays don't unseat a healthy leader.** On those drawn networks, a minority
   of followers crash, or turn slow by 1s to 20s. With slow ones, commits keep at least 80% of the pace
   that they have when the same towers crash.

@@ -18,6 +18,9 @@ const elections_before_reminders = 8
 // Backing off stops at this many round times, which leaves most of a link to other towers.
 const rounds_of_backoff = 4
 
+// A link that no majority needs may fall this many election times behind before it gets a break.
+const elections_of_backlog = 16
+
 // `deadline` is the time of the next try, or of the next heartbeat if no request is open.
 pub type Dispatcher {
   rotation: Rotation,
@@ -31,6 +34,8 @@ pub type Dispatcher {
   bypassed: List<TowerId> = [],  // The relays that the open request's retries have bypassed.
   // The open request isn't repeated to them before this.
   held_until: Map<TowerId, Duration> = Map(),
+  // No new request goes to them before this.
+  left_out_until: Map<TowerId, Duration> = Map(),
   batches_arrive_at: Duration = 0s,  // Those that were last sent to a tower that's catching up.
   wait: Duration,
   pub readonly deadline: Duration,
@@ -57,7 +62,10 @@ pub fn Dispatcher.heard_from(edit self, plan: Plan, relay: TowerId, bundle: Bund
   @rotation.heard_from(bundle, now)
   if @last_sent != bundle.round { return }
   @forecast.confirm(plan.routes, bundle.round.ballot.leader, relay, now)
-  for voter in bundle.voters { @forecast.confirm(plan.routes, relay, voter, now) }
+  for voter in bundle.voters {
+    @forecast.confirm(plan.routes, relay, voter, now)
+    _ = @left_out_until.swap_remove(voter)  // Its link has kept up, so a majority may need it.
+  }
 }
 
 // Says whom to ask for the votes that the leader's request still lacks.
@@ -73,7 +81,8 @@ pub fn Dispatcher.next_try(
   if @tries == 0 {
     @first_tried = now
     @bypassed.clear()
-    @held_until.clear()
+    @left_out_until.retain((_, time) => now < time)
+    @held_until = @left_out_until
   } else {
     notes.push(:retried)
     @wait = retry_wait(plan.timing, @wait * 2)
@@ -95,6 +104,9 @@ pub fn Dispatcher.next_try(
   var carrying = if waits_for_all { longest } else { 0s }
   if not waits_for_all or @backoff(plan.timing, now) > 0s {
     carrying = max(carrying, @hold_stragglers(plan, request, assignments, longest, now))
+    if @tries == 1 {
+      @leave_out_overloaded(plan, request.round().ballot.leader, assignments, now)
+    }
   }
 
   @deadline = now + max(carrying + plan.timing.retry, @wait)
@@ -208,6 +220,23 @@ fn Dispatcher.hold_stragglers(
 
   ready = List.filled_by(plan.tower_count(), tower => @held_until.get(tower) else now).sorted()
   max(ready[ready.size / 2] - plan.timing.retry - now, 0s)
+}
+
+// Commits go at a majority's pace, so another link's queue could grow without limit, and stop them
+// for hours once that link is needed. It gets time to drain, and as long again for missed batches.
+fn Dispatcher.leave_out_overloaded(
+  edit self,
+  plan: Plan,
+  me: TowerId,
+  assignments: [Assignment],
+  now: Duration,
+) {
+  for tower in assignments.flat_map(each => [each.relay] + each.members) {
+    backlog = @forecast.backlog(plan.routes.between(me, tower), now)
+    if backlog > plan.timing.election * elections_of_backlog {
+      @left_out_until[tower] = now + backlog * 2
+    }
+  }
 }
 
 // Whether to send a tower batches that it has missed. A busy route takes one lot at a time, or
