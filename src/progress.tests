@@ -174,3 +174,19 @@ test "however long a narrow link has been overloaded, commits soon go on when it
   outcome = run(scenario, voting, seed)
   expect outcome.commit_times.size == outcome.orders.size
 }
+
+test "with a long retry, a crashed relay doesn't stop commits" {
+  scenario = scenarios.parse("""
+    towers a b c d
+    link a b 10Mbit 5ms
+    link b c 1Mbit 20ms
+    link b d 10Mbit 5ms
+    group a b d
+    at 0s crash d
+    retry 2m
+    relay-replies {each("many", "one")}
+    at 10s change ann 50Mbit
+    run 1h
+    """)
+  expect run(scenario, :relayed, seed: 1).commit_times.size == 1
+}
