@@ -190,3 +190,30 @@ test "with a long retry, a crashed relay doesn't stop commits" {
     """)
   expect run(scenario, :relayed, seed: 1).commit_times.size == 1
 }
+
+const retries = [10ms, 2s, 5s, 20s, 29s, 30s, 2m, 1h, 24h]
+
+// Requests that a cut loses get no retry for a long time, whether they're polls or changes.
+test "whatever the ratio of retry to election, a majority that can reach each other commits" (
+  layout: Layout,
+  voting: Voting,
+  seed: Int,
+) {
+  set_time_limit(120s)
+  var rng = random.new(seed)
+  var scenario = layout.scenario([256_000, 1_000_000, 20_000_000], edit rng)
+  scenario.timing.retry = retries[rng.below(retries.size)]
+  scenario.timing.election = [100ms, 4s, 4s][rng.below(3)]
+  scenario.relay_replies = Replies.all[rng.below(2)]
+  scenario.loads.push(Load { start: 10s, count: 30, interval: 1s })
+  crash_a_minority(edit scenario, by: 30s, rng: edit rng)
+  for tower in 0..layout.tower_count {
+    if rng.chance(0.2) { scenario.faults.push((0s, :slow(tower, 300ms))) }
+    if rng.chance(0.3) {
+      cut_off(edit scenario, [tower], rng.below(20) * 1s, until: 30s)
+    }
+  }
+
+  scenario.length = 15m
+  expect run(scenario, voting, seed).commit_times.size == 30
+}
