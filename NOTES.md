@@ -1,13 +1,7 @@
 # Notes
 
 ## Open questions
-- With `relay-replies one`, should a member's rejection stop at the relay? The ticket says that a relay sends
-  one message for a request, and that anything its members send later goes no further. But SPEC.md and rule 3
-  say that a relay never hides a rejection. Rule 3 wins for now: only votes are dropped, and a rejection is
-  still passed on, before or after the relay's one bundle.
-- With `relay-replies one`, may a leader ever skip its relays? The ticket has it retry as before. But if `retry` is
-  many times `election`, the towers give up on every leader before it asks slow members directly, and nothing
-  commits. Rule 6 wins for now, in just that case. The rule is below.
+None.
 
 ## Rules that must always hold
 1. A tower's vote counts once, even when it arrives through several relays.
@@ -18,7 +12,8 @@
 4. No two towers ever disagree about a committed change, and none takes one back.
 5. Each change commits once, in the order in which it was made.
 6. While a majority of towers can reach each other, slow members and failed relays don't stop commits.
-   Nor do narrow links or a slow leader, though commits may go at their pace.
+   Nor do narrow links or a slow leader, though commits may go at their pace. Nor does any ratio of `retry`
+   to `election`, under either kind of `relay-replies`.
 7. No link is reported to carry more than its capacity allows.
 8. A minority of followers that's cut off, and later returns, never unseats a leader that a majority still
    hears promptly. But a rejection (rule 3) wins over this rule. A tower may win a poll while the leader
@@ -62,8 +57,10 @@
   the one with the most capacity relays, unless it's slow.
 - A leader's first retry goes through relays, and later ones go straight to the missing towers. Once a
   request has been open for eight election times, they go to every tower, to show that it's still there.
-- With `relay-replies one` and a `retry` of at least 7.5 times `election`, a tower that has polled or campaigned
-  four times with no commit skips relays from its next poll on, and for as long as it then leads.
+- With a `retry` of at least 7.5 times `election`, a tower that has seen no commit for 16 election times skips
+  relays from its next poll on, and for as long as it then leads.
+- A poller, a candidate or a leader never asks again before `retry`. If that's longer than both 16 election times
+  and its stretched election time, it gives up after the longer of those, and polls afresh.
 - A relay passes a rejection on at once, in a message of its own, and never holds it for a bundle.
   It goes on waiting for that member's vote, so its bundle is a partial one.
 - A relay that's asked to relay a round again while it's still waiting sends one reply for both requests,
@@ -84,7 +81,8 @@
 - Each tower waits a tenth of the election time longer than the one listed before it. A tower's wait
   doubles with each poll or campaign of its own, up to 16 times, until something commits.
 - Once a tower has waited longer than `election` for this commit or the last, its election time stretches to
-  twice that wait, up to eight round times of the network's narrowest link. It waits at least that long.
+  twice that wait, up to eight round times of the network's narrowest link, or four times `retry` if that's
+  more. Beyond 16 election times, `retry` stretches it to only a quarter of that wait.
 - A tower whose wait runs out polls the others, through relays, and campaigns only if a majority backs it.
   The count starts again after each election time, as stretched. The first tower's first campaign needs no poll.
 - A tower backs no poll within `heartbeat` plus `retry` of hearing a leader or a candidate, or within

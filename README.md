@@ -58,7 +58,7 @@ These lines set the rest, and are shown with their defaults.
 | `relay-replies many` | Whether a relay goes on to forward its stragglers' votes. With `one`, it drops them. |
 | `retry 500ms` | The least that a leader waits to ask again, once the links have had time to carry its request. Raise it if a run with no faults or loss has retries. |
 | `heartbeat 500ms` | How long a leader stays idle. |
-| `election 4s` | How long towers wait for a quiet leader. They wait longer once commits are slower than this, as far as narrow links call for. Raise it to save those first elections. |
+| `election 4s` | How long towers wait for a quiet leader. They wait longer once commits are slower than this, as far as narrow links or a long `retry` call for. Raise it to save those first elections. |
 
 ## Checking against a deadline
 
@@ -119,6 +119,12 @@ need.** One that waits on a dead member answers after `relay-wait`, so it isn't 
 turns, unless the rest of its group is at least half as late. It sits out for twice `retry`, and then gets
 its turns back when its vote as a member arrives in time.
 
+## A long retry
+
+If `retry` is 7.5 times `election` or more, the towers would give up on a leader long before it bypassed a
+failed relay. So once nothing has committed for 16 election times, the next leader **skips its relays** and asks
+every tower directly, for as long as it leads. The relayed run's bytes are then those of direct voting.
+
 ## Limits
 
 - **A slow leader doesn't hand over.** If its rounds finish before the others give up on it, it keeps its
@@ -136,9 +142,6 @@ its turns back when its vote as a member arrives in time.
   after a majority really had lost the leader, and a leader always heeds its rejection. Or the batches
   that it missed may delay the leader's requests too long. `election` has to leave room for a round and
   one fetch of eight batches.
-- **A `retry` that's many times `election` can stop commits.** A tower's wait for a leader grows at most
-  16-fold, so towers may give up on each leader before its retry. With `relay-replies one`, a tower then ends
-  up asking directly, without relays (NOTES.md has the rule). With `many`, commits may stall for good.
 - **Rates below a reported capacity may still fail.** The search tries only some of them. Under loss or
   faults, whether a change is late depends on just when it's made, and on the seed.
 - **A short span flatters the capacity.** A backlog may clear within the deadline after a short load, and
@@ -218,6 +221,8 @@ cases in which the first and the third don't hold.
 - **Narrow links don't stop commits.** The tests draw those networks with links as narrow as 300bit, a crashed
   minority and a cut. They allow eight times what the narrowest link needs to carry each change to every tower.
   A link that's needed after half an hour's overload holds commits up for under five minutes.
+- **No ratio of `retry` to `election` stops commits.** The tests draw a `retry` from 10ms to a day, with a crashed
+  minority, slow towers and cuts that mend. Every change commits within 15 minutes.
 - **Slow members and failed relays don't unseat a healthy leader.** On those drawn networks, a minority
   of followers crash, or turn slow by 1s to 20s. With slow ones, commits keep at least 80% of the pace
   that they have when the same towers crash.

@@ -21,7 +21,8 @@ const rounds_of_backoff = 4
 // A link that no majority needs may fall this many election times behind before it gets a break.
 const elections_of_backlog = 16
 
-// `deadline` is the time of the next try, or of the next heartbeat if no request is open.
+// `deadline` is the time of the next try, or of the next heartbeat if no request is open. If that
+// try is too far off to wait for, the tower polls afresh at `expires_at`.
 pub type Dispatcher {
   rotation: Rotation,
   forecast: Forecast,
@@ -39,6 +40,7 @@ pub type Dispatcher {
   batches_arrive_at: Duration = 0s,  // Those that were last sent to a tower that's catching up.
   wait: Duration,
   pub readonly deadline: Duration,
+  pub readonly expires_at: Duration? = none,
 }
 
 pub fn Dispatcher.new(plan: Plan, now: Duration) -> Dispatcher {
@@ -125,6 +127,11 @@ pub fn Dispatcher.next_try(
   }
 
   assignments
+}
+
+// Limits the wait for the try that has just gone out. The time that its links need is on top.
+pub fn Dispatcher.wait_at_most(edit self, timing: Timing, limit: Duration) {
+  @expires_at = if timing.retry > limit { @deadline - timing.retry + limit } else { none }
 }
 
 // A relay is slow if it takes longer than this to answer, on top of what the links need. It's a
@@ -262,7 +269,7 @@ pub fn Dispatcher.finish(edit self, timing: Timing, now: Duration) {
   start = if relays_failed { @last_tried } else { @first_tried }
   (@tries, @last_took) = (0, now - @last_tried)
   @wait = retry_wait(timing, (now - start) * 2)
-  @deadline = now + timing.heartbeat
+  (@deadline, @expires_at) = (now + timing.heartbeat, none)
 }
 
 // For a request that follows at once, and not after a heartbeat's pause.

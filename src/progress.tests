@@ -217,3 +217,9 @@ test "whatever the ratio of retry to election, a majority that can reach each ot
   scenario.length = 15m
   expect run(scenario, voting, seed).commit_times.size == 30
 }
+
+test "with a long retry, a majority that needs a very slow tower still commits" {
+  text = "towers a b c d e\nlink a b 1Mbit 1ms\nlink b c 1Mbit 1ms\ngroup b c\nat 0s slow c 300s"
+  scenario = scenarios.parse("{text}\nretry {each("2m", "24h")}\nat 0s change ann fast\nrun 2h")
+  expect run(scenario, each(Voting.all), seed: 1).commit_times.size == 1
+}

@@ -197,7 +197,7 @@ test "a majority that needs a tower slower than the longest election timeout sti
   expect outcome.commit_times.size == 1
 }
 
-// Each round needs two retries, and no tower here ever waits over 103s for a leader.
+// Through relays, each round needs two retries.
 test "slow members don't stop commits through relays that reply once, however long the retry" {
   var text = "towers hq a b c d e f\ngroup a b c d e f\nrelay-replies one\nat 0s crash hq\n"
   for name in "a b c d e f".words() {

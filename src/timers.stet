@@ -8,6 +8,9 @@ const max_patience = 16
 // The timeout stretches to this many round times, which is twice what a leader may wait to retry.
 const rounds_of_stretch = 8
 
+// Or to this many retries, which is twice what it takes for a leader to bypass all its relays.
+const retries_of_stretch = 4
+
 // News of a commit that this tower lacks is stale after this many election times.
 const elections_until_stale = 2
 
@@ -57,7 +60,11 @@ pub fn ElectionTimer.restart(edit self, timing: Timing, next_slot: Slot, now: Du
 pub fn ElectionTimer.timeout(self, timing: Timing, now: Duration) -> Duration {
   stuck = max(@last_stuck, now - @stuck_since)
   if stuck <= timing.election { return timing.election }
-  max(timing.election, min(stuck * 2, @round_time * rounds_of_stretch))
+
+  // A very long retry is only worked up to slowly, since a fresh poll usually does as well.
+  for_retries =
+    min(timing.retry * retries_of_stretch, max(timing.election * max_patience, stuck / 4))
+  max(timing.election, min(stuck * 2, max(@round_time * rounds_of_stretch, for_retries)))
 }
 
 // Each tower waits a tenth longer than the one before it, so that they don't all campaign at once.
@@ -95,9 +102,14 @@ pub fn ElectionTimer.hears_leader(self, timing: Timing, now: Duration) -> Bool {
 // A tower that has campaigned waits longer next time, in case the network is merely slow.
 pub fn ElectionTimer.back_off(edit self) { @patience = min(@patience * 2, max_patience) }
 
-// Whether backing off has reached its limit, at which some towers still wait no longer than `time`.
-pub fn ElectionTimer.cannot_outwait(self, timing: Timing, time: Duration) -> Bool {
-  @patience == max_patience and timing.election * max_patience <= time
+// Whether nothing has committed for as long as backing off can wait, and `time` is no shorter.
+pub fn ElectionTimer.cannot_outwait(self, timing: Timing, time: Duration, now: Duration) -> Bool {
+  timing.election * max_patience <= min(now - @stuck_since, time)
+}
+
+// How long this tower would wait for a leader at its most patient.
+pub fn ElectionTimer.longest_wait(self, timing: Timing, now: Duration) -> Duration {
+  max(timing.election * max_patience, @timeout(timing, now))
 }
 
 const tries_before_upstream = 3

@@ -29,6 +29,12 @@ test "the timeout stretches while commits are slow, but only as far as the links
   expect timer.deadline == 1h + 4s
 }
 
+test "a long retry stretches the timeout quickly to 16 election times, and then slowly" {
+  timing = Timing { retry: 2m }
+  timer = ElectionTimer(0, timing)
+  expect [4s, 5s, 1m, 10m, 1h].map(now => timer.timeout(timing, now)) == [4s, 10s, 64s, 150s, 8m]
+}
+
 test "repeats of a request put the election off only for as long again as the wait so far" {
   var timer = ElectionTimer(0, Timing {})
   round = Round { phase: :accept, ballot: ballot(1, 2), slot: 1 }

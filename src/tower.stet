@@ -68,7 +68,11 @@ pub fn Tower.is_idle_leader(self) -> Bool { @term is some(term) and term.leader.
 
 // When `tick` next has something to do, unless changes reach an idle leader before then.
 pub fn Tower.next_deadline(self) -> Duration {
-  deadline = if @term is some(term) { term.dispatcher.deadline } else { @election.deadline }
+  deadline = match @term {
+    some(term) => term.dispatcher.expires_at else term.dispatcher.deadline
+    none => @election.deadline
+  }
+
   min(deadline, @relay.next_deadline() else deadline)
 }
 
@@ -96,6 +100,7 @@ pub fn Tower.tick(edit self, waiting: Batch, now: Duration) -> Outbox {
   }
 
   if @term is none and @election.deadline <= now { @campaign(now, edit outbox) }
+  if @term?.dispatcher.expires_at is some(time) and time <= now { @poll_afresh(now, edit outbox) }
   @lead(waiting, now, edit outbox)
   outbox
 }
@@ -131,17 +136,32 @@ fn Tower.campaign(edit self, now: Duration, edit outbox: Outbox) {
   is_first = @highest_ballot == Ballot { number: 1, leader: 0 }
   poll = if is_first { none } else { Poll(@plan.tower_count(), leader.ballot, leader.slot) }
 
-  // Relays that reply once leave slow members' votes to the direct tries. If towers will never wait
-  // that long for a leader, those have to come first, or nothing would commit.
+  @term = Term { poll, leader, dispatcher: @new_dispatcher(now) }
+  @election.back_off()
+  outbox.notes.push(if is_first { :campaigned(@highest_ballot) } else { :polled })
+}
+
+// A poller keeps its ballot. With a new one each time, a tower that's too slow to hear its backers
+// would keep putting the others' elections off.
+fn Tower.poll_afresh(edit self, now: Duration, edit outbox: Outbox) {
+  dispatcher = @new_dispatcher(now)
+  if edit @term is some(term) and term.poll is not none {
+    term.dispatcher = dispatcher
+    outbox.notes.push(:polled)
+  } else {
+    @campaign(now, edit outbox)
+  }
+}
+
+// Relays that fail, or that reply once, leave votes to the direct tries. If towers won't wait that
+// long for a leader, those have to come first, or nothing would commit.
+fn Tower.new_dispatcher(self, now: Duration) -> Dispatcher {
   var dispatcher = Dispatcher(@plan, now)
-  if @plan.relay_replies == :one
-      and @election.cannot_outwait(@plan.timing, time_through_relays(@plan.timing)) {
+  if @election.cannot_outwait(@plan.timing, time_through_relays(@plan.timing), now) {
     dispatcher.skip_relays()
   }
 
-  @term = Term { poll, leader, dispatcher }
-  @election.back_off()
-  outbox.notes.push(if is_first { :campaigned(@highest_ballot) } else { :polled })
+  dispatcher
 }
 
 fn Tower.lead(edit self, waiting: Batch, now: Duration, edit outbox: Outbox) {
@@ -167,6 +187,7 @@ fn Tower.lead(edit self, waiting: Batch, now: Duration, edit outbox: Outbox) {
     else panic("a leader that isn't idle has a request")
   votes = if term.poll is some(poll) { poll.backers } else { term.leader.votes() }
   assignments = term.dispatcher.next_try(@plan, request, votes, now, edit outbox.notes)
+  term.dispatcher.wait_at_most(@plan.timing, @election.longest_wait(@plan.timing, now))
   send_request(edit outbox, request, assignments)
 }
 

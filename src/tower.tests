@@ -181,16 +181,22 @@ test "a tower campaigns only once a majority has lately backed its poll" {
   expect tower.next_deadline() == 12s and tower.next_request(12s) == :prepare(ballot(1, 1), 0)
 }
 
-test "a tower skips relays only if they reply once, retries are too rare, and four polls have failed" {
-  (relay_replies, retry) = (each(Replies.all), each(29_999ms, 30s))
+test "a tower skips relays only if retries are too rare, and nothing has committed for 64s" {
+  (relay_replies, retry, now) =
+    (each(Replies.all), each(29_999ms, 30s), each(5s, 63_999ms, 64s, 1h))
   plan = Plan { ..one_of_five(1, relay_replies).plan, timing: Timing { retry } }
   var tower = Tower(1, Frozen.of(plan))
-  for failed in 0..6 {
-    now = tower.next_deadline()
-    asked = tower.tick(batch(""), now).envelopes.size
-    expect asked == if relay_replies == :one and retry == 30s and failed >= 4 { 5 } else { 3 }
-    _ = tower.hear(2, :ask(:poll(ballot(tower.highest_ballot.number + 1, 2), 0), []), now)
-  }
+  asked = tower.tick(batch(""), now).envelopes.size
+  expect asked == if retry == 30s and now >= 64s { 5 } else { 3 }
+}
+
+test "a tower polls afresh if its retry is further off than it would wait for any leader" {
+  plan = Plan { ..one_of_five(1).plan, timing: Timing { retry: each(64s, 1h) } }
+  var tower = Tower(1, Frozen.of(plan))
+  expect tower.next_request(5s) == :poll(ballot(1, 1), 0) and tower.next_deadline() == 69s
+  expect tower.tick(batch(""), 69s).notes[0]
+    == if plan.timing.retry == 1h { :polled } else { :retried }
+  expect tower.highest_ballot == ballot(1, 1)
 }
 
 test "a tower backs no poll while it hears its leader, and still votes for it after backing one" {
