@@ -206,3 +206,21 @@ test "every change commits though every link has only 4.8kbit" {
   for edit link in scenario.links { link.rate = 4800 }
   expect run(scenario, each(Voting.all), seed: 1).commit_times.size == 2500
 }
+
+// Gives the one link to each of these members that delay.
+fn Scenario.make_distant(edit self, members: [TowerId], delay: Duration) {
+  for edit link in @links {
+    if members.has(link.second) { link.delay = delay }
+  }
+}
+
+fn Scenario.ids(self, names: Str) -> List<TowerId> {
+  names.words().map(name => TowerId(@names.position(name) else panic("no such tower")))
+}
+
+test "with two or six members on satellite links, every change commits within 1s" {
+  var scenario = valley([])
+  scenario.make_distant(scenario.ids(each("n1 e1", "n1 e1 n2 e2 s1 s2")), 280ms)
+  outcome = run(scenario, :relayed, seed: 1)
+  expect outcome.commit_times.size == 2500 and outcome.longest_wait() <= 1s
+}
