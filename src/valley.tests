@@ -224,3 +224,18 @@ test "with two or six members on satellite links, every change commits within 1s
   outcome = run(scenario, :relayed, seed: 1)
   expect outcome.commit_times.size == 2500 and outcome.longest_wait() <= 1s
 }
+
+test "whichever minority of members is distant, no change takes over 1s, as if they had crashed" (
+  seed: Int,
+) {
+  set_time_limit(120s)
+  var rng = random.new(seed), scenario = valley(["relay-replies {each("many", "one")}"])
+  var members = scenario.groups.flat_map(group => copy group[1..])
+  rng.shuffle(edit members)
+  for member in members[..rng.between(1, 9)] {
+    scenario.make_distant([member], rng.between(50, 600) * 1ms)
+  }
+
+  outcome = run(scenario, :relayed, seed: 1)
+  expect outcome.commit_times.size == 2500 and outcome.longest_wait() <= 1s
+}
