@@ -2,7 +2,7 @@
 
 Simulates towers that replicate subscriber settings by Multi-Paxos. The leader sends each proposal
 to one relay in each group, and the relay forwards it and returns the group's votes in a bundle.
-Relays take turns in proportion to their link capacity, send partial bundles when members are slow,
+Relays take turns in proportion to their link capacity, unless they're distant. They send partial bundles when members are slow,
 and are bypassed when they fail or answer late. A tower that loses its leader polls the others before
 it campaigns, so one that was merely cut off deposes nobody. Each scenario is run twice, with relays
 and with direct voting, and the report compares committed changes and bytes per link. Given a deadline,
@@ -119,6 +119,13 @@ need.** One that waits on a dead member answers after `relay-wait`, so it isn't 
 turns, unless the rest of its group is at least half as late. It sits out for twice `retry`, and then gets
 its turns back when its vote as a member arrives in time.
 
+## Distant relays
+
+**A tower is distant if its delay from the leader is over 25ms more than 1.25 times that of the nearest tower
+in its group that's answering.** It then counts as a slow relay, late by its extra round trip. So it still votes,
+but it only relays when the nearer towers have failed or are slow too. A tower's delay is the sum of the links'
+delays on its route.
+
 ## A long retry
 
 If `retry` is 7.5 times `election` or more, the towers would give up on a leader long before it bypassed a
@@ -233,6 +240,8 @@ cases in which the first and the third don't hold.
   to 64kbit, and allow 30s more than five times what the link needs for its changes.
 - **Slow relays cost little more than dead ones.** In valley.txt, with any two hubs slow by up to 10s, at
   least 2,400 changes commit.
+- **Distant towers cost no more than dead ones.** In valley.txt, with any minority of the members at delays of
+  50ms to 600ms, no change takes over 1s. This is tested with `one` too.
 - **No retry comes before each link has had time to carry its share of the request.** The tests draw
   those networks with narrow links anywhere, no faults, and rounds that fit in half the election timeout.
 - **A trial's or an outage's row matches an ordinary report** of the edited scenario. The tests compare them

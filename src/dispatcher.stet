@@ -43,9 +43,10 @@ pub type Dispatcher {
   pub readonly expires_at: Duration? = none,
 }
 
-pub fn Dispatcher.new(plan: Plan, now: Duration) -> Dispatcher {
+pub fn Dispatcher.new(plan: Plan, me: TowerId, now: Duration) -> Dispatcher {
+  distances = List.filled_by(plan.tower_count(), tower => plan.routes.distance(me, tower))
   Dispatcher {
-    rotation: Rotation(plan.tower_count(), rest: plan.timing.retry * 2),
+    rotation: Rotation(distances, rest: plan.timing.retry * 2),
     forecast: Forecast(plan.routes),
     wait: plan.timing.retry,
     deadline: now,
@@ -114,11 +115,14 @@ pub fn Dispatcher.next_try(
   @deadline = now + max(carrying + plan.timing.retry, @wait)
   due = max(@deadline, now + carrying + plan.timing.relay_wait * 2)
   for at, assignment in assignments {
-    if assignment.members.is_empty() { continue }  // A tower that only votes isn't a relay.
+    // A tower that only votes isn't a relay, but a prompt vote can win it back its turns.
+    is_relay = not assignment.members.is_empty()
+    if not is_relay and not @rotation.is_sitting_out(assignment.relay) { continue }
+
     trip = trips[at]
     answer_by = now + trip.there + relay_allowance(plan.timing) + trip.back
     attempt = Attempt { round: request.round(), prompt_until: min(answer_by, due), due }
-    @rotation.expect_answer(assignment.relay, attempt)
+    if is_relay { @rotation.expect_answer(assignment.relay, attempt) }
     if @tries > 1 { continue }
 
     // A member isn't late for being far from its relay.

@@ -10,7 +10,7 @@ fn two_groups() -> Plan {
 
 test "a retry goes through a new relay, and the next one goes direct" {
   plan = two_groups()
-  var heard = Tally(7), dispatcher = Dispatcher(plan, 0s), notes = List<Note>()
+  var heard = Tally(7), dispatcher = Dispatcher(plan, 0, 0s), notes = List<Note>()
   expect dispatcher.next_try(plan, prepare, heard, 0s, edit notes) == [
     Assignment { relay: 1, members: [2, 3] },
     Assignment { relay: 4, members: [5, 6] },
@@ -35,7 +35,7 @@ test "a retry goes through a new relay, and the next one goes direct" {
 
 test "waits double up to half the election timeout, and follow how long a round takes" {
   (plan, heard) = (two_groups(), Tally(7))
-  var dispatcher = Dispatcher(plan, 0s), notes = List<Note>()
+  var dispatcher = Dispatcher(plan, 0, 0s), notes = List<Note>()
   for deadline in [500ms, 1.5s, 3.5s, 5.5s] {
     _ = dispatcher.next_try(plan, prepare, heard, dispatcher.deadline, edit notes)
     expect dispatcher.deadline == deadline
@@ -53,7 +53,7 @@ test "waits double up to half the election timeout, and follow how long a round 
 fn first_deadline(links: [Link]) -> Duration {
   var network = Network(7, links, seed: 1)
   plan = Plan { ..two_groups(), routes: network.all_routes() }
-  var dispatcher = Dispatcher(plan, 0s), notes = List<Note>()
+  var dispatcher = Dispatcher(plan, 0, 0s), notes = List<Note>()
   _ = dispatcher.next_try(plan, prepare, Tally(7), 0s, edit notes)
   dispatcher.deadline
 }

@@ -17,6 +17,8 @@ pub data Lane { link: Size, from: TowerId, to: TowerId, busy_until: Duration = 0
 // Routes are chosen by how long a packet of this size takes on idle links.
 const typical_bytes = 500
 
+fn Link.packet_time(self) -> Duration { @delay + sending_time(typical_bytes, @rate) }
+
 // For a destination, the lane that each tower sends on. It's large, so its copies share their rows.
 type NextLanes = Map<TowerId, Frozen<List<Size?>>>
 
@@ -41,6 +43,24 @@ pub fn Routes.between(self, from: TowerId, to: TowerId) -> List<Size> {
   }
 
   route
+}
+
+// How long a typical packet takes on an idle route, and how much of that is the links' delay.
+pub data Distance { packet_time: Duration = 0s, delay: Duration = 0s }
+
+pub fn Routes.distance(self, from: TowerId, to: TowerId) -> Distance {
+  route = @between(from, to)
+  if route.is_empty() and from != to {
+    return Distance { packet_time: longest_time, delay: longest_time }
+  }
+
+  var distance = Distance {}
+  for lane in route {
+    distance.packet_time += @link_of(lane).packet_time()
+    distance.delay += @link_of(lane).delay
+  }
+
+  distance
 }
 
 // The tower that a message reaches by the narrowest link on its route.
@@ -208,8 +228,7 @@ fn Network.routes_to(self, destination: TowerId) -> List<Size?> {
     for index in @lanes_into[way.from] {
       lane = @lanes[index]
       if @is_cut[lane.link] or is_reached[lane.from] { continue }
-      link = @links[lane.link]
-      time = way.time + link.delay + sending_time(typical_bytes, link.rate)
+      time = way.time + @links[lane.link].packet_time()
       frontier.push(Way { time, from: lane.from, lane: index }, is_quicker)
     }
   }

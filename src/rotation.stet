@@ -1,6 +1,7 @@
 // How a leader picks relays. Towers take turns in proportion to their capacity, and one that
-// is silent or slow is bypassed until it recovers. No choice made here can affect safety.
+// is silent, slow or distant is passed over for a better one. No choice here can affect safety.
 import ./messages { Bundle, Round, TowerId }
+import ./network { Distance }
 import ./plan { Plan }
 
 // A tower to ask, and the members that it should ask in turn.
@@ -22,15 +23,18 @@ data Pace { late_by: Duration = 0s, rests_until: Duration = 0s, timed: Attempt? 
 // it would be back for every other turn.
 pub type Rotation {
   rest: Duration,
+  distances: List<Distance>,  // From the leader.
   credits: List<Int>,
   standings: List<Standing>,
   paces: List<Pace>,
   is_doubted: List<Bool>,  // No timed vote of the tower's has come since the latest retry.
 }
 
-pub fn Rotation.new(tower_count: Size, rest: Duration) -> Rotation {
+pub fn Rotation.new(take distances: List<Distance>, rest: Duration) -> Rotation {
+  tower_count = distances.size
   Rotation {
     rest,
+    distances,
     credits: List.filled(tower_count, 0),
     standings: List.filled(tower_count, :trusted),
     paces: List.filled(tower_count, Pace {}),
@@ -84,13 +88,29 @@ pub fn Rotation.doubt_all(edit self) {
 
 pub fn Rotation.is_silent(self, tower: TowerId) -> Bool { @standings[tower] is :silent(_) }
 
+pub fn Rotation.is_sitting_out(self, tower: TowerId) -> Bool {
+  @is_silent(tower) or @paces[tower].late_by > 0s
+}
+
 // Picks one relay for the wanted towers of each group.
 pub fn Rotation.assign(edit self, plan: Plan, is_wanted: fn(TowerId) -> Bool) -> List<Assignment> {
   var assignments = List<Assignment>()
   for group in plan.groups {
     wanted = group.filter(tower => is_wanted(tower))
     relay = @pick(plan, wanted) else continue
-    assignments.push(Assignment { relay, members: wanted.filter(tower => tower != relay) })
+    var members = List<TowerId>()
+    for tower in wanted {
+      if tower == relay { continue }
+
+      // A distant relay that replies once would drop the vote that shows a near tower to be back.
+      if plan.relay_replies == :one and @is_sitting_out(tower) and @is_distant(relay, tower) {
+        assignments.push(Assignment { relay: tower })
+      } else {
+        members.push(tower)
+      }
+    }
+
+    assignments.push(Assignment { relay, members })
   }
 
   assignments
@@ -122,9 +142,10 @@ fn Rotation.pick(edit self, plan: Plan, candidates: [TowerId]) -> TowerId? {
   var answering = candidates.filter(tower => not @is_silent(tower))
   if answering.is_empty() { return candidates.min_by(tower => @last_tried(tower)) }
 
-  // A slow tower only gets a turn if all the others are at least half as late.
-  least_late = try answering.map(tower => @paces[tower].late_by).min()
-  answering.retain(tower => @paces[tower].late_by <= least_late * 2)
+  // A slow or distant tower only gets a turn if all the others are at least half as late.
+  nearest = try answering.min_by(tower => @distances[tower].packet_time)
+  least_late = try answering.map(tower => @lateness(tower, nearest)).min()
+  answering.retain(tower => @lateness(tower, nearest) <= least_late * 2)
 
   // The tower with the most capacity tends to have the most links, so it's the last to be cut off.
   if answering.all(tower => @is_doubted[tower]) {
@@ -136,6 +157,18 @@ fn Rotation.pick(edit self, plan: Plan, candidates: [TowerId]) -> TowerId? {
   relay = try answering.max_by(tower => @credits[tower])
   @credits[relay] -= answering.sum(tower => plan.capacities[tower])
   relay
+}
+
+// A distant tower counts as late by its extra round trip.
+fn Rotation.lateness(self, tower: TowerId, nearest: TowerId) -> Duration {
+  if not @is_distant(tower, nearest) { return @paces[tower].late_by }
+  @paces[tower].late_by + (@distances[tower].delay - @distances[nearest].delay) * 2
+}
+
+// A round crosses a relay's extra delay four times, so at 25ms it costs what a dead member does
+// with the default wait. The quarter keeps towers that are all far away about equal.
+fn Rotation.is_distant(self, tower: TowerId, other: TowerId) -> Bool {
+  @distances[tower].delay > @distances[other].delay * 5 / 4 + 25ms
 }
 
 fn Rotation.last_tried(self, tower: TowerId) -> Duration {

@@ -96,7 +96,7 @@ test "a relay doesn't lose its turns for waiting on a dead member, whatever the 
 
 // Only as a relay does b send more than its own votes.
 test "a relay that's far from its stand-in gets its turns back when it recovers" {
-  text = "towers hq a b\nlink hq a 1Mbit 1ms\nlink a b 1Gbit 150ms\ngroup a b\nat 1s load 100 every 200ms"
+  text = "towers hq a b\nlink hq a 1Mbit 75ms\nlink hq b 1Mbit 75ms\ngroup a b\nat 1s load 100 every 200ms"
   (calm, recovered) = (text, "{text}\nat 2s slow b 1s\nat 5s slow b 0s")
   bytes =
     [calm, recovered].map(each => run(scenarios.parse(each), :relayed, seed: 1).lanes[3].bytes)

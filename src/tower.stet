@@ -156,7 +156,7 @@ fn Tower.poll_afresh(edit self, now: Duration, edit outbox: Outbox) {
 // Relays that fail, or that reply once, leave votes to the direct tries. If towers won't wait that
 // long for a leader, those have to come first, or nothing would commit.
 fn Tower.new_dispatcher(self, now: Duration) -> Dispatcher {
-  var dispatcher = Dispatcher(@plan, now)
+  var dispatcher = Dispatcher(@plan, @id, now)
   if @election.cannot_outwait(@plan.timing, time_through_relays(@plan.timing), now) {
     dispatcher.skip_relays()
   }

@@ -239,3 +239,14 @@ test "whichever minority of members is distant, no change takes over 1s, as if t
   outcome = run(scenario, :relayed, seed: 1)
   expect outcome.commit_times.size == 2500 and outcome.longest_wait() <= 1s
 }
+
+test "distant towers relay while the near ones are down, and give way when those return" {
+  var scenario = valley(["relay-replies {each("many", "one")}", "run 45s"])
+  scenario.make_distant(scenario.ids("n1 n2 e1 e2 s1 s2"), 280ms)
+  for tower in scenario.ids("east e3 e4 e5 south s3 s4 s5") {
+    scenario.faults.extend([(3s, :crash(tower)), (8s, :restart(tower))])
+  }
+
+  outcome = run(scenario, :relayed, seed: 1)
+  expect outcome.commit_times.any(time => 5s < time < 8s) and outcome.commit_times.size == 2500
+}
