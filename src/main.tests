@@ -1052,3 +1052,92 @@ test "relay-replies takes just one or many" with scenarios {
     "line 2: relay-replies needs: relay-replies one|many",
   )
 }
+
+test "towers that are about equally far take turns, though all are distant" with scenarios {
+  input = """
+    towers hq mast a b
+    link hq mast 256kbit 280ms
+    link mast a 10Mbit 2ms
+    link mast b 10Mbit 3ms
+    group mast a b
+    retry 2s
+    run 7s
+    at 1s load 4 every 1s
+    """
+  expect_report("--changes", input, """
+    4 towers, majority 3, 4 changes in 7s
+
+                               relayed  direct
+    changes committed                4       4
+    towers that have them all        4       4
+    median time to commit       0.570s  0.570s
+    longest time to commit      0.580s  0.570s
+    bytes on hq's links            862   2,502
+    bytes on all links           3,498   4,170
+    elections won                    1       1
+    last leader                     hq      hq
+    retries                          0       0
+    partial bundles                  0       0
+    relays bypassed                  0       0
+    repeated votes ignored           0       0
+    rejections relayed               0       0
+
+    link       capacity  relayed bytes  busy  direct bytes  busy
+    hq > mast   256kbit            435  0.2%         1,263  0.6%
+    mast > hq   256kbit            427  0.2%         1,239  0.6%
+    mast > a     10Mbit            661  0.0%           421  0.0%
+    a > mast     10Mbit            657  0.0%           413  0.0%
+    mast > b     10Mbit            661  0.0%           421  0.0%
+    b > mast     10Mbit            657  0.0%           413  0.0%
+
+    subscriber  setting    made  relayed  direct
+    sub-0       plan-0   1.000s   1.578s  1.570s
+    sub-1       plan-1   2.000s   2.580s  2.570s
+    sub-2       plan-2   3.000s   3.570s  3.570s
+    sub-3       plan-3   4.000s   4.570s  4.570s
+
+    """)
+}
+
+test "a long retry doesn't make a leader skip relays that work" with scenarios {
+  input = """
+    towers a b c d
+    link a b 10Mbit 5ms
+    link b c 1Mbit 20ms
+    link b d 10Mbit 5ms
+    group a b d
+    retry 2m
+    run 3s
+    at 1s change ann 50Mbit
+    """
+  expect_report("--changes", input, """
+    4 towers, majority 3, 1 change in 3s
+
+                               relayed  direct
+    changes committed                1       1
+    towers that have them all        4       4
+    median time to commit       0.020s  0.020s
+    longest time to commit      0.020s  0.020s
+    bytes on a's links           1,348   2,004
+    bytes on all links           2,908   3,340
+    elections won                    1       1
+    last leader                      a       a
+    retries                          0       0
+    partial bundles                  0       0
+    relays bypassed                  0       0
+    repeated votes ignored           0       0
+    rejections relayed               0       0
+
+    link   capacity  relayed bytes  busy  direct bytes  busy
+    a > b    10Mbit            634  0.0%           942  0.0%
+    b > a    10Mbit            714  0.0%         1,062  0.0%
+    b > c     1Mbit            314  0.1%           314  0.1%
+    c > b     1Mbit            354  0.1%           354  0.1%
+    b > d    10Mbit            434  0.0%           314  0.0%
+    d > b    10Mbit            458  0.0%           354  0.0%
+
+    subscriber  setting    made  relayed  direct
+    ann         50Mbit   1.000s   1.020s  1.020s
+
+    """)
+}
