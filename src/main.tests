@@ -1141,3 +1141,85 @@ test "a long retry doesn't make a leader skip relays that work" with scenarios {
 
     """)
 }
+
+test "a # that directly follows a word is a mistake" with scenarios {
+  expect_mistake(
+    "--settings",
+    "towers hq\nrun 2s\nat 1s change ann plan#2\n",
+    "line 3: a # has to begin its line or follow white space",
+  )
+  expect_mistake(
+    "",
+    "# Three masts.\ntowers mast#1 mast#2 mast#3\n",
+    "line 2: a # has to begin its line or follow white space",
+  )
+}
+
+test "a comment begins its line or follows white space" with scenarios {
+  input = "#plan#2 is the old name\ntowers hq\t#mast#1\n  # indented\nrun 2s #\nat 1s change ann plan-2 #2\n"
+  expect_report("--settings", input, """
+    1 tower, majority 1, 1 change in 2s
+
+                               relayed  direct
+    changes committed                1       1
+    towers that have them all        1       1
+    median time to commit       0.000s  0.000s
+    longest time to commit      0.000s  0.000s
+    bytes on hq's links              0       0
+    bytes on all links               0       0
+    elections won                    1       1
+    last leader                     hq      hq
+    retries                          0       0
+    partial bundles                  0       0
+    relays bypassed                  0       0
+    repeated votes ignored           0       0
+    rejections relayed               0       0
+
+    link  capacity  relayed bytes  busy  direct bytes  busy
+
+    subscriber  setting
+    ann         plan-2
+
+    """)
+}
+
+test "a carriage return alone ends a line, and its comment" with scenarios {
+  input = "towers hq a b # three towers\rlink hq a 256kbit 8ms\rlink a b 10Mbit 2ms\r"
+    + "group a b\rrun 2s\rat 1s change ann 50Mbit\r"
+  expect_report("--changes --settings", input, """
+    3 towers, majority 2, 1 change in 2s
+
+                               relayed  direct
+    changes committed                1       1
+    towers that have them all        3       3
+    median time to commit       0.024s  0.020s
+    longest time to commit      0.024s  0.020s
+    bytes on hq's links            456     896
+    bytes on all links           1,128   1,344
+    elections won                    1       1
+    last leader                     hq      hq
+    retries                          0       0
+    partial bundles                  0       0
+    relays bypassed                  0       0
+    repeated votes ignored           0       0
+    rejections relayed               0       0
+
+    link    capacity  relayed bytes  busy  direct bytes  busy
+    hq > a   256kbit            216  0.3%           424  0.7%
+    a > hq   256kbit            240  0.4%           472  0.7%
+    a > b     10Mbit            332  0.0%           212  0.0%
+    b > a     10Mbit            340  0.0%           236  0.0%
+
+    subscriber  setting    made  relayed  direct
+    ann         50Mbit   1.000s   1.024s  1.020s
+
+    subscriber  setting
+    ann         50Mbit
+
+    """)
+}
+
+test "line numbers count each kind of line ending once" with scenarios {
+  input = "towers hq a # two\r\nlink hq a 1Mbit 1ms\r\rrun 2s\n\rbogus\n"
+  expect_mistake("", input, "line 6: bogus isn't a known word")
+}
