@@ -121,3 +121,41 @@ test "the last change is the last that the office makes" (
 
   expect scenario.last_change_time() == scenario.office().orders.last()?.time
 }
+
+table Ending | text: Str {
+  cr         | "\r"
+  lf         | "\n"
+  cr_lf      | "\r\n"
+}
+
+table Gap | text: Str {
+  absent  | ""
+  space   | " "
+  tab     | "\t"
+}
+
+// A line may name a tower, and may go on to a `#` and more words.
+data Line { has_tower: Bool, gap: Gap, has_hash: Bool, ending: Ending }
+
+test "every word outside a comment is read, or its line is named as a mistake" (lines: List<Line>) {
+  var text = "towers hq\n", names: List<Text> = ["hq"], first_mistake: Int? = none
+  for at, line in lines {
+    words = if line.has_tower { "towers t{at}" } else { "" }
+    rest = if line.has_hash { "#2 towers x#{at}" } else { "" }
+    written = "{words}{line.gap.text}{rest}{line.ending.text}"
+
+    // An empty line's lone line feed would join the carriage return before it.
+    text.add(if text.ends_with("\r") and written == "\n" { "\r" } else { written })
+    if line.has_tower { names.push("t{at}") }
+    if line.has_tower and line.has_hash and line.gap == :absent {
+      first_mistake = first_mistake else at + 2
+    }
+  }
+
+  scenario = parse(text) catch e {
+    expect e.line_number == first_mistake and e.problem.contains("#")
+    return
+  }
+
+  expect first_mistake is none and scenario.names.keys() == names
+}
