@@ -26,6 +26,7 @@ None.
     rejection (rule 3) isn't a bundle, and is still passed on.
 12. A tower that returns to a link with room to spare catches up in a time that's in proportion to what it
     missed.
+13. No word of a scenario is dropped, unless it's in a comment.
 
 ## Other rules that a user would notice
 - Changes reach the leader at no cost, so the bytes that are reported are those of replication alone.

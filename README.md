@@ -34,7 +34,8 @@ for a bad option or an unreadable file, and 3 if the report couldn't be written.
 
 ## Scenarios
 
-Each line is one of these, and `#` starts a comment. Name a tower or a link before you use it.
+Each line is one of these. A `#` starts a comment if it begins its line or follows white space, and it's a mistake
+right after a word. A line ends with a carriage return, a line feed, or both. Name a tower or a link before you use it.
 Times take `us`, `ms`, `s`, `m` or `h`, and rates take `bit`, `kbit`, `Mbit` or `Gbit`.
 
 | Line | Meaning |

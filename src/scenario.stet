@@ -30,10 +30,12 @@ pub data Mistake { line_number: Int? = none, problem: Text }
 
 pub fn mistake(problem: Str) -> Mistake { Mistake { problem } }
 
+const line_ends = ascii_set("\r\n")
+
 pub fn parse(text: Str) -> Scenario {
   var scenario = Scenario {}
-  for index, line in text.lines() {
-    scenario.read_line(line.cut('#').0.words().list()) catch e {
+  for index, line in text.replace("\r\n", "\n").split_in(line_ends) {
+    scenario.read_line(without_comment(line).words().list()) catch e {
       fail Mistake { ..e, line_number: index + 1 }
     }
   }
@@ -46,6 +48,15 @@ pub fn parse(text: Str) -> Scenario {
   }
 
   scenario
+}
+
+fn without_comment(line: Str) -> Str {
+  (before, some(_)) = line.cut('#') else return line
+  if before.bytes.last() is some(byte) and not byte.is_space() {
+    fail mistake("a # has to begin its line or follow white space")
+  }
+
+  before
 }
 
 // This doesn't ask the office, since a load that overruns may be too large to list.
