@@ -30,11 +30,9 @@ pub data Mistake { line_number: Int? = none, problem: Text }
 
 pub fn mistake(problem: Str) -> Mistake { Mistake { problem } }
 
-const line_ends = ascii_set("\r\n")
-
 pub fn parse(text: Str) -> Scenario {
   var scenario = Scenario {}
-  for index, line in text.replace("\r\n", "\n").split_in(line_ends) {
+  for index, line in text.replace("\r\n", "\n").replace("\r", "\n").lines() {
     scenario.read_line(without_comment(line).words().list()) catch e {
       fail Mistake { ..e, line_number: index + 1 }
     }

@@ -84,6 +84,10 @@ test problem_in {
 
 expect parse("# nothing") fails Mistake { line_number: none, .. }
 
+test "a byte-order mark isn't a word" {
+  expect parse("\u{feff}{each("", "# A comment.\r")}towers hq") == parse("towers hq")
+}
+
 fn has_time_for(event: Str) -> Bool {
   _ = parse("towers hq\ndeadline 1s\n{event}\nrun 3s") catch _ { return false }
   true
