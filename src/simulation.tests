@@ -754,6 +754,11 @@ test "the relay that stands in for a slow one isn't taken to be slow itself" {
   expect_pace(with_slow_followers(layout, [1, 1], seed: 3), :relayed)
 }
 
+test "a relay that was late once gets its turns back, though its stand-in would drop its vote" {
+  layout = Layout { tower_count: 9, shape: :line, grouping: :overlapping }
+  expect_pace(with_slow_followers(layout, [1, 2, 1, 1], seed: 9), :relayed)
+}
+
 test "after a retry, slow towers' old votes don't win them turns over a prompt one" {
   layout = Layout { tower_count: 8, shape: :ring, grouping: :apart }
   expect_pace(with_slow_followers(layout, [1, 9, 3], seed: 2), :relayed)
