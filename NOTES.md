@@ -40,8 +40,8 @@ None.
   of headers for each packet.
 - A tower's share of relay turns follows the total capacity of its links, whether they're cut or not.
 - The nearest tower of a group is the one that a 500-byte packet reaches first, on the routes with no link cut.
-- With `relay-replies one`, a bypassed or slow tower is asked directly while its relay is distant compared with
-  it. That relay would drop its vote, and it would never get its turns back.
+- With `relay-replies one`, a bypassed or slow tower is asked directly if its round trip from the relay is
+  longer than `relay-wait`. The relay would drop its vote, and it would never get its turns back.
 - A relay that hasn't answered by the retry time is bypassed until a vote of its own arrives. It's
   always given twice `relay-wait`.
 - A slow relay (README.md has the rule) is only reported as bypassed if it also misses the retry time, and

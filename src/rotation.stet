@@ -102,8 +102,8 @@ pub fn Rotation.assign(edit self, plan: Plan, is_wanted: fn(TowerId) -> Bool) ->
     for tower in wanted {
       if tower == relay { continue }
 
-      // A distant relay that replies once would drop the vote that shows a near tower to be back.
-      if plan.relay_replies == :one and @is_sitting_out(tower) and @is_distant(relay, tower) {
+      // Only a vote can win a tower back its turns, so it mustn't be one that the relay drops.
+      if @is_sitting_out(tower) and drops_vote(plan, relay, tower) {
         assignments.push(Assignment { relay: tower })
       } else {
         members.push(tower)
@@ -114,6 +114,13 @@ pub fn Rotation.assign(edit self, plan: Plan, is_wanted: fn(TowerId) -> Bool) ->
   }
 
   assignments
+}
+
+// Whether the member is too far away for a relay that replies once to wait for its vote.
+fn drops_vote(plan: Plan, relay: TowerId, member: TowerId) -> Bool {
+  if plan.relay_replies == :many { return false }
+  distance = plan.routes.distance(relay, member)
+  distance.packet_time + distance.delay > plan.timing.relay_wait
 }
 
 // This is for a round's first attempt alone, since a late vote could pass for a prompt answer to a
