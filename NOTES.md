@@ -1,7 +1,9 @@
 # Notes
 
 ## Open questions
-None.
+- Does rule 6 allow a long pause for a queue that the leader can't see? Towers aren't told of cuts. If one moves a
+  minority onto a backup link that's too narrow for its requests, that queue grows without limit. Should a majority
+  later need that link, commits wait until it drains. For now that counts as the link's pace.
 
 ## Rules that must always hold
 1. A tower's vote counts once, even when it arrives through several relays.
@@ -58,7 +60,7 @@ None.
 - If a new request leaves over 16 election times queued on a tower's route, the leader leaves that tower out
   of later requests for twice as long as that queue, unless it votes first. It then fetches what it missed.
 - After a retry, turns go only to towers that have voted on a recent request since. If none in a group has,
-  the one with the most capacity relays, unless it's slow.
+  the one with the most capacity relays, unless it's slow or distant.
 - A leader's first retry goes through relays, and later ones go straight to the missing towers. Once a
   request has been open for eight election times, they go to every tower, to show that it's still there.
 - With a `retry` of at least 7.5 times `election`, a tower that has seen no commit for 16 election times skips

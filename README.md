@@ -2,11 +2,11 @@
 
 Simulates towers that replicate subscriber settings by Multi-Paxos. The leader sends each proposal
 to one relay in each group, and the relay forwards it and returns the group's votes in a bundle.
-Relays take turns in proportion to their link capacity, unless they're distant. They send partial bundles when members are slow,
-and are bypassed when they fail or answer late. A tower that loses its leader polls the others before
-it campaigns, so one that was merely cut off deposes nobody. Each scenario is run twice, with relays
-and with direct voting, and the report compares committed changes and bytes per link. Given a deadline,
-it can also find how much load the network can take, and which single outages make changes late.
+Relays take turns in proportion to their link capacity, unless they're distant. They send partial bundles
+when members are slow, and are bypassed when they fail or answer late. A tower that loses its leader polls
+the others before it campaigns, so one that was merely cut off deposes nobody. Each scenario is run twice,
+with relays and with direct voting, and the report compares committed changes and bytes per link. Given a
+deadline, it can also find how much load the network can take, and which single outages make changes late.
 
     stet build
     tmp/main scenarios/valley.txt
@@ -125,7 +125,8 @@ its turns back when its vote as a member arrives in time.
 **A tower is distant if its delay from the leader is over 25ms more than 1.25 times that of the nearest tower
 in its group that's answering.** It then counts as a slow relay, late by its extra round trip. So it still votes,
 but it only relays when the nearer towers have failed or are slow too. A tower's delay is the sum of the links'
-delays on its route.
+delays on its route. With `relay-replies one`, a near relay drops the votes of members that are too far for
+`relay-wait`, so set that to cover them if a majority needs them.
 
 ## A long retry
 
@@ -146,6 +147,9 @@ every tower directly, for as long as it leads. The relayed run's bytes are then 
   retries then leave out the towers beyond that link, until it has had time to carry its share. If the link falls
   16 election times behind, new requests leave them out for a while too. Should a majority then need it,
   commits may pause for about twice that. The leader can't see such a queue on a detour around a cut.
+- **After a long outage, commits may take a while to resume.** Towers back off to what their links could need,
+  counting any narrow backup link as in use, or to a long `retry`. On fast links with the default timings,
+  they still ask every 2s.
 - **A returning tower can still unseat the leader in two ways.** It may have been cut off in mid-campaign,
   after a majority really had lost the leader, and a leader always heeds its rejection. Or the batches
   that it missed may delay the leader's requests too long. `election` has to leave room for a round and
@@ -217,9 +221,8 @@ These are proved of the checks against a deadline. **They take a run's commit ti
   (src/outages.stet). The order of faults at one moment is only tested. So is that each outage is run, from
   the time that you gave, and gets its own row.
 
-The rest is only tested, with `relay-replies many` unless it says otherwise. The first three are tested with
-`one` too, but not in valley.txt, and not that the leader keeps its place when relays crash. REVIEWS.md has
-cases in which the first and the third don't hold.
+The rest is only tested, with `relay-replies many` unless it says otherwise. The first six are tested with
+`one` too, but not in valley.txt, and not that the leader keeps its place when relays crash.
 
 - **Commits go on while a majority can reach each other.** The tests draw lines, rings, stars, trees
   and meshes of up to nine towers, with separate or overlapping groups. In one, a minority is crashed,
@@ -235,7 +238,8 @@ cases in which the first and the third don't hold.
   of followers crash, or turn slow by 1s to 20s. With slow ones, commits keep at least 80% of the pace
   that they have when the same towers crash.
 - **A minority that's cut off and returns doesn't unseat the leader,** and catches up. The tests draw such
-  cuts on those networks. In valley.txt, with relays, no change then takes over 1s.
+  cuts on those networks. In valley.txt, with relays, no change then takes over 1s, if the cuts come at one
+  moment. REVIEWS.md has a case with cuts a second apart, in which some do.
   "Limits" has the exceptions.
 - **A tower catches up in proportion to what it missed.** The tests draw one that returns to a link of 4.8kbit
   to 64kbit, and allow 30s more than five times what the link needs for its changes.
@@ -254,8 +258,9 @@ cases in which the first and the third don't hold.
 
 src/tower.stet has the rules that each node follows, and is the place to start. Its roles are in
 acceptor, relay, poll, leader and ledger, and tally decides what a majority is. rotation and dispatcher
-choose relays, and forecast says how long the links will take. cluster holds the towers and their
+choose relays, forecast says how long the links will take, and timers says how long to wait. cluster holds the towers and their
 messages, and simulation drives it over network, taking events from agenda. history holds the argument
 for agreement, and journal the one for order. Those two and src/proofs/ are never run.
 capacity and outages rerun altered scenarios, and lateness judges each run against the deadline.
-src/layouts.tests draws networks and faults for the tests, and src/valley.tests varies valley.txt.
+src/layouts.tests draws networks and faults for the tests, src/valley.tests varies valley.txt, and
+src/progress.tests tries narrow links and odd timings.
