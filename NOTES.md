@@ -1,10 +1,5 @@
 # Notes
 
-## Open questions
-- Does rule 6 allow a long pause for a queue that the leader can't see? Towers aren't told of cuts. If one moves a
-  minority onto a backup link that's too narrow for its requests, that queue grows without limit. Should a majority
-  later need that link, commits wait until it drains. For now that counts as the link's pace.
-
 ## Rules that must always hold
 1. A tower's vote counts once, even when it arrives through several relays.
 2. Nothing commits without a majority of all towers, however they're grouped, and however many are down
@@ -15,7 +10,8 @@
 5. Each change commits once, in the order in which it was made.
 6. While a majority of towers can reach each other, slow members and failed relays don't stop commits.
    Nor do narrow links or a slow leader, though commits may go at their pace. Nor does any ratio of `retry`
-   to `election`, under either kind of `relay-replies`.
+   to `election`, under either kind of `relay-replies`. A queue on a detour that the leader can't see counts
+   as the link's pace.
 7. No link is reported to carry more than its capacity allows.
 8. A minority of followers that's cut off, and later returns, never unseats a leader that a majority still
    hears promptly. But a rejection (rule 3) wins over this rule. A tower may win a poll while the leader

@@ -146,7 +146,8 @@ every tower directly, for as long as it leads. The relayed run's bytes are then 
   of `election` to carry. Otherwise one hopeless link could keep it from bypassing a failed relay. Its
   retries then leave out the towers beyond that link, until it has had time to carry its share. If the link falls
   16 election times behind, new requests leave them out for a while too. Should a majority then need it,
-  commits may pause for about twice that. The leader can't see such a queue on a detour around a cut.
+  commits may pause for about twice that. The leader can't see such a queue on a detour around a cut, and there
+  the pause can be long. After an hour's load over a 2400bit backup link, a change took 95 minutes.
 - **After a long outage, commits may take a while to resume.** Towers back off to what their links could need,
   counting any narrow backup link as in use, or to a long `retry`. On fast links with the default timings,
   they still ask every 2s.
