@@ -1,5 +1,5 @@
 import ./network { Link, Network }
-import ./samples { ballot }
+import ./samples { ballot, proposal }
 
 const prepare = Request.prepare(ballot(1), 0)
 
@@ -71,4 +71,20 @@ test "the wait for a retry starts once the narrow link has had time to carry its
   })
 
   expect first_deadline(links).ms() == share + 500
+}
+
+// The first request takes its link over 100s, which is more than 16 election times.
+test "a tower whose link is far behind is left out of the next request, unless it votes first" {
+  var network = Network(2, [Link { first: 0, second: 1, rate: 3, delay: 0s }], seed: 1)
+  plan = Plan { capacities: [3, 3], groups: [[0], [1]], routes: network.all_routes() }
+  var dispatcher = Dispatcher(plan, 0, 0s), notes = List<Note>()
+  _ = dispatcher.next_try(plan, prepare, Tally(2), 0s, edit notes)
+  (has_voted, now, is_asked) = each((true, 150s, true), (false, 150s, false), (false, 5m, true))
+  if has_voted {
+    dispatcher.heard_from(plan, 1, Bundle { round: prepare.round(), voters: [1] }, now)
+  }
+
+  dispatcher.finish(plan.timing, now)
+  asked = dispatcher.next_try(plan, :accept(proposal(1, 0, "fast")), Tally(2), now, edit notes)
+  expect asked.has(Assignment { relay: 1 }) == is_asked
 }
