@@ -1,5 +1,5 @@
 // These tests run the real main on a simulated machine.
-import server/scenarios { CommandResult, run_command }
+import server/scenarios { CommandResult, run_command, write_file }
 import ./simulation { Voting }
 
 const storm: [u8] = embed "../scenarios/storm.txt"
@@ -1222,4 +1222,345 @@ test "a carriage return alone ends a line, and its comment" with scenarios {
 test "line numbers count each kind of line ending once" with scenarios {
   input = "towers hq a # two\r\nlink hq a 1Mbit 1ms\r\rrun 2s\n\rbogus\n"
   expect_mistake("", input, "line 6: bogus isn't a known word")
+}
+
+test "a scenario is read from the file that's named" with scenarios {
+  input = """
+    towers hq a b
+    link hq a 256kbit 8ms
+    link a b 10Mbit 2ms
+    group a b
+    run 8s
+    at 1s change ann 50Mbit
+    at 1200ms crash hq
+    at 2s change ann 20Mbit
+    at 6s restart hq
+    """
+  stdout = """
+    3 towers, majority 2, 2 changes in 8s
+
+                               relayed  direct
+    changes committed                2       2
+    towers that have them all        3       3
+    median time to commit       0.024s  0.020s
+    longest time to commit      3.427s  3.426s
+    bytes on hq's links          1,140   1,472
+    bytes on all links           2,628   2,848
+    elections won                    2       2
+    last leader                      a       a
+    retries                          0       0
+    partial bundles                  0       0
+    relays bypassed                  0       0
+    repeated votes ignored           0       0
+    rejections relayed               0       0
+
+    link    capacity  relayed bytes  busy  direct bytes  busy
+    hq > a   256kbit            432  0.2%           590  0.2%
+    a > hq   256kbit            708  0.3%           882  0.3%
+    a > b     10Mbit            696  0.0%           636  0.0%
+    b > a     10Mbit            792  0.0%           740  0.0%
+
+    subscriber  setting    made  relayed  direct
+    ann         50Mbit   1.000s   1.024s  1.020s
+    ann         20Mbit   2.000s   5.427s  5.426s
+
+      time  tower  event
+    0.000s  hq     campaigns with ballot 1.hq
+    0.023s  hq     leads with ballot 1.hq
+    5.410s  a      asks whether the others have lost the leader
+    5.414s  a      campaigns with ballot 2.a
+    5.418s  a      leads with ballot 2.a
+
+    """
+  with_tool(() => {
+    write_file("net/tower.txt", input)
+    expect run_command("net/tower.txt --changes --events") == CommandResult { stdout }
+  })
+}
+
+test "standard input doesn't stand in for a file that's missing" with scenarios {
+  with_tool(() => {
+    expect run_command("missing.txt", input: "towers hq\n") == CommandResult {
+      exit_code: 2,
+      stderr: "relay-towers: \"missing.txt\": no such file or folder\n",
+    }
+  })
+}
+
+test "the seed decides which messages are lost" with scenarios {
+  input = """
+    towers hq a b
+    link hq a 256kbit 8ms loss 20%
+    link a b 10Mbit 2ms
+    group a b
+    run 10s
+    at 1s load 4 every 1s
+    """
+  expect_report("--seed 7 --changes", input, """
+    3 towers, majority 2, 4 changes in 10s
+
+                               relayed  direct
+    changes committed                4       4
+    towers that have them all        1       3
+    median time to commit       1.657s  1.145s
+    longest time to commit      4.683s  3.125s
+    bytes on hq's links          1,856   3,810
+    bytes on all links           3,180   5,229
+    elections won                    1       1
+    last leader                     hq      hq
+    retries                          8       5
+    partial bundles                  0       0
+    relays bypassed                  2       0
+    repeated votes ignored           0       0
+    rejections relayed               0       0
+
+    link    capacity  relayed bytes  busy  direct bytes  busy
+    hq > a   256kbit          1,202  0.4%         2,239  0.7%
+    a > hq   256kbit            654  0.2%         1,571  0.5%
+    a > b     10Mbit            569  0.0%           706  0.0%
+    b > a     10Mbit            755  0.0%           713  0.0%
+
+    subscriber  setting    made  relayed  direct
+    sub-0       plan-0   1.000s   1.085s  1.072s
+    sub-1       plan-1   2.000s   4.657s  5.125s
+    sub-2       plan-2   3.000s   4.657s  5.125s
+    sub-3       plan-3   4.000s   8.683s  5.145s
+
+    """)
+}
+
+test "a distant member costs its relay's wait in every round" with scenarios {
+  input = """
+    towers hq near far
+    link hq near 1Mbit 8ms
+    link near far 10Mbit 280ms
+    group near far
+    run 5s
+    at 1s load 3 every 1s
+    """
+  expect_report("--changes", input, """
+    3 towers, majority 2, 3 changes in 5s
+
+                               relayed  direct
+    changes committed                3       3
+    towers that have them all        3       3
+    median time to commit       0.117s  0.017s
+    longest time to commit      0.117s  0.017s
+    bytes on hq's links          1,687   2,233
+    bytes on all links           2,723   3,320
+    elections won                    1       1
+    last leader                     hq      hq
+    retries                          0       0
+    partial bundles                 10       0
+    relays bypassed                  0       0
+    repeated votes ignored           0       0
+    rejections relayed               0       0
+
+    link        capacity  relayed bytes  busy  direct bytes  busy
+    hq > near      1Mbit            566  0.1%         1,112  0.2%
+    near > hq      1Mbit          1,121  0.2%         1,121  0.2%
+    near > far    10Mbit            505  0.0%           556  0.0%
+    far > near    10Mbit            531  0.0%           531  0.0%
+
+    subscriber  setting    made  relayed  direct
+    sub-0       plan-0   1.000s   1.117s  1.017s
+    sub-1       plan-1   2.000s   2.117s  2.017s
+    sub-2       plan-2   3.000s   3.117s  3.017s
+
+    """)
+}
+
+test "with a long retry, a crashed relay holds a change up until a leader skips relays"
+    with scenarios {
+  input = """
+    towers a b c d
+    link a b 10Mbit 5ms
+    link b c 1Mbit 20ms
+    link b d 10Mbit 5ms
+    group a b d
+    at 0s crash d
+    retry 2m
+    at 10s change ann 50Mbit
+    run 2m
+    """
+  expect_report("--changes", input, """
+    4 towers, majority 3, 1 change in 120s
+
+                               relayed  direct
+    changes committed                1       1
+    towers that have them all        3       3
+    median time to commit      71.145s  0.051s
+    longest time to commit     71.145s  0.051s
+    bytes on a's links          21,602  60,343
+    bytes on all links          35,058  96,200
+    elections won                    3       1
+    last leader                      a       a
+    retries                          0       0
+    partial bundles                  5       0
+    relays bypassed                  0       0
+    repeated votes ignored           0       0
+    rejections relayed               0       0
+
+    link   capacity  relayed bytes  busy  direct bytes  busy
+    a > b    10Mbit         12,153  0.0%        34,113  0.0%
+    b > a    10Mbit          9,449  0.0%        26,230  0.0%
+    b > c     1Mbit          4,267  0.0%        11,371  0.1%
+    c > b     1Mbit          4,959  0.0%        13,115  0.1%
+    b > d    10Mbit          4,230  0.0%        11,371  0.0%
+    d > b    10Mbit              0  0.0%             0  0.0%
+
+    subscriber  setting     made  relayed   direct
+    ann         50Mbit   10.000s  81.145s  10.051s
+
+    """)
+}
+
+test "a tower that restarts behind a narrow link catches up" with scenarios {
+  input = """
+    towers hq a b
+    link hq a 10Mbit 2ms
+    link a b 9.6kbit 2ms
+    group a b
+    at 0s crash b
+    at 1s load 1000 every 5ms
+    at 20s restart b
+    run 2m
+    """
+  expect_report("", input, """
+    3 towers, majority 2, 1,000 changes in 120s
+
+                               relayed   direct
+    changes committed            1,000    1,000
+    towers that have them all        3        3
+    median time to commit       0.911s   0.004s
+    longest time to commit      1.710s   0.004s
+    bytes on hq's links         47,277  313,906
+    bytes on all links         105,776  466,612
+    elections won                    1        1
+    last leader                     hq       hq
+    retries                          0        0
+    partial bundles                113        0
+    relays bypassed                  0        0
+    repeated votes ignored           0        0
+    rejections relayed               0        0
+
+    link    capacity  relayed bytes   busy  direct bytes   busy
+    hq > a    10Mbit         30,423   0.0%       181,850   0.1%
+    a > hq    10Mbit         16,854   0.0%       132,056   0.1%
+    a > b    9.6kbit         48,080  33.4%        95,276  66.2%
+    b > a    9.6kbit         10,419   7.2%        57,430  39.9%
+
+    """)
+}
+
+test "a tower that votes isn't left out, though each batch takes minutes on its link"
+    with scenarios {
+  input = """
+    towers hq a
+    link hq a 1200bit 1ms
+    batch 1024
+    at 10s load 4096 every 1us
+    run 10m
+    """
+  expect_report("", input, """
+    2 towers, majority 2, 4,096 changes in 600s
+
+                                relayed    direct
+    changes committed             4,096     4,096
+    towers that have them all         2         2
+    median time to commit      242.928s  242.928s
+    longest time to commit     492.943s  492.943s
+    bytes on hq's links          83,877    83,877
+    bytes on all links           83,877    83,877
+    elections won                     1         1
+    last leader                      hq        hq
+    retries                           8         8
+    partial bundles                   0         0
+    relays bypassed                   0         0
+    repeated votes ignored            0         0
+    rejections relayed                0         0
+
+    link    capacity  relayed bytes   busy  direct bytes   busy
+    hq > a   1.2kbit         78,115  86.8%        78,115  86.8%
+    a > hq   1.2kbit          5,762   6.4%         5,762   6.4%
+
+    """)
+}
+
+test "a relay passes on each rejection of a leader that was cut off" with scenarios {
+  input = """
+    towers hq r a b c
+    link hq r 1Mbit 5ms
+    link r a 1Mbit 1ms
+    link a b 100kbit 1ms
+    link a c 100kbit 1ms
+    group r a b c
+    heartbeat 8s
+    run 10s
+    at 1s change ann 50Mbit
+    at 2s cut r a
+    at 8s mend r a
+    at 8500ms change ann 20Mbit
+    """
+  expect_report("--settings --events", input, """
+    5 towers, majority 3, 2 changes in 10s
+
+                               relayed  direct
+    changes committed                2       2
+    towers that have them all        1       1
+    median time to commit       0.026s  0.012s
+    longest time to commit      0.042s  0.015s
+    bytes on hq's links            774   1,635
+    bytes on all links           4,408   4,588
+    elections won                    2       2
+    last leader                      a       a
+    retries                          5       2
+    partial bundles                  4       0
+    relays bypassed                  5       0
+    repeated votes ignored           0       0
+    rejections relayed               3       0
+
+    link    capacity  relayed bytes  busy  direct bytes  busy
+    hq > r     1Mbit            245  0.0%           767  0.1%
+    r > hq     1Mbit            529  0.0%           868  0.1%
+    r > a      1Mbit            577  0.0%           649  0.1%
+    a > r      1Mbit            590  0.0%           638  0.1%
+    a > b    100kbit            671  0.5%           397  0.3%
+    b > a    100kbit            791  0.6%           436  0.3%
+    a > c    100kbit            501  0.4%           397  0.3%
+    c > a    100kbit            504  0.4%           436  0.3%
+
+    subscriber  setting
+    ann         20Mbit
+
+      time  tower  event
+    0.000s  hq     campaigns with ballot 1.hq
+    0.025s  hq     leads with ballot 1.hq
+    5.409s  r      asks whether the others have lost the leader
+    5.807s  a      asks whether the others have lost the leader
+    5.914s  r      asks again for the missing votes
+    5.914s  r      bypasses the relay a
+    6.213s  b      asks whether the others have lost the leader
+    6.315s  a      asks again for the missing votes
+    6.315s  a      bypasses the relay r
+    6.420s  b      sends a partial bundle
+    6.425s  a      campaigns with ballot 2.a
+    6.530s  b      sends a partial bundle
+    6.538s  a      leads with ballot 2.a
+    6.645s  c      sends a partial bundle
+    6.728s  b      asks again for the missing votes
+    6.728s  b      bypasses the relay r
+    6.914s  r      asks again for the missing votes
+    6.914s  r      bypasses the relay b
+    7.728s  b      asks again for the missing votes
+    7.728s  b      bypasses the relay a
+    8.507s  hq     steps down for ballot 2.a
+    8.508s  r      steps down for ballot 2.a
+    8.508s  r      relays a rejection that carries ballot 2.a
+    8.521s  r      relays a rejection that carries ballot 2.a
+    8.524s  r      relays a rejection that carries ballot 2.a
+    8.606s  r      sends a partial bundle
+    8.607s  b      withdraws, since its ledger was behind
+
+    """)
 }
