@@ -4,7 +4,7 @@ import ./messages { Bundle, Message, Request, Round, TowerId }
 import ./outbox { Note }
 import ./plan { Plan, Timing }
 import ./rotation { Assignment, Attempt, Rotation }
-import ./tally { Tally }
+import ./tally { Tally, majority_of }
 
 // After this many tries, the missing towers are asked directly, so relays can delay a commit but
 // never prevent one.
@@ -230,7 +230,7 @@ fn Dispatcher.hold_stragglers(
   }
 
   ready = List.filled_by(plan.tower_count(), tower => @held_until.get(tower) else now).sorted()
-  max(ready[ready.size / 2] - plan.timing.retry - now, 0s)
+  max(ready[majority_of(ready.size) - 1] - plan.timing.retry - now, 0s)
 }
 
 // Commits go at a majority's pace, so another link's queue could grow without limit, and stop them

@@ -8,13 +8,14 @@ import ./outages { Finding, Outage }
 import ./outbox { Note }
 import ./scenario { Scenario }
 import ./simulation { Outcome, Voting }
+import ./tally { majority_of }
 import ./units
 
 pub data Comparison { scenario: Scenario, relayed: Outcome, direct: Outcome }
 
 pub fn Comparison.summary(self) -> Text {
   towers = @scenario.names.size
-  heading = "{towers.with_noun("tower", "towers")}, majority {majority(@scenario)}, "
+  heading = "{towers.with_noun("tower", "towers")}, majority {majority_of(towers)}, "
     + "{@relayed.orders.size.with_noun("change", "changes")} in {@scenario.length}"
   var rows: List<List<Text>> = [
     ["", "relayed", "direct"],
@@ -40,8 +41,6 @@ pub fn Comparison.summary(self) -> Text {
   ])
   "{heading}\n\n{format_table(rows, [:left, :right, :right])}"
 }
-
-fn majority(scenario: Scenario) -> Int { scenario.names.size / 2 + 1 }
 
 fn Comparison.row(self, label: Str, measure: fn(Outcome) -> Text) -> List<Text> {
   [label, measure(@relayed), measure(@direct)]
@@ -142,7 +141,7 @@ pub fn outage_table(scenario: Scenario, findings: [Finding]) -> Text {
     var row: List<Text> = [
       outage_name(scenario, finding.outage),
       finding.together.with_commas(),
-      if finding.together >= majority(scenario) { "yes" } else { "no" },
+      if finding.together >= majority_of(scenario.names.size) { "yes" } else { "no" },
     ]
     for impact in [finding.relayed, finding.direct] {
       row.extend([impact.late.with_commas(), longest_text(impact.longest)])

@@ -1,5 +1,7 @@
-// Counts the votes on one request. Every decision that needs a majority is made here.
+// Says how many towers make a majority, and counts the votes on one request.
 import ./messages { TowerId }
+
+pub fn majority_of(tower_count: Size) -> Int { tower_count / 2 + 1 }
 
 // `has_voted` has an entry for every tower, whether it's up or down, and whatever its group.
 pub type Tally { pub readonly has_voted: List<Bool>, pub readonly count: Size }
@@ -35,7 +37,7 @@ pub fn Tally.has_majority(self) -> Bool {
   // More towers have voted than haven't.
   claim result == (@has_voted.count(voted => voted) > @has_voted.count(voted => not voted))
 
-  @count > @has_voted.size / 2
+  @count >= majority_of(@has_voted.size)
 }
 
 // Hearing the same votes again, through any relay, changes nothing. This is here for its claim.
