@@ -1,10 +1,11 @@
 // When a leader sends its open request, and through whom.
 import ./forecast { Forecast }
+import ./holds { Holds }
 import ./messages { Bundle, Message, Request, Round, TowerId }
 import ./outbox { Note }
 import ./plan { Plan, Timing }
 import ./rotation { Assignment, Attempt, Rotation }
-import ./tally { Tally, majority_of }
+import ./tally { Tally }
 
 // After this many tries, the missing towers are asked directly, so relays can delay a commit but
 // never prevent one.
@@ -18,9 +19,6 @@ const elections_before_reminders = 8
 // Backing off stops at this many round times, which leaves most of a link to other towers.
 const rounds_of_backoff = 4
 
-// A link that no majority needs may fall this many election times behind before it gets a break.
-const elections_of_backlog = 16
-
 // `deadline` is the time of the next try, or of the next heartbeat if no request is open. If that
 // try is too far off to wait for, the tower polls afresh at `expires_at`.
 pub type Dispatcher {
@@ -33,10 +31,7 @@ pub type Dispatcher {
   last_tried: Duration = 0s,
   last_took: Duration = 0s,      // From the last request's final try until it had a majority.
   bypassed: List<TowerId> = [],  // The relays that the open request's retries have bypassed.
-  // The open request isn't repeated to them before this.
-  held_until: Map<TowerId, Duration> = Map(),
-  // No new request goes to them before this.
-  left_out_until: Map<TowerId, Duration> = Map(),
+  holds: Holds = Holds(),
   batches_arrive_at: Duration = 0s,  // Those that were last sent to a tower that's catching up.
   wait: Duration,
   pub readonly deadline: Duration,
@@ -67,7 +62,7 @@ pub fn Dispatcher.heard_from(edit self, plan: Plan, relay: TowerId, bundle: Bund
   @forecast.confirm(plan.routes, bundle.round.ballot.leader, relay, now)
   for voter in bundle.voters {
     @forecast.confirm(plan.routes, relay, voter, now)
-    _ = @left_out_until.swap_remove(voter)  // Its link has kept up, so a majority may need it.
+    @holds.note_vote(voter)
   }
 }
 
@@ -84,8 +79,7 @@ pub fn Dispatcher.next_try(
   if @tries == 0 {
     @first_tried = now
     @bypassed.clear()
-    @left_out_until.retain((_, time) => now < time)
-    @held_until = @left_out_until
+    @holds.begin_request(now)
   } else {
     notes.push(:retried)
     @wait = retry_wait(plan.timing, @wait * 2)
@@ -106,10 +100,9 @@ pub fn Dispatcher.next_try(
   waits_for_all = longest <= plan.timing.election / 2
   var carrying = if waits_for_all { longest } else { 0s }
   if not waits_for_all or @backoff(plan.timing, now) > 0s {
-    carrying = max(carrying, @hold_stragglers(plan, request, assignments, longest, now))
-    if @tries == 1 {
-      @leave_out_overloaded(plan, request.round().ballot.leader, assignments, now)
-    }
+    @hold_back(plan, request, assignments, longest, now)
+    for_majority = @holds.time_until_majority(plan.tower_count(), now) - plan.timing.retry
+    carrying = max(carrying, for_majority)
   }
 
   @deadline = now + max(carrying + plan.timing.retry, @wait)
@@ -153,13 +146,13 @@ fn Dispatcher.assign(
   if @tries <= tries_through_relays and not @skips_relays {
     assignments = @rotation.assign(
       plan,
-      tower => tower != me and not votes.has_voted[tower] and not is_held(@held_until, tower, now),
+      tower => tower != me and not votes.has_voted[tower] and not @holds.is_held(tower, now),
     )
     if not votes.has_voted[me] { assignments.push(Assignment { relay: me }) }
   } else {
     reminds_voters = now - @first_tried >= plan.timing.election * elections_before_reminders
     for tower in 0..plan.tower_count() {
-      if is_held(@held_until, tower, now) { continue }
+      if @holds.is_held(tower, now) { continue }
       if reminds_voters or not votes.has_voted[tower] {
         assignments.push(Assignment { relay: tower })
       }
@@ -167,10 +160,6 @@ fn Dispatcher.assign(
   }
 
   assignments
-}
-
-fn is_held(held_until: Map<TowerId, Duration>, tower: TowerId, now: Duration) -> Bool {
-  held_until.get(tower) is some(time) and now < time
 }
 
 // What the links need to take a request to a relay, from there to its last member, and its answer
@@ -212,40 +201,24 @@ fn Dispatcher.backoff(self, timing: Timing, now: Duration) -> Duration {
 }
 
 // To wait for every link would let one that's hopelessly narrow stop commits. So each tower is held
-// out of retries for as long as its own links need, and this returns how long a majority's do.
-fn Dispatcher.hold_stragglers(
+// out of retries for as long as its own links need.
+fn Dispatcher.hold_back(
   edit self,
   plan: Plan,
   request: Request,
   assignments: [Assignment],
   longest: Duration,
   now: Duration,
-) -> Duration {
+) {
   (me, bytes) = (request.round().ballot.leader, Message.ask(request, []).wire_bytes())
   for tower in assignments.flat_map(each => [each.relay] + each.members) {
-    direct = @forecast.time_on(plan.routes, plan.routes.between(me, tower), bytes, now)
+    route = plan.routes.between(me, tower)
+    carrying = min(@forecast.time_on(plan.routes, route, bytes, now), longest)
     round_time = plan.round_time(plan.routes.least_rate(me, tower))
     backoff = min(@backoff(plan.timing, now), round_time * rounds_of_backoff)
-    @held_until[tower] = now + max(min(direct, longest) + plan.timing.retry, backoff)
-  }
-
-  ready = List.filled_by(plan.tower_count(), tower => @held_until.get(tower) else now).sorted()
-  max(ready[majority_of(ready.size) - 1] - plan.timing.retry - now, 0s)
-}
-
-// Commits go at a majority's pace, so another link's queue could grow without limit, and stop them
-// for hours once that link is needed. It gets time to drain, and as long again for missed batches.
-fn Dispatcher.leave_out_overloaded(
-  edit self,
-  plan: Plan,
-  me: TowerId,
-  assignments: [Assignment],
-  now: Duration,
-) {
-  for tower in assignments.flat_map(each => [each.relay] + each.members) {
-    backlog = @forecast.backlog(plan.routes.between(me, tower), now)
-    if backlog > plan.timing.election * elections_of_backlog {
-      @left_out_until[tower] = now + backlog * 2
+    @holds.put_off_repeat(tower, until: now + max(carrying + plan.timing.retry, backoff))
+    if @tries == 1 {
+      @holds.leave_out_if_overloaded(plan.timing, tower, @forecast.backlog(route, now), now)
     }
   }
 }
