@@ -4,6 +4,7 @@ import ./holds { Holds }
 import ./messages { Bundle, Message, Request, Round, TowerId }
 import ./outbox { Note }
 import ./plan { Plan, Timing }
+import ./retry_timer { RetryTimer }
 import ./rotation { Assignment, Attempt, Rotation }
 import ./tally { Tally }
 
@@ -19,23 +20,15 @@ const elections_before_reminders = 8
 // Backing off stops at this many round times, which leaves most of a link to other towers.
 const rounds_of_backoff = 4
 
-// `deadline` is the time of the next try, or of the next heartbeat if no request is open. If that
-// try is too far off to wait for, the tower polls afresh at `expires_at`.
 pub type Dispatcher {
   rotation: Rotation,
   forecast: Forecast,
+  holds: Holds = Holds(),
+  timer: RetryTimer,
   last_sent: Round? = none,
   skips_relays: Bool = false,
-  tries: Int = 0,
-  first_tried: Duration = 0s,
-  last_tried: Duration = 0s,
-  last_took: Duration = 0s,      // From the last request's final try until it had a majority.
-  bypassed: List<TowerId> = [],  // The relays that the open request's retries have bypassed.
-  holds: Holds = Holds(),
+  bypassed: List<TowerId> = [],      // The relays that the open request's retries have bypassed.
   batches_arrive_at: Duration = 0s,  // Those that were last sent to a tower that's catching up.
-  wait: Duration,
-  pub readonly deadline: Duration,
-  pub readonly expires_at: Duration? = none,
 }
 
 pub fn Dispatcher.new(plan: Plan, me: TowerId, now: Duration) -> Dispatcher {
@@ -43,14 +36,20 @@ pub fn Dispatcher.new(plan: Plan, me: TowerId, now: Duration) -> Dispatcher {
   Dispatcher {
     rotation: Rotation(distances, rest: plan.timing.retry * 2),
     forecast: Forecast(plan.routes),
-    wait: plan.timing.retry,
-    deadline: now,
+    timer: RetryTimer(plan.timing, now),
   }
+}
+
+// When the leader next sends a request or a heartbeat, or gives up.
+pub fn Dispatcher.deadline(self) -> Duration { @timer.deadline }
+
+pub fn Dispatcher.has_given_up(self, now: Duration) -> Bool {
+  @timer.gives_up and @timer.deadline <= now
 }
 
 // The longest that a request's tries through relays take. Each may wait for the links as well.
 pub fn time_through_relays(timing: Timing) -> Duration {
-  (timing.retry + timing.election / 2) * tries_through_relays
+  (timing.retry + timing.longest_pause()) * tries_through_relays
 }
 
 // From now on, every try goes straight to the missing towers.
@@ -66,29 +65,29 @@ pub fn Dispatcher.heard_from(edit self, plan: Plan, relay: TowerId, bundle: Bund
   }
 }
 
-// Says whom to ask for the votes that the leader's request still lacks.
+// Says whom to ask for the votes that the leader's request still lacks. It waits no longer than
+// `patience` for them, on top of the time that the links need.
 pub fn Dispatcher.next_try(
   edit self,
   plan: Plan,
   request: Request,
   votes: Tally,
+  patience: Duration,
   now: Duration,
   edit notes: List<Note>,
 ) -> List<Assignment> {
   overdue = @rotation.mark_overdue(now)
-  if @tries == 0 {
-    @first_tried = now
+  @timer.begin_try(plan.timing, now)
+  if @timer.is_first_try() {
     @bypassed.clear()
     @holds.begin_request(now)
   } else {
     notes.push(:retried)
-    @wait = retry_wait(plan.timing, @wait * 2)
     @bypassed.extend(overdue)
     @rotation.doubt_all()
   }
 
-  @tries += 1
-  (@last_sent, @last_tried) = (request.round(), now)
+  @last_sent = request.round()
   for relay in overdue { notes.push(:bypassed(relay)) }
   assignments = @assign(plan, request.round().ballot.leader, votes, now)
 
@@ -97,16 +96,16 @@ pub fn Dispatcher.next_try(
   bytes = Message.ask(request, []).wire_bytes()
   trips = assignments.map(each => @forecast_trip(plan, request, bytes, each, now))
   longest = trips.map(trip => trip.there + trip.onward).max() else 0s
-  waits_for_all = longest <= plan.timing.election / 2
+  waits_for_all = longest <= plan.timing.longest_pause()
   var carrying = if waits_for_all { longest } else { 0s }
-  if not waits_for_all or @backoff(plan.timing, now) > 0s {
+  if not waits_for_all or @timer.backoff(plan.timing, now) > 0s {
     @hold_back(plan, request, assignments, longest, now)
     for_majority = @holds.time_until_majority(plan.tower_count(), now) - plan.timing.retry
     carrying = max(carrying, for_majority)
   }
 
-  @deadline = now + max(carrying + plan.timing.retry, @wait)
-  due = max(@deadline, now + carrying + plan.timing.relay_wait * 2)
+  retry_at = @timer.schedule(plan.timing, carrying, patience, now)
+  due = max(retry_at, now + carrying + plan.timing.relay_wait * 2)
   for at, assignment in assignments {
     // A tower that only votes isn't a relay, but a prompt vote can win it back its turns.
     is_relay = not assignment.members.is_empty()
@@ -116,7 +115,7 @@ pub fn Dispatcher.next_try(
     answer_by = now + trip.there + relay_allowance(plan.timing) + trip.back
     attempt = Attempt { round: request.round(), prompt_until: min(answer_by, due), due }
     if is_relay { @rotation.expect_answer(assignment.relay, attempt) }
-    if @tries > 1 { continue }
+    if not @timer.is_first_try() { continue }
 
     // A member isn't late for being far from its relay.
     votes_by = min(answer_by + trip.onward * 2, due)
@@ -124,11 +123,6 @@ pub fn Dispatcher.next_try(
   }
 
   assignments
-}
-
-// Limits the wait for the try that has just gone out. The time that its links need is on top.
-pub fn Dispatcher.wait_at_most(edit self, timing: Timing, limit: Duration) {
-  @expires_at = if timing.retry > limit { @deadline - timing.retry + limit } else { none }
 }
 
 // A relay is slow if it takes longer than this to answer, on top of what the links need. It's a
@@ -143,14 +137,14 @@ fn Dispatcher.assign(
   now: Duration,
 ) -> List<Assignment> {
   var assignments = List<Assignment>()
-  if @tries <= tries_through_relays and not @skips_relays {
+  if @timer.tries <= tries_through_relays and not @skips_relays {
     assignments = @rotation.assign(
       plan,
       tower => tower != me and not votes.has_voted[tower] and not @holds.is_held(tower, now),
     )
     if not votes.has_voted[me] { assignments.push(Assignment { relay: me }) }
   } else {
-    reminds_voters = now - @first_tried >= plan.timing.election * elections_before_reminders
+    reminds_voters = @timer.open_for(now) >= plan.timing.election * elections_before_reminders
     for tower in 0..plan.tower_count() {
       if @holds.is_held(tower, now) { continue }
       if reminds_voters or not votes.has_voted[tower] {
@@ -193,13 +187,6 @@ fn Dispatcher.forecast_trip(
   Trip { there, onward, back }
 }
 
-// The forecast knows nothing of detours or of other towers' messages. If answers take longer than
-// the election time, those may be filling the links, so each wait is as long as all before it.
-fn Dispatcher.backoff(self, timing: Timing, now: Duration) -> Duration {
-  wait = max(@last_took * 2, now - @first_tried)
-  if wait > timing.election { wait } else { 0s }
-}
-
 // To wait for every link would let one that's hopelessly narrow stop commits. So each tower is held
 // out of retries for as long as its own links need.
 fn Dispatcher.hold_back(
@@ -215,9 +202,9 @@ fn Dispatcher.hold_back(
     route = plan.routes.between(me, tower)
     carrying = min(@forecast.time_on(plan.routes, route, bytes, now), longest)
     round_time = plan.round_time(plan.routes.least_rate(me, tower))
-    backoff = min(@backoff(plan.timing, now), round_time * rounds_of_backoff)
+    backoff = min(@timer.backoff(plan.timing, now), round_time * rounds_of_backoff)
     @holds.put_off_repeat(tower, until: now + max(carrying + plan.timing.retry, backoff))
-    if @tries == 1 {
+    if @timer.is_first_try() {
       @holds.leave_out_if_overloaded(plan.timing, tower, @forecast.backlog(route, now), now)
     }
   }
@@ -239,20 +226,11 @@ pub fn Dispatcher.admit(
   true
 }
 
-// The next request gets twice as long as this one took, so that a busy uplink isn't mistaken for a
-// failure and loaded further with retries. Time lost to relays that never answered doesn't count.
+// The open request has its majority.
 pub fn Dispatcher.finish(edit self, timing: Timing, now: Duration) {
   relays_failed = not @bypassed.is_empty() and @bypassed.all(relay => @rotation.is_silent(relay))
-  start = if relays_failed { @last_tried } else { @first_tried }
-  (@tries, @last_took) = (0, now - @last_tried)
-  @wait = retry_wait(timing, (now - start) * 2)
-  (@deadline, @expires_at) = (now + timing.heartbeat, none)
+  @timer.finish(timing, relays_failed, now)
 }
 
 // For a request that follows at once, and not after a heartbeat's pause.
-pub fn Dispatcher.hurry(edit self, now: Duration) { @deadline = now }
-
-// The upper limit lets a retry go out before the followers give up on the leader.
-fn retry_wait(timing: Timing, wanted: Duration) -> Duration {
-  max(timing.retry, min(wanted, timing.election / 2))
-}
+pub fn Dispatcher.hurry(edit self, now: Duration) { @timer.hurry(now) }

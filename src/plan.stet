@@ -9,6 +9,10 @@ pub data Timing {
   election: Duration = 4s,       // How long the first tower waits for a leader that's gone quiet.
 }
 
+// The longest that a leader waits of its own accord, whether for a link or between tries. It lets a
+// retry go out before the followers give up on the leader.
+pub fn Timing.longest_pause(self) -> Duration { @election / 2 }
+
 // How many bundles a relay may send for one request.
 pub table Replies {
   one

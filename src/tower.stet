@@ -69,7 +69,7 @@ pub fn Tower.is_idle_leader(self) -> Bool { @term is some(term) and term.leader.
 // When `tick` next has something to do, unless changes reach an idle leader before then.
 pub fn Tower.next_deadline(self) -> Duration {
   deadline = match @term {
-    some(term) => term.dispatcher.expires_at else term.dispatcher.deadline
+    some(term) => term.dispatcher.deadline()
     none => @election.deadline
   }
 
@@ -100,7 +100,7 @@ pub fn Tower.tick(edit self, waiting: Batch, now: Duration) -> Outbox {
   }
 
   if @term is none and @election.deadline <= now { @campaign(now, edit outbox) }
-  if @term?.dispatcher.expires_at is some(time) and time <= now { @poll_afresh(now, edit outbox) }
+  if @term is some(term) and term.dispatcher.has_given_up(now) { @poll_afresh(now, edit outbox) }
   @lead(waiting, now, edit outbox)
   outbox
 }
@@ -178,7 +178,7 @@ fn Tower.lead(edit self, waiting: Batch, now: Duration, edit outbox: Outbox) {
 
   edit term = @term else return
   has_work = term.leader.is_idle() and (waiting.size > 0 or term.leader.inherited() is not none)
-  if not has_work and now < term.dispatcher.deadline { return }
+  if not has_work and now < term.dispatcher.deadline() { return }
 
   if term.leader.is_idle() { term.leader.propose(waiting) }
   if edit term.poll is some(poll) { poll.forget_stale(@election.timeout(@plan.timing, now), now) }
@@ -186,8 +186,8 @@ fn Tower.lead(edit self, waiting: Batch, now: Duration, edit outbox: Outbox) {
     else term.leader.request()
     else panic("a leader that isn't idle has a request")
   votes = if term.poll is some(poll) { poll.backers } else { term.leader.votes() }
-  assignments = term.dispatcher.next_try(@plan, request, votes, now, edit outbox.notes)
-  term.dispatcher.wait_at_most(@plan.timing, @election.longest_wait(@plan.timing, now))
+  patience = @election.longest_wait(@plan.timing, now)
+  assignments = term.dispatcher.next_try(@plan, request, votes, patience, now, edit outbox.notes)
   send_request(edit outbox, request, assignments)
 }
 
