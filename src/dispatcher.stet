@@ -1,7 +1,9 @@
-// When a leader sends its open request, and through whom.
-import ./forecast { Forecast }
+// When a leader sends its open request, and through whom. The rotation picks the relays, the
+// forecast says how long the links need, the holds say who isn't asked yet, and the timer says when
+// to try again.
+import ./forecast { Forecast, Trip }
 import ./holds { Holds }
-import ./messages { Bundle, Message, Request, Round, TowerId }
+import ./messages { Bundle, Request, Round, TowerId }
 import ./outbox { Note }
 import ./plan { Plan, Timing }
 import ./retry_timer { RetryTimer }
@@ -21,6 +23,7 @@ const elections_before_reminders = 8
 const rounds_of_backoff = 4
 
 pub type Dispatcher {
+  me: TowerId,
   rotation: Rotation,
   forecast: Forecast,
   holds: Holds = Holds(),
@@ -34,6 +37,7 @@ pub type Dispatcher {
 pub fn Dispatcher.new(plan: Plan, me: TowerId, now: Duration) -> Dispatcher {
   distances = List.filled_by(plan.tower_count(), tower => plan.routes.distance(me, tower))
   Dispatcher {
+    me,
     rotation: Rotation(distances, rest: plan.timing.retry * 2),
     forecast: Forecast(plan.routes),
     timer: RetryTimer(plan.timing, now),
@@ -58,7 +62,7 @@ pub fn Dispatcher.skip_relays(edit self) { @skips_relays = true }
 pub fn Dispatcher.heard_from(edit self, plan: Plan, relay: TowerId, bundle: Bundle, now: Duration) {
   @rotation.heard_from(bundle, now)
   if @last_sent != bundle.round { return }
-  @forecast.confirm(plan.routes, bundle.round.ballot.leader, relay, now)
+  @forecast.confirm(plan.routes, @me, relay, now)
   for voter in bundle.voters {
     @forecast.confirm(plan.routes, relay, voter, now)
     @holds.note_vote(voter)
@@ -76,8 +80,37 @@ pub fn Dispatcher.next_try(
   now: Duration,
   edit notes: List<Note>,
 ) -> List<Assignment> {
+  @begin_try(plan.timing, request.round(), now, edit notes)
+  assignments = @assign(plan, votes, now)
+  trips = @forecast.send_try(plan.routes, request, assignments, now)
+
+  // Nothing is late while it's still queued on a link, where a retry would only add to the queue.
+  slowest = trips.map(trip => trip.there + trip.onward).max() else 0s
+  var carrying = slowest
+  if not can_wait_for(plan.timing, slowest) or @timer.backoff(plan.timing, now) > 0s {
+    @hold_back(plan, request, assignments, slowest, now)
+    carrying = @carrying_with_holds(plan, slowest, now)
+  }
+
+  retry_at = @timer.schedule(plan.timing, carrying, patience, now)
+  due = max(retry_at, now + carrying + least_time_to_relay(plan.timing))
+  for at, assignment in assignments {
+    @time_relay(plan.timing, request.round(), assignment, trips[at], due, now)
+  }
+
+  assignments
+}
+
+fn Dispatcher.begin_try(
+  edit self,
+  timing: Timing,
+  round: Round,
+  now: Duration,
+  edit notes: List<Note>,
+) {
   overdue = @rotation.mark_overdue(now)
-  @timer.begin_try(plan.timing, now)
+  @timer.begin_try(timing, now)
+  @last_sent = round
   if @timer.is_first_try() {
     @bypassed.clear()
     @holds.begin_request(now)
@@ -87,121 +120,52 @@ pub fn Dispatcher.next_try(
     @rotation.doubt_all()
   }
 
-  @last_sent = request.round()
   for relay in overdue { notes.push(:bypassed(relay)) }
-  assignments = @assign(plan, request.round().ballot.leader, votes, now)
+}
 
-  // Nothing is late while it's still queued on a link, where a retry would only add to the queue.
-  @forecast.begin_try()
-  bytes = Message.ask(request, []).wire_bytes()
-  trips = assignments.map(each => @forecast_trip(plan, request, bytes, each, now))
-  longest = trips.map(trip => trip.there + trip.onward).max() else 0s
-  waits_for_all = longest <= plan.timing.longest_pause()
-  var carrying = if waits_for_all { longest } else { 0s }
-  if not waits_for_all or @timer.backoff(plan.timing, now) > 0s {
-    @hold_back(plan, request, assignments, longest, now)
-    for_majority = @holds.time_until_majority(plan.tower_count(), now) - plan.timing.retry
-    carrying = max(carrying, for_majority)
+fn Dispatcher.assign(edit self, plan: Plan, votes: Tally, now: Duration) -> List<Assignment> {
+  if @timer.tries > tries_through_relays or @skips_relays {
+    return @assign_directly(plan, votes, now)
   }
 
-  retry_at = @timer.schedule(plan.timing, carrying, patience, now)
-  due = max(retry_at, now + carrying + plan.timing.relay_wait * 2)
-  for at, assignment in assignments {
-    // A tower that only votes isn't a relay, but a prompt vote can win it back its turns.
-    is_relay = not assignment.members.is_empty()
-    if not is_relay and not @rotation.is_sitting_out(assignment.relay) { continue }
-
-    trip = trips[at]
-    answer_by = now + trip.there + relay_allowance(plan.timing) + trip.back
-    attempt = Attempt { round: request.round(), prompt_until: min(answer_by, due), due }
-    if is_relay { @rotation.expect_answer(assignment.relay, attempt) }
-    if not @timer.is_first_try() { continue }
-
-    // A member isn't late for being far from its relay.
-    votes_by = min(answer_by + trip.onward * 2, due)
-    @rotation.time_votes(assignment, Attempt { ..attempt, prompt_until: votes_by }, now)
-  }
-
+  var assignments = @rotation.assign(
+    plan,
+    tower => tower != @me and not votes.has_voted[tower] and not @holds.is_held(tower, now),
+  )
+  if not votes.has_voted[@me] { assignments.push(Assignment { relay: @me }) }
   assignments
 }
 
-// A relay is slow if it takes longer than this to answer, on top of what the links need. It's a
-// little more than the relay may spend in waiting for a dead member.
-fn relay_allowance(timing: Timing) -> Duration { timing.relay_wait * 5 / 4 }
-
-fn Dispatcher.assign(
-  edit self,
-  plan: Plan,
-  me: TowerId,
-  votes: Tally,
-  now: Duration,
-) -> List<Assignment> {
+fn Dispatcher.assign_directly(self, plan: Plan, votes: Tally, now: Duration) -> List<Assignment> {
+  reminds_voters = @timer.open_for(now) >= plan.timing.election * elections_before_reminders
   var assignments = List<Assignment>()
-  if @timer.tries <= tries_through_relays and not @skips_relays {
-    assignments = @rotation.assign(
-      plan,
-      tower => tower != me and not votes.has_voted[tower] and not @holds.is_held(tower, now),
-    )
-    if not votes.has_voted[me] { assignments.push(Assignment { relay: me }) }
-  } else {
-    reminds_voters = @timer.open_for(now) >= plan.timing.election * elections_before_reminders
-    for tower in 0..plan.tower_count() {
-      if @holds.is_held(tower, now) { continue }
-      if reminds_voters or not votes.has_voted[tower] {
-        assignments.push(Assignment { relay: tower })
-      }
+  for tower in 0..plan.tower_count() {
+    if @holds.is_held(tower, now) { continue }
+    if reminds_voters or not votes.has_voted[tower] {
+      assignments.push(Assignment { relay: tower })
     }
   }
 
   assignments
 }
 
-// What the links need to take a request to a relay, from there to its last member, and its answer
-// back.
-data Trip { there: Duration, onward: Duration = 0s, back: Duration = 0s }
+// To wait for every link would let one that's hopelessly narrow stop commits.
+fn can_wait_for(timing: Timing, trip: Duration) -> Bool { trip <= timing.longest_pause() }
 
-// `bytes` is the size of a copy that lists no members.
-fn Dispatcher.forecast_trip(
-  edit self,
-  plan: Plan,
-  request: Request,
-  bytes: Size,
-  assignment: Assignment,
-  now: Duration,
-) -> Trip {
-  (me, relay, members) = (request.round().ballot.leader, assignment.relay, assignment.members)
-  if members.is_empty() {
-    return Trip { there: @forecast.send(plan.routes, me, relay, bytes, now) }
-  }
-
-  there = @forecast.send(plan.routes, me, relay, Message.ask(request, members).wire_bytes(), now)
-
-  // The bundle goes first, so that a relay isn't excused for filling its own way back with copies.
-  bundle = Bundle { round: request.round(), voters: [relay] + members }
-  back = @forecast.send(plan.routes, relay, me, Message.votes(bundle).wire_bytes(), now)
-  var onward = 0s
-  for member in members {
-    onward = max(onward, @forecast.send(plan.routes, relay, member, bytes, now))
-  }
-
-  Trip { there, onward, back }
-}
-
-// To wait for every link would let one that's hopelessly narrow stop commits. So each tower is held
-// out of retries for as long as its own links need.
+// Holds each tower out of retries for as long as its own links need, or as backing off calls for.
 fn Dispatcher.hold_back(
   edit self,
   plan: Plan,
   request: Request,
   assignments: [Assignment],
-  longest: Duration,
+  slowest: Duration,
   now: Duration,
 ) {
-  (me, bytes) = (request.round().ballot.leader, Message.ask(request, []).wire_bytes())
-  for tower in assignments.flat_map(each => [each.relay] + each.members) {
-    route = plan.routes.between(me, tower)
-    carrying = min(@forecast.time_on(plan.routes, route, bytes, now), longest)
-    round_time = plan.round_time(plan.routes.least_rate(me, tower))
+  bytes = request.copy_bytes()
+  for tower in assignments.flat_map(each => each.towers()) {
+    route = plan.routes.between(@me, tower)
+    carrying = min(@forecast.time_on(plan.routes, route, bytes, now), slowest)
+    round_time = plan.round_time(plan.routes.least_rate(@me, tower))
     backoff = min(@timer.backoff(plan.timing, now), round_time * rounds_of_backoff)
     @holds.put_off_repeat(tower, until: now + max(carrying + plan.timing.retry, backoff))
     if @timer.is_first_try() {
@@ -209,6 +173,44 @@ fn Dispatcher.hold_back(
     }
   }
 }
+
+// A retry waits until a majority can be asked, and also for the slowest trip if that's short
+// enough.
+fn Dispatcher.carrying_with_holds(self, plan: Plan, slowest: Duration, now: Duration) -> Duration {
+  for_majority = @holds.time_until_majority(plan.tower_count(), now) - plan.timing.retry
+  max(for_majority, if can_wait_for(plan.timing, slowest) { slowest } else { 0s })
+}
+
+// Tells the rotation by when to expect the relay's answer, and its members' votes.
+fn Dispatcher.time_relay(
+  edit self,
+  timing: Timing,
+  round: Round,
+  assignment: Assignment,
+  trip: Trip,
+  due: Duration,
+  now: Duration,
+) {
+  // A tower that only votes isn't a relay, but a prompt vote can win it back its turns.
+  is_relay = not assignment.members.is_empty()
+  if not is_relay and not @rotation.is_sitting_out(assignment.relay) { return }
+
+  answer_by = now + trip.there + time_to_relay_promptly(timing) + trip.back
+  attempt = Attempt { round, prompt_until: min(answer_by, due), due }
+  if is_relay { @rotation.expect_answer(assignment.relay, attempt) }
+  if not @timer.is_first_try() { return }
+
+  // A member isn't late for being far from its relay.
+  votes_by = min(answer_by + trip.onward * 2, due)
+  @rotation.time_votes(assignment, Attempt { ..attempt, prompt_until: votes_by }, now)
+}
+
+// A relay is slow if it takes longer than this to answer, on top of what the links need. It's a
+// little more than the relay may spend in waiting for a dead member.
+fn time_to_relay_promptly(timing: Timing) -> Duration { timing.relay_wait * 5 / 4 }
+
+// However short `retry` is, a relay gets this long before it's bypassed.
+fn least_time_to_relay(timing: Timing) -> Duration { timing.relay_wait * 2 }
 
 // Whether to send a tower batches that it has missed. A busy route takes one lot at a time, or
 // the followers would stop hearing the leader. A tower that's turned down asks again.

@@ -61,7 +61,7 @@ fn first_deadline(links: [Link]) -> Duration {
   dispatcher.deadline()
 }
 
-fn ask_bytes(members: [TowerId]) -> Int { Message.ask(prepare, members).wire_bytes() }
+fn ask_bytes(members: [TowerId]) -> Int { messages.Message.ask(prepare, members).wire_bytes() }
 
 // At 8kbit a byte takes 1 ms. The leader's request to itself crosses no link.
 test "the wait for a retry starts once the narrow link has had time to carry its share" {

@@ -1,7 +1,8 @@
 // How long a leader expects its messages to take, from the routes and from what it has put on them.
 // It knows of no other traffic, and no guess made here can affect safety.
-import ./messages { TowerId }
+import ./messages { Bundle, Message, Request, TowerId }
 import ./network { Routes, sending_time }
+import ./rotation { Assignment }
 
 // One lane's queue. `share` is how long it takes to carry what's been sent since try number `since`
 // began.
@@ -13,8 +14,50 @@ pub fn Forecast.new(routes: Routes) -> Forecast {
   Forecast { queues: List.filled(routes.lanes.size, Queue {}) }
 }
 
-// The leader is about to send a request, or to repeat one.
-pub fn Forecast.begin_try(edit self) { @tries += 1 }
+// What the links need to take a request to a relay, from there to its last member, and its answer
+// back.
+pub data Trip { there: Duration, onward: Duration = 0s, back: Duration = 0s }
+
+// Puts one try of a request on its routes, and returns each assignment's trip.
+pub fn Forecast.send_try(
+  edit self,
+  routes: Routes,
+  request: Request,
+  assignments: [Assignment],
+  now: Duration,
+) -> List<Trip> {
+  @begin_try()
+  bytes = request.copy_bytes()
+  assignments.map(each => @send_trip(routes, request, bytes, each, now))
+}
+
+fn Forecast.begin_try(edit self) { @tries += 1 }
+
+fn Forecast.send_trip(
+  edit self,
+  routes: Routes,
+  request: Request,
+  copy_bytes: Size,
+  assignment: Assignment,
+  now: Duration,
+) -> Trip {
+  (me, relay, members) = (request.round().ballot.leader, assignment.relay, assignment.members)
+  if members.is_empty() {
+    return Trip { there: @send(routes, me, relay, copy_bytes, now) }
+  }
+
+  there = @send(routes, me, relay, Message.ask(request, members).wire_bytes(), now)
+
+  // The bundle goes first, so that a relay isn't excused for filling its own way back with copies.
+  bundle = Bundle { round: request.round(), voters: assignment.towers() }
+  back = @send(routes, relay, me, Message.votes(bundle).wire_bytes(), now)
+  var onward = 0s
+  for member in members {
+    onward = max(onward, @send(routes, relay, member, copy_bytes, now))
+  }
+
+  Trip { there, onward, back }
+}
 
 // The queues on a route drain side by side, so only the longest one counts.
 pub fn Forecast.backlog(self, route: [Size], now: Duration) -> Duration {

@@ -67,3 +67,6 @@ pub fn Message.wire_bytes(self) -> Size {
   encoded = bytes.encode(self).size
   encoded + header_bytes * encoded.ceil_div(payload_bytes)
 }
+
+// The size of a copy that lists no members.
+pub fn Request.copy_bytes(self) -> Size { Message.ask(self, []).wire_bytes() }

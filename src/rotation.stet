@@ -7,6 +7,8 @@ import ./plan { Plan }
 // A tower to ask, and the members that it should ask in turn.
 pub data Assignment { relay: TowerId, members: List<TowerId> = [] }
 
+pub fn Assignment.towers(self) -> List<TowerId> { [@relay] + @members }
+
 // One sending of a request to a relay. An answer is late after `prompt_until`, and overdue from
 // `due`.
 pub data Attempt { round: Round, prompt_until: Duration, due: Duration }
@@ -126,7 +128,7 @@ fn drops_vote(plan: Plan, relay: TowerId, member: TowerId) -> Bool {
 // This is for a round's first attempt alone, since a late vote could pass for a prompt answer to a
 // retry.
 pub fn Rotation.time_votes(edit self, assignment: Assignment, attempt: Attempt, now: Duration) {
-  for tower in [assignment.relay] + assignment.members {
+  for tower in assignment.towers() {
     edit pace = @paces[tower]
     is_waiting = pace.timed is some(timed)
       and now <= if pace.late_by > 0s { timed.due } else { timed.prompt_until }
