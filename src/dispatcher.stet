@@ -25,13 +25,12 @@ const rounds_of_backoff = 4
 pub type Dispatcher {
   me: TowerId,
   rotation: Rotation,
-  forecast: Forecast,
+  pub forecast: Forecast,  // Answers to fetches go into this too.
   holds: Holds = Holds(),
   timer: RetryTimer,
   last_sent: Round? = none,
   skips_relays: Bool = false,
-  bypassed: List<TowerId> = [],      // The relays that the open request's retries have bypassed.
-  batches_arrive_at: Duration = 0s,  // Those that were last sent to a tower that's catching up.
+  bypassed: List<TowerId> = [],  // The relays that the open request's retries have bypassed.
 }
 
 pub fn Dispatcher.new(plan: Plan, me: TowerId, now: Duration) -> Dispatcher {
@@ -211,22 +210,6 @@ fn time_to_relay_promptly(timing: Timing) -> Duration { timing.relay_wait * 5 / 
 
 // However short `retry` is, a relay gets this long before it's bypassed.
 fn least_time_to_relay(timing: Timing) -> Duration { timing.relay_wait * 2 }
-
-// Whether to send a tower batches that it has missed. A busy route takes one lot at a time, or
-// the followers would stop hearing the leader. A tower that's turned down asks again.
-pub fn Dispatcher.admit(
-  edit self,
-  plan: Plan,
-  me: TowerId,
-  to: TowerId,
-  bytes: Size,
-  now: Duration,
-) -> Bool {
-  is_busy = @forecast.backlog(plan.routes.between(me, to), now) > plan.timing.election / 8
-  if is_busy and now < @batches_arrive_at { return false }
-  @batches_arrive_at = now + @forecast.send(plan.routes, me, to, bytes, now)
-  true
-}
 
 // The open request has its majority.
 pub fn Dispatcher.finish(edit self, timing: Timing, now: Duration) {

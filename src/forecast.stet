@@ -8,7 +8,11 @@ import ./rotation { Assignment }
 // began.
 data Queue { empty_at: Duration = 0s, since: Int = 0, share: Duration = 0s }
 
-pub type Forecast { queues: List<Queue>, tries: Int = 0 }
+pub type Forecast {
+  queues: List<Queue>,
+  tries: Int = 0,
+  batches_arrive_at: Duration = 0s,  // Those that were last sent to a tower that's catching up.
+}
 
 pub fn Forecast.new(routes: Routes) -> Forecast {
   Forecast { queues: List.filled(routes.lanes.size, Queue {}) }
@@ -84,7 +88,7 @@ pub fn Forecast.time_on(
 }
 
 // Puts a message on its route, and returns how long it should take to arrive.
-pub fn Forecast.send(
+fn Forecast.send(
   edit self,
   routes: Routes,
   from: TowerId,
@@ -106,6 +110,20 @@ pub fn Forecast.send(
 
   time
 }
+
+// Puts batches that a tower has missed on their route.
+pub fn Forecast.send_batches(
+  edit self,
+  routes: Routes,
+  from: TowerId,
+  to: TowerId,
+  bytes: Size,
+  now: Duration,
+) {
+  @batches_arrive_at = now + @send(routes, from, to, bytes, now)
+}
+
+pub fn Forecast.is_carrying_batches(self, now: Duration) -> Bool { now < @batches_arrive_at }
 
 // The latest try has reached `to`, so nothing older is left on that route. Without this, the
 // queues would keep growing by messages that a cut or a loss had kept off them.

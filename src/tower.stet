@@ -1,6 +1,7 @@
 // The rules that one tower follows. Every tower can vote, relay and lead. It's told the time, and
 // returns what to send, even to itself, so it knows nothing of the network.
 import ./acceptor { Acceptor }
+import ./catch_up { CatchUp, admit_answer }
 import ./dispatcher { Dispatcher, time_through_relays }
 import ./history { History, outcomes_last }
 import ./leader { Leader }
@@ -13,7 +14,7 @@ import ./plan { Plan }
 import ./poll { Poll }
 import ./relay { Relay }
 import ./rotation { Assignment }
-import ./timers { CatchUp, ElectionTimer }
+import ./election_timer { ElectionTimer }
 
 part proofs/tower
 
@@ -418,7 +419,7 @@ fn Tower.fetch(edit self, source: TowerId, now: Duration, edit outbox: Outbox) {
 
 fn Tower.has_room_for(edit self, to: TowerId, bytes: Size, now: Duration) -> Bool {
   edit term = @term else return true
-  term.dispatcher.admit(@plan, @id, to, bytes, now)
+  admit_answer(edit term.dispatcher.forecast, @plan, @id, to, bytes, now)
 }
 
 fn Tower.take_entries(

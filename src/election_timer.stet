@@ -1,5 +1,4 @@
-// When a follower gives up on its leader, and when it asks for batches that it has missed.
-import ./ledger { slots_per_fetch }
+// When a follower gives up on its leader.
 import ./messages { Round, Slot, TowerId }
 import ./plan { Timing }
 
@@ -10,9 +9,6 @@ const rounds_of_stretch = 8
 
 // Or to this many retries, which is twice what it takes for a leader to bypass all its relays.
 const retries_of_stretch = 4
-
-// News of a commit that this tower lacks is stale after this many election times.
-const elections_until_stale = 2
 
 // The latest request of some kind, and how long its repeats still put an election off.
 data Repeats { round: Round? = none, count_until: Duration = 0s }
@@ -111,90 +107,3 @@ pub fn ElectionTimer.cannot_outwait(self, timing: Timing, time: Duration, now: D
 pub fn ElectionTimer.longest_wait(self, timing: Timing, now: Duration) -> Duration {
   max(timing.election * max_patience, @timeout(timing, now))
 }
-
-const tries_before_upstream = 3
-
-// Whom to ask for missed batches. `upstream` is a tower between this one and the leader.
-pub type Source = asker | upstream | leader
-
-// The fetches from one slot on, none of which has brought anything yet.
-data FetchTries {
-  slot: Slot? = none,
-  since: Duration = 0s,
-  of_askers: Int = 0,
-  has_tried_upstream: Bool = false,
-}
-
-// `target` is the first slot that isn't known to be committed anywhere.
-pub type CatchUp {
-  pub readonly target: Slot = 0,
-  raised_at: Duration = 0s,
-  fetch_at: Duration? = none,
-  tries: FetchTries = FetchTries {},
-  last_took: Duration = 0s,  // From the first fetch of the latest batches until they came.
-}
-
-pub fn CatchUp.new() -> CatchUp { CatchUp {} }
-
-// Notes that a request has come for `slot`. Proposals that take different relays can overtake each
-// other, so a gap is only worth a fetch once it has lasted a while.
-pub fn CatchUp.should_fetch(
-  edit self,
-  timing: Timing,
-  next_slot: Slot,
-  slot: Slot,
-  now: Duration,
-) -> Bool {
-  if slot > @target { (@target, @raised_at) = (slot, now) }
-  if slot <= next_slot {
-    if @target <= next_slot { @fetch_at = none }  // An old request doesn't close the gap.
-    return false
-  }
-
-  is_due = @fetch_at is some(time) and time <= now
-  if is_due or @fetch_at is none { @fetch_at = now + least_fetch_wait(timing) }
-  is_due
-}
-
-// A member fetches from its relay, which spares the leader's uplink. But its relays may all be as
-// far behind as it is, so after a few fruitless tries it looks upstream, as a relay does.
-pub fn CatchUp.choose_source(edit self, next_slot: Slot, is_relay: Bool, now: Duration) -> Source {
-  @begin_tries(next_slot, now)
-  if not is_relay and @tries.of_askers < tries_before_upstream {
-    @tries.of_askers += 1
-    return :asker
-  }
-
-  @tries.of_askers = 0
-  if replace(edit @tries.has_tried_upstream, true) { :leader } else { :upstream }
-}
-
-fn CatchUp.begin_tries(edit self, next_slot: Slot, now: Duration) {
-  if @tries.slot != next_slot { @tries = FetchTries { slot: next_slot, since: now } }
-}
-
-// Notes a fetch. To repeat it while its answer is still queued would only lengthen the queue. So
-// it gets twice as long as the last answer took, and the wait doubles while none comes, until the
-// route could have carried an answer for every tower twice over.
-pub fn CatchUp.await_answer(
-  edit self,
-  timing: Timing,
-  next_slot: Slot,
-  round_time: Duration,
-  now: Duration,
-) {
-  @begin_tries(next_slot, now)
-  wait = min(max(@last_took * 2, now - @tries.since), round_time * slots_per_fetch * 2)
-  @fetch_at = now + max(least_fetch_wait(timing), wait)
-}
-
-pub fn CatchUp.note_answer(edit self, now: Duration) { @last_took = now - @tries.since }
-
-// Whether a leader has lately got beyond `slot`, even if this tower lacks the batches. That has to
-// lapse, since the only ledger that has them may be gone.
-pub fn CatchUp.has_moved_past(self, timing: Timing, slot: Slot, now: Duration) -> Bool {
-  slot < @target and now < @raised_at + timing.election * elections_until_stale
-}
-
-// A long `retry` mustn't keep a tower waiting for the little that it has missed.
-fn least_fetch_wait(timing: Timing) -> Duration { min(timing.retry, timing.election) }

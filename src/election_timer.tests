@@ -50,40 +50,6 @@ test "repeats of a request put the election off only for as long again as the wa
   }
 }
 
-test "only a gap that lasts is fetched, and not too often" {
-  var catch_up = CatchUp()
-  expect not catch_up.should_fetch(Timing {}, 3, 4, 0s)
-  expect not catch_up.should_fetch(Timing {}, 5, 5, 100ms)
-  expect not catch_up.should_fetch(Timing {}, 5, 7, 1s)
-  expect catch_up.should_fetch(Timing {}, 5, 8, 1.5s)
-  expect not catch_up.should_fetch(Timing {}, 5, 9, 1.6s)
-  expect catch_up.target == 9
-}
-
-test "a fetch's wait doubles as far as the route calls for, and follows how long an answer took" {
-  var catch_up = CatchUp(), now = 10s
-  for wait in [500ms, 500ms, 1s, 2s, 4s, 8s, 8s] {
-    catch_up.await_answer(Timing {}, 0, round_time: 500ms, now: now)
-    expect catch_up.fetch_at == now + wait
-    now += wait
-  }
-
-  for (slot, took, wait) in [(8, 3s, 6s), (16, 10ms, 500ms)] {
-    catch_up.await_answer(Timing {}, slot, round_time: 500ms, now: now)
-    now += took
-    catch_up.note_answer(now)
-    catch_up.await_answer(Timing {}, slot + 8, round_time: 500ms, now: now)
-    expect catch_up.fetch_at == now + wait
-  }
-}
-
-test "old requests don't put a fetch off" {
-  var catch_up = CatchUp()
-  expect not catch_up.should_fetch(Timing {}, 3, 5, 0s)
-  expect not catch_up.should_fetch(Timing {}, 3, each(0, 3), 400ms)
-  expect catch_up.should_fetch(Timing {}, 3, 6, 500ms)
-}
-
 test "a poll and a request that are repeated by turns don't put the election off for good" {
   var timer = ElectionTimer(0, Timing {})
   request = Round { phase: :accept, ballot: ballot(1, 2), slot: 0 }
