@@ -3,16 +3,13 @@
 // to try again.
 import ./forecast { Forecast, Trip }
 import ./holds { Holds }
+import ./long_retry
 import ./messages { Bundle, Request, Round, TowerId }
 import ./outbox { Note }
 import ./plan { Plan, Timing }
-import ./retry_timer { RetryTimer }
+import ./retry_timer { RetryTimer, tries_through_relays }
 import ./rotation { Assignment, Attempt, Rotation }
 import ./tally { Tally }
-
-// After this many tries, the missing towers are asked directly, so relays can delay a commit but
-// never prevent one.
-const tries_through_relays = 2
 
 // A request that's been open for this many election timeouts also goes to the towers that have
 // voted. Their patience has a limit, so otherwise they'd depose every leader that needs a slower
@@ -29,17 +26,19 @@ pub type Dispatcher {
   holds: Holds = Holds(),
   timer: RetryTimer,
   last_sent: Round? = none,
-  skips_relays: Bool = false,
+  skips_relays: Bool,            // Every try goes straight to the missing towers.
   bypassed: List<TowerId> = [],  // The relays that the open request's retries have bypassed.
 }
 
-pub fn Dispatcher.new(plan: Plan, me: TowerId, now: Duration) -> Dispatcher {
+// `stuck_for` is how long the tower has seen no commit.
+pub fn Dispatcher.new(plan: Plan, me: TowerId, stuck_for: Duration, now: Duration) -> Dispatcher {
   distances = List.filled_by(plan.tower_count(), tower => plan.routes.distance(me, tower))
   Dispatcher {
     me,
     rotation: Rotation(distances, rest: plan.timing.retry * 2),
     forecast: Forecast(plan.routes),
     timer: RetryTimer(plan.timing, now),
+    skips_relays: long_retry.skips_relays(plan.timing, stuck_for),
   }
 }
 
@@ -49,14 +48,6 @@ pub fn Dispatcher.deadline(self) -> Duration { @timer.deadline }
 pub fn Dispatcher.has_given_up(self, now: Duration) -> Bool {
   @timer.gives_up and @timer.deadline <= now
 }
-
-// The longest that a request's tries through relays take. Each may wait for the links as well.
-pub fn time_through_relays(timing: Timing) -> Duration {
-  (timing.retry + timing.longest_pause()) * tries_through_relays
-}
-
-// From now on, every try goes straight to the missing towers.
-pub fn Dispatcher.skip_relays(edit self) { @skips_relays = true }
 
 pub fn Dispatcher.heard_from(edit self, plan: Plan, relay: TowerId, bundle: Bundle, now: Duration) {
   @rotation.heard_from(bundle, now)
@@ -68,14 +59,13 @@ pub fn Dispatcher.heard_from(edit self, plan: Plan, relay: TowerId, bundle: Bund
   }
 }
 
-// Says whom to ask for the votes that the leader's request still lacks. It waits no longer than
-// `patience` for them, on top of the time that the links need.
+// Says whom to ask for the votes that the leader's request still lacks.
 pub fn Dispatcher.next_try(
   edit self,
   plan: Plan,
   request: Request,
   votes: Tally,
-  patience: Duration,
+  election_timeout: Duration,
   now: Duration,
   edit notes: List<Note>,
 ) -> List<Assignment> {
@@ -91,7 +81,8 @@ pub fn Dispatcher.next_try(
     carrying = @carrying_with_holds(plan, slowest, now)
   }
 
-  retry_at = @timer.schedule(plan.timing, carrying, patience, now)
+  give_up_after = long_retry.give_up_after(plan.timing, election_timeout)
+  retry_at = @timer.schedule(plan.timing, carrying, give_up_after, now)
   due = max(retry_at, now + carrying + least_time_to_relay(plan.timing))
   for at, assignment in assignments {
     @time_relay(plan.timing, request.round(), assignment, trips[at], due, now)
@@ -107,7 +98,7 @@ fn Dispatcher.begin_try(
   now: Duration,
   edit notes: List<Note>,
 ) {
-  overdue = @rotation.mark_overdue(now)
+  overdue = @rotation.bypass_overdue(now)
   @timer.begin_try(timing, now)
   @last_sent = round
   if @timer.is_first_try() {
@@ -173,8 +164,7 @@ fn Dispatcher.hold_back(
   }
 }
 
-// A retry waits until a majority can be asked, and also for the slowest trip if that's short
-// enough.
+// A retry waits until a majority can be asked, and for the slowest trip too if it can.
 fn Dispatcher.carrying_with_holds(self, plan: Plan, slowest: Duration, now: Duration) -> Duration {
   for_majority = @holds.time_until_majority(plan.tower_count(), now) - plan.timing.retry
   max(for_majority, if can_wait_for(plan.timing, slowest) { slowest } else { 0s })
@@ -213,7 +203,7 @@ fn least_time_to_relay(timing: Timing) -> Duration { timing.relay_wait * 2 }
 
 // The open request has its majority.
 pub fn Dispatcher.finish(edit self, timing: Timing, now: Duration) {
-  relays_failed = not @bypassed.is_empty() and @bypassed.all(relay => @rotation.is_silent(relay))
+  relays_failed = not @bypassed.is_empty() and @bypassed.all(relay => @rotation.is_bypassed(relay))
   @timer.finish(timing, relays_failed, now)
 }
 

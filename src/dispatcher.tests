@@ -1,8 +1,9 @@
+import ./messages { Message }
 import ./network { Link, Network }
 import ./samples { ballot, proposal }
 
 const prepare = Request.prepare(ballot(1), 0)
-const patience = 64s
+const timeout = 4s
 
 // The towers know of no links, so they take sending to be instant.
 fn two_groups() -> Plan {
@@ -11,8 +12,10 @@ fn two_groups() -> Plan {
 
 test "a retry goes through a new relay, and the next one goes direct" {
   plan = two_groups()
-  var heard = Tally(7), dispatcher = Dispatcher(plan, 0, 0s), notes = List<Note>()
-  expect dispatcher.next_try(plan, prepare, heard, patience, 0s, edit notes) == [
+  var heard = Tally(7)
+  var dispatcher = Dispatcher(plan, 0, stuck_for: 0s, now: 0s)
+  var notes = List<Note>()
+  expect dispatcher.next_try(plan, prepare, heard, timeout, 0s, edit notes) == [
     Assignment { relay: 1, members: [2, 3] },
     Assignment { relay: 4, members: [5, 6] },
     Assignment { relay: 0 },
@@ -21,33 +24,33 @@ test "a retry goes through a new relay, and the next one goes direct" {
   promises = Bundle { round: prepare.round(), voters: [0, 4, 5] }
   _ = heard.add(promises.voters)
   dispatcher.heard_from(plan, 4, promises, 100ms)
-  expect dispatcher.next_try(plan, prepare, heard, patience, 500ms, edit notes)
+  expect dispatcher.next_try(plan, prepare, heard, timeout, 500ms, edit notes)
     == [Assignment { relay: 2, members: [1, 3] }, Assignment { relay: 6 }]
   expect notes == [:retried, :bypassed(1)]
 
-  expect dispatcher.next_try(plan, prepare, heard, patience, 1.5s, edit notes)
+  expect dispatcher.next_try(plan, prepare, heard, timeout, 1.5s, edit notes)
     == [1, 2, 3, 6].map(relay => Assignment { relay })
 
   // Much later, those who have voted are reminded that the leader is there.
-  expect dispatcher.next_try(plan, prepare, heard, patience, 31s, edit notes).size == 4
-  expect dispatcher.next_try(plan, prepare, heard, patience, 32s, edit notes)
+  expect dispatcher.next_try(plan, prepare, heard, timeout, 31s, edit notes).size == 4
+  expect dispatcher.next_try(plan, prepare, heard, timeout, 32s, edit notes)
     == List.filled_by(7, relay => Assignment { relay })
 }
 
 test "waits double up to half the election timeout, and follow how long a round takes" {
   (plan, heard) = (two_groups(), Tally(7))
-  var dispatcher = Dispatcher(plan, 0, 0s), notes = List<Note>()
+  var dispatcher = Dispatcher(plan, 0, stuck_for: 0s, now: 0s), notes = List<Note>()
   for deadline in [500ms, 1.5s, 3.5s, 5.5s] {
-    _ = dispatcher.next_try(plan, prepare, heard, patience, dispatcher.deadline(), edit notes)
+    _ = dispatcher.next_try(plan, prepare, heard, timeout, dispatcher.deadline(), edit notes)
     expect dispatcher.deadline() == deadline
   }
 
   dispatcher.finish(plan.timing, 5s)
   for (took, wait) in [(400ms, 800ms), (10ms, 500ms)] {
-    _ = dispatcher.next_try(plan, prepare, heard, patience, 6s, edit notes)
+    _ = dispatcher.next_try(plan, prepare, heard, timeout, 6s, edit notes)
     dispatcher.finish(plan.timing, 6s + took)
     var next = copy dispatcher
-    _ = next.next_try(plan, prepare, heard, patience, 7s, edit notes)
+    _ = next.next_try(plan, prepare, heard, timeout, 7s, edit notes)
     expect next.deadline() == 7s + wait
   }
 }
@@ -56,12 +59,12 @@ test "waits double up to half the election timeout, and follow how long a round 
 fn first_deadline(links: [Link]) -> Duration {
   var network = Network(7, links, seed: 1)
   plan = Plan { ..two_groups(), routes: network.all_routes() }
-  var dispatcher = Dispatcher(plan, 0, 0s), notes = List<Note>()
-  _ = dispatcher.next_try(plan, prepare, Tally(7), patience, 0s, edit notes)
+  var dispatcher = Dispatcher(plan, 0, stuck_for: 0s, now: 0s), notes = List<Note>()
+  _ = dispatcher.next_try(plan, prepare, Tally(7), timeout, 0s, edit notes)
   dispatcher.deadline()
 }
 
-fn ask_bytes(members: [TowerId]) -> Int { messages.Message.ask(prepare, members).wire_bytes() }
+fn ask_bytes(members: [TowerId]) -> Int { Message.ask(prepare, members).wire_bytes() }
 
 // At 8kbit a byte takes 1 ms. The leader's request to itself crosses no link.
 test "the wait for a retry starts once the narrow link has had time to carry its share" {
@@ -80,8 +83,8 @@ test "the wait for a retry starts once the narrow link has had time to carry its
 test "a tower whose link is far behind is left out of the next request, unless it votes first" {
   var network = Network(2, [Link { first: 0, second: 1, rate: 3, delay: 0s }], seed: 1)
   plan = Plan { capacities: [3, 3], groups: [[0], [1]], routes: network.all_routes() }
-  var dispatcher = Dispatcher(plan, 0, 0s), notes = List<Note>()
-  _ = dispatcher.next_try(plan, prepare, Tally(2), patience, 0s, edit notes)
+  var dispatcher = Dispatcher(plan, 0, stuck_for: 0s, now: 0s), notes = List<Note>()
+  _ = dispatcher.next_try(plan, prepare, Tally(2), timeout, 0s, edit notes)
   (has_voted, now, is_asked) = each((true, 150s, true), (false, 150s, false), (false, 5m, true))
   if has_voted {
     dispatcher.heard_from(plan, 1, Bundle { round: prepare.round(), voters: [1] }, now)
@@ -89,6 +92,6 @@ test "a tower whose link is far behind is left out of the next request, unless i
 
   dispatcher.finish(plan.timing, now)
   asked =
-    dispatcher.next_try(plan, :accept(proposal(1, 0, "fast")), Tally(2), patience, now, edit notes)
+    dispatcher.next_try(plan, :accept(proposal(1, 0, "fast")), Tally(2), timeout, now, edit notes)
   expect asked.has(Assignment { relay: 1 }) == is_asked
 }

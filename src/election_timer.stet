@@ -1,19 +1,16 @@
 // When a follower gives up on its leader.
+import ./long_retry
 import ./messages { Round, Slot, TowerId }
-import ./plan { Timing }
+import ./plan { Timing, max_patience }
 
-const max_patience = 16
-
-// The timeout stretches to this many round times, which is twice what a leader may wait to retry.
+// For narrow links, the timeout stretches to this many round times, which is twice what a leader
+// may wait to retry.
 const rounds_of_stretch = 8
-
-// Or to this many retries, which is twice what it takes for a leader to bypass all its relays.
-const retries_of_stretch = 4
 
 // The latest request of some kind, and how long its repeats still put an election off.
 data Repeats { round: Round? = none, count_until: Duration = 0s }
 
-// `patience` multiplies the timeout for as long as the ledger is stuck at `stuck_at`.
+// `patience` multiplies the election time for as long as the ledger is stuck at `stuck_at`.
 pub type ElectionTimer {
   tower: TowerId,
   round_time: Duration,  // On the narrowest link of all, since a majority may need any of them.
@@ -51,22 +48,28 @@ pub fn ElectionTimer.restart(edit self, timing: Timing, next_slot: Slot, now: Du
   @reset(timing, next_slot, now)
 }
 
+// How long this tower has waited for a commit.
+pub fn ElectionTimer.stuck_for(self, now: Duration) -> Duration { now - @stuck_since }
+
 // The election time, stretched to twice as long as commits are taking once they take longer than
 // it. Otherwise each leader would be deposed in mid-round, and the polls would slow the next one.
 pub fn ElectionTimer.timeout(self, timing: Timing, now: Duration) -> Duration {
-  stuck = max(@last_stuck, now - @stuck_since)
-  if stuck <= timing.election { return timing.election }
+  commits_take = max(@last_stuck, @stuck_for(now))
+  if commits_take <= timing.election { return timing.election }
 
-  // A very long retry is only worked up to slowly, since a fresh poll usually does as well.
-  for_retries =
-    min(timing.retry * retries_of_stretch, max(timing.election * max_patience, stuck / 4))
-  max(timing.election, min(stuck * 2, max(@round_time * rounds_of_stretch, for_retries)))
+  stretched = min(commits_take * 2, @longest_stretch(timing, commits_take))
+  max(timing.election, stretched)
+}
+
+// The stretch stops at what narrow links or a long `retry` could call for.
+fn ElectionTimer.longest_stretch(self, timing: Timing, commits_take: Duration) -> Duration {
+  max(@round_time * rounds_of_stretch, long_retry.longest_stretch(timing, commits_take))
 }
 
 // Each tower waits a tenth longer than the one before it, so that they don't all campaign at once.
 pub fn ElectionTimer.reset(edit self, timing: Timing, next_slot: Slot, now: Duration) {
   if next_slot != @stuck_at {
-    @last_stuck = now - @stuck_since - timing.heartbeat
+    @last_stuck = @stuck_for(now) - timing.heartbeat
     (@patience, @stuck_at, @stuck_since) = (1, next_slot, now)
   }
 
@@ -78,11 +81,9 @@ pub fn ElectionTimer.reset(edit self, timing: Timing, next_slot: Slot, now: Dura
 // So a request's repeats put the election off only for as long again as this tower had already
 // waited for a commit. That grows with each attempt, so a majority that's all slow still commits.
 pub fn ElectionTimer.hear(edit self, timing: Timing, round: Round, next_slot: Slot, now: Duration) {
+  count_until = now + @stuck_for(now)
   edit repeats = if round.phase == :poll { @polls } else { @requests }
-  if repeats.round != round {
-    repeats = Repeats { round, count_until: now + (now - @stuck_since) }
-  }
-
+  if repeats.round != round { repeats = Repeats { round, count_until } }
   if now > repeats.count_until { return }
 
   @reset(timing, next_slot, now)
@@ -97,13 +98,3 @@ pub fn ElectionTimer.hears_leader(self, timing: Timing, now: Duration) -> Bool {
 
 // A tower that has campaigned waits longer next time, in case the network is merely slow.
 pub fn ElectionTimer.back_off(edit self) { @patience = min(@patience * 2, max_patience) }
-
-// Whether nothing has committed for as long as backing off can wait, and `time` is no shorter.
-pub fn ElectionTimer.cannot_outwait(self, timing: Timing, time: Duration, now: Duration) -> Bool {
-  timing.election * max_patience <= min(now - @stuck_since, time)
-}
-
-// How long this tower would wait for a leader at its most patient.
-pub fn ElectionTimer.longest_wait(self, timing: Timing, now: Duration) -> Duration {
-  max(timing.election * max_patience, @timeout(timing, now))
-}

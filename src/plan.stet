@@ -13,6 +13,11 @@ pub data Timing {
 // retry go out before the followers give up on the leader.
 pub fn Timing.longest_pause(self) -> Duration { @election / 2 }
 
+// A tower's wait for a leader doubles with each of its campaigns, up to this many election times.
+pub const max_patience = 16
+
+pub fn Timing.full_patience(self) -> Duration { @election * max_patience }
+
 // How many bundles a relay may send for one request.
 pub table Replies {
   one

@@ -1,6 +1,10 @@
 // When a leader repeats its open request, and when it gives up on it.
 import ./plan { Timing }
 
+// After this many tries, the missing towers are asked directly, so relays can delay a commit but
+// never prevent one.
+pub const tries_through_relays = 2
+
 // `deadline` is the time of the next try, or of the next heartbeat if no request is open. If
 // `gives_up` is true, the next try was too far off to wait for, and the tower polls afresh then.
 pub type RetryTimer {
@@ -34,18 +38,18 @@ pub fn RetryTimer.backoff(self, timing: Timing, now: Duration) -> Duration {
   if wait > timing.election { wait } else { 0s }
 }
 
-// Sets the deadline of the try that has just gone out, whose links need `carrying`. The leader
-// gives up if `retry` is longer than its `patience`. Returns when the retry is due, even so.
+// Sets the deadline of the try that has just gone out, whose links need `carrying`. Any
+// `give_up_after` takes the place of `retry`. Returns when the retry is due, even so.
 pub fn RetryTimer.schedule(
   edit self,
   timing: Timing,
   carrying: Duration,
-  patience: Duration,
+  give_up_after: Duration?,
   now: Duration,
 ) -> Duration {
   retry_at = now + max(carrying + timing.retry, @wait)
-  @gives_up = timing.retry > patience
-  @deadline = if @gives_up { retry_at - timing.retry + patience } else { retry_at }
+  @gives_up = give_up_after is not none
+  @deadline = if give_up_after is some(limit) { retry_at - timing.retry + limit } else { retry_at }
   retry_at
 }
 

@@ -1,10 +1,10 @@
-test "a leader gives up once its patience has run out, on top of the time that the links need" {
-  (retry, deadline, gives_up) = each((64s, 77s, false), (64s + 1us, 77s, true), (1h, 77s, true))
-  timing = Timing { retry }
+test "a leader retries or gives up only after the time that the links need" {
+  timing = Timing { retry: 2m }
+  (limit, deadline) = each<(Duration?, Duration)>((none, 133s), (64s, 77s))
   var timer = RetryTimer(timing, 10s)
   timer.begin_try(timing, 10s)
-  expect timer.schedule(timing, carrying: 3s, patience: 64s, now: 10s) == 13s + retry
-  expect timer.deadline == deadline and timer.gives_up == gives_up
+  expect timer.schedule(timing, carrying: 3s, give_up_after: limit, now: 10s) == 133s
+  expect timer.deadline == deadline and timer.gives_up == (limit is not none)
 
   timer.finish(timing, relays_failed: false, now: 11s)
   expect timer.deadline == 11s + timing.heartbeat and not timer.gives_up

@@ -19,7 +19,7 @@ fn one_group(capacities: [Int]) -> Plan {
 fn Rotation.relays(edit self, plan: Plan, rounds: Int, up: [TowerId]) -> List<TowerId> {
   var relays = List<TowerId>()
   for round in 0..rounds {
-    _ = @mark_overdue(round * 1s)
+    _ = @bypass_overdue(round * 1s)
     relay = @ask(plan, round).relay
     if up.has(relay) { @heard_from(votes(round, up), round * 1s) }
     relays.push(relay)
@@ -80,7 +80,7 @@ test "after a retry the strongest tower relays, and then only those that have vo
   expect rotation.relays(plan, 5, up: [1, 3]) == [1, 1, 3, 1, 3]
 }
 
-test "a group that's all silent is tried in turn, whatever its capacities" {
+test "a group that's all bypassed is tried in turn, whatever its capacities" {
   var rotation = Rotation(side_by_side(3), rest: 0s)
   expect rotation.relays(one_group([1000, 10, 1]), 6, up: []) == [0, 1, 2, 0, 1, 2]
 }
@@ -88,9 +88,9 @@ test "a group that's all silent is tried in turn, whatever its capacities" {
 test "a relay is reported overdue once, at its deadline" {
   var rotation = Rotation(side_by_side(2), rest: 0s)
   _ = rotation.ask(one_group([1, 1]), 0)
-  expect rotation.mark_overdue(499ms).is_empty()
-  expect rotation.mark_overdue(500ms) == [0]
-  expect rotation.mark_overdue(1s).is_empty()
+  expect rotation.bypass_overdue(499ms).is_empty()
+  expect rotation.bypass_overdue(500ms) == [0]
+  expect rotation.bypass_overdue(1s).is_empty()
 }
 
 test "a late vote answers for its own round, and for no other" {
@@ -98,7 +98,7 @@ test "a late vote answers for its own round, and for no other" {
   var rotation = Rotation(side_by_side(2), rest: 0s)
   _ = rotation.ask(one_group([1, 1]), 1)
   rotation.heard_from(votes(slot, [0]), 1.3s)
-  expect rotation.mark_overdue(1.5s).is_empty() == (slot == 1)
+  expect rotation.bypass_overdue(1.5s).is_empty() == (slot == 1)
 }
 
 test "only wanted towers are asked, and with no relays each is asked alone" {

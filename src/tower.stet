@@ -2,7 +2,7 @@
 // returns what to send, even to itself, so it knows nothing of the network.
 import ./acceptor { Acceptor }
 import ./catch_up { CatchUp, admit_answer }
-import ./dispatcher { Dispatcher, time_through_relays }
+import ./dispatcher { Dispatcher }
 import ./history { History, outcomes_last }
 import ./leader { Leader }
 import ./ledger { Ledger }
@@ -154,15 +154,8 @@ fn Tower.poll_afresh(edit self, now: Duration, edit outbox: Outbox) {
   }
 }
 
-// Relays that fail, or that reply once, leave votes to the direct tries. If towers won't wait that
-// long for a leader, those have to come first, or nothing would commit.
 fn Tower.new_dispatcher(self, now: Duration) -> Dispatcher {
-  var dispatcher = Dispatcher(@plan, @id, now)
-  if @election.cannot_outwait(@plan.timing, time_through_relays(@plan.timing), now) {
-    dispatcher.skip_relays()
-  }
-
-  dispatcher
+  Dispatcher(@plan, @id, @election.stuck_for(now), now)
 }
 
 fn Tower.lead(edit self, waiting: Batch, now: Duration, edit outbox: Outbox) {
@@ -182,13 +175,13 @@ fn Tower.lead(edit self, waiting: Batch, now: Duration, edit outbox: Outbox) {
   if not has_work and now < term.dispatcher.deadline() { return }
 
   if term.leader.is_idle() { term.leader.propose(waiting) }
-  if edit term.poll is some(poll) { poll.forget_stale(@election.timeout(@plan.timing, now), now) }
+  timeout = @election.timeout(@plan.timing, now)
+  if edit term.poll is some(poll) { poll.forget_stale(timeout, now) }
   request = term.poll?.request
     else term.leader.request()
     else panic("a leader that isn't idle has a request")
   votes = if term.poll is some(poll) { poll.backers } else { term.leader.votes() }
-  patience = @election.longest_wait(@plan.timing, now)
-  assignments = term.dispatcher.next_try(@plan, request, votes, patience, now, edit outbox.notes)
+  assignments = term.dispatcher.next_try(@plan, request, votes, timeout, now, edit outbox.notes)
   send_request(edit outbox, request, assignments)
 }
 

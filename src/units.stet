@@ -4,7 +4,7 @@ import ./network { Rate, max_bits_per_second }
 const number_bytes = ascii_set("0123456789.")
 
 // About 35 years, which leaves Durations room to add and multiply.
-const max_micros = 1 << 50
+pub const max_micros = 1 << 50
 
 // A time that a scenario can name.
 pub type Span = Duration where 0s <= it <= max_micros * 1us
