@@ -1,4 +1,5 @@
-import ./network { Link, Network }
+import ./network { Link }
+import ./samples { plan_over }
 
 test "only a gap that lasts is fetched, and not too often" {
   var catch_up = CatchUp()
@@ -36,8 +37,7 @@ test "old requests don't put a fetch off" {
 
 // At 8kbit a byte takes 1 ms.
 test "a route with over an eighth of the election time queued takes one answer at a time" {
-  var network = Network(2, [Link { first: 0, second: 1, rate: 8000, delay: 0s }], seed: 1)
-  plan = Plan { capacities: [8000, 8000], groups: [[0], [1]], routes: network.all_routes() }
+  plan = plan_over(2, [Link { first: 0, second: 1, rate: 8000, delay: 0s }])
   var forecast = Forecast(plan.routes)
   for (now, is_admitted) in [(0s, true), (0s, true), (499ms, false), (500ms, true)] {
     expect admit_answer(edit forecast, plan, 0, 1, 500, now) == is_admitted

@@ -3,6 +3,7 @@
 import random
 import ./messages { Ballot, Change, Slot }
 import ./plan { Replies }
+import ./samples { plan_without_links }
 
 type TowerCount = Int where 1 <= it <= 6
 
@@ -28,7 +29,10 @@ fn Arena.new(tower_count: TowerCount, seed: Int) -> Arena {
 
   capacities = List.filled_by(tower_count, _ => rng.between(1, 9) * 1_000_000)
   Arena {
-    cluster: Cluster(Plan { capacities, groups, relay_replies: each(Replies.all) }),
+    cluster: Cluster(Plan {
+      ..plan_without_links(capacities, groups),
+      relay_replies: each(Replies.all),
+    }),
     rng,
     ledger_sizes: List.filled(tower_count, 0),
   }

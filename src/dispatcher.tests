@@ -1,13 +1,12 @@
 import ./messages { Message }
-import ./network { Link, Network }
-import ./samples { ballot, proposal }
+import ./network { Link }
+import ./samples { ballot, plan_over, plan_without_links, proposal, routes_over }
 
 const prepare = Request.prepare(ballot(1), 0)
 const timeout = 4s
 
-// The towers know of no links, so they take sending to be instant.
 fn two_groups() -> Plan {
-  Plan { capacities: [1, 9, 1, 1, 1, 1, 1], groups: [[0, 1, 2, 3], [4, 5, 6]] }
+  plan_without_links([1, 9, 1, 1, 1, 1, 1], [[0, 1, 2, 3], [4, 5, 6]])
 }
 
 test "a retry goes through a new relay, and the next one goes direct" {
@@ -57,8 +56,7 @@ test "waits double up to half the election timeout, and follow how long a round 
 
 // When the first retry is due, if tower 1 relays for 2 and 3, and tower 4 for 5 and 6.
 fn first_deadline(links: [Link]) -> Duration {
-  var network = Network(7, links, seed: 1)
-  plan = Plan { ..two_groups(), routes: network.all_routes() }
+  plan = Plan { ..two_groups(), routes: routes_over(7, links) }
   var dispatcher = Dispatcher(plan, 0, stuck_for: 0s, now: 0s), notes = List<Note>()
   _ = dispatcher.next_try(plan, prepare, Tally(7), timeout, 0s, edit notes)
   dispatcher.deadline()
@@ -81,8 +79,7 @@ test "the wait for a retry starts once the narrow link has had time to carry its
 
 // The first request takes its link over 100s, which is more than 16 election times.
 test "a tower whose link is far behind is left out of the next request, unless it votes first" {
-  var network = Network(2, [Link { first: 0, second: 1, rate: 3, delay: 0s }], seed: 1)
-  plan = Plan { capacities: [3, 3], groups: [[0], [1]], routes: network.all_routes() }
+  plan = plan_over(2, [Link { first: 0, second: 1, rate: 3, delay: 0s }])
   var dispatcher = Dispatcher(plan, 0, stuck_for: 0s, now: 0s), notes = List<Note>()
   _ = dispatcher.next_try(plan, prepare, Tally(2), timeout, 0s, edit notes)
   (has_voted, now, is_asked) = each((true, 150s, true), (false, 150s, false), (false, 5m, true))

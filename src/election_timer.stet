@@ -25,11 +25,7 @@ pub type ElectionTimer {
 }
 
 // The first tower campaigns as soon as it starts.
-pub fn ElectionTimer.new(
-  tower: TowerId,
-  timing: Timing,
-  round_time: Duration = 0s,
-) -> ElectionTimer {
+pub fn ElectionTimer.new(tower: TowerId, timing: Timing, round_time: Duration) -> ElectionTimer {
   var timer = ElectionTimer { tower, round_time, deadline: 0s }
   if tower > 0 { timer.reset(timing, 0, 0s) }
   timer

@@ -1,11 +1,12 @@
 import ./samples { ballot }
 
 test "towers campaign in the order in which they're listed" {
-  expect [0, 1, 2].map(tower => ElectionTimer(tower, Timing {}).deadline) == [0s, 4.4s, 4.8s]
+  expect [0, 1, 2].map(tower => ElectionTimer(tower, Timing {}, round_time: 0s).deadline)
+    == [0s, 4.4s, 4.8s]
 }
 
 test "the timeout doubles with each campaign, until something commits" {
-  var timer = ElectionTimer(0, Timing {})
+  var timer = ElectionTimer(0, Timing {}, round_time: 0s)
   for deadline in [8s, 16s, 32s, 64s, 64s] {
     timer.back_off()
     timer.reset(Timing {}, 0, 0s)
@@ -31,12 +32,12 @@ test "the timeout stretches while commits are slow, but only as far as the links
 
 test "a long retry stretches the timeout quickly to 16 election times, and then slowly" {
   timing = Timing { retry: 2m }
-  timer = ElectionTimer(0, timing)
+  timer = ElectionTimer(0, timing, round_time: 0s)
   expect [4s, 5s, 1m, 10m, 1h].map(now => timer.timeout(timing, now)) == [4s, 10s, 64s, 150s, 8m]
 }
 
 test "repeats of a request put the election off only for as long again as the wait so far" {
-  var timer = ElectionTimer(0, Timing {})
+  var timer = ElectionTimer(0, Timing {}, round_time: 0s)
   round = Round { phase: :accept, ballot: ballot(1, 2), slot: 1 }
   for (now, deadline) in [(3s, 7s), (6s, 10s), (7s, 10s)] {
     timer.hear(Timing {}, round, 1, now)
@@ -51,7 +52,7 @@ test "repeats of a request put the election off only for as long again as the wa
 }
 
 test "a poll and a request that are repeated by turns don't put the election off for good" {
-  var timer = ElectionTimer(0, Timing {})
+  var timer = ElectionTimer(0, Timing {}, round_time: 0s)
   request = Round { phase: :accept, ballot: ballot(1, 2), slot: 0 }
   for second in 1..20 {
     timer.hear(Timing {}, request, 0, second * 1s)

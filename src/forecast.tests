@@ -1,4 +1,5 @@
-import ./network { Link, Network }
+import ./network { Link }
+import ./samples { routes_over }
 
 // Towers 0, 1 and 2 are in a line, on which a byte takes 1 ms and then 2 ms. Tower 3 has no link.
 fn line() -> Routes {
@@ -6,8 +7,7 @@ fn line() -> Routes {
     Link { first: 0, second: 1, rate: 8000, delay: 5ms },
     Link { first: 1, second: 2, rate: 4000, delay: 5ms },
   ]
-  var network = Network(4, links, seed: 1)
-  network.all_routes()
+  routes_over(4, links)
 }
 
 test "a message crosses each link in turn, behind those that were sent before it" {

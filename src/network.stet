@@ -24,18 +24,15 @@ type NextLanes = Map<TowerId, Frozen<List<Size?>>>
 
 // A network's routes at one time, which later cuts don't change.
 pub type Routes {
-  links: List<Link> = [],
-  pub readonly lanes: List<Lane> = [],
-  next_lanes: NextLanes = Map(),
+  links: List<Link>,
+  pub readonly lanes: List<Lane>,
+  next_lanes: NextLanes,
   detour_rate: Rate = max_bits_per_second,  // The narrowest link that a cut may move a route onto.
 }
 
-// The routes of a network that has no links.
-pub fn Routes.new() -> Routes { Routes {} }
-
 // The lanes that a message crosses, in order. It crosses none if there's no route.
 pub fn Routes.between(self, from: TowerId, to: TowerId) -> List<Size> {
-  next_lanes = @next_lanes.get(to) else return []
+  next_lanes = @next_lanes[to]
   var route = List<Size>(), at = from
   while next_lanes[at] is some(lane) {
     route.push(lane)

@@ -30,10 +30,10 @@ pub table Replies {
 pub data Plan {
   capacities: List<Int>,
   groups: List<List<TowerId>>,
-  routes: Routes = Routes(),
+  routes: Routes,
   timing: Timing = Timing {},
   relay_replies: Replies = :many,
-  batch_bytes: Size = 0,  // About the most that one batch's changes take on a link.
+  batch_bytes: Size,  // About the most that one batch's changes take on a link.
 }
 
 pub fn Plan.tower_count(self) -> Size { @capacities.size }

@@ -1,4 +1,4 @@
-import ./samples { votes }
+import ./samples { plan_without_links, votes }
 
 // Sends a slot's request at as many seconds. Answers are prompt for 200 ms, and due after 500 ms.
 fn Rotation.ask(edit self, plan: Plan, slot: Size) -> Assignment {
@@ -12,7 +12,7 @@ fn Rotation.ask(edit self, plan: Plan, slot: Size) -> Assignment {
 fn side_by_side(tower_count: Size) -> List<Distance> { List.filled(tower_count, Distance {}) }
 
 fn one_group(capacities: [Int]) -> Plan {
-  Plan { capacities: copy capacities, groups: [List.filled_by(capacities.size, at => TowerId(at))] }
+  plan_without_links(copy capacities, [List.filled_by(capacities.size, at => TowerId(at))])
 }
 
 // The relays of rounds that are a second apart, in which only the towers in `up` answer.
@@ -102,7 +102,7 @@ test "a late vote answers for its own round, and for no other" {
 }
 
 test "only wanted towers are asked, and with no relays each is asked alone" {
-  plan = Plan { capacities: [1, 1, 2, 1, 1], groups: [[0, 1, 2], [3], [4]] }
+  plan = plan_without_links([1, 1, 2, 1, 1], [[0, 1, 2], [3], [4]])
   var rotation = Rotation(side_by_side(5), rest: 0s)
   expect rotation.assign(plan, tower => tower is 1..=3)
     == [Assignment { relay: 2, members: [1] }, Assignment { relay: 3 }]

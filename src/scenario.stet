@@ -66,7 +66,7 @@ fn Scenario.last_change_time(self) -> Duration? {
 pub fn Scenario.name(self, tower: TowerId) -> Str { @names.key_at(tower) }
 
 // A tower that's in no group is put in one of its own, so the leader asks it directly.
-pub fn Scenario.plan(self, take routes: Routes = Routes(), batch_bytes: Size = 0) -> Plan {
+pub fn Scenario.plan(self, take routes: Routes, batch_bytes: Size) -> Plan {
   var capacities = List.filled(@names.size, 0), groups = copy @groups
   for link in @links {
     capacities[link.first] += link.rate

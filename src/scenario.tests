@@ -1,3 +1,5 @@
+import ./samples { routes_over }
+
 const sample = """
   # Every kind of line.
   towers hq a
@@ -45,7 +47,8 @@ test "every kind of line is read" {
 }
 
 test "the plan adds up each tower's links, and leaves no tower out" {
-  plan = parse(sample).plan()
+  scenario = parse(sample)
+  plan = scenario.plan(routes_over(4, scenario.links), batch_bytes: 0)
   expect plan.capacities == [128_000, 2_128_000, 2_000_000, 0]
   expect plan.groups == [[1, 2], [0], [3]]
 }

@@ -3,6 +3,7 @@ import ./layouts { Conditions, Grouping, Layout, Shape, add_faults, conditions_a
 import ./messages { Envelope, Round }
 import ./office { Load }
 import ./plan { Replies }
+import ./samples { routes_over }
 import ./scenario as scenarios
 
 // Nine towers. The leader's uplink reaches two groups of four, each around its own hub.
@@ -661,7 +662,7 @@ test "on any network, the leader keeps its place when its strongest relays fail 
   var scenario = layout.scenario([256_000, 1_000_000, 20_000_000], edit rng)
   scenario.length = 15s
   scenario.loads.push(Load { start: 0s, count: 40, interval: 250ms })
-  capacities = scenario.plan().capacities
+  capacities = scenario.plan(routes_over(9, scenario.links), batch_bytes: 0).capacities
   followers = List.filled_by(8, at => TowerId(at + 1)).sorted_by(tower => capacities[tower])
   for tower in followers[4..] { scenario.faults.push((2s, :crash(tower))) }
 

@@ -1,10 +1,10 @@
 import ./messages { Message }
-import ./network { Link, Network }
+import ./network { Link }
 import ./plan { Replies, Timing }
-import ./samples { ballot, batch, proposal, votes }
+import ./samples { ballot, batch, plan_over, plan_without_links, proposal, votes }
 
 fn one_of_five(id: TowerId, relay_replies: Replies = :many) -> Tower {
-  plan = Plan { capacities: [1, 1, 1, 1, 1], groups: [[0], [1, 2, 3, 4]], relay_replies }
+  plan = Plan { ..plan_without_links([1, 1, 1, 1, 1], [[0], [1, 2, 3, 4]]), relay_replies }
   Tower(id, Frozen.of(plan))
 }
 
@@ -125,9 +125,7 @@ test "a relay fetches from beyond the narrowest link, or else from the leader" {
     delay: 0s,
   })
 
-  var network = Network(5, links, seed: 1)
-  plan = Plan { capacities: [1, 1, 1, 1, 1], groups: [], routes: network.all_routes() }
-  var tower = Tower(3, Frozen.of(plan))
+  var tower = Tower(3, Frozen.of(plan_over(5, links)))
   _ = tower.hear(0, :ask(accept(2), [4]))
   expect tower.hear(0, :ask(accept(3), [4]), 1s).has((2, :fetch(0)))
   expect tower.hear(0, :ask(accept(4), [4]), 2s).has((0, :fetch(0)))
