@@ -19,7 +19,7 @@ pub fn count_late(run: Outcome, deadline: Duration) -> Int {
 
 pub type Longest = no_changes | unfinished | took(Duration)
 
-pub fn longest_wait(run: Outcome) -> Longest {
+pub fn longest_time_to_commit(run: Outcome) -> Longest {
   claim (result == :unfinished) == (run.commit_times.size < run.orders.size)
   claim (result == :no_changes) == run.orders.is_empty()
   claim if result is :took(longest) {

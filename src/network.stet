@@ -102,7 +102,7 @@ pub type Network {
   pub readonly is_cut: List<Bool>,
   pub readonly lanes: List<Lane>,
   lanes_into: List<List<Size>>,
-  routes: NextLanes,
+  next_lanes: NextLanes,
   rng: random.Rng,
 }
   claim every lane in @lanes { lane.link < @links.size and lane.busy_until >= 0s }
@@ -137,7 +137,7 @@ pub fn Network.new(tower_count: Size, links: [Link], seed: Int) -> Network {
   }
 
   is_cut = List.filled(links.size, false)
-  Network { links: copy links, is_cut, lanes, lanes_into, routes: Map(), rng: random.new(seed) }
+  Network { links: copy links, is_cut, lanes, lanes_into, next_lanes: Map(), rng: random.new(seed) }
 }
 
 pub fn sending_time(bytes: Int, rate: Rate) -> Duration {
@@ -152,18 +152,18 @@ pub fn Network.set_cut(edit self, link: Size, is_cut: Bool) {
   claim @is_cut == (old @is_cut).with_item_at(link, is_cut) and @lanes == old @lanes
 
   @is_cut[link] = is_cut
-  @routes.clear()
+  @next_lanes.clear()
 }
 
 // Returns none if there's no route.
 pub fn Network.next_lane(edit self, from: TowerId, to: TowerId) -> Size? {
-  if not @routes.has(to) { @routes[to] = Frozen.of(@routes_to(to)) }
-  @routes[to][from]
+  if not @next_lanes.has(to) { @next_lanes[to] = Frozen.of(@next_lanes_to(to)) }
+  @next_lanes[to][from]
 }
 
 pub fn Network.all_routes(edit self) -> Routes {
   for to in 0..@lanes_into.size { _ = @next_lane(to, to) }
-  var routes = Routes { links: @links, lanes: @lanes, next_lanes: @routes }
+  var routes = Routes { links: @links, lanes: @lanes, next_lanes: @next_lanes }
   routes.detour_rate = routes.narrowest_in_a_loop()
   routes
 }
@@ -213,15 +213,15 @@ pub fn Network.arrive(edit self, lane: Size, bytes: Size) -> TowerId? {
 }
 
 // This is Dijkstra's algorithm, run backward from the destination.
-fn Network.routes_to(self, destination: TowerId) -> List<Size?> {
-  var routes = List<Size?>(), is_reached = List.filled(@lanes_into.size, false)
-  routes.grow_to(@lanes_into.size, none)
+fn Network.next_lanes_to(self, destination: TowerId) -> List<Size?> {
+  var next_lanes = List<Size?>(), is_reached = List.filled(@lanes_into.size, false)
+  next_lanes.grow_to(@lanes_into.size, none)
   var frontier = Heap<Way>()
   frontier.push(Way { time: 0s, from: destination, lane: none }, is_quicker)
   while frontier.pop(is_quicker) is some(way) {
     if is_reached[way.from] { continue }
     is_reached[way.from] = true
-    routes[way.from] = way.lane
+    next_lanes[way.from] = way.lane
     for index in @lanes_into[way.from] {
       lane = @lanes[index]
       if @is_cut[lane.link] or is_reached[lane.from] { continue }
@@ -230,7 +230,7 @@ fn Network.routes_to(self, destination: TowerId) -> List<Size?> {
     }
   }
 
-  routes
+  next_lanes
 }
 
 data Way { time: Duration, from: TowerId, lane: Size? }

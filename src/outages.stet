@@ -1,6 +1,6 @@
 // Reruns a scenario once for each single outage, to find those that make changes late.
 import graph { UnionFind }
-import ./lateness { Longest, count_late, longest_wait }
+import ./lateness { Longest, count_late, longest_time_to_commit }
 import ./messages { TowerId }
 import ./network { Link }
 import ./scenario { Fault, Scenario, mistake }
@@ -48,7 +48,7 @@ fn Survey.examine(self, outage: Outage, seed: Int) -> Finding {
 }
 
 fn Survey.impact(self, run: Outcome) -> Impact {
-  Impact { late: count_late(run, @deadline), longest: longest_wait(run) }
+  Impact { late: count_late(run, @deadline), longest: longest_time_to_commit(run) }
 }
 
 // Faults at one moment happen in the order of the list, so the outage's go last.

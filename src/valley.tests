@@ -122,7 +122,7 @@ test "a hub that's very slow loses its turns even if every answer is a little la
   expect run(valley(slow_hubs), :relayed, seed: 1).commit_times.size == 2500
 }
 
-fn Outcome.longest_wait(self) -> Duration {
+fn Outcome.slowest_commit(self) -> Duration {
   waits = List.filled_by(@commit_times.size, at => @commit_times[at] - @orders[at].time)
   waits.max() else panic("nothing committed")
 }
@@ -134,7 +134,7 @@ fn expect_smooth_return(scenario: Scenario, voting: Voting) {
   expect not outcome.sightings.any(each => each.tower == 0 and each.note is :stepped_down(_))
   if voting == :direct { return }
   expect outcome.ledgers.all(ledger => ledger.change_count == 2500)
-  expect outcome.longest_wait() <= 1s
+  expect outcome.slowest_commit() <= 1s
 }
 
 test "a tower that returns from a cut doesn't depose hq" {
@@ -222,7 +222,7 @@ test "with two or six members on satellite links, every change commits within 1s
   var scenario = valley([])
   scenario.make_distant(scenario.ids(each("n1 e1", "n1 e1 n2 e2 s1 s2")), 280ms)
   outcome = run(scenario, :relayed, seed: 1)
-  expect outcome.commit_times.size == 2500 and outcome.longest_wait() <= 1s
+  expect outcome.commit_times.size == 2500 and outcome.slowest_commit() <= 1s
 }
 
 test "whichever minority of members is distant, no change takes over 1s, as if they had crashed" (
@@ -237,7 +237,7 @@ test "whichever minority of members is distant, no change takes over 1s, as if t
   }
 
   outcome = run(scenario, :relayed, seed: 1)
-  expect outcome.commit_times.size == 2500 and outcome.longest_wait() <= 1s
+  expect outcome.commit_times.size == 2500 and outcome.slowest_commit() <= 1s
 }
 
 test "distant towers relay while the near ones are down, and give way when those return" {
