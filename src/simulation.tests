@@ -3,41 +3,16 @@ import ./layouts { Conditions, Grouping, Layout, Shape, add_faults, conditions_a
 import ./messages { Envelope, Round }
 import ./office { Load }
 import ./plan { Replies }
+import ./runs/helpers {
+  count_notes, first_tower_stepped_down, had_one_election, on_two_hubs, towers_with_every_change,
+  two_hubs,
+}
 import ./samples { routes_over }
 import ./scenario as scenarios
 
-// Nine towers. The leader's uplink reaches two groups of four, each around its own hub.
-const valley = """
-  towers hq a a1 a2 a3 b b1 b2 b3
-  link hq a 256kbit 5ms
-  link a b 10Mbit 2ms
-  link a a1 5Mbit 1ms
-  link a a2 5Mbit 1ms
-  link a a3 5Mbit 1ms
-  link b b1 5Mbit 1ms
-  link b b2 5Mbit 1ms
-  link b b3 5Mbit 1ms
-  group a a1 a2 a3
-  group b b1 b2 b3
-  run 20s
-  at 1s load 40 every 100ms
-  """
-
-fn in_valley(lines: [Str], voting: Voting = :relayed) -> Outcome {
-  run(scenarios.parse("{valley}\n{lines.join("\n")}"), voting, seed: 1)
-}
-
-fn Outcome.towers_with_every_change(self) -> Int {
-  @ledgers.count(ledger => ledger.changes() == @orders.map(order => order.change))
-}
-
-fn Outcome.saw(self, is_wanted: fn(Note) -> Bool) -> Bool {
-  @sightings.any(each => is_wanted(each.note))
-}
-
 test "relays commit the same changes with a third of the uplink's bytes" {
-  (relayed, direct) = (in_valley([]), in_valley([], :direct))
-  expect relayed.towers_with_every_change() == 9 and direct.towers_with_every_change() == 9
+  (relayed, direct) = (on_two_hubs([]), on_two_hubs([], :direct))
+  expect towers_with_every_change(relayed) == 9 and towers_with_every_change(direct) == 9
   for lane in 0..2 {
     expect relayed.lanes[lane].bytes * 3 < direct.lanes[lane].bytes
   }
@@ -54,22 +29,23 @@ test "time and bytes add up on a single link" {
 }
 
 test "slow members don't hold up their groups" {
-  outcome = in_valley(["at 0s slow a3 2s", "at 0s slow b3 2s"])
-  expect outcome.towers_with_every_change() == 9
-  expect outcome.saw(note => note is :sent_partial_bundle)
+  outcome = on_two_hubs(["at 0s slow a3 2s", "at 0s slow b3 2s"])
+  expect towers_with_every_change(outcome) == 9
+  expect count_notes(outcome, note => note is :sent_partial_bundle) > 0
   expect outcome.commit_times[39] - outcome.orders[39].time < 300ms
 }
 
 test "failed relays are bypassed, and catch up when they return" {
-  outcome = in_valley(["at 2s crash a", "at 2s crash b", "at 8s restart a"])
-  expect outcome.saw(note => note == :bypassed(1)) and outcome.saw(note => note == :bypassed(5))
+  outcome = on_two_hubs(["at 2s crash a", "at 2s crash b", "at 8s restart a"])
+  expect count_notes(outcome, note => note == :bypassed(1)) > 0
+    and count_notes(outcome, note => note == :bypassed(5)) > 0
   expect outcome.commit_times[39] < 6s
-  expect outcome.towers_with_every_change() == 8
+  expect towers_with_every_change(outcome) == 8
 }
 
 test "a slow relay stays bypassed while its late votes arrive, and returns once it's quick" {
   lag = each("700ms", "1s", "3s")
-  outcome = in_valley([
+  outcome = on_two_hubs([
     "at 2s slow a {lag}\nat 2s slow b {lag}\nat 5s load 150 every 100ms",
     "at 12s slow a 0s\nat 17s crash a",
   ])
@@ -86,12 +62,12 @@ test "a slow relay stays bypassed while its late votes arrive, and returns once 
 // Tower a is nearly always the relay, and a3 is its dead member. A stand-in would send partial
 // bundles too.
 test "a relay doesn't lose its turns for waiting on a dead member, whatever the uplink or the wait" {
-  var scenario = scenarios.parse("{valley}\nat 0s crash a3\nat 0s load 3000 every 5ms")
+  var scenario = scenarios.parse("{two_hubs}\nat 0s crash a3\nat 0s load 3000 every 5ms")
   scenario.links[0].rate = each(16_000, 256_000)
   scenario.links[1].rate = 1_000_000_000_000
   scenario.timing.relay_wait = each(10ms, 100ms, 700ms)
   outcome = run(scenario, :relayed, seed: 1)
-  expect not outcome.saw(note => note is :bypassed(_))
+  expect count_notes(outcome, note => note is :bypassed(_)) == 0
   expect not outcome.sightings.any(each => each.note is :sent_partial_bundle and each.tower != 1)
 }
 
@@ -107,15 +83,15 @@ test "a relay that's far from its stand-in gets its turns back when it recovers"
 test "a member that's slower than the election timeout doesn't unseat the leader" {
   lag = each("5s", "8s", "15s")
   outcome =
-    in_valley(["at 2s slow a1 {lag}", "at 5s load 100 every 500ms", "run 1m"], each(Voting.all))
+    on_two_hubs(["at 2s slow a1 {lag}", "at 5s load 100 every 500ms", "run 1m"], each(Voting.all))
   expect outcome.commit_times.size == 140
   for at, time in outcome.commit_times { expect time - outcome.orders[at].time < 1s }
 }
 
 test "a group that's all slow has each relay bypassed once, and not at every turn" {
   slow = ["b", "b1", "b2", "b3"].map(name => "at 0s slow {name} 1s").join("\n")
-  outcome = in_valley([slow, "at 5s load 150 every 100ms"])
-  expect outcome.sightings.count(each => each.note is :bypassed(_)) == 4
+  outcome = on_two_hubs([slow, "at 5s load 150 every 100ms"])
+  expect count_notes(outcome, note => note is :bypassed(_)) == 4
 }
 
 test "four failed relays in a row are bypassed within the election timeout" {
@@ -123,27 +99,28 @@ test "four failed relays in a row are bypassed within the election timeout" {
   for name in "a b c d".words() { text.add("link hq {name} 100Mbit 1ms\nat 2s crash {name}\n") }
   for name in "e f g h".words() { text.add("link hq {name} 1Mbit 1ms\n") }
   outcome = run(scenarios.parse(text), :relayed, seed: 1)
-  expect not outcome.saw(note => note is :stepped_down(_)) and outcome.commit_times.size == 100
+  expect count_notes(outcome, note => note is :stepped_down(_)) == 0
+    and outcome.commit_times.size == 100
   for at, time in outcome.commit_times { expect time - outcome.orders[at].time < 4s }
 }
 
 test "four towers of nine commit nothing, and a fifth is enough" {
   down = ["at 0s crash a", "at 0s crash a1", "at 0s crash a2", "at 0s crash a3", "at 0s crash b"]
   voting = each(Voting.all)
-  expect in_valley(down, voting).commit_times.is_empty()
-  outcome = in_valley([down.join("\n"), "at 3s restart a3"], voting)
-  expect outcome.commit_times[0] > 3s and outcome.towers_with_every_change() == 5
+  expect on_two_hubs(down, voting).commit_times.is_empty()
+  outcome = on_two_hubs([down.join("\n"), "at 3s restart a3"], voting)
+  expect outcome.commit_times[0] > 3s and towers_with_every_change(outcome) == 5
 }
 
 test "a leader that was cut off is replaced, and steps down when it returns" {
-  outcome = in_valley(["at 2s cut hq a", "at 9s mend hq a", "heartbeat 3s"])
-  expect outcome.sightings.any(each => each.tower == 0 and each.note is :stepped_down(_))
-  expect outcome.towers_with_every_change() == 9
+  outcome = on_two_hubs(["at 2s cut hq a", "at 9s mend hq a", "heartbeat 3s"])
+  expect first_tower_stepped_down(outcome)
+  expect towers_with_every_change(outcome) == 9
 }
 
 // Tower a1 takes over between two of hq's heartbeats, while hq and both hubs are away.
 test "a member's higher ballot reaches the leader through a relay" {
-  outcome = in_valley([
+  outcome = on_two_hubs([
     "heartbeat 8s\nat 6s cut hq a\nat 6s crash a\nat 6s crash b",
     "at 12s mend hq a\nat 12s restart a\nat 12s restart b\nrun 30s",
   ])
@@ -152,7 +129,7 @@ test "a member's higher ballot reaches the leader through a relay" {
   :relayed_rejection(higher) = relayed.note else panic("it was found by its note")
   expect higher.leader == 2 and relayed.tower != 2
   expect outcome.sightings.any(each => each.tower == 0 and each.note == :stepped_down(higher))
-  expect outcome.towers_with_every_change() == 9
+  expect towers_with_every_change(outcome) == 9
 }
 
 // Tower a wins its poll while hq is away, and is cut off before any other tower hears its campaign.
@@ -183,7 +160,7 @@ test "a tower that was cut off in mid-campaign deposes the leader that has since
   deposed = outcome.sightings.first_where(each => each.tower == 0 and each.note is :stepped_down(_))
     else panic("hq kept its place")
   expect deposed.note == :stepped_down(higher) and 15s < deposed.time < 15.5s
-  expect outcome.towers_with_every_change() == 5
+  expect towers_with_every_change(outcome) == 5
 }
 
 test "a majority that needs a tower slower than the election timeout still commits" {
@@ -211,7 +188,7 @@ test "slow members don't stop commits through relays that reply once, however lo
 
 test "a leader or a candidate that's too slow to hear its votes is replaced" {
   trouble = each("at 0s slow hq 1h", "at 2s slow hq 1h", "at 2s slow a 1h\nat 2s crash hq")
-  expect in_valley([trouble], each(Voting.all)).commit_times.size == 40
+  expect on_two_hubs([trouble], each(Voting.all)).commit_times.size == 40
 }
 
 test "a leader is given longer when every tower is slow" {
@@ -237,7 +214,7 @@ test "once any trouble ends, every tower gets every change, once and in order" (
   seed: Int,
 ) {
   set_time_limit(120s)
-  var scenario = scenarios.parse("{valley}\ngroup a1 b1 b2\nrun 90s\nheartbeat 1s")
+  var scenario = scenarios.parse("{two_hubs}\ngroup a1 b1 b2\nrun 90s\nheartbeat 1s")
   scenario.relay_replies = each(Replies.all)
   if is_lossy {
     for edit link in scenario.links { link.loss = 0.01 }
@@ -254,12 +231,12 @@ test "once any trouble ends, every tower gets every change, once and in order" (
   }
 
   outcome = run(scenario, voting, seed)
-  expect outcome.towers_with_every_change() == 9
+  expect towers_with_every_change(outcome) == 9
   for at, time in outcome.commit_times { expect time > outcome.orders[at].time }
 }
 
 test "an overloaded link fills up, and carries no more than its capacity" {
-  outcome = in_valley(["at 0s load 9000 every 500us", "run 4s"], each(Voting.all))
+  outcome = on_two_hubs(["at 0s load 9000 every 500us", "run 4s"], each(Voting.all))
   capacity = 256_000 / 8 * 4
   expect capacity * 7 / 10 < outcome.lanes[0].bytes <= capacity
 }
@@ -292,7 +269,7 @@ test "behind any uplink that's full, the leader repeats nothing while nothing fa
   scenario.loads.push(Load { start: 1s, count: 20_000, interval: 1ms })
   scenario.length = 20s
   outcome = run(scenario, voting, seed)
-  expect not outcome.saw(note => note is :retried | :stepped_down(_))
+  expect count_notes(outcome, note => note is :retried | :stepped_down(_)) == 0
   expect outcome.commit_times.size > 5 * scenario.batch_size
 }
 
@@ -380,14 +357,14 @@ test "a link that's far behind is waited for, unless that would take half the el
   scenario.timing.election = 1m
   outcome = run(scenario, :relayed, seed: 1)
   expect outcome.commit_times.any(time => 11.5s < time < 13s)
-  expect outcome.sightings.count(each => each.note is :elected(_)) == 1
+  expect had_one_election(outcome)
 }
 
 test "a link is given time for a relay's copies, and for earlier requests that it still holds" {
   (tower_count, grouping, seed) = each((9, Grouping.overlapping, 11), (7, Grouping.apart, -1))
   layout = Layout { tower_count, shape: :tree, grouping }
   outcome = run(with_narrow_links(layout, seed), :relayed, seed: 1)
-  expect not outcome.saw(note => note is :retried)
+  expect count_notes(outcome, note => note is :retried) == 0
 }
 
 // A batch takes 2.4s to reach b, and the leader can't know that a won't answer first.
@@ -418,7 +395,7 @@ test "a relay on a hopeless link is bypassed, though its members are needed" {
   text = "towers hq a b r s\n{links}\ngroup a b r\nat 1s load 20 every 1s"
   outcome = run(scenarios.parse(text), :relayed, seed: 1)
   expect outcome.commit_times.size == 20
-  expect outcome.sightings.count(each => each.note is :elected(_)) == 1
+  expect had_one_election(outcome)
 }
 
 // Three towers in a line, with a change at 2s. Tower c is down, so the change needs b's vote.
@@ -445,10 +422,10 @@ test "a crash loses what a slow tower hadn't yet received" {
 }
 
 test "a leader that restarts has to win another election" {
-  outcome = in_valley(["at 2s crash hq", "at 2.1s restart hq"], each(Voting.all))
-  expect outcome.sightings.count(each => each.note is :elected(_)) == 2
+  outcome = on_two_hubs(["at 2s crash hq", "at 2.1s restart hq"], each(Voting.all))
+  expect count_notes(outcome, note => note is :elected(_)) == 2
   expect outcome.commit_times.all(time => time < 2s or time > 6s)
-  expect outcome.towers_with_every_change() == 9
+  expect towers_with_every_change(outcome) == 9
 }
 
 test "mending one link leaves another cut" {
@@ -667,7 +644,8 @@ test "on any network, the leader keeps its place when its strongest relays fail 
   for tower in followers[4..] { scenario.faults.push((2s, :crash(tower))) }
 
   outcome = run(scenario, :relayed, seed)
-  expect not outcome.saw(note => note is :stepped_down(_)) and outcome.commit_times.size == 40
+  expect count_notes(outcome, note => note is :stepped_down(_)) == 0
+    and outcome.commit_times.size == 40
 }
 
 test "on any network, minorities that are cut off and return never unseat the leader" (
@@ -695,9 +673,9 @@ test "on any network, minorities that are cut off and return never unseat the le
   }
 
   outcome = run(scenario, voting, seed)
-  expect outcome.sightings.count(each => each.note is :elected(_)) == 1
-  expect not outcome.sightings.any(each => each.tower == 0 and each.note is :stepped_down(_))
-  expect outcome.towers_with_every_change() == layout.tower_count
+  expect had_one_election(outcome)
+  expect not first_tower_stepped_down(outcome)
+  expect towers_with_every_change(outcome) == layout.tower_count
 }
 
 type Seconds = Int where 1 <= it <= 20
@@ -723,7 +701,7 @@ fn with_slow_followers(layout: Layout, lags: [Seconds], seed: Int) -> Scenario {
 
 fn expect_pace(take scenario: Scenario, voting: Voting) {
   slow = run(scenario, voting, seed: 1)
-  expect not slow.sightings.any(each => each.tower == 0 and each.note is :stepped_down(_))
+  expect not first_tower_stepped_down(slow)
 
   for edit each in scenario.faults {
     if each.1 is :slow(tower, _) { each.1 = :crash(tower) }

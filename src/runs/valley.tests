@@ -1,22 +1,30 @@
 // What the towers of scenarios/valley.txt achieve when something is changed or goes wrong.
 import random
-import ./capacity
-import ./layouts { cut_off }
-import ./messages { TowerId }
-import ./outbox { Note }
-import ./report { Comparison }
-import ./scenario as scenarios { Scenario }
-import ./simulation { Outcome, Voting, run }
+import ../capacity
+import ../layouts { cut_off }
+import ../messages { TowerId }
+import ../outbox { Note }
+import ../report { Comparison }
+import ../scenario as scenarios { Scenario }
+import ../simulation { Outcome, Voting, run }
+import ./helpers {
+  count_notes, first_tower_stepped_down, had_one_election, towers_with_every_change,
+}
 
-const valley_file: [u8] = embed "../scenarios/valley.txt"
+const valley_file: [u8] = embed "../../scenarios/valley.txt"
 
 fn valley(lines: [Str]) -> Scenario {
   text = valley_file.utf8() else panic("the sample is text")
   scenarios.parse("{text}\n{lines.join("\n")}")
 }
 
-fn Outcome.count(self, is_wanted: fn(Note) -> Bool) -> Int {
-  @sightings.count(each => is_wanted(each.note))
+fn Scenario.ids(self, names: Str) -> List<TowerId> {
+  names.words().map(name => TowerId(@names.position(name) else panic("no such tower")))
+}
+
+fn Outcome.slowest_commit(self) -> Duration {
+  waits = List.filled_by(@commit_times.size, at => @commit_times[at] - @orders[at].time)
+  waits.max() else panic("nothing committed")
 }
 
 test "the valley's summary, with nothing changed" {
@@ -55,7 +63,7 @@ test "a fast link to an annex doesn't make the leader fill its narrow uplink wit
   var scenario = valley(["run 2m", "towers annex", "link hq annex 100Mbit 1ms"])
   scenario.links[0].rate = 24_000
   outcome = run(scenario, :direct, seed: 1)
-  expect outcome.count(note => note is :retried) == 0 and outcome.commit_times.size >= 977
+  expect count_notes(outcome, note => note is :retried) == 0 and outcome.commit_times.size >= 977
 }
 
 // Copies for the south never leave hq, so they mustn't pile up in hq's idea of its uplink.
@@ -63,7 +71,7 @@ test "after a long cut, a leader is still quick to repeat a request that's lost"
   cut_south = "at 1s cut north south\nat 1s cut east south"
   outcome =
     run(valley([cut_south, "at 24s cut hq north\nat 24.3s mend hq north"]), :direct, seed: 1)
-  expect outcome.count(note => note is :elected(_)) == 1
+  expect had_one_election(outcome)
   expect outcome.commit_times.any(time => 24.4s < time < 25.5s)
 }
 
@@ -72,7 +80,7 @@ test "a tower on a hopeless link doesn't keep the leader from bypassing failed r
     valley(["at 0s crash north\nat 0s crash east", "towers hut", "link s5 hut 1bit 1ms"])
   if each(true, false) { scenario.groups[2].push(19) }
   outcome = run(scenario, :relayed, seed: 1)
-  expect outcome.count(note => note is :elected(_)) == 1 and outcome.commit_times.size == 2500
+  expect had_one_election(outcome) and outcome.commit_times.size == 2500
 }
 
 test "two hubs that are slow by 300ms cost little more than two that have crashed" {
@@ -122,18 +130,13 @@ test "a hub that's very slow loses its turns even if every answer is a little la
   expect run(valley(slow_hubs), :relayed, seed: 1).commit_times.size == 2500
 }
 
-fn Outcome.slowest_commit(self) -> Duration {
-  waits = List.filled_by(@commit_times.size, at => @commit_times[at] - @orders[at].time)
-  waits.max() else panic("nothing committed")
-}
-
 // The leader keeps its place, those that were away catch up, and with relays nobody waits long.
 fn expect_smooth_return(scenario: Scenario, voting: Voting) {
   outcome = run(scenario, voting, seed: 1)
-  expect outcome.count(note => note is :elected(_)) == 1
-  expect not outcome.sightings.any(each => each.tower == 0 and each.note is :stepped_down(_))
+  expect had_one_election(outcome)
+  expect not first_tower_stepped_down(outcome)
   if voting == :direct { return }
-  expect outcome.ledgers.all(ledger => ledger.change_count == 2500)
+  expect outcome.orders.size == 2500 and towers_with_every_change(outcome) == 19
   expect outcome.slowest_commit() <= 1s
 }
 
@@ -149,9 +152,7 @@ test "nor does all of the south" {
 test "nor does the largest minority, which leaves no vote to spare" {
   var scenario = valley([])
   names = each("south s1 s2 s3 s4 s5 n2 e2 e4", "n1 n2 n4 n5 e1 e2 e4 e5 s1")
-  away =
-    names.words().map(name => TowerId(scenario.names.position(name) else panic("no such tower")))
-  cut_off(edit scenario, away, each(5s, 7527ms), until: 20s)
+  cut_off(edit scenario, scenario.ids(names), each(5s, 7527ms), until: 20s)
   expect_smooth_return(scenario, :relayed)
 }
 
@@ -175,8 +176,8 @@ test "towers that catch up behind a narrow uplink don't crowd hq's requests off 
   scenario.links[0].rate = each(24_000, 64_000)
   cut_off(edit scenario, copy scenario.groups[2], 5s, until: 20s)
   outcome = run(scenario, each(Voting.all), seed: 1)
-  expect outcome.count(note => note is :elected(_)) == 1
-  expect outcome.ledgers.all(ledger => ledger.change_count == 2500)
+  expect had_one_election(outcome)
+  expect outcome.orders.size == 2500 and towers_with_every_change(outcome) == 19
 }
 
 test "within a 1s deadline, relays carry 292 changes a second and direct voting carries 86" {
@@ -212,10 +213,6 @@ fn Scenario.make_distant(edit self, members: [TowerId], delay: Duration) {
   for edit link in @links {
     if members.has(link.second) { link.delay = delay }
   }
-}
-
-fn Scenario.ids(self, names: Str) -> List<TowerId> {
-  names.words().map(name => TowerId(@names.position(name) else panic("no such tower")))
 }
 
 test "with two or six members on satellite links, every change commits within 1s" {

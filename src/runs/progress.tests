@@ -1,16 +1,13 @@
 // That changes go on committing, and reach every tower, on narrow links and with odd timings.
 import random
-import ./layouts { Grouping, Layout, Shape, cut_off }
-import ./messages { TowerId }
-import ./network { Link }
-import ./office { Load }
-import ./plan { Replies }
-import ./scenario as scenarios { Scenario }
-import ./simulation { Outcome, Voting, run }
-
-fn Outcome.towers_with_every_change(self) -> Int {
-  @ledgers.count(ledger => ledger.change_count == @orders.size)
-}
+import ../layouts { Grouping, Layout, Shape, cut_off }
+import ../messages { TowerId }
+import ../network { Link }
+import ../office { Load }
+import ../plan { Replies }
+import ../scenario as scenarios { Scenario }
+import ../simulation { Outcome, Voting, run }
+import ./helpers { towers_with_every_change }
 
 const late_starter = """
   towers hq a b
@@ -24,7 +21,7 @@ const late_starter = """
 
 test "a tower that restarts behind a busy narrow link catches up within half an hour" {
   outcome = run(scenarios.parse("{late_starter}\nrun 30m"), each(Voting.all), seed: 1)
-  expect outcome.towers_with_every_change() == 3
+  expect towers_with_every_change(outcome) == 3
 }
 
 test "a tower that has caught up leaves its link free for a later election" {
@@ -85,7 +82,7 @@ test "on any link with room to spare, a tower catches up in a few times what its
 test "a long retry doesn't hold up a tower that has missed one change" {
   text = "towers hq a b\nlink hq a 1Mbit 1ms\nlink hq b 1Mbit 1ms\nretry 1h\nat 2s change ann fast"
   scenario = scenarios.parse("{text}\nat 1s crash b\nat 3s restart b\nrun 10s")
-  expect run(scenario, each(Voting.all), seed: 1).towers_with_every_change() == 3
+  expect towers_with_every_change(run(scenario, each(Voting.all), seed: 1)) == 3
 }
 
 test "every change commits in a line of 45 towers on 9.6kbit links, led from one end" {
