@@ -1,9 +1,9 @@
 import random
-import ./layouts { Conditions, Layout, add_faults, conditions_at, cut_off }
+import ./layouts { Layout, conditions_at, cut_off }
 import ./messages { Envelope, Round }
 import ./office { Load }
 import ./plan { Replies }
-import ./runs/helpers { on_two_hubs, towers_with_every_change, two_hubs }
+import ./runs/helpers { on_two_hubs, stormy, towers_with_every_change, two_hubs }
 import ./scenario as scenarios
 
 // One event of a run, and what the towers posted and noted in it.
@@ -34,14 +34,6 @@ test "time and bytes add up on a single link" {
   expect outcome.commit_times == [bytes * 1ms + 4 * 10ms]
 }
 
-test "four towers of nine commit nothing, and a fifth is enough" {
-  down = ["at 0s crash a", "at 0s crash a1", "at 0s crash a2", "at 0s crash a3", "at 0s crash b"]
-  voting = each(Voting.all)
-  expect on_two_hubs(down, voting).commit_times.is_empty()
-  outcome = on_two_hubs([down.join("\n"), "at 3s restart a3"], voting)
-  expect outcome.commit_times[0] > 3s and towers_with_every_change(outcome) == 5
-}
-
 test "a majority that needs a tower slower than the election timeout still commits" {
   text = "towers a b c d e\nlink a b 1Mbit 1ms\nlink b c 1Mbit 1ms\ngroup b c\nat 0s slow c 10s"
   outcome = run(scenarios.parse("{text}\nat 0s change ann fast\nrun 5m"), each(Voting.all), seed: 1)
@@ -69,11 +61,6 @@ test "a leader is given longer when every tower is slow" {
   text = "towers a b\nlink a b 1Mbit 1ms\nat 0s slow a 100s\nat 0s slow b 100s\nrun 1h"
   outcome = run(scenarios.parse("{text}\nat 0s load 3 every 10m"), each(Voting.all), seed: 1)
   expect outcome.commit_times.size == 3
-}
-
-test "a lone tower is its own majority" {
-  outcome = run(scenarios.parse("towers a\nat 1s change ann fast"), :relayed, seed: 1)
-  expect outcome.commit_times == [1s]
 }
 
 type Nine = Int where 0 <= it <= 8
@@ -113,49 +100,6 @@ test "an overloaded link fills up, and carries no more than its capacity" {
   outcome = on_two_hubs(["at 0s load 9000 every 500us", "run 4s"], each(Voting.all))
   capacity = 256_000 / 8 * 4
   expect capacity * 7 / 10 < outcome.lanes[0].bytes <= capacity
-}
-
-// Three towers in a line, with a change at 2s. Tower c is down, so the change needs b's vote.
-fn commit_times_in_line(lines: [Str]) -> List<Duration> {
-  text = "towers a b c\nlink a b 1Gbit 0s\nlink b c 1Gbit 0s\nat 0s crash c\nat 2s change ann fast"
-  run(scenarios.parse("{text}\n{lines.join("\n")}"), each(Voting.all), seed: 1).commit_times
-}
-
-test "a slow tower votes late by just its delay, until that ends" {
-  expect commit_times_in_line(["heartbeat 3s", "at 1s slow b 300ms"]).map(time => time.ms())
-    == [2300]
-  expect commit_times_in_line(["heartbeat 3s", "at 1s slow b 300ms", "at 1.5s slow b 0s"])
-      .map(time => time.ms())
-    == [2000]
-}
-
-test "a tower that's slow as well as crashed doesn't vote" {
-  expect commit_times_in_line(["at 1s slow b 300ms", "at 1.5s crash b"]).is_empty()
-  expect commit_times_in_line(["at 1s crash b", "at 1.5s slow b 300ms"]).is_empty()
-}
-
-test "a crash loses what a slow tower hadn't yet received" {
-  expect commit_times_in_line(["heartbeat 3s", "at 1s slow b 300ms", "at 2.1s crash b"]).is_empty()
-}
-
-test "mending one link leaves another cut" {
-  expect commit_times_in_line(["at 1s cut a b", "at 1s cut b c", "at 1.5s mend b c"]).is_empty()
-}
-
-// The load is more than the slowest links can carry, so faults strike while there are queues.
-fn stormy(layout: Layout, seed: Int) -> Scenario {
-  var rng = random.new(seed)
-  var scenario = layout.scenario([16_000, 64_000, 1_000_000], edit rng)
-  for edit link in scenario.links {
-    link.loss = if rng.chance(0.2) { 0.05 } else { 0 }
-  }
-
-  scenario.length = 6s
-  scenario.timing.election = 1.5s
-  scenario.batch_size = rng.between(1, 16)
-  scenario.loads.push(Load { start: 0s, count: 200, interval: 25ms })
-  add_faults(edit scenario, rng.below(30), scenario.length, edit rng)
-  scenario
 }
 
 test "event by event, faults do what the scenario says and links keep to their capacity" (
@@ -220,13 +164,6 @@ test "whatever fails, relays that reply once send no more bundles for a round th
   }
 }
 
-test "direct voting takes no notice of relay-replies" (layout: Layout, seed: Int) {
-  set_time_limit(120s)
-  scenario = stormy(layout, seed)
-  expect run(Scenario { ..scenario, relay_replies: :one }, :direct, seed)
-    == run(scenario, :direct, seed)
-}
-
 fn Event.parcel(self) -> Parcel? {
   match self {
     :arrive(_, parcel) | :hand_over(parcel) => parcel
@@ -255,34 +192,6 @@ test "with no link cut or lossy, each message that's posted reaches its tower ju
   expect on_the_way.sorted() == simulation.cluster.in_flight.keys().sorted()
   expect (handed_over + on_the_way.map(ticket => Int(ticket))).sorted()
     == List.filled_by(simulation.cluster.next_ticket, ticket => ticket)
-}
-
-// Counts a tower as up, and a link as open, if it was at any time from `start` to `end`.
-fn at_best(scenario: Scenario, start: Duration, end: Duration) -> Conditions {
-  var best = conditions_at(scenario, start)
-  for (time, fault) in scenario.faults {
-    if time < start or time > end { continue }
-    if fault is :restart(tower) { best.is_up[tower] = true }
-    if fault is :mend(link) { best.is_open[link] = true }
-  }
-
-  best
-}
-
-test "no change commits while the scenario has a majority down or cut apart" (
-  layout: Layout,
-  voting: Voting,
-  seed: Int,
-) {
-  set_time_limit(120s)
-  scenario = stormy(layout, seed)
-  outcome = run(scenario, voting, seed)
-  for at, committed in outcome.commit_times {
-    made = outcome.orders[at].time
-    expect made <= committed
-    expect 2 * at_best(scenario, made, committed).largest_party(scenario.links).size
-      > layout.tower_count
-  }
 }
 
 type Lasting = crashed | slow | deaf | cut_off

@@ -1,6 +1,9 @@
-// What the tests of whole runs share: a small network, and ways to read a run's outcome.
+// What the tests of whole runs share: some networks, and ways to read a run's outcome.
+import random
+import ../layouts { Layout, add_faults }
+import ../office { Load }
 import ../outbox { Note }
-import ../scenario as scenarios
+import ../scenario as scenarios { Scenario }
 import ../simulation { Outcome, Voting, run }
 
 // Nine towers. The leader's uplink reaches two groups of four, each around its own hub.
@@ -22,6 +25,22 @@ pub const two_hubs = """
 
 pub fn on_two_hubs(lines: [Str], voting: Voting = :relayed) -> Outcome {
   run(scenarios.parse("{two_hubs}\n{lines.join("\n")}"), voting, seed: 1)
+}
+
+// The load is more than the slowest links can carry, so faults strike while there are queues.
+pub fn stormy(layout: Layout, seed: Int) -> Scenario {
+  var rng = random.new(seed)
+  var scenario = layout.scenario([16_000, 64_000, 1_000_000], edit rng)
+  for edit link in scenario.links {
+    link.loss = if rng.chance(0.2) { 0.05 } else { 0 }
+  }
+
+  scenario.length = 6s
+  scenario.timing.election = 1.5s
+  scenario.batch_size = rng.between(1, 16)
+  scenario.loads.push(Load { start: 0s, count: 200, interval: 25ms })
+  add_faults(edit scenario, rng.below(30), scenario.length, edit rng)
+  scenario
 }
 
 // The towers whose ledgers have just the changes that were made, in order.

@@ -8,8 +8,8 @@ import ../samples { routes_over }
 import ../scenario as scenarios { Scenario }
 import ../simulation { Voting, run }
 import ./helpers {
-  count_notes, first_tower_stepped_down, had_one_election, on_two_hubs, towers_with_every_change,
-  two_hubs,
+  count_notes, first_tower_stepped_down, had_one_election, on_two_hubs, stormy,
+  towers_with_every_change, two_hubs,
 }
 
 test "relays commit the same changes with a third of the uplink's bytes" {
@@ -20,6 +20,13 @@ test "relays commit the same changes with a third of the uplink's bytes" {
   }
 
   expect relayed.sightings.all(each => each.note is :campaigned(_) | :elected(_))
+}
+
+test "direct voting takes no notice of relay-replies" (layout: Layout, seed: Int) {
+  set_time_limit(120s)
+  scenario = stormy(layout, seed)
+  expect run(Scenario { ..scenario, relay_replies: :one }, :direct, seed)
+    == run(scenario, :direct, seed)
 }
 
 test "slow members don't hold up their groups" {
