@@ -1,9 +1,8 @@
-import random
-import ./layouts { Layout, conditions_at, cut_off }
+// The simulation's own work: time, bytes, faults and messages, mostly event by event. The tests of
+// what the towers achieve are in runs/.
+import ./layouts { Layout, conditions_at }
 import ./messages { Envelope, Round }
-import ./office { Load }
-import ./plan { Replies }
-import ./runs/helpers { on_two_hubs, stormy, towers_with_every_change, two_hubs }
+import ./runs/helpers { on_two_hubs, stormy }
 import ./scenario as scenarios
 
 // One event of a run, and what the towers posted and noted in it.
@@ -26,74 +25,22 @@ pub fn watch_run(scenario: Scenario, voting: Voting, watch: fn(Step, Cluster)) -
   simulation.commit_times.size
 }
 
+// Stops at the first commit, so a very long run costs little.
+pub fn commits_a_change(scenario: Scenario, voting: Voting, seed: Int) -> Bool {
+  var simulation = Simulation(scenario, voting, seed)
+  while simulation.commit_times.is_empty() {
+    if not simulation.step() { return false }
+  }
+
+  true
+}
+
 // At 8kbit a byte takes 1 ms. The pair exchanges a prepare, a promise, a proposal and a vote.
 test "time and bytes add up on a single link" {
   text = "towers a b\nlink a b 8kbit 10ms\nat 0s change ann fast\nrun 400ms"
   outcome = run(scenarios.parse(text), :direct, seed: 1)
   bytes = outcome.lanes[0].bytes + outcome.lanes[1].bytes
   expect outcome.commit_times == [bytes * 1ms + 4 * 10ms]
-}
-
-test "a majority that needs a tower slower than the election timeout still commits" {
-  text = "towers a b c d e\nlink a b 1Mbit 1ms\nlink b c 1Mbit 1ms\ngroup b c\nat 0s slow c 10s"
-  outcome = run(scenarios.parse("{text}\nat 0s change ann fast\nrun 5m"), each(Voting.all), seed: 1)
-  expect outcome.commit_times.size == 1
-}
-
-test "a majority that needs a tower slower than the longest election timeout still commits" {
-  text = "towers a b c d e\nlink a b 1Mbit 1ms\nlink b c 1Mbit 1ms\ngroup b c\nat 0s slow c 100s"
-  outcome = run(scenarios.parse("{text}\nat 0s change ann fast\nrun 1h"), each(Voting.all), seed: 1)
-  expect outcome.commit_times.size == 1
-}
-
-// Through relays, each round needs two retries.
-test "slow members don't stop commits through relays that reply once, however long the retry" {
-  var text = "towers hq a b c d e f\ngroup a b c d e f\nrelay-replies one\nat 0s crash hq\n"
-  for name in "a b c d e f".words() {
-    text.add("link hq {name} 1Mbit 1ms\nat 0s slow {name} 300ms\n")
-  }
-
-  text.add("retry {each("500ms", "4s", "29s", "30s", "2m", "5m")}\nat 1s load 5 every 1m\nrun 1h")
-  expect run(scenarios.parse(text), :relayed, seed: 1).commit_times.size == 5
-}
-
-test "a leader is given longer when every tower is slow" {
-  text = "towers a b\nlink a b 1Mbit 1ms\nat 0s slow a 100s\nat 0s slow b 100s\nrun 1h"
-  outcome = run(scenarios.parse("{text}\nat 0s load 3 every 10m"), each(Voting.all), seed: 1)
-  expect outcome.commit_times.size == 3
-}
-
-type Nine = Int where 0 <= it <= 8
-type Eight = Int where 0 <= it <= 7
-type Trouble = crash(Nine) | reboot(Nine) | slow(Nine) | cut(Eight)
-type Troubles = List<(Trouble, Eight, Eight)> where it.size <= 10
-
-test "once any trouble ends, every tower gets every change, once and in order" (
-  troubles: Troubles,
-  voting: Voting,
-  is_lossy: Bool,
-  seed: Int,
-) {
-  set_time_limit(120s)
-  var scenario = scenarios.parse("{two_hubs}\ngroup a1 b1 b2\nrun 90s\nheartbeat 1s")
-  scenario.relay_replies = each(Replies.all)
-  if is_lossy {
-    for edit link in scenario.links { link.loss = 0.01 }
-  }
-
-  for (trouble, start, length) in troubles {
-    (from, until) = (start * 700ms, start * 700ms + length * 1.5s)
-    scenario.faults.extend(match trouble {
-      :crash(tower) => [(from, :crash(tower)), (until, :restart(tower))]
-      :reboot(tower) => [(from, :restart(tower)), (until, :restart(tower))]
-      :slow(tower) => [(from, :slow(tower, 3s)), (until, :slow(tower, 0s))]
-      :cut(link) => [(from, :cut(link)), (until, :mend(link))]
-    })
-  }
-
-  outcome = run(scenario, voting, seed)
-  expect towers_with_every_change(outcome) == 9
-  for at, time in outcome.commit_times { expect time > outcome.orders[at].time }
 }
 
 test "an overloaded link fills up, and carries no more than its capacity" {
@@ -192,87 +139,4 @@ test "with no link cut or lossy, each message that's posted reaches its tower ju
   expect on_the_way.sorted() == simulation.cluster.in_flight.keys().sorted()
   expect (handed_over + on_the_way.map(ticket => Int(ticket))).sorted()
     == List.filled_by(simulation.cluster.next_ticket, ticket => ticket)
-}
-
-type Lasting = crashed | slow | deaf | cut_off
-type Lastings = List<(Lasting, Nine, Eight)> where it.size <= 8
-
-// Adds each trouble for good, unless it would leave no majority that's healthy and connected.
-fn add_lasting(edit scenario: Scenario, troubles: [(Lasting, Nine, Eight)]) {
-  for (trouble, which, start) in troubles {
-    (tower, time, before) = (which % scenario.names.size, start * 700ms, scenario.faults.size)
-    match trouble {
-      :crashed => scenario.faults.push((time, :crash(tower)))
-      :slow => scenario.faults.push((time, :slow(tower, 1s)))
-      :deaf => scenario.faults.push((time, :slow(tower, 1h)))
-      :cut_off => for at, link in scenario.links {
-        if link.first == tower or link.second == tower { scenario.faults.push((time, :cut(at))) }
-      }
-    }
-
-    if 2 * healthy_party(scenario).size <= scenario.names.size { scenario.faults.truncate(before) }
-  }
-}
-
-fn healthy_party(scenario: Scenario) -> List<TowerId> {
-  var last = conditions_at(scenario, scenario.length)
-  for tower, lag in last.lags {
-    if lag > 0s { last.is_up[tower] = false }
-  }
-
-  last.largest_party(scenario.links)
-}
-
-fn expect_progress(layout: Layout, troubles: [(Lasting, Nine, Eight)], voting: Voting, seed: Int) {
-  var rng = random.new(seed)
-  var scenario = layout.scenario([256_000, 1_000_000, 20_000_000], edit rng)
-  scenario.length = 70s
-  scenario.relay_replies = each(Replies.all)
-  scenario.loads.push(Load { start: 0s, count: 40, interval: 1s })
-  add_lasting(edit scenario, troubles)
-
-  outcome = run(scenario, voting, seed)
-  for tower in healthy_party(scenario) {
-    expect outcome.ledgers[tower].changes() == outcome.orders.map(order => order.change)
-  }
-}
-
-test "on any network, a healthy majority gets every change though the rest never recover" (
-  layout: Layout,
-  troubles: Lastings,
-  voting: Voting,
-  seed: Int,
-) {
-  set_time_limit(120s)
-  expect_progress(layout, troubles, voting, seed)
-}
-
-type Lag = Int where 0 <= it <= 150
-
-test "on any network, a change commits in the end however many towers are slow" (
-  layout: Layout,
-  lags: [Lag; 9],
-  voting: Voting,
-  seed: Int,
-) {
-  set_time_limit(120s)
-  var rng = random.new(seed)
-  var scenario = layout.scenario([256_000, 20_000_000], edit rng)
-  scenario.length = 3h
-  scenario.relay_replies = each(Replies.all)
-  scenario.loads.push(Load { start: 0s, count: 1, interval: 1s })
-  for tower in 0..layout.tower_count { scenario.faults.push((0s, :slow(tower, lags[tower] * 1s))) }
-
-  var simulation = Simulation(scenario, voting, seed)
-  while simulation.commit_times.is_empty() { expect simulation.step() }
-}
-
-test "a tower catches up while four deaf candidates keep asking for its vote" {
-  layout = Layout { tower_count: 9, shape: :line, grouping: :overlapping }
-  expect_progress(
-    layout,
-    [(:deaf, 4, 0), (:deaf, 1, 0), (:deaf, 5, 0), (:deaf, 2, 1)],
-    :direct,
-    seed: 18,
-  )
 }

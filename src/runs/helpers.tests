@@ -1,6 +1,8 @@
 // What the tests of whole runs share: some networks, and ways to read a run's outcome.
 import random
 import ../layouts { Layout, add_faults }
+import ../messages { TowerId }
+import ../network { Link }
 import ../office { Load }
 import ../outbox { Note }
 import ../scenario as scenarios { Scenario }
@@ -41,6 +43,20 @@ pub fn stormy(layout: Layout, seed: Int) -> Scenario {
   scenario.loads.push(Load { start: 0s, count: 200, interval: 25ms })
   add_faults(edit scenario, rng.below(30), scenario.length, edit rng)
   scenario
+}
+
+// A load's change takes no more than this on a link.
+const change_bytes = 20
+
+pub fn time_to_carry(changes: Int, rate: Int) -> Duration { 1s * changes * change_bytes * 8 / rate }
+
+// Links a new tower to one of the others. It joins the first group, if there is one.
+pub fn add_outpost(edit scenario: Scenario, rate: Int, edit rng: random.Rng) -> TowerId {
+  outpost = scenario.names.size
+  scenario.names.add("outpost")
+  scenario.links.push(Link { first: rng.below(outpost), second: outpost, rate, delay: 5ms })
+  if not scenario.groups.is_empty() { scenario.groups[0].push(outpost) }
+  outpost
 }
 
 // The towers whose ledgers have just the changes that were made, in order.

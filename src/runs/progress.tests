@@ -1,89 +1,151 @@
-// That changes go on committing, and reach every tower, on narrow links and with odd timings.
+// That changes go on committing while a majority can reach each other, whatever else is wrong.
 import random
-import ../layouts { Grouping, Layout, Shape, cut_off }
+import ../layouts { Grouping, Layout, Shape, conditions_at, cut_off }
 import ../messages { TowerId }
-import ../network { Link }
 import ../office { Load }
 import ../plan { Replies }
 import ../scenario as scenarios { Scenario }
-import ../simulation { Outcome, Voting, run }
-import ./helpers { towers_with_every_change }
+import ../simulation { Voting, commits_a_change, run }
+import ./helpers { time_to_carry, add_outpost, towers_with_every_change, two_hubs }
 
-const late_starter = """
-  towers hq a b
-  link hq a 10Mbit 2ms
-  link a b 9.6kbit 2ms
-  group a b
-  at 0s crash b
-  at 1s load 20000 every 5ms
-  at 200s restart b
-  """
+// Crashes, cuts and loss.
 
-test "a tower that restarts behind a busy narrow link catches up within half an hour" {
-  outcome = run(scenarios.parse("{late_starter}\nrun 30m"), each(Voting.all), seed: 1)
-  expect towers_with_every_change(outcome) == 3
+type Nine = Int where 0 <= it <= 8
+type Eight = Int where 0 <= it <= 7
+type Trouble = crash(Nine) | reboot(Nine) | slow(Nine) | cut(Eight)
+type Troubles = List<(Trouble, Eight, Eight)> where it.size <= 10
+
+test "once any trouble ends, every tower gets every change, once and in order" (
+  troubles: Troubles,
+  voting: Voting,
+  is_lossy: Bool,
+  seed: Int,
+) {
+  set_time_limit(120s)
+  var scenario = scenarios.parse("{two_hubs}\ngroup a1 b1 b2\nrun 90s\nheartbeat 1s")
+  scenario.relay_replies = each(Replies.all)
+  if is_lossy {
+    for edit link in scenario.links { link.loss = 0.01 }
+  }
+
+  for (trouble, start, length) in troubles {
+    (from, until) = (start * 700ms, start * 700ms + length * 1.5s)
+    scenario.faults.extend(match trouble {
+      :crash(tower) => [(from, :crash(tower)), (until, :restart(tower))]
+      :reboot(tower) => [(from, :restart(tower)), (until, :restart(tower))]
+      :slow(tower) => [(from, :slow(tower, 3s)), (until, :slow(tower, 0s))]
+      :cut(link) => [(from, :cut(link)), (until, :mend(link))]
+    })
+  }
+
+  outcome = run(scenario, voting, seed)
+  expect towers_with_every_change(outcome) == 9
+  for at, time in outcome.commit_times { expect time > outcome.orders[at].time }
 }
 
-test "a tower that has caught up leaves its link free for a later election" {
-  text = "{late_starter}\nrun 2h\nat 1h crash hq\nat 1h change ann 50Mbit"
-  outcome = run(scenarios.parse(text), each(Voting.all), seed: 1)
-  expect outcome.commit_times[20_000] < 1h + 10s
+type Lasting = crashed | slow | deaf | cut_off
+type Lastings = List<(Lasting, Nine, Eight)> where it.size <= 8
+
+// Adds each trouble for good, unless it would leave no majority that's healthy and connected.
+fn add_lasting(edit scenario: Scenario, troubles: [(Lasting, Nine, Eight)]) {
+  for (trouble, which, start) in troubles {
+    (tower, time, before) = (which % scenario.names.size, start * 700ms, scenario.faults.size)
+    match trouble {
+      :crashed => scenario.faults.push((time, :crash(tower)))
+      :slow => scenario.faults.push((time, :slow(tower, 1s)))
+      :deaf => scenario.faults.push((time, :slow(tower, 1h)))
+      :cut_off => for at, link in scenario.links {
+        if link.first == tower or link.second == tower { scenario.faults.push((time, :cut(at))) }
+      }
+    }
+
+    if 2 * healthy_party(scenario).size <= scenario.names.size { scenario.faults.truncate(before) }
+  }
 }
 
-// A load's change takes no more than this on a link.
-const change_bytes = 20
+fn healthy_party(scenario: Scenario) -> List<TowerId> {
+  var last = conditions_at(scenario, scenario.length)
+  for tower, lag in last.lags {
+    if lag > 0s { last.is_up[tower] = false }
+  }
 
-fn time_to_carry(changes: Int, rate: Int) -> Duration { 1s * changes * change_bytes * 8 / rate }
-
-// Links a new tower to one of the others. It joins the first group, if there is one.
-fn add_outpost(edit scenario: Scenario, rate: Int, edit rng: random.Rng) -> TowerId {
-  outpost = scenario.names.size
-  scenario.names.add("outpost")
-  scenario.links.push(Link { first: rng.below(outpost), second: outpost, rate, delay: 5ms })
-  if not scenario.groups.is_empty() { scenario.groups[0].push(outpost) }
-  outpost
+  last.largest_party(scenario.links)
 }
 
-// With `rerouted`, the tower was crashed, and returns with only its narrow backup link.
-type Absence = crashed | cut_off | rerouted
+fn expect_progress(layout: Layout, troubles: [(Lasting, Nine, Eight)], voting: Voting, seed: Int) {
+  var rng = random.new(seed)
+  var scenario = layout.scenario([256_000, 1_000_000, 20_000_000], edit rng)
+  scenario.length = 70s
+  scenario.relay_replies = each(Replies.all)
+  scenario.loads.push(Load { start: 0s, count: 40, interval: 1s })
+  add_lasting(edit scenario, troubles)
 
-test "on any link with room to spare, a tower catches up in a few times what its changes need" (
+  outcome = run(scenario, voting, seed)
+  for tower in healthy_party(scenario) {
+    expect outcome.ledgers[tower].changes() == outcome.orders.map(order => order.change)
+  }
+}
+
+test "on any network, a healthy majority gets every change though the rest never recover" (
   layout: Layout,
-  absence: Absence,
+  troubles: Lastings,
+  voting: Voting,
+  seed: Int,
+) {
+  set_time_limit(120s)
+  expect_progress(layout, troubles, voting, seed)
+}
+
+test "a tower catches up while four deaf candidates keep asking for its vote" {
+  layout = Layout { tower_count: 9, shape: :line, grouping: :overlapping }
+  expect_progress(
+    layout,
+    [(:deaf, 4, 0), (:deaf, 1, 0), (:deaf, 5, 0), (:deaf, 2, 1)],
+    :direct,
+    seed: 18,
+  )
+}
+
+// Slow towers.
+
+test "a majority that needs a tower slower than the election timeout still commits" {
+  text = "towers a b c d e\nlink a b 1Mbit 1ms\nlink b c 1Mbit 1ms\ngroup b c\nat 0s slow c 10s"
+  outcome = run(scenarios.parse("{text}\nat 0s change ann fast\nrun 5m"), each(Voting.all), seed: 1)
+  expect outcome.commit_times.size == 1
+}
+
+test "a majority that needs a tower slower than the longest election timeout still commits" {
+  text = "towers a b c d e\nlink a b 1Mbit 1ms\nlink b c 1Mbit 1ms\ngroup b c\nat 0s slow c 100s"
+  outcome = run(scenarios.parse("{text}\nat 0s change ann fast\nrun 1h"), each(Voting.all), seed: 1)
+  expect outcome.commit_times.size == 1
+}
+
+test "a leader is given longer when every tower is slow" {
+  text = "towers a b\nlink a b 1Mbit 1ms\nat 0s slow a 100s\nat 0s slow b 100s\nrun 1h"
+  outcome = run(scenarios.parse("{text}\nat 0s load 3 every 10m"), each(Voting.all), seed: 1)
+  expect outcome.commit_times.size == 3
+}
+
+type Lag = Int where 0 <= it <= 150
+
+test "on any network, a change commits in the end however many towers are slow" (
+  layout: Layout,
+  lags: [Lag; 9],
   voting: Voting,
   seed: Int,
 ) {
   set_time_limit(120s)
   var rng = random.new(seed)
-  var scenario =
-    Layout { ..layout, tower_count: max(layout.tower_count, 2) }.scenario([20_000_000], edit rng)
-  (rate, missed, back) = (rng.between(4800, 64_000), rng.between(1, 4000), 60s)
-  outpost = add_outpost(edit scenario, rate, edit rng)
-  if absence == :cut_off {
-    cut_off(edit scenario, [outpost], 0s, until: back)
-  } else {
-    scenario.faults.extend([(0s, :crash(outpost)), (back, :restart(outpost))])
-  }
+  var scenario = layout.scenario([256_000, 20_000_000], edit rng)
+  scenario.length = 3h
+  scenario.relay_replies = each(Replies.all)
+  scenario.loads.push(Load { start: 0s, count: 1, interval: 1s })
+  for tower in 0..layout.tower_count { scenario.faults.push((0s, :slow(tower, lags[tower] * 1s))) }
 
-  if absence == :rerouted {
-    other = (scenario.links[scenario.links.size - 1].first + 1) % outpost
-    scenario.faults.push((back, :cut(scenario.links.size)))
-    scenario.links.push(Link { first: other, second: outpost, rate: 20_000_000, delay: 1ms })
-  }
-
-  scenario.batch_size = [16, 64][rng.below(2)]
-  scenario.relay_replies = Replies.all[rng.below(2)]
-  scenario.timing.retry = [50ms, 500ms, 3s][rng.below(3)]
-  scenario.loads.push(Load { start: 1s, count: missed, interval: 1ms })
-  scenario.length = back + time_to_carry(missed, rate) * 5 + 30s
-  expect run(scenario, voting, seed).ledgers[outpost].change_count == missed
+  expect commits_a_change(scenario, voting, seed)
 }
 
-test "a long retry doesn't hold up a tower that has missed one change" {
-  text = "towers hq a b\nlink hq a 1Mbit 1ms\nlink hq b 1Mbit 1ms\nretry 1h\nat 2s change ann fast"
-  scenario = scenarios.parse("{text}\nat 1s crash b\nat 3s restart b\nrun 10s")
-  expect towers_with_every_change(run(scenario, each(Voting.all), seed: 1)) == 3
-}
+// Narrow links.
 
 test "every change commits in a line of 45 towers on 9.6kbit links, led from one end" {
   var text = "towers t0\nat 1s load 200 every 10ms\nrun 10m\n"
@@ -172,6 +234,8 @@ test "however long a narrow link has been overloaded, commits soon go on when it
   expect outcome.commit_times.size == outcome.orders.size
 }
 
+// A long `retry`.
+
 test "with a long retry, a crashed relay doesn't stop commits" {
   scenario = scenarios.parse("""
     towers a b c d
@@ -186,6 +250,23 @@ test "with a long retry, a crashed relay doesn't stop commits" {
     run 1h
     """)
   expect run(scenario, :relayed, seed: 1).commit_times.size == 1
+}
+
+// Through relays, each round needs two retries.
+test "slow members don't stop commits through relays that reply once, however long the retry" {
+  var text = "towers hq a b c d e f\ngroup a b c d e f\nrelay-replies one\nat 0s crash hq\n"
+  for name in "a b c d e f".words() {
+    text.add("link hq {name} 1Mbit 1ms\nat 0s slow {name} 300ms\n")
+  }
+
+  text.add("retry {each("500ms", "4s", "29s", "30s", "2m", "5m")}\nat 1s load 5 every 1m\nrun 1h")
+  expect run(scenarios.parse(text), :relayed, seed: 1).commit_times.size == 5
+}
+
+test "with a long retry, a majority that needs a very slow tower still commits" {
+  text = "towers a b c d e\nlink a b 1Mbit 1ms\nlink b c 1Mbit 1ms\ngroup b c\nat 0s slow c 300s"
+  scenario = scenarios.parse("{text}\nretry {each("2m", "24h")}\nat 0s change ann fast\nrun 2h")
+  expect run(scenario, each(Voting.all), seed: 1).commit_times.size == 1
 }
 
 const retries = [10ms, 2s, 5s, 20s, 29s, 30s, 2m, 1h, 24h]
@@ -213,10 +294,4 @@ test "whatever the ratio of retry to election, a majority that can reach each ot
 
   scenario.length = 15m
   expect run(scenario, voting, seed).commit_times.size == 30
-}
-
-test "with a long retry, a majority that needs a very slow tower still commits" {
-  text = "towers a b c d e\nlink a b 1Mbit 1ms\nlink b c 1Mbit 1ms\ngroup b c\nat 0s slow c 300s"
-  scenario = scenarios.parse("{text}\nretry {each("2m", "24h")}\nat 0s change ann fast\nrun 2h")
-  expect run(scenario, each(Voting.all), seed: 1).commit_times.size == 1
 }
