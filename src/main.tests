@@ -4,63 +4,38 @@ import ./simulation { Voting }
 
 const storm: [u8] = embed "../scenarios/storm.txt"
 
-const three_towers = """
-  towers hq a b
-  link hq a 8kbit 10ms
-  link a b 1Mbit 1ms
-  group a b
-  run 1s
-  at 0s change ann fast
-  at 990ms change ann slow
-  """
+pub fn with_tool(scene: fn()) { scenarios.run(main, autostart: false, scene) }
 
-const three_towers_report = """
-  3 towers, majority 2, 2 changes in 1s
-
-                             relayed  direct
-  changes committed                1       1
-  towers that have them all        3       3
-  median time to commit       0.279s  0.266s
-  longest time to commit      0.279s  0.266s
-  bytes on hq's links            342     672
-  bytes on all links             804   1,008
-  elections won                    1       1
-  last leader                     hq      hq
-  retries                          0       0
-  partial bundles                  0       0
-  relays bypassed                  0       0
-  repeated votes ignored           0       0
-  rejections relayed               0       0
-
-  link    capacity  relayed bytes   busy  direct bytes   busy
-  hq > a     8kbit            162  16.2%           318  31.8%
-  a > hq     8kbit            180  18.0%           354  35.4%
-  a > b      1Mbit            219   0.2%           159   0.1%
-  b > a      1Mbit            243   0.2%           177   0.1%
-
-  subscriber  setting    made  relayed  direct
-  ann         fast     0.000s   0.279s  0.266s
-  ann         slow     0.990s        -       -
-
-  subscriber  setting
-  ann         fast
-
-    time  tower  event
-  0.000s  hq     campaigns with ballot 1.hq
-  0.127s  hq     leads with ballot 1.hq
-
-  """
-
-fn with_tool(scene: fn()) { scenarios.run(main, autostart: false, scene) }
-
-fn expect_report(options: Str, input: Str, stdout: Str) {
+pub fn expect_report(options: Str, input: Str, stdout: Str) {
   with_tool(() => {
     expect run_command(options, input: input) == CommandResult { stdout }
   })
 }
 
-test "the whole report" with scenarios {
-  expect_report("--changes --settings --events", three_towers, three_towers_report)
+fn expect_mistake(options: Str, input: Str, problem: Str) {
+  with_tool(() => {
+    expect run_command(options, input: input)
+      == CommandResult { exit_code: 1, stderr: "relay-towers: {problem}\n" }
+  })
+}
+
+fn plainly(seed: Int) -> Options {
+  Options {
+    file: none,
+    seed,
+    capacity: false,
+    outages: none,
+    changes: false,
+    settings: false,
+    events: false,
+  }
+}
+
+// The cells that follow `label` in a report's row.
+fn cells(output: Str, label: Str) -> List<Text> {
+  row = output.lines().first_where(line => line.starts_with("{label}  "))
+    else panic("there's no row for {label}")
+  row[label.size..].split_text("  ").map(cell => "{cell.trim()}").filter(cell => cell != "")
 }
 
 test "the storm shows each thing that a relay does, and the seed decides the run" {
@@ -101,156 +76,6 @@ test "each exit code" with scenarios {
       == CommandResult { exit_code: 2, stderr: "relay-towers: \"x\": no such file or folder\n" }
     expect run_command("--seed x").exit_code == 2
   })
-}
-
-test "a calm run ends with the first tower leading" with scenarios {
-  input = """
-    towers hq a b c
-    link hq a 256kbit 8ms
-    link a b 10Mbit 2ms
-    link a c 10Mbit 2ms
-    group a b c
-    run 3s
-    at 1s change ann 50Mbit
-    at 2s change ann 20Mbit
-    """
-  expect_report("--changes --settings", input, """
-    4 towers, majority 3, 2 changes in 3s
-
-                               relayed  direct
-    changes committed                2       2
-    towers that have them all        4       4
-    median time to commit       0.024s  0.026s
-    longest time to commit      0.032s  0.026s
-    bytes on hq's links            708   2,052
-    bytes on all links           2,780   3,420
-    elections won                    1       1
-    last leader                     hq      hq
-    retries                          0       0
-    partial bundles                  0       0
-    relays bypassed                  0       0
-    repeated votes ignored           0       0
-    rejections relayed               0       0
-
-    link    capacity  relayed bytes  busy  direct bytes  busy
-    hq > a   256kbit            342  0.4%           990  1.0%
-    a > hq   256kbit            366  0.4%         1,062  1.1%
-    a > b     10Mbit            570  0.0%           330  0.0%
-    b > a     10Mbit            562  0.0%           354  0.0%
-    a > c     10Mbit            450  0.0%           330  0.0%
-    c > a     10Mbit            490  0.0%           354  0.0%
-
-    subscriber  setting    made  relayed  direct
-    ann         50Mbit   1.000s   1.032s  1.026s
-    ann         20Mbit   2.000s   2.024s  2.026s
-
-    subscriber  setting
-    ann         20Mbit
-
-    """)
-}
-
-test "a leader that has crashed is still the last leader" with scenarios {
-  input = """
-    towers hq a b c
-    link hq a 256kbit 8ms
-    link a b 10Mbit 2ms
-    link a c 10Mbit 2ms
-    group a b c
-    run 3s
-    at 1s change ann 50Mbit
-    at 1300ms crash hq
-    at 2s change ann 20Mbit
-    """
-  expect_report("--changes", input, """
-    4 towers, majority 3, 2 changes in 3s
-
-                               relayed  direct
-    changes committed                1       1
-    towers that have them all        1       1
-    median time to commit       0.032s  0.026s
-    longest time to commit      0.032s  0.026s
-    bytes on hq's links            350   1,014
-    bytes on all links           1,506   1,690
-    elections won                    1       1
-    last leader                     hq      hq
-    retries                          0       0
-    partial bundles                  0       0
-    relays bypassed                  0       0
-    repeated votes ignored           0       0
-    rejections relayed               0       0
-
-    link    capacity  relayed bytes  busy  direct bytes  busy
-    hq > a   256kbit            167  0.2%           483  0.5%
-    a > hq   256kbit            183  0.2%           531  0.6%
-    a > b     10Mbit            281  0.0%           161  0.0%
-    b > a     10Mbit            281  0.0%           177  0.0%
-    a > c     10Mbit            281  0.0%           161  0.0%
-    c > a     10Mbit            313  0.0%           177  0.0%
-
-    subscriber  setting    made  relayed  direct
-    ann         50Mbit   1.000s   1.032s  1.026s
-    ann         20Mbit   2.000s        -       -
-
-    """)
-}
-
-test "there's no last leader if no election was won" with scenarios {
-  input = """
-    towers hq a b
-    run 400ms
-    at 100ms change ann 50Mbit
-    """
-  expect_report("", input, """
-    3 towers, majority 2, 1 change in 400ms
-
-                               relayed  direct
-    changes committed                0       0
-    towers that have them all        3       3
-    median time to commit            -       -
-    longest time to commit           -       -
-    bytes on hq's links              0       0
-    bytes on all links               0       0
-    elections won                    0       0
-    last leader                      -       -
-    retries                          0       0
-    partial bundles                  0       0
-    relays bypassed                  0       0
-    repeated votes ignored           0       0
-    rejections relayed               0       0
-
-    link  capacity  relayed bytes  busy  direct bytes  busy
-
-    """)
-}
-
-test "a long name widens the summary's columns" with scenarios {
-  input = """
-    towers water-tower-hill
-    run 2s
-    at 1s change ann 50Mbit
-    """
-  expect_report("", input, """
-    1 tower, majority 1, 1 change in 2s
-
-                                                relayed            direct
-    changes committed                                 1                 1
-    towers that have them all                         1                 1
-    median time to commit                        0.000s            0.000s
-    longest time to commit                       0.000s            0.000s
-    bytes on water-tower-hill's links                 0                 0
-    bytes on all links                                0                 0
-    elections won                                     1                 1
-    last leader                        water-tower-hill  water-tower-hill
-    retries                                           0                 0
-    partial bundles                                   0                 0
-    relays bypassed                                   0                 0
-    repeated votes ignored                            0                 0
-    rejections relayed                                0                 0
-
-    link  capacity  relayed bytes  busy  direct bytes  busy
-
-    """)
 }
 
 test "a narrow link one hop from the leader brings no retries" with scenarios {
@@ -349,161 +174,9 @@ test "a narrow link beside a fast one brings no retries" with scenarios {
     """)
 }
 
-test "a change is late by its exact time, or if it never commits" with scenarios {
-  input = """
-    towers hq a b c
-    link hq a 256kbit 8ms
-    link a b 10Mbit 2ms
-    link a c 10Mbit 2ms
-    group a b c
-    run 4s
-    at 1s change ann 50Mbit
-    at 2s change annabel 20Mbit
-    at 2500ms crash a
-    at 2500ms crash b
-    at 3s change bob 10Mbit
-    deadline 1s
-    deadline 26134us
-    """
-  expect_report("--changes", input, """
-    4 towers, majority 3, 3 changes in 4s
-
-                               relayed  direct
-    changes committed                2       2
-    towers that have them all        1       2
-    median time to commit       0.024s  0.026s
-    longest time to commit      0.032s  0.026s
-    changes late                     2       2
-    bytes on hq's links            704   2,048
-    bytes on all links           2,393   3,416
-    elections won                    1       1
-    last leader                     hq      hq
-    retries                          1       1
-    partial bundles                  0       0
-    relays bypassed                  1       0
-    repeated votes ignored           0       0
-    rejections relayed               0       0
-
-    link    capacity  relayed bytes  busy  direct bytes  busy
-    hq > a   256kbit            399  0.3%         1,104  0.9%
-    a > hq   256kbit            305  0.2%           944  0.7%
-    a > b     10Mbit            456  0.0%           385  0.0%
-    b > a     10Mbit            399  0.0%           295  0.0%
-    a > c     10Mbit            403  0.0%           334  0.0%
-    c > a     10Mbit            431  0.0%           354  0.0%
-
-    subscriber  setting    made  relayed  direct
-    ann         50Mbit   1.000s   1.032s  1.026s
-    annabel     20Mbit   2.000s   2.024s  2.026s
-    bob         10Mbit   3.000s        -       -
-
-    """)
-}
-
-fn expect_mistake(options: Str, input: Str, problem: Str) {
-  with_tool(() => {
-    expect run_command(options, input: input)
-      == CommandResult { exit_code: 1, stderr: "relay-towers: {problem}\n" }
-  })
-}
-
 test "a run has to reach each change's deadline" with scenarios {
   input = "towers hq\nrun 3s\ndeadline 1s\nat 2001ms change ann 50Mbit\n"
   expect_mistake("", input, "the run ends before the deadline of the change at 2.001s")
-}
-
-test "relays carry more changes a second over a narrow uplink" with scenarios {
-  input = """
-    towers hq a b c d e
-    link hq a 64kbit 8ms
-    link a b 10Mbit 1ms
-    link a c 10Mbit 1ms
-    link a d 10Mbit 1ms
-    link a e 10Mbit 1ms
-    group a b c d e
-    run 7s
-    deadline 1s
-    at 1s load 50 every 100ms
-    """
-  expect_report("--capacity", input, """
-    6 towers, majority 4, 50 changes in 7s
-
-                               relayed  direct
-    changes committed               50      50
-    towers that have them all        6       6
-    median time to commit       0.036s  0.053s
-    longest time to commit      0.040s  0.053s
-    changes late                     0       0
-    bytes on hq's links          7,338  34,290
-    bytes on all links          49,394  61,722
-    elections won                    1       1
-    last leader                     hq      hq
-    retries                          0       0
-    partial bundles                  0       0
-    relays bypassed                  0       0
-    repeated votes ignored           0       0
-    rejections relayed               0       0
-
-    link    capacity  relayed bytes  busy  direct bytes   busy
-    hq > a    64kbit          3,971  7.1%        18,515  33.1%
-    a > hq    64kbit          3,367  6.0%        15,775  28.2%
-    a > b     10Mbit          5,451  0.1%         3,703   0.0%
-    b > a     10Mbit          5,159  0.1%         3,155   0.0%
-    a > c     10Mbit          5,451  0.1%         3,703   0.0%
-    c > a     10Mbit          5,231  0.1%         3,155   0.0%
-    a > d     10Mbit          5,451  0.1%         3,703   0.0%
-    d > a     10Mbit          5,159  0.1%         3,155   0.0%
-    a > e     10Mbit          5,207  0.1%         3,703   0.0%
-    e > a     10Mbit          4,947  0.1%         3,155   0.0%
-
-    voting   changes per second  trial                   busiest link   busy
-    relayed                 266  load 1331 every 3759us  hq > a        49.8%
-    direct                   91  load 456 every 10989us  hq > a        84.7%
-
-    """)
-}
-
-test "the capacity is 0 if one change a second is late" with scenarios {
-  input = """
-    towers hq a b
-    link hq a 1Mbit 2ms
-    link hq b 1Mbit 2ms
-    group a b
-    run 3s
-    deadline 50ms
-    at 0s crash b
-    at 1s load 10 every 100ms
-    """
-  expect_report("--capacity", input, """
-    3 towers, majority 2, 10 changes in 3s
-
-                               relayed  direct
-    changes committed               10      10
-    towers that have them all        2       2
-    median time to commit       0.143s  0.005s
-    longest time to commit      0.323s  0.005s
-    changes late                    10       0
-    bytes on hq's links          2,881   2,598
-    bytes on all links           2,881   2,598
-    elections won                    1       1
-    last leader                     hq      hq
-    retries                          1       0
-    partial bundles                 11       0
-    relays bypassed                  1       0
-    repeated votes ignored           0       0
-    rejections relayed               0       0
-
-    link    capacity  relayed bytes  busy  direct bytes  busy
-    hq > a     1Mbit            734  0.2%           886  0.2%
-    a > hq     1Mbit          1,372  0.4%           826  0.2%
-    hq > b     1Mbit            775  0.2%           886  0.2%
-    b > hq     1Mbit              0  0.0%             0  0.0%
-
-    voting   changes per second  trial                  busiest link   busy
-    relayed                   0  -                      -                 -
-    direct                2,314  load 2315 every 432us  hq > a        13.0%
-
-    """)
 }
 
 test "a search for capacity needs a deadline, one load and time to finish it" with scenarios {
@@ -537,25 +210,6 @@ const lossy = """
   at 1500ms change ann fast
   """
 
-fn plainly(seed: Int) -> Options {
-  Options {
-    file: none,
-    seed,
-    capacity: false,
-    outages: none,
-    changes: false,
-    settings: false,
-    events: false,
-  }
-}
-
-// The cells that follow `label` in a report's row.
-fn cells(output: Str, label: Str) -> List<Text> {
-  row = output.lines().first_where(line => line.starts_with("{label}  "))
-    else panic("there's no row for {label}")
-  row[label.size..].split_text("  ").map(cell => "{cell.trim()}").filter(cell => cell != "")
-}
-
 test "a capacity is what ordinary runs of its trial and of the next one give" (
   voting: Voting,
   seed: Int,
@@ -575,118 +229,6 @@ test "a capacity is what ordinary runs of its trial and of the next one give" (
       expect row[1] == load and row[3] == cells(ordinary, row[2])[2 + 2 * Int(voting)]
     }
   }
-}
-
-test "the capacity and the outages follow the links, and come before the other lists"
-    with scenarios {
-  input = """
-    towers hq
-    run 3s
-    deadline 1s
-    at 1s load 2 every 500ms
-    """
-  expect_report("--settings --outages 1200ms --capacity", input, """
-    1 tower, majority 1, 2 changes in 3s
-
-                               relayed  direct
-    changes committed                2       2
-    towers that have them all        1       1
-    median time to commit       0.000s  0.000s
-    longest time to commit      0.000s  0.000s
-    changes late                     0       0
-    bytes on hq's links              0       0
-    bytes on all links               0       0
-    elections won                    1       1
-    last leader                     hq      hq
-    retries                          0       0
-    partial bundles                  0       0
-    relays bypassed                  0       0
-    repeated votes ignored           0       0
-    rejections relayed               0       0
-
-    link  capacity  relayed bytes  busy  direct bytes  busy
-
-    voting   changes per second  trial                   busiest link  busy
-    relayed             10,000+  load 10000 every 100us  -                -
-    direct              10,000+  load 10000 every 100us  -                -
-
-    outage    together  majority  relayed late     longest  direct late     longest
-    crash hq         0        no             1  unfinished            1  unfinished
-    site hq          0        no             1  unfinished            1  unfinished
-
-    subscriber  setting
-    sub-0       plan-0
-    sub-1       plan-1
-
-    """)
-}
-
-test "the outages that make the most changes late come first" with scenarios {
-  input = """
-    towers hq mast a b c
-    link hq mast 128kbit 8ms
-    link mast a 10Mbit 2ms
-    link b mast 10Mbit 2ms
-    link a b 5Mbit 2ms
-    link b c 5Mbit 2ms
-    group mast a b c
-    run 20s
-    deadline 1s
-    at 1s load 100 every 100ms
-    at 2s crash c
-    at 4s restart c
-    at 2s cut a b
-    at 6s mend b a
-    """
-  expect_report("--outages 3s", input, """
-    5 towers, majority 3, 100 changes in 20s
-
-                               relayed   direct
-    changes committed              100      100
-    towers that have them all        5        5
-    median time to commit       0.037s   0.033s
-    longest time to commit      0.710s   0.033s
-    changes late                     0        0
-    bytes on hq's links         14,979   60,644
-    bytes on all links          83,652  120,932
-    elections won                    1        1
-    last leader                     hq       hq
-    retries                          1        0
-    partial bundles                 12        0
-    relays bypassed                  1        0
-    repeated votes ignored           0        0
-    rejections relayed               0        0
-
-    link       capacity  relayed bytes  busy  direct bytes   busy
-    hq > mast   128kbit          8,086  2.5%        33,241  10.4%
-    mast > hq   128kbit          6,893  2.2%        27,403   8.6%
-    mast > a     10Mbit          7,993  0.0%         8,135   0.0%
-    a > mast     10Mbit          8,339  0.0%         7,115   0.0%
-    b > mast     10Mbit         11,864  0.0%        13,173   0.1%
-    mast > b     10Mbit         13,856  0.1%        16,971   0.1%
-    a > b         5Mbit          4,633  0.0%             0   0.0%
-    b > a         5Mbit          4,529  0.0%             0   0.0%
-    b > c         5Mbit          9,812  0.1%         8,836   0.1%
-    c > b         5Mbit          7,647  0.1%         6,058   0.0%
-
-    outage       together  majority  relayed late  longest  direct late  longest
-    site mast           3       yes            50   5.656s           38   4.754s
-    crash hq            4       yes            34   4.367s           34   4.329s
-    cut hq mast         4       yes            34   4.367s           34   4.329s
-    site hq             4       yes            34   4.367s           34   4.329s
-    crash mast          4       yes             8   1.636s            0   0.037s
-    crash a             4       yes             0   0.710s            0   0.037s
-    crash b             4       yes             0   0.710s            0   0.033s
-    crash c             4       yes             0   0.710s            0   0.033s
-    cut mast a          5       yes             0   0.710s            0   0.042s
-    cut b mast          5       yes             0   0.710s            0   0.043s
-    cut a b             5       yes             0   0.710s            0   0.033s
-    cut b c             4       yes             0   0.710s            0   0.033s
-    site a              4       yes             0   0.710s            0   0.033s
-    site b              3       yes             0   0.710s            0   0.033s
-    site c              4       yes             0   0.710s            0   0.033s
-
-    """)
 }
 
 test "outages need a deadline, and a time that's readable and before the end" with scenarios {

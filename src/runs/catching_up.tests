@@ -6,7 +6,7 @@ import ../office { Load }
 import ../plan { Replies }
 import ../scenario as scenarios
 import ../simulation { Voting, run }
-import ./helpers { time_to_carry, add_outpost, towers_with_every_change }
+import ./helpers { add_outpost, time_to_carry, towers_with_every_change }
 
 const late_starter = """
   towers hq a b

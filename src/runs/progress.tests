@@ -6,7 +6,7 @@ import ../office { Load }
 import ../plan { Replies }
 import ../scenario as scenarios { Scenario }
 import ../simulation { Voting, commits_a_change, run }
-import ./helpers { time_to_carry, add_outpost, towers_with_every_change, two_hubs }
+import ./helpers { add_outpost, time_to_carry, towers_with_every_change, two_hubs }
 
 // Crashes, cuts and loss.
 
