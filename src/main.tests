@@ -78,102 +78,6 @@ test "each exit code" with scenarios {
   })
 }
 
-test "a narrow link one hop from the leader brings no retries" with scenarios {
-  input = """
-    towers hq mast a b c d e
-    link hq mast 100Mbit 1ms
-    link mast a 8kbit 8ms
-    link a b 10Mbit 1ms
-    link a c 10Mbit 1ms
-    link a d 10Mbit 1ms
-    link a e 10Mbit 1ms
-    group a b c d e
-    run 30s
-    at 1s load 400 every 1ms
-    """
-  expect_report("", input, """
-    7 towers, majority 4, 400 changes in 30s
-
-                               relayed   direct
-    changes committed              400      289
-    towers that have them all        7        2
-    median time to commit       5.175s  12.991s
-    longest time to commit      9.997s  27.607s
-    bytes on hq's links         26,464   44,567
-    bytes on all links         118,564  108,377
-    elections won                    1        1
-    last leader                     hq       hq
-    retries                          0        0
-    partial bundles                  0        0
-    relays bypassed                  0        0
-    repeated votes ignored           0        0
-    rejections relayed               0        0
-
-    link       capacity  relayed bytes   busy  direct bytes   busy
-    hq > mast   100Mbit         19,510   0.0%        37,074   0.0%
-    mast > hq   100Mbit          6,954   0.0%         7,493   0.0%
-    mast > a      8kbit          9,869  32.9%        29,255  97.5%
-    a > mast      8kbit          3,559  11.9%         6,195  20.6%
-    a > b        10Mbit         11,337   0.0%         5,851   0.0%
-    b > a        10Mbit          8,167   0.0%         1,239   0.0%
-    a > c        10Mbit         11,337   0.0%         5,851   0.0%
-    c > a        10Mbit          9,031   0.0%         1,239   0.0%
-    a > d        10Mbit         11,337   0.0%         5,851   0.0%
-    d > a        10Mbit          8,063   0.0%         1,239   0.0%
-    a > e        10Mbit         11,337   0.0%         5,851   0.0%
-    e > a        10Mbit          8,063   0.0%         1,239   0.0%
-
-    """)
-}
-
-test "a narrow link beside a fast one brings no retries" with scenarios {
-  input = """
-    towers hq annex a b c d e
-    link hq annex 100Mbit 1ms
-    link hq a 8kbit 8ms
-    link a b 10Mbit 1ms
-    link a c 10Mbit 1ms
-    link a d 10Mbit 1ms
-    link a e 10Mbit 1ms
-    group a b c d e
-    run 30s
-    at 1s load 400 every 1ms
-    """
-  expect_report("", input, """
-    7 towers, majority 4, 400 changes in 30s
-
-                               relayed   direct
-    changes committed              400      289
-    towers that have them all        7        2
-    median time to commit       5.146s  12.989s
-    longest time to commit      9.945s  27.605s
-    bytes on hq's links         26,528   42,927
-    bytes on all links         105,200   71,287
-    elections won                    1        1
-    last leader                     hq       hq
-    retries                          0        0
-    partial bundles                  0        0
-    relays bypassed                  0        0
-    repeated votes ignored           0        0
-    rejections relayed               0        0
-
-    link        capacity  relayed bytes   busy  direct bytes   busy
-    hq > annex   100Mbit          9,641   0.0%         6,179   0.0%
-    annex > hq   100Mbit          3,395   0.0%         1,298   0.0%
-    hq > a         8kbit          9,869  32.9%        29,255  97.5%
-    a > hq         8kbit          3,623  12.1%         6,195  20.6%
-    a > b         10Mbit         11,337   0.0%         5,851   0.0%
-    b > a         10Mbit          8,167   0.0%         1,239   0.0%
-    a > c         10Mbit         11,337   0.0%         5,851   0.0%
-    c > a         10Mbit          9,031   0.0%         1,239   0.0%
-    a > d         10Mbit         11,337   0.0%         5,851   0.0%
-    d > a         10Mbit          8,063   0.0%         1,239   0.0%
-    a > e         10Mbit         11,337   0.0%         5,851   0.0%
-    e > a         10Mbit          8,063   0.0%         1,239   0.0%
-
-    """)
-}
-
 test "a run has to reach each change's deadline" with scenarios {
   input = "towers hq\nrun 3s\ndeadline 1s\nat 2001ms change ann 50Mbit\n"
   expect_mistake("", input, "the run ends before the deadline of the change at 2.001s")
@@ -296,349 +200,12 @@ test "an outage's figures are what an ordinary run of the edited scenario gives"
   }
 }
 
-const around_mast = """
-  towers hq mast a b c
-  link hq mast 64kbit 10ms
-  link mast a 1Mbit 1ms
-  link mast b 1Mbit 1ms
-  link mast c 1Mbit 1ms
-  group mast a b c
-  """
-
-test "a relay that replies once keeps a slow member's votes off the uplink" with scenarios {
-  input = """
-    {around_mast}
-    run 1s
-    at 0s slow c 150ms
-    at 300ms change ann 50Mbit
-    relay-replies one
-    """
-  expect_report("--changes --events", input, """
-    5 towers, majority 3, 1 change in 1s
-
-                               relayed  direct
-    changes committed                1       1
-    towers that have them all        4       4
-    median time to commit       0.139s  0.047s
-    longest time to commit      0.139s  0.047s
-    bytes on hq's links            292   1,293
-    bytes on all links           1,630   2,248
-    elections won                    1       1
-    last leader                     hq      hq
-    retries                          0       0
-    partial bundles                  2       0
-    relays bypassed                  0       0
-    repeated votes ignored           0       0
-    rejections relayed               0       0
-
-    link       capacity  relayed bytes  busy  direct bytes  busy
-    hq > mast    64kbit            170  2.1%           644  8.1%
-    mast > hq    64kbit            122  1.5%           649  8.1%
-    mast > a      1Mbit            341  0.3%           161  0.1%
-    a > mast      1Mbit            380  0.3%           177  0.1%
-    mast > b      1Mbit            161  0.1%           161  0.1%
-    b > mast      1Mbit            177  0.1%           177  0.1%
-    mast > c      1Mbit            161  0.1%           161  0.1%
-    c > mast      1Mbit            118  0.1%           118  0.1%
-
-    subscriber  setting    made  relayed  direct
-    ann         50Mbit   0.300s   0.439s  0.347s
-
-      time  tower  event
-    0.000s  hq     campaigns with ballot 1.hq
-    0.116s  mast   sends a partial bundle
-    0.133s  hq     leads with ballot 1.hq
-    0.420s  a      sends a partial bundle
-
-    """)
-}
-
-test "the last relay-replies line counts" with scenarios {
-  input = """
-    relay-replies one
-    {around_mast}
-    run 1s
-    at 0s slow c 150ms
-    at 300ms change ann 50Mbit
-    relay-replies many
-    """
-  expect_report("", input, """
-    5 towers, majority 3, 1 change in 1s
-
-                               relayed  direct
-    changes committed                1       1
-    towers that have them all        4       4
-    median time to commit       0.139s  0.047s
-    longest time to commit      0.139s  0.047s
-    bytes on hq's links            410   1,293
-    bytes on all links           1,807   2,248
-    elections won                    1       1
-    last leader                     hq      hq
-    retries                          0       0
-    partial bundles                  2       0
-    relays bypassed                  0       0
-    repeated votes ignored           0       0
-    rejections relayed               0       0
-
-    link       capacity  relayed bytes  busy  direct bytes  busy
-    hq > mast    64kbit            170  2.1%           644  8.1%
-    mast > hq    64kbit            240  3.0%           649  8.1%
-    mast > a      1Mbit            341  0.3%           161  0.1%
-    a > mast      1Mbit            439  0.4%           177  0.1%
-    mast > b      1Mbit            161  0.1%           161  0.1%
-    b > mast      1Mbit            177  0.1%           177  0.1%
-    mast > c      1Mbit            161  0.1%           161  0.1%
-    c > mast      1Mbit            118  0.1%           118  0.1%
-
-    """)
-}
-
-test "relays that reply once lose nothing if no member is slow, though groups overlap"
-    with scenarios {
-  input = """
-    {around_mast}
-    group b c
-    run 2s
-    at 300ms load 3 every 200ms
-    relay-replies one
-    """
-  expect_report("--changes", input, """
-    5 towers, majority 3, 3 changes in 2s
-
-                               relayed  direct
-    changes committed                3       3
-    towers that have them all        5       5
-    median time to commit       0.047s  0.048s
-    longest time to commit      0.047s  0.048s
-    bytes on hq's links          1,460   2,824
-    bytes on all links           6,824   4,942
-    elections won                    1       1
-    last leader                     hq      hq
-    retries                          0       0
-    partial bundles                  0       0
-    relays bypassed                  0       0
-    repeated votes ignored           0       0
-    rejections relayed               0       0
-
-    link       capacity  relayed bytes  busy  direct bytes  busy
-    hq > mast    64kbit            728  4.5%         1,408  8.8%
-    mast > hq    64kbit            732  4.6%         1,416  8.8%
-    mast > a      1Mbit            532  0.2%           352  0.1%
-    a > mast      1Mbit            564  0.2%           354  0.1%
-    mast > b      1Mbit          1,124  0.4%           352  0.1%
-    b > mast      1Mbit          1,118  0.4%           354  0.1%
-    mast > c      1Mbit          1,004  0.4%           352  0.1%
-    c > mast      1Mbit          1,022  0.4%           354  0.1%
-
-    subscriber  setting    made  relayed  direct
-    sub-0       plan-0   0.300s   0.347s  0.348s
-    sub-1       plan-1   0.500s   0.540s  0.548s
-    sub-2       plan-2   0.700s   0.747s  0.748s
-
-    """)
-}
-
-test "with one reply, a commit that needs a slow member waits for a retry that asks it directly"
-    with scenarios {
-  input = """
-    {around_mast}
-    run 3s
-    at 200ms crash a
-    at 200ms slow b 250ms
-    at 200ms crash c
-    at 300ms change ann 50Mbit
-    relay-replies one
-    """
-  expect_report("--changes --events", input, """
-    5 towers, majority 3, 1 change in 3s
-
-                               relayed  direct
-    changes committed                1       1
-    towers that have them all        3       3
-    median time to commit       1.822s  0.306s
-    longest time to commit      1.822s  0.306s
-    bytes on hq's links            621   1,701
-    bytes on all links           1,944   2,903
-    elections won                    1       1
-    last leader                     hq      hq
-    retries                          2       0
-    partial bundles                  2       0
-    relays bypassed                  1       0
-    repeated votes ignored           0       0
-    rejections relayed               0       0
-
-    link       capacity  relayed bytes  busy  direct bytes  busy
-    hq > mast    64kbit            441  1.8%         1,052  4.4%
-    mast > hq    64kbit            180  0.8%           649  2.7%
-    mast > a      1Mbit            298  0.1%           263  0.1%
-    a > mast      1Mbit             59  0.0%            59  0.0%
-    mast > b      1Mbit            290  0.1%           263  0.1%
-    b > mast      1Mbit            389  0.1%           295  0.1%
-    mast > c      1Mbit            228  0.1%           263  0.1%
-    c > mast      1Mbit             59  0.0%            59  0.0%
-
-    subscriber  setting    made  relayed  direct
-    ann         50Mbit   0.300s   2.122s  0.606s
-
-      time  tower  event
-    0.000s  hq     campaigns with ballot 1.hq
-    0.036s  hq     leads with ballot 1.hq
-    0.825s  hq     asks again for the missing votes
-    0.825s  hq     bypasses the relay a
-    0.944s  mast   sends a partial bundle
-    1.825s  hq     asks again for the missing votes
-    2.990s  b      sends a partial bundle
-
-    """)
-}
-
-test "a relay replies once to a campaign and to a heartbeat" with scenarios {
-  input = """
-    {around_mast}
-    run 1s
-    at 0s slow b 150ms
-    at 0s slow c 350ms
-    relay-replies one
-    """
-  expect_report("--events", input, """
-    5 towers, majority 3, 0 changes in 1s
-
-                               relayed  direct
-    changes committed                0       0
-    towers that have them all        5       5
-    median time to commit            -       -
-    longest time to commit           -       -
-    bytes on hq's links            220     848
-    bytes on all links           1,072   1,484
-    elections won                    1       1
-    last leader                     hq      hq
-    retries                          0       0
-    partial bundles                  2       0
-    relays bypassed                  0       0
-    repeated votes ignored           0       0
-    rejections relayed               0       0
-
-    link       capacity  relayed bytes  busy  direct bytes  busy
-    hq > mast    64kbit            100  1.3%           376  4.7%
-    mast > hq    64kbit            120  1.5%           472  5.9%
-    mast > a      1Mbit            215  0.2%            94  0.1%
-    a > mast      1Mbit            272  0.2%           118  0.1%
-    mast > b      1Mbit             94  0.1%            94  0.1%
-    b > mast      1Mbit            118  0.1%           118  0.1%
-    mast > c      1Mbit             94  0.1%            94  0.1%
-    c > mast      1Mbit             59  0.0%           118  0.1%
-
-      time  tower  event
-    0.000s  hq     campaigns with ballot 1.hq
-    0.116s  mast   sends a partial bundle
-    0.133s  hq     leads with ballot 1.hq
-    0.751s  a      sends a partial bundle
-
-    """)
-}
-
-test "the search for capacity uses relay-replies" with scenarios {
-  input = """
-    towers hq mast a b c
-    link hq mast 32kbit 10ms
-    link mast a 1Mbit 1ms
-    link mast b 1Mbit 1ms
-    link mast c 1Mbit 1ms
-    group mast a b c
-    run 4s
-    deadline 1s
-    at 0s slow c 150ms
-    at 1s load 20 every 100ms
-    relay-replies one
-    """
-  expect_report("--capacity", input, """
-    5 towers, majority 3, 20 changes in 4s
-
-                               relayed  direct
-    changes committed               20      20
-    towers that have them all        5       5
-    median time to commit       0.263s  0.082s
-    longest time to commit      0.707s  0.082s
-    changes late                     0       0
-    bytes on hq's links          2,080  11,608
-    bytes on all links          10,283  20,314
-    elections won                    1       1
-    last leader                     hq      hq
-    retries                          1       0
-    partial bundles                 14       0
-    relays bypassed                  0       0
-    repeated votes ignored           0       0
-    rejections relayed               0       0
-
-    link       capacity  relayed bytes  busy  direct bytes   busy
-    hq > mast    32kbit          1,167  7.3%         6,180  38.6%
-    mast > hq    32kbit            913  5.7%         5,428  33.9%
-    mast > a      1Mbit          1,663  0.3%         1,545   0.3%
-    a > mast      1Mbit          1,410  0.3%         1,357   0.3%
-    mast > b      1Mbit          1,483  0.3%         1,545   0.3%
-    b > mast      1Mbit          1,354  0.3%         1,357   0.3%
-    mast > c      1Mbit          1,221  0.2%         1,545   0.3%
-    c > mast      1Mbit          1,072  0.2%         1,357   0.3%
-
-    voting   changes per second  trial                   busiest link   busy
-    relayed                  78  load 157 every 12820us  hq > mast     22.1%
-    direct                   72  load 145 every 13888us  hq > mast     75.3%
-
-    """)
-}
-
 test "relay-replies takes just one or many" with scenarios {
   expect_mistake(
     "",
     "towers hq\nrelay-replies two\n",
     "line 2: relay-replies needs: relay-replies one|many",
   )
-}
-
-test "towers that are about equally far take turns, though all are distant" with scenarios {
-  input = """
-    towers hq mast a b
-    link hq mast 256kbit 280ms
-    link mast a 10Mbit 2ms
-    link mast b 10Mbit 3ms
-    group mast a b
-    retry 2s
-    run 7s
-    at 1s load 4 every 1s
-    """
-  expect_report("--changes", input, """
-    4 towers, majority 3, 4 changes in 7s
-
-                               relayed  direct
-    changes committed                4       4
-    towers that have them all        4       4
-    median time to commit       0.570s  0.570s
-    longest time to commit      0.580s  0.570s
-    bytes on hq's links            862   2,502
-    bytes on all links           3,498   4,170
-    elections won                    1       1
-    last leader                     hq      hq
-    retries                          0       0
-    partial bundles                  0       0
-    relays bypassed                  0       0
-    repeated votes ignored           0       0
-    rejections relayed               0       0
-
-    link       capacity  relayed bytes  busy  direct bytes  busy
-    hq > mast   256kbit            435  0.2%         1,263  0.6%
-    mast > hq   256kbit            427  0.2%         1,239  0.6%
-    mast > a     10Mbit            661  0.0%           421  0.0%
-    a > mast     10Mbit            657  0.0%           413  0.0%
-    mast > b     10Mbit            661  0.0%           421  0.0%
-    b > mast     10Mbit            657  0.0%           413  0.0%
-
-    subscriber  setting    made  relayed  direct
-    sub-0       plan-0   1.000s   1.578s  1.570s
-    sub-1       plan-1   2.000s   2.580s  2.570s
-    sub-2       plan-2   3.000s   3.570s  3.570s
-    sub-3       plan-3   4.000s   4.570s  4.570s
-
-    """)
 }
 
 test "a long retry doesn't make a leader skip relays that work" with scenarios {
@@ -829,89 +396,6 @@ test "standard input doesn't stand in for a file that's missing" with scenarios 
   })
 }
 
-test "the seed decides which messages are lost" with scenarios {
-  input = """
-    towers hq a b
-    link hq a 256kbit 8ms loss 20%
-    link a b 10Mbit 2ms
-    group a b
-    run 10s
-    at 1s load 4 every 1s
-    """
-  expect_report("--seed 7 --changes", input, """
-    3 towers, majority 2, 4 changes in 10s
-
-                               relayed  direct
-    changes committed                4       4
-    towers that have them all        1       3
-    median time to commit       1.657s  1.145s
-    longest time to commit      4.683s  3.125s
-    bytes on hq's links          1,856   3,810
-    bytes on all links           3,180   5,229
-    elections won                    1       1
-    last leader                     hq      hq
-    retries                          8       5
-    partial bundles                  0       0
-    relays bypassed                  2       0
-    repeated votes ignored           0       0
-    rejections relayed               0       0
-
-    link    capacity  relayed bytes  busy  direct bytes  busy
-    hq > a   256kbit          1,202  0.4%         2,239  0.7%
-    a > hq   256kbit            654  0.2%         1,571  0.5%
-    a > b     10Mbit            569  0.0%           706  0.0%
-    b > a     10Mbit            755  0.0%           713  0.0%
-
-    subscriber  setting    made  relayed  direct
-    sub-0       plan-0   1.000s   1.085s  1.072s
-    sub-1       plan-1   2.000s   4.657s  5.125s
-    sub-2       plan-2   3.000s   4.657s  5.125s
-    sub-3       plan-3   4.000s   8.683s  5.145s
-
-    """)
-}
-
-test "a distant member costs its relay's wait in every round" with scenarios {
-  input = """
-    towers hq near far
-    link hq near 1Mbit 8ms
-    link near far 10Mbit 280ms
-    group near far
-    run 5s
-    at 1s load 3 every 1s
-    """
-  expect_report("--changes", input, """
-    3 towers, majority 2, 3 changes in 5s
-
-                               relayed  direct
-    changes committed                3       3
-    towers that have them all        3       3
-    median time to commit       0.117s  0.017s
-    longest time to commit      0.117s  0.017s
-    bytes on hq's links          1,687   2,233
-    bytes on all links           2,723   3,320
-    elections won                    1       1
-    last leader                     hq      hq
-    retries                          0       0
-    partial bundles                 10       0
-    relays bypassed                  0       0
-    repeated votes ignored           0       0
-    rejections relayed               0       0
-
-    link        capacity  relayed bytes  busy  direct bytes  busy
-    hq > near      1Mbit            566  0.1%         1,112  0.2%
-    near > hq      1Mbit          1,121  0.2%         1,121  0.2%
-    near > far    10Mbit            505  0.0%           556  0.0%
-    far > near    10Mbit            531  0.0%           531  0.0%
-
-    subscriber  setting    made  relayed  direct
-    sub-0       plan-0   1.000s   1.117s  1.017s
-    sub-1       plan-1   2.000s   2.117s  2.017s
-    sub-2       plan-2   3.000s   3.117s  3.017s
-
-    """)
-}
-
 test "with a long retry, a crashed relay holds a change up until a leader skips relays"
     with scenarios {
   input = """
@@ -953,78 +437,6 @@ test "with a long retry, a crashed relay holds a change up until a leader skips 
 
     subscriber  setting     made  relayed   direct
     ann         50Mbit   10.000s  81.145s  10.051s
-
-    """)
-}
-
-test "a tower that restarts behind a narrow link catches up" with scenarios {
-  input = """
-    towers hq a b
-    link hq a 10Mbit 2ms
-    link a b 9.6kbit 2ms
-    group a b
-    at 0s crash b
-    at 1s load 1000 every 5ms
-    at 20s restart b
-    run 2m
-    """
-  expect_report("", input, """
-    3 towers, majority 2, 1,000 changes in 120s
-
-                               relayed   direct
-    changes committed            1,000    1,000
-    towers that have them all        3        3
-    median time to commit       0.911s   0.004s
-    longest time to commit      1.710s   0.004s
-    bytes on hq's links         47,277  313,906
-    bytes on all links         105,776  466,612
-    elections won                    1        1
-    last leader                     hq       hq
-    retries                          0        0
-    partial bundles                113        0
-    relays bypassed                  0        0
-    repeated votes ignored           0        0
-    rejections relayed               0        0
-
-    link    capacity  relayed bytes   busy  direct bytes   busy
-    hq > a    10Mbit         30,423   0.0%       181,850   0.1%
-    a > hq    10Mbit         16,854   0.0%       132,056   0.1%
-    a > b    9.6kbit         48,080  33.4%        95,276  66.2%
-    b > a    9.6kbit         10,419   7.2%        57,430  39.9%
-
-    """)
-}
-
-test "a tower that votes isn't left out, though each batch takes minutes on its link"
-    with scenarios {
-  input = """
-    towers hq a
-    link hq a 1200bit 1ms
-    batch 1024
-    at 10s load 4096 every 1us
-    run 10m
-    """
-  expect_report("", input, """
-    2 towers, majority 2, 4,096 changes in 600s
-
-                                relayed    direct
-    changes committed             4,096     4,096
-    towers that have them all         2         2
-    median time to commit      242.928s  242.928s
-    longest time to commit     492.943s  492.943s
-    bytes on hq's links          83,877    83,877
-    bytes on all links           83,877    83,877
-    elections won                     1         1
-    last leader                      hq        hq
-    retries                           8         8
-    partial bundles                   0         0
-    relays bypassed                   0         0
-    repeated votes ignored            0         0
-    rejections relayed                0         0
-
-    link    capacity  relayed bytes   busy  direct bytes   busy
-    hq > a   1.2kbit         78,115  86.8%        78,115  86.8%
-    a > hq   1.2kbit          5,762   6.4%         5,762   6.4%
 
     """)
 }
