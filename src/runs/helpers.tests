@@ -29,6 +29,15 @@ pub fn on_two_hubs(lines: [Str], voting: Voting = :relayed) -> Outcome {
   run(scenarios.parse("{two_hubs}\n{lines.join("\n")}"), voting, seed: 1)
 }
 
+// Four towers around b, which shares a group with the leader and d.
+pub const forked_four = """
+  towers a b c d
+  link a b 10Mbit 5ms
+  link b c 1Mbit 20ms
+  link b d 10Mbit 5ms
+  group a b d
+  """
+
 // The load is more than the slowest links can carry, so faults strike while there are queues.
 pub fn stormy(layout: Layout, seed: Int) -> Scenario {
   var rng = random.new(seed)

@@ -6,7 +6,7 @@ import ../office { Load }
 import ../plan { Replies }
 import ../scenario as scenarios { Scenario }
 import ../simulation { Voting, commits_a_change, run }
-import ./helpers { add_outpost, time_to_carry, towers_with_every_change, two_hubs }
+import ./helpers { add_outpost, forked_four, time_to_carry, towers_with_every_change, two_hubs }
 
 // Crashes, cuts and loss.
 
@@ -238,11 +238,7 @@ test "however long a narrow link has been overloaded, commits soon go on when it
 
 test "with a long retry, a crashed relay doesn't stop commits" {
   scenario = scenarios.parse("""
-    towers a b c d
-    link a b 10Mbit 5ms
-    link b c 1Mbit 20ms
-    link b d 10Mbit 5ms
-    group a b d
+    {forked_four}
     at 0s crash d
     retry 2m
     relay-replies {each("many", "one")}
