@@ -23,7 +23,7 @@ pub type Dispatcher {
   me: TowerId,
   rotation: Rotation,
   pub forecast: Forecast,  // Answers to fetches go into this too.
-  holds: Holds = Holds(),
+  holds: Holds,
   timer: RetryTimer,
   last_sent: Round? = none,
   skips_relays: Bool,            // Every try goes straight to the missing towers.
@@ -37,6 +37,7 @@ pub fn Dispatcher.new(plan: Plan, me: TowerId, stuck_for: Duration, now: Duratio
     me,
     rotation: Rotation(distances, rest: plan.timing.retry * 2),
     forecast: Forecast(plan.routes),
+    holds: Holds(plan.tower_count()),
     timer: RetryTimer(plan.timing, now),
     skips_relays: long_retry.skips_relays(plan.timing, stuck_for),
   }
@@ -103,7 +104,7 @@ fn Dispatcher.begin_try(
   @last_sent = round
   if @timer.is_first_try() {
     @bypassed.clear()
-    @holds.begin_request(now)
+    @holds.begin_request()
   } else {
     notes.push(:retried)
     @bypassed.extend(overdue)
@@ -166,7 +167,7 @@ fn Dispatcher.hold_back(
 
 // A retry waits until a majority can be asked, and for the slowest trip too if it can.
 fn Dispatcher.carrying_with_holds(self, plan: Plan, slowest: Duration, now: Duration) -> Duration {
-  for_majority = @holds.time_until_majority(plan.tower_count(), now) - plan.timing.retry
+  for_majority = @holds.time_until_majority(now) - plan.timing.retry
   max(for_majority, if can_wait_for(plan.timing, slowest) { slowest } else { 0s })
 }
 

@@ -12,27 +12,28 @@ data Hold { repeat_at: Duration? = none, new_request_at: Duration = 0s }
 
 fn Hold.ends_at(self) -> Duration { @repeat_at else @new_request_at }
 
-pub type Holds { by_tower: Map<TowerId, Hold> = Map() }
+pub type Holds { by_tower: List<Hold> }
 
-pub fn Holds.new() -> Holds { Holds {} }
+pub fn Holds.new(tower_count: Size) -> Holds {
+  Holds { by_tower: List.filled(tower_count, Hold {}) }
+}
 
-pub fn Holds.begin_request(edit self, now: Duration) {
-  @by_tower.retain((_, hold) => now < hold.new_request_at)
-  for _, edit hold in @by_tower { hold.repeat_at = none }
+pub fn Holds.begin_request(edit self) {
+  for edit hold in @by_tower { hold.repeat_at = none }
 }
 
 pub fn Holds.is_held(self, tower: TowerId, now: Duration) -> Bool {
-  @by_tower.get(tower) is some(hold) and now < hold.ends_at()
+  now < @by_tower[tower].ends_at()
 }
 
 // How long it is until a majority of all towers may be asked.
-pub fn Holds.time_until_majority(self, tower_count: Size, now: Duration) -> Duration {
-  ends = List.filled_by(tower_count, tower => @by_tower.get(tower)?.ends_at() else now).sorted()
-  max(ends[majority_of(tower_count) - 1] - now, 0s)
+pub fn Holds.time_until_majority(self, now: Duration) -> Duration {
+  ends = @by_tower.map(hold => max(hold.ends_at(), now)).sorted()
+  ends[majority_of(ends.size) - 1] - now
 }
 
 pub fn Holds.put_off_repeat(edit self, tower: TowerId, until: Duration) {
-  @by_tower.get_or_insert(tower, Hold {}).repeat_at = until
+  @by_tower[tower].repeat_at = until
 }
 
 // Commits go at a majority's pace, so another link's queue could grow without limit, and stop them
@@ -45,10 +46,8 @@ pub fn Holds.leave_out_if_overloaded(
   now: Duration,
 ) {
   if backlog <= timing.election * elections_of_backlog { return }
-  @by_tower.get_or_insert(tower, Hold {}).new_request_at = now + backlog * 2
+  @by_tower[tower].new_request_at = now + backlog * 2
 }
 
 // A vote on the latest request shows that the tower's link has kept up, so a majority may need it.
-pub fn Holds.note_vote(edit self, tower: TowerId) {
-  if edit @by_tower.get(tower) is some(hold) { hold.new_request_at = 0s }
-}
+pub fn Holds.note_vote(edit self, tower: TowerId) { @by_tower[tower].new_request_at = 0s }
